@@ -1,0 +1,15 @@
+# Notes
+
+## Open questions
+- **How is a truck identified?** SPEC.md doesn't say. Here the attendant, or a keypad's script, gives its plate and says whether it's arriving, weighing again or departing. On arrival it also says what it came for, since otherwise a skipped middle weighing can't be noticed.
+- **What if a truck leaves and comes back during one power cut?** Both its departure and its next arrival are then missed, and nothing on the scale shows it. The recorder only catches that if the visit outlasts `--max-stay` (4 hours is a guess), or its weights go the wrong way. Otherwise the attendant has to settle the old visit first.
+- **Which indicator does the yard have?** This assumes one that sends a line for each reading, in kilograms, on a serial port.
+- **May the attendant type in a weight?** This assumes not, since every load has to come from two steady weighings. The attendant settles a visit with a note, and writes any ticket by hand.
+
+## What must always hold
+1. A truck that stays on the scale is recorded once, even through a restart.
+2. Only a steady weight is recorded.
+3. Every load is the exact difference between two consecutive weighings of one visit.
+4. A visit that's missing a weighing goes to the attendant, and gets no ticket.
+5. A weighing that was confirmed is never lost, whenever the power goes.
+6. Every complete visit gets one ticket, and no two tickets share a number.
