@@ -1,0 +1,98 @@
+// One truck's time in the yard, and the loads that its weighings show.
+import ./scale { Weight }
+
+// A number plate or a tag, in capitals.
+pub type Plate = Text
+  where 1 <= it.size <= 32 and it.bytes.all(c => c is 'A'..='Z' | '0'..='9' | '-')
+
+// What a truck came for: to dump rubble, to collect stone, or one and then the other.
+pub type Job = dump | collect | both
+
+// A truck is weighed :between dumping and loading.
+pub type Stage = arrival(Job) | between | departure
+
+pub data Weighing { stage: Stage, kg: Weight, at: Moment }
+pub data Visit { number: Int, truck: Plate, weighings: List<Weighing> } where weighings.size > 0
+
+pub type Cargo = rubble | stone
+pub data Load { cargo: Cargo, kg: Int }
+
+// Why a visit needs the attendant.
+pub type Problem = no_arrival | no_middle_weighing | no_departure | extra_weighing | no_load(Cargo)
+
+pub spec fn is_complete(weighings: [Weighing]) -> Bool {
+  match weighings {
+    [first, last] => first.stage is :arrival(:dump | :collect) and last.stage is :departure
+    [first, middle, last] =>
+      first.stage is :arrival(:both) and middle.stage is :between and last.stage is :departure
+    else => false
+  }
+}
+
+// Each load is the difference between one weighing and the next. Rubble makes a truck lighter, and
+// stone makes it heavier.
+pub spec fn are_differences(loads: [Load], weighings: [Weighing]) -> Bool {
+  loads.size == weighings.size - 1 and every i, load in loads {
+    load.kg > 0
+      and weighings[i + 1].kg - weighings[i].kg
+        == if load.cargo is :stone { load.kg } else { -load.kg }
+  }
+}
+
+pub spec fn did_its_job(weighings: [Weighing]) -> Bool {
+  match weighings {
+    [first, last] => if first.stage is :arrival(:dump) {
+      last.kg < first.kg
+    } else {
+      last.kg > first.kg
+    }
+    [first, middle, last] => middle.kg < first.kg and middle.kg < last.kg
+    else => false
+  }
+}
+
+fn Job.cargoes(self) -> List<Cargo> {
+  match self {
+    :dump => [:rubble]
+    :collect => [:stone]
+    :both => [:rubble, :stone]
+  }
+}
+
+// Returns the loads of a visit that has ended, or fails with the reason that it can't be ticketed.
+pub fn Visit.loads(self) -> List<Load> {
+  claim succeeds == (is_complete(@weighings) and did_its_job(@weighings))
+  claim if succeeds { are_differences(result, @weighings) }
+
+  :arrival(job) = @weighings[0].stage else fail Problem.no_arrival
+  last = @weighings.size - 1
+  if @weighings[last].stage is not :departure { fail Problem.no_departure }
+
+  cargoes = job.cargoes()
+  if last > cargoes.size { fail Problem.extra_weighing }
+  if job is :both and @weighings[1].stage is not :between { fail Problem.no_middle_weighing }
+
+  var loads = List<Load>()
+  for i, cargo in cargoes {
+    loads.push(load_between(@weighings[i], @weighings[i + 1], cargo))
+  }
+
+  loads
+}
+
+fn load_between(before: Weighing, after: Weighing, cargo: Cargo) -> Load {
+  kg = match cargo {
+    :rubble => before.kg - after.kg
+    :stone => after.kg - before.kg
+  }
+
+  if kg <= 0 { fail Problem.no_load(cargo) }
+  Load { cargo, kg }
+}
+
+// After `max_stay` the truck has probably left unweighed, so its next weighing may belong to
+// another visit. A clock that a power cut has set far back leaves the same doubt.
+pub fn Visit.is_overdue(self, now: Moment, max_stay: Duration) -> Bool {
+  began = @weighings[0].at
+  now - began > max_stay or began - now > max_stay
+}
