@@ -13,3 +13,10 @@
 4. A visit that's missing a weighing goes to the attendant, and gets no ticket.
 5. A weighing that was confirmed is never lost, whenever the power goes.
 6. Every complete visit gets one ticket, and no two tickets share a number.
+
+## Other rules
+- A reading under 400 kg isn't a truck. The scale is empty after a second of those, or five seconds after a restart or a silence, since an indicator may send zeros as it starts.
+- A silence is over two seconds with no good reading. A reading of -400 kg or less isn't a good one.
+- After a restart or a silence, a weight within 400 kg of the last weighing is taken for the same truck.
+- A visit also goes to the attendant if it has more weighings than its job needs, or if a load is zero or goes the wrong way.
+- A visit is also overdue if the clock is more than `--max-stay` before its first weighing.

@@ -1,6 +1,9 @@
 // All that the recorder has to remember, and the rules for changing it.
-import ./scale { Steady }
+import ./scale { Sight, Steady, Weight }
 import ./visits { Load, Plate, Problem, Stage, Visit, Weighing }
+
+// A standing truck's weight can change by this many kilograms, as people climb in and out.
+const same_truck_margin = 400
 
 pub type Ticket {
   pub readonly number: Int,
@@ -18,10 +21,17 @@ pub type Outcome = in_yard | ticketed(Ticket) | held(Problem)
 // What the driver is told about a weighing.
 pub data Receipt { visit: Int, truck: Plate, weighing: Weighing, outcome: Outcome }
 
+// The last truck that was weighed, until the scale is seen empty. `may_have_left` means that there
+// was a gap in the readings, and a clearly different weight after it.
+pub data Standing { receipt: Receipt, may_have_left: Bool = false }
+
+pub type Weighed = recorded(Receipt) | already_recorded(Receipt) | scale_not_cleared(Receipt)
+
 pub type Yard {
   pub max_stay: Duration,
   pub readonly inside: Map<Plate, Visit> = Map(),
   pub readonly held: List<Held> = [],
+  pub readonly on_scale: Standing? = none,
   // Tickets that have their numbers, but may not have been written out yet.
   pub readonly pending_tickets: List<Ticket> = [],
   pub readonly next_visit: Int = 1,
@@ -32,8 +42,64 @@ pub type Yard {
 
 pub fn Yard.new(max_stay: Duration) -> Yard { Yard { max_stay } }
 
+fn Standing.could_weigh(self, kg: Weight) -> Bool {
+  (kg - @receipt.weighing.kg).abs() <= same_truck_margin
+}
+
+// Keeps track of whether the last truck that was weighed is still on the scale.
+pub fn Yard.watch(edit self, sight: Sight) {
+  claim identical(self, Yard { ..old self, on_scale: @on_scale })
+
+  // Only an empty scale makes the yard forget that truck.
+  claim @on_scale?.receipt == if sight is :empty { none } else { (old @on_scale)?.receipt }
+
+  // It may have left unseen only if another weight follows a gap in the readings.
+  claim if @on_scale is some(standing) and standing.may_have_left and @on_scale != old @on_scale {
+    sight is :steady(steady)
+      and steady.follows_gap
+      and (steady.kg - standing.receipt.weighing.kg).abs() > 400
+  }
+
+  if sight is :empty { @on_scale = none }
+  if sight is :steady(steady) and steady.follows_gap and edit @on_scale is some(standing) {
+    standing.may_have_left = not standing.could_weigh(steady.kg)
+  }
+}
+
+// Records the weighing, unless the truck that was weighed last could still be on the scale.
+pub fn Yard.weigh(edit self, truck: Plate, stage: Stage, steady: Steady, now: Moment) -> Weighed {
+  claim if result is :recorded(receipt) {
+    @on_scale == Standing { receipt }
+      and receipt.truck == truck
+      and receipt.weighing == Weighing { stage, kg: steady.kg, at: now }
+  } else {
+    identical(self, old self)
+  }
+
+  // A truck that has stayed on the scale isn't recorded again, under any name.
+  claim if old @on_scale is some(standing) and result is :recorded(_) {
+    standing.may_have_left
+      and (steady.kg - standing.receipt.weighing.kg).abs() > 400
+      and (truck != standing.receipt.truck or stage != standing.receipt.weighing.stage)
+  }
+
+  claim if old @on_scale is none { result is :recorded(_) }
+
+  if @on_scale is some(standing) {
+    last = standing.receipt
+    is_repeat = last.truck == truck and last.weighing.stage == stage
+    is_same_weight = standing.could_weigh(steady.kg)
+    if is_repeat and is_same_weight { return :already_recorded(last) }
+    if is_repeat or is_same_weight or not standing.may_have_left { return :scale_not_cleared(last) }
+  }
+
+  receipt = @record(truck, stage, steady, now)
+  @on_scale = Standing { receipt }
+  :recorded(receipt)
+}
+
 // Adds a weighing to the truck's visit, and ends the visit if it's a departure.
-pub fn Yard.record(edit self, truck: Plate, stage: Stage, steady: Steady, now: Moment) -> Receipt {
+fn Yard.record(edit self, truck: Plate, stage: Stage, steady: Steady, now: Moment) -> Receipt {
   claim result.truck == truck and result.weighing == Weighing { stage, kg: steady.kg, at: now }
 
   // A ticket is for the visit that this truck had open, which it ends, and takes the next number.

@@ -1,9 +1,20 @@
 import ./helpers { steady }
-import ./scale { Weight }
+import ./visits { Job }
 
 // A truck drives on, is weighed, and drives off.
 fn Yard.cross(edit self, truck: Plate, stage: Stage, kg: Weight, after: Duration = 0s) -> Outcome {
-  @record(truck, stage, steady(kg), Moment.epoch() + after).outcome
+  :recorded(receipt) = @weigh(truck, stage, steady(kg), Moment.epoch() + after) else {
+    panic("the scale was clear")
+  }
+
+  @watch(:empty)
+  receipt.outcome
+}
+
+// A driver asks to be weighed, and stays on the scale.
+fn Yard.stand(edit self, truck: Plate, stage: Stage, weight: Steady) -> Weighed {
+  @watch(:steady(weight))
+  @weigh(truck, stage, weight, Moment.epoch())
 }
 
 fn Yard.ticketed(self) -> List<(Int, Text, List<Int>)> {
@@ -44,4 +55,89 @@ test "yesterday's arrival isn't paired with today's departure" {
   _ = yard.cross("A", :arrival(:dump), 30_000)
   expect yard.cross("A", :departure, 12_000, after: 24h) is :held(:no_arrival)
   expect yard.held.map(held => held.problem) == [:no_departure, :no_arrival]
+}
+
+test "a truck that stays on the scale is recorded once, with or without a restart" {
+  var yard = Yard(4h)
+  expect yard.stand("A", :arrival(:dump), steady(30_000)) is :recorded(_)
+  before = yard
+  yard.watch(each(Sight.light, Sight.unsettled))
+
+  without_driver = steady(29_900, follows_gap: each(false, true))
+  expect yard.stand("A", :arrival(:dump), without_driver) is :already_recorded(receipt)
+    and receipt.weighing.kg == 30_000
+  expect yard.stand("A", :departure, without_driver) is :scale_not_cleared(_)
+  expect yard.stand("B", :arrival(:dump), without_driver) is :scale_not_cleared(_)
+  expect yard == before
+}
+
+test "a second truck that noses on behind the first isn't recorded" {
+  var yard = Yard(4h)
+  _ = yard.stand("A", :arrival(:dump), steady(30_000))
+  expect yard.stand("B", :arrival(:dump), steady(37_000)) is :scale_not_cleared(_)
+}
+
+test "another truck that drove on during the power cut is recorded" {
+  var yard = Yard(4h)
+  _ = yard.stand("A", :arrival(:dump), steady(30_000))
+  expect yard.stand("B", :arrival(:dump), steady(25_000, follows_gap: true)) is :recorded(_)
+}
+
+test "a truck that dumped during the power cut can depart, but not arrive again" {
+  var yard = Yard(4h)
+  _ = yard.stand("A", :arrival(:dump), steady(30_000))
+  expect yard.stand("A", :arrival(:dump), steady(12_000, follows_gap: true))
+    is :scale_not_cleared(_)
+  expect yard.stand("A", :departure, steady(12_000)) is :recorded(_)
+  expect yard.ticketed() == [(1, "A", [18_000])]
+}
+
+type Payload = Int where 1 <= it <= 20_000
+type Position = Int where 0 <= it <= 2
+
+// What a truck really did. `missed` is the weighing that a power cut lost, if it has that many.
+data Trip { is_first_truck: Bool, job: Job, rubble: Payload, stone: Payload, missed: Position? }
+
+const tare = 12_000
+
+fn Trip.crossings(self) -> List<(Stage, Weight)> {
+  match @job {
+    :dump => [(:arrival(:dump), tare + @rubble), (:departure, tare)]
+    :collect => [(:arrival(:collect), tare), (:departure, tare + @stone)]
+    :both => [(:arrival(:both), tare + @rubble), (:between, tare), (:departure, tare + @stone)]
+  }
+}
+
+fn Trip.payloads(self) -> List<Int> {
+  match @job {
+    :dump => [@rubble]
+    :collect => [@stone]
+    :both => [@rubble, @stone]
+  }
+}
+
+// The trips are further apart than the longest stay. NOTES.md has the case where they aren't.
+test "the tickets show what was really carried on the trips that were fully weighed" (
+  trips: List<Trip>,
+) {
+  var yard = Yard(4h), expected = List<(Int, Text, List<Int>)>(), weighings = 0
+  for index, trip in trips {
+    truck: Plate = if trip.is_first_truck { "A" } else { "B" }
+    var crossings = trip.crossings()
+    if trip.missed is some(position) and position < crossings.size {
+      _ = crossings.remove(position)
+    } else {
+      expected.push((expected.size + 1, truck, trip.payloads()))
+    }
+
+    for (stage, kg) in crossings { _ = yard.cross(truck, stage, kg, after: 5h * index) }
+    weighings += crossings.size
+  }
+
+  expect yard.ticketed() == expected
+
+  kept = yard.inside.values()
+    + yard.held.map(held => held.visit)
+    + yard.pending_tickets.map(ticket => ticket.visit)
+  expect kept.sum(visit => visit.weighings.size) == weighings
 }
