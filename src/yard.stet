@@ -1,4 +1,6 @@
 // All that the recorder has to remember, and the rules for changing it.
+import json { Json }
+import time
 import ./scale { Sight, Steady, Weight }
 import ./visits { Load, Plate, Problem, Stage, Visit, Weighing }
 
@@ -12,6 +14,8 @@ pub type Ticket {
 }
   claim visits.is_complete(@visit.weighings)
   claim visits.are_differences(@loads, @visit.weighings)
+
+pub Ticket is Json
 
 // A visit that ended without a ticket, and is waiting for the attendant.
 pub data Held { visit: Visit, problem: Problem }
@@ -28,7 +32,7 @@ pub data Standing { receipt: Receipt, may_have_left: Bool = false }
 pub type Weighed = recorded(Receipt) | already_recorded(Receipt) | scale_not_cleared(Receipt)
 
 pub type Yard {
-  pub max_stay: Duration,
+  pub max_stay: time.Seconds,
   pub readonly inside: Map<Plate, Visit> = Map(),
   pub readonly held: List<Held> = [],
   pub readonly on_scale: Standing? = none,
@@ -39,6 +43,8 @@ pub type Yard {
 }
   claim every truck, visit in @inside { visit.truck == truck }
   claim every ticket in @pending_tickets { ticket.number < @next_ticket }
+
+pub Yard is Json { is_saved = true }
 
 pub fn Yard.new(max_stay: Duration) -> Yard { Yard { max_stay } }
 
@@ -163,4 +169,9 @@ fn Yard.end(edit self, take visit: Visit) -> Outcome {
   @next_ticket += 1
   @pending_tickets.push(ticket)
   :ticketed(ticket)
+}
+
+// Call this once the ticket has been written out.
+pub fn Yard.forget_ticket(edit self, written: Ticket) {
+  @pending_tickets.retain(ticket => ticket != written)
 }

@@ -1,0 +1,72 @@
+import system { FakeDisk, FakeLog }
+import ./helpers { steady }
+
+with Fs, Disk, FileInfo, FileControl = FakeDisk.new(), Log = FakeLog.new()
+
+fn open() -> Store { Store.open("yard", Zone.new_utc()) }
+
+// Saves a truck's first two weighings, and makes its last without saving it.
+fn almost_ticketed(store: Store) -> Yard {
+  var state = store.recover(4h)
+  _ = state.weigh("AB12", :arrival(:both), steady(30_000), Moment.epoch())
+  state.watch(:empty)
+  _ = state.weigh("AB12", :between, steady(12_000), Moment.epoch() + 10m)
+  state.watch(:empty)
+  store.commit(edit state)
+  _ = state.weigh("AB12", :departure, steady(21_500), Moment.epoch() + 25m)
+  state
+}
+
+test "a ticket shows its weighings and loads, and the yard reads back" {
+  store = open()
+  var state = almost_ticketed(store)
+  store.commit(edit state)
+  expect load("yard") == state
+  expect io.read_text("yard/tickets/000001.txt") == """
+    Ticket 1
+    Truck AB12, visit 1
+
+    1970-01-01 00:00 UTC  arrived to dump and collect  30,000 kg
+    1970-01-01 00:10 UTC  weighed again                12,000 kg
+    1970-01-01 00:25 UTC  departed                     21,500 kg
+
+    Rubble dumped    18,000 kg
+    Stone collected   9,500 kg
+
+    """
+}
+
+test "whenever the power fails, the truck is either still inside or has one ticket" {
+  store = open()
+  var state = almost_ticketed(store)
+  changes = each(0..=30)
+  Disk.power_loss_after = changes
+  var is_confirmed = true
+  store.commit(edit state) catch _ { is_confirmed = false }
+  if changes == 30 { expect is_confirmed }  // So no step was left out.
+
+  Disk.restart(each(0..4))
+  recovered = store.recover(4h)
+  has_ticket = io.exists("yard/tickets/000001.txt")
+  expect has_ticket != recovered.inside.has("AB12") and not io.exists("yard/tickets/000002.txt")
+  expect has_ticket or not is_confirmed
+  if has_ticket {
+    expect io.read_text("yard/tickets/000001.txt").ends_with("9,500 kg\n")
+  }
+}
+
+test "a damaged yard is left as it is" {
+  Fs.files["yard/yard.json"] = copy "\{".bytes
+  expect open().recover(4h) fails e and "{e}".contains("damaged")
+  expect io.read_text("yard/yard.json") == "\{"
+}
+
+test "ticket numbers don't start again if the yard is lost" {
+  Fs.files["yard/tickets/000001.txt"] = []
+  expect open().recover(4h) fails e and "{e}".contains("older than ticket 1")
+}
+
+test "only one recorder can use a folder" {
+  _first = open()
+  expect open() fails e and "{e}".contains("another recorder")
+}
