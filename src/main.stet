@@ -1,13 +1,15 @@
-// The command line. `yard run` is the recorder.
+// The command line. `yard run` is the recorder, and the other commands talk to it.
 import cli
 import io
 import sockets
 import system
 import zone
+import ./control
 import ./indicator { Baud, Indicator }
 import ./recorder
 import ./scale { Tolerance, Wobble }
 import ./store { Store }
+import ./visits { Job, Plate, Stage }
 
 // Weighs trucks in and out of a yard, and keeps their visits through power cuts.
 data Options {
@@ -16,25 +18,33 @@ data Options {
 }
 
 type Command =
-  | run(Run)  // read the scale, and record until stopped
+  | run(Run)                             // read the scale, and record until stopped
+  | arrive(truck: TypedPlate, job: Job)  // weigh a truck in, to dump, collect or both
+  | reweigh(truck: TypedPlate)           // weigh a truck between dumping and loading
+  | depart(truck: TypedPlate)            // weigh a truck out, and issue its ticket
 
 data Run {
-  scale: cli.File,          // the indicator's serial port, or a named pipe
-  baud: Baud = 9600,        // the serial port's speed
-  wobble: Wobble = 40,      // how far apart a steady weight's readings may be
-  steady_for: Period = 2s,  // how long they have to stay that close
-  max_stay: Period = 4h,    // a longer visit goes to the attendant
+  scale: cli.File,              // the indicator's serial port, or a named pipe
+  baud: Baud = 9600,            // the serial port's speed
+  wobble: Wobble = 40,          // how far apart a steady weight's readings may be
+  steady_for: SettleTime = 2s,  // how long they have to stay that close
+  max_stay: Stay = 4h,          // a longer visit goes to the attendant
 }
 
-type Period = Duration where it >= 1s, "must be at least 1s"
+type SettleTime = Duration where 1s <= it <= control.patience / 2, "must be from 1s to 10s"
+type Stay = Duration where it >= 1s, "must be at least 1s"
+
+type TypedPlate = Text
+  where Plate.of(it.upper_ascii()) is not none, "must be 1 to 32 letters, digits or hyphens"
 
 Options is cli.Cli { folder as "-f --folder FOLDER", command as "COMMAND" }
 Run is cli.Cli { scale as "--scale DEVICE", wobble as "--wobble KG" }
 
-fn record(folder: Path, options: Run) {
+fn record(folder: Path, options: Run) -> u8 {
   (_, received) = sockets.until_signal([:int, :term, :hup], 10s, () => {
     recorder.run(
       Store.open(folder, zone.local(system.time_zone())),
+      control.Callers.listen(folder),
       Indicator(options.scale.path(), options.baud),
       Tolerance { wobble: options.wobble, settle_time: options.steady_for },
       options.max_stay,
@@ -42,19 +52,34 @@ fn record(folder: Path, options: Run) {
   })
 
   if received is some(signal) { Signals.exit_with_signal(signal) }
+  0
 }
 
-fn obey(folder: Path, command: Command) {
+fn ask(folder: Path, request: control.Request) -> u8 {
+  match control.ask(folder, request) {
+    :done(message) => Console.print(message)
+    :refused(reason) => return report(reason)
+  }
+
+  0
+}
+
+fn weigh(folder: Path, truck: TypedPlate, stage: Stage) -> u8 {
+  ask(folder, :weigh(truck.upper_ascii(), stage))
+}
+
+fn report(message: Str) -> u8 { io.report(1, "yard: {system.unquoted_line(message)}") }
+
+fn obey(folder: Path, command: Command) -> u8 {
   match command {
     :run(options) => record(folder, options)
+    :arrive(truck, job) => weigh(folder, truck, :arrival(job))
+    :reweigh(truck) => weigh(folder, truck, :between)
+    :depart(truck) => weigh(folder, truck, :departure)
   }
 }
 
 fn main() -> u8 {
   options = cli.read<Options>("yard") catch e { return cli.report(e) }
-  obey(options.folder.path(), options.command) catch e {
-    return io.report(1, system.unquoted_line("yard: {e}"))
-  }
-
-  0
+  obey(options.folder.path(), options.command) catch e { report("{e}") }
 }

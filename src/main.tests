@@ -1,5 +1,6 @@
 // These tests run the real main on a simulated machine, where a terminal plays the serial port.
-import server/scenarios { CommandResult, HostProcess, run_command, start_command, wait }
+import tasks
+import server/scenarios { CommandResult, HostProcess, read_file, run_command, start_command, wait }
 
 with scenarios
 
@@ -10,6 +11,28 @@ fn start_recorder() -> HostProcess {
   wait(1s)
   process
 }
+
+// The indicator sends a wobbling weight, twice a second.
+fn hold(recorder: HostProcess, kg: Int, seconds: Int) {
+  for i in 0..seconds * 2 {
+    recorder.type_text("ST,GS,{kg + [0, 20, 0, -20][i % 4]}kg\r\n")
+    if tasks.sleep(500ms) is not :woke { return }
+  }
+}
+
+// Runs a command while the scale holds a weight.
+fn stand(recorder: HostProcess, kg: Int, command: Str) -> CommandResult {
+  tasks.cancel_when(() => run_command("-f yard {command}"), () => hold(recorder, kg, 3600))
+}
+
+// A truck drives on, is weighed, and drives off.
+fn cross(recorder: HostProcess, kg: Int, command: Str) -> CommandResult {
+  answer = stand(recorder, kg, command)
+  hold(recorder, 0, 2)
+  answer
+}
+
+fn printed(line: Str) -> CommandResult { CommandResult { stdout: "{line}\n" } }
 
 fn refusal(message: Str) -> CommandResult {
   CommandResult { exit_code: 1, stderr: "yard: {message}\n" }
@@ -31,5 +54,34 @@ test "the recorder waits for a scale that's missing, and says so once" {
     process = start_command("-f yard run --scale unplugged")
     expect process.wait_for_exit(10s) is none
     expect process.stderr().count("waiting for unplugged") == 1
+  })
+}
+
+test "a truck dumps, weighs again and leaves with stone" {
+  in_yard(() => {
+    scale = start_recorder()
+    expect cross(scale, 30_000, "arrive ab12 both")
+      == printed("Visit 1: AB12 arrived to dump and collect at 30,000 kg.")
+    expect cross(scale, 12_000, "reweigh AB12")
+      == printed("Visit 1: AB12 weighed again at 12,000 kg.")
+    expect cross(scale, 28_000, "depart AB12") == printed(
+      "Visit 1: AB12 departed at 28,000 kg. Ticket 1: 18,000 kg of rubble and 16,000 kg of stone."
+    )
+    expect read_file("yard/tickets/000001.txt")?.ends_with("16,000 kg\n") == true
+  })
+}
+
+test "nothing is recorded from a scale that's empty, rocking or silent" {
+  in_yard(() => {
+    scale = start_recorder()
+    expect stand(scale, 80, "arrive A dump") == refusal("there's no truck on the scale")
+
+    driver = start_command("-f yard arrive A dump")
+    for second in 0..22 { hold(scale, 30_000 + second % 2 * 100, 1) }
+    expect driver.stderr() == "yard: the weight didn't settle\n"
+
+    hold(scale, 30_000, 3)
+    expect run_command("-f yard arrive A dump") == refusal("the scale isn't sending weights")
+    expect stand(scale, 30_000, "arrive B dump").stdout.starts_with("Visit 1: B ")
   })
 }

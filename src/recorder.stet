@@ -1,31 +1,115 @@
 // The event loop, which is the only owner of the yard.
+import system
 import tasks
+import ./control { Answer, CallerId, Callers, Request }
 import ./indicator { Indicator }
-import ./scale { Scale, Sight, Tolerance }
+import ./scale { Scale, Sight, Steady, Tolerance }
 import ./store { Store }
+import ./visits { Plate, Stage }
+import ./wording
 import ./yard { Yard }
 
 // The longest that the loop waits before it looks at the time.
 const tick = 250ms
 
-unique type Recorder { store: Store, yard: Yard, indicator: Indicator, scale: Scale }
+// A request that's waiting for a steady weight.
+data Waiting { caller: CallerId, truck: Plate, stage: Stage, asked_at: MonotonicTime }
+
+unique type Recorder {
+  store: Store,
+  yard: Yard,
+  indicator: Indicator,
+  scale: Scale,
+  callers: Callers,
+  waiting: List<Waiting> = [],
+}
 
 // Records until the task is canceled. It fails if a change can't be saved, since only a restart can
 // then tell what's on the disk.
-pub fn run(take store: Store, take indicator: Indicator, tolerance: Tolerance, max_stay: Duration) {
+pub fn run(
+  take store: Store,
+  take callers: Callers,
+  take indicator: Indicator,
+  tolerance: Tolerance,
+  max_stay: Duration,
+) {
   yard = store.recover(max_stay)
   Log.line("trucks still in the yard: {yard.inside.size}")
 
-  var recorder = Recorder { store, yard, indicator, scale: Scale(tolerance) }
+  var recorder = Recorder { store, yard, indicator, scale: Scale(tolerance), callers }
   while not tasks.is_canceled() { recorder.take_turn() }
 }
 
 fn Recorder.take_turn(edit self) {
   @indicator.connect_if_due()
-  received = tasks.limit_waits(tick, () => @indicator.receive())
+  (_, received) =
+    tasks.race(() => @callers.wait(), () => tasks.limit_waits(tick, () => @indicator.receive()))
 
+  // The readings go first, so that a request never gets a weight from before it was made.
   now = Clock.monotonic()
-  for reading in @indicator.decode(received) { @watch(@scale.observe(reading, now)) }
+  requests = @callers.take_requests()
+  for reading in @indicator.decode(received) {
+    sight = @scale.observe(reading, now)
+    @watch(sight)
+    @answer_waiting(sight, now)
+  }
+
+  @answer_waiting(:unsettled, now)  // Requests time out even when the scale is silent.
+  for (caller, request) in requests { @handle(caller, request, now) }
+}
+
+fn Recorder.handle(edit self, caller: CallerId, request: Request, now: MonotonicTime) {
+  match request {
+    :weigh(truck, stage) => @waiting.push(Waiting { caller, truck, stage, asked_at: now })
+  }
+}
+
+fn Recorder.answer_waiting(edit self, sight: Sight, now: MonotonicTime) {
+  for request in replace(edit @waiting, []) {
+    if not @callers.is_connected(request.caller) { continue }
+
+    if @answer_for(request, sight, now) is some(answer) {
+      @callers.answer(request.caller, answer)
+    } else {
+      @waiting.push(request)
+    }
+  }
+}
+
+// Returns none if the request should go on waiting.
+fn Recorder.answer_for(edit self, request: Waiting, sight: Sight, now: MonotonicTime) -> Answer? {
+  waited = now - request.asked_at
+  if waited > control.patience { return :refused("the weight didn't settle") }
+  if waited > scale.max_silence and @scale.is_silent(now) {
+    return :refused("the scale isn't sending weights")
+  }
+
+  match sight {
+    :steady(steady) => @weigh(request.truck, request.stage, steady)
+    // If this waited, it would give the next truck's weight to this one.
+    :light | :empty => :refused("there's no truck on the scale")
+    :unsettled => none
+  }
+}
+
+fn Recorder.weigh(edit self, truck: Plate, stage: Stage, steady: Steady) -> Answer {
+  // A weighing is saved before the driver is told.
+  claim if succeeds {
+    after Yard.weigh(_, _, _, _, _) returned :recorded(_) { Store.commit returned _ }
+  }
+
+  match @yard.weigh(truck, stage, steady, Clock.now()) {
+    :recorded(receipt) => {
+      @store.commit(edit @yard)
+      text = wording.receipt_text(receipt)
+      Log.line(system.unquoted_line(text))
+      :done(text)
+    }
+    :already_recorded(receipt) => :done("Already recorded. {wording.receipt_text(receipt)}")
+    :scale_not_cleared(last) => :refused(
+      "the scale hasn't been empty since {last.truck} was weighed, so drive off and on again"
+    )
+  }
 }
 
 fn Recorder.watch(edit self, sight: Sight) {

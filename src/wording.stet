@@ -1,8 +1,8 @@
 // What drivers and the attendant read.
 import unicode
 import zone { Zone }
-import ./visits { Stage, Visit }
-import ./yard { Ticket }
+import ./visits { Problem, Stage, Visit }
+import ./yard { Receipt, Ticket }
 
 fn kilograms(kg: Int) -> Text { "{kg.with_commas()} kg" }
 fn local_time(at: Moment, local: Zone) -> Text { local.format("%Y-%m-%d %H:%M %Z", at) }
@@ -13,6 +13,30 @@ table stage_words(stage: Stage) -> Str {
   :arrival(:both)    => "arrived to dump and collect"
   :between           => "weighed again"
   :departure         => "departed"
+}
+
+table problem_words(problem: Problem) -> Str {
+  :no_arrival         => "not weighed on arrival"
+  :no_middle_weighing => "not weighed between dumping and loading"
+  :no_departure       => "not weighed on departure"
+  :extra_weighing     => "weighed more often than its job needs"
+  :no_load(:rubble)   => "no lighter after dumping"
+  :no_load(:stone)    => "no heavier after loading"
+}
+
+pub fn receipt_text(receipt: Receipt) -> Text {
+  ending = match receipt.outcome {
+    :in_yard => ""
+    :ticketed(ticket) => {
+      loads = ticket.loads.map(load => "{kilograms(load.kg)} of {load.cargo.name}")
+      " Ticket {ticket.number}: {loads.join(" and ")}."
+    }
+    :held(problem) => " No ticket, see the attendant: {problem_words(problem)}."
+  }
+
+  weighing = receipt.weighing
+  event = "{receipt.truck} {stage_words(weighing.stage)} at {kilograms(weighing.kg)}"
+  "Visit {receipt.visit}: {event}.{ending}"
 }
 
 fn weighings_table(visit: Visit, local: Zone) -> Text {
