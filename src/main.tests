@@ -1,6 +1,8 @@
 // These tests run the real main on a simulated machine, where a terminal plays the serial port.
 import tasks
-import server/scenarios { CommandResult, HostProcess, read_file, run_command, start_command, wait }
+import server/scenarios {
+  CommandResult, HostProcess, main_host, power_loss, read_file, run_command, start_command, wait,
+}
 
 with scenarios
 
@@ -83,5 +85,82 @@ test "nothing is recorded from a scale that's empty, rocking or silent" {
     hold(scale, 30_000, 3)
     expect run_command("-f yard arrive A dump") == refusal("the scale isn't sending weights")
     expect stand(scale, 30_000, "arrive B dump").stdout.starts_with("Visit 1: B ")
+  })
+}
+
+fn ticket_names() -> List<Text> {
+  main_host().run_function(() => io.list_names("yard/tickets") catch e { panic("{e}") })
+}
+
+test "a truck that stands on the scale through a power cut is recorded once" {
+  in_yard(() => {
+    first = stand(start_recorder(), 30_000, "arrive A dump")
+    power_loss()
+
+    // The indicator starts up with zeros, and the driver has climbed out.
+    scale = start_recorder()
+    hold(scale, 0, 3)
+    expect stand(scale, 29_900, "arrive A dump").stdout == "Already recorded. {first.stdout}"
+    expect scale.stderr().contains("A is still on the scale")
+    expect stand(scale, 29_900, "depart A")
+      == refusal("the scale hasn't been empty since A was weighed, so drive off and on again")
+
+    hold(scale, 0, 2)
+    expect cross(scale, 12_000, "depart A").stdout.ends_with("Ticket 1: 18,000 kg of rubble.\n")
+  })
+}
+
+test "a truck that left before the power cut isn't mistaken for the next one" {
+  in_yard(() => {
+    _ = cross(start_recorder(), 30_000, "arrive A dump")
+    power_loss()
+    expect stand(start_recorder(), 30_000, "arrive B dump").stdout.starts_with("Visit 2: B ")
+  })
+}
+
+test "of several requests at once for one truck's weight, one is recorded" {
+  in_yard(() => {
+    scale = start_recorder()
+    commands: [Str] = ["arrive A dump", "arrive A dump", "arrive B collect"]
+    answers =
+      simulate(only: [], () => tasks.map(commands, command => stand(scale, 30_000, command)))
+    expect answers.count(answer => answer.stdout.starts_with("Visit")) == 1
+
+    hold(scale, 0, 6)
+    expect stand(scale, 20_000, "arrive C dump").stdout.starts_with("Visit 2: C ")
+  })
+}
+
+test "a request doesn't outlast its caller, or its truck" {
+  in_yard(() => {
+    scale = start_recorder()
+    driver = start_command("-f yard arrive A dump")
+    hold(scale, 30_000, 1)
+    if each(true, false) { driver.signal(:kill) } else { scale.type_text("0\r\n") }
+
+    hold(scale, 20_000, 4)
+    expect stand(scale, 20_000, "arrive B dump").stdout.starts_with("Visit 1: B ")
+  })
+}
+
+test "whatever fails during a departure, asking again gives one ticket" {
+  in_yard(() => {
+    first = start_recorder()
+    _ = cross(first, 30_000, "arrive A dump")
+    hold(first, 12_000, 3)
+    answer = simulate(() => {
+      driver = start_command("-f yard depart A")
+      hold(first, 12_000, 2)
+      driver.stdout()
+    })
+
+    power_loss()
+    again = stand(start_recorder(), 12_000, "depart A").stdout
+    expect again.ends_with("Visit 1: A departed at 12,000 kg. Ticket 1: 18,000 kg of rubble.\n")
+    if not answer.is_empty() { expect again == "Already recorded. {answer}" }
+
+    power_loss()
+    expect ticket_names() == ["000001.txt"]
+    expect read_file("yard/tickets/000001.txt")?.ends_with("18,000 kg\n") == true
   })
 }

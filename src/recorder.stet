@@ -114,7 +114,7 @@ fn Recorder.weigh(edit self, truck: Plate, stage: Stage, steady: Steady) -> Answ
 
 fn Recorder.watch(edit self, sight: Sight) {
   before = @yard.on_scale else return
-  truck = before.receipt.truck
+  truck = system.unquoted_line(before.receipt.truck)
   @yard.watch(sight)
   if @yard.on_scale != before { @store.commit(edit @yard) }
 
