@@ -10,6 +10,7 @@ import ./recorder
 import ./scale { Tolerance, Wobble }
 import ./store { Store }
 import ./visits { Job, Plate, Stage }
+import ./wording
 
 // Weighs trucks in and out of a yard, and keeps their visits through power cuts.
 data Options {
@@ -22,6 +23,7 @@ type Command =
   | arrive(truck: TypedPlate, job: Job)  // weigh a truck in, to dump, collect or both
   | reweigh(truck: TypedPlate)           // weigh a truck between dumping and loading
   | depart(truck: TypedPlate)            // weigh a truck out, and issue its ticket
+  | list                                 // show the trucks inside, and the visits for the attendant
 
 data Run {
   scale: cli.File,              // the indicator's serial port, or a named pipe
@@ -68,6 +70,13 @@ fn weigh(folder: Path, truck: TypedPlate, stage: Stage) -> u8 {
   ask(folder, :weigh(truck.upper_ascii(), stage))
 }
 
+// This reads the folder, so it works while the recorder is down.
+fn list(folder: Path) -> u8 {
+  state = store.load(folder) else return report("there's no yard in {folder.display()}")
+  io.write_stdout(wording.yard_list(state, Clock.now(), zone.local(system.time_zone())))
+  0
+}
+
 fn report(message: Str) -> u8 { io.report(1, "yard: {system.unquoted_line(message)}") }
 
 fn obey(folder: Path, command: Command) -> u8 {
@@ -76,6 +85,7 @@ fn obey(folder: Path, command: Command) -> u8 {
     :arrive(truck, job) => weigh(folder, truck, :arrival(job))
     :reweigh(truck) => weigh(folder, truck, :between)
     :depart(truck) => weigh(folder, truck, :departure)
+    :list => list(folder)
   }
 }
 

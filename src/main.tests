@@ -1,7 +1,8 @@
 // These tests run the real main on a simulated machine, where a terminal plays the serial port.
 import tasks
 import server/scenarios {
-  CommandResult, HostProcess, main_host, power_loss, read_file, run_command, start_command, wait,
+  CommandResult, HostProcess, main_host, move_clock, power_loss, read_file, run_command,
+  start_command, wait,
 }
 
 with scenarios
@@ -162,5 +163,43 @@ test "whatever fails during a departure, asking again gives one ticket" {
     power_loss()
     expect ticket_names() == ["000001.txt"]
     expect read_file("yard/tickets/000001.txt")?.ends_with("18,000 kg\n") == true
+  })
+}
+
+test "the yard list outlasts a power cut, and shows who needs the attendant" {
+  in_yard(() => {
+    expect run_command("-f yard list") == refusal("there's no yard in yard")
+
+    scale = start_recorder()
+    _ = cross(scale, 30_000, "arrive A both")
+    expect cross(scale, 28_000, "depart A").stdout.contains("No ticket, see the attendant")
+    _ = stand(scale, 9000, "arrive B collect")
+    power_loss()
+    expect run_command("-f yard list") == printed("""
+      Trucks still in the yard: 1
+        Visit 2: B
+          2027-03-01 09:00 UTC  arrived to collect  9,000 kg
+      Visits for the attendant: 1
+        Visit 1: A, not weighed between dumping and loading
+          2027-03-01 09:00 UTC  arrived to dump and collect  30,000 kg
+          2027-03-01 09:00 UTC  departed                     28,000 kg
+      Last seen on the scale: B
+      """)
+    expect read_file("yard/tickets/000001.txt") is none
+
+    move_clock(5h)
+    expect run_command("-f yard list").stdout.contains("Visit 2: B, not weighed on departure")
+  })
+}
+
+test "a clock that's wrong for a while after a power cut spoils no visit" {
+  in_yard(() => {
+    _ = cross(start_recorder(), 30_000, "arrive A dump")
+    power_loss()
+    move_clock(-9000h)
+    scale = start_recorder()
+    hold(scale, 0, 10)
+    move_clock(9000h)
+    expect cross(scale, 12_000, "depart A").stdout.contains("Ticket 1")
   })
 }

@@ -2,7 +2,7 @@
 import unicode
 import zone { Zone }
 import ./visits { Problem, Stage, Visit }
-import ./yard { Receipt, Ticket }
+import ./yard { Receipt, Ticket, Yard }
 
 fn kilograms(kg: Int) -> Text { "{kg.with_commas()} kg" }
 fn local_time(at: Moment, local: Zone) -> Text { local.format("%Y-%m-%d %H:%M %Z", at) }
@@ -61,4 +61,28 @@ pub fn ticket_text(ticket: Ticket, local: Zone) -> Text {
 
   "Ticket {ticket.number}\nTruck {ticket.visit.truck}, visit {ticket.visit.number}\n\n"
     + "{weighings_table(ticket.visit, local)}\n{unicode.format_table(loads, [:left, :right])}"
+}
+
+fn list_entry(visit: Visit, remark: Str, local: Zone) -> Text {
+  weighings = weighings_table(visit, local).lines().map(line => "    {line}\n").join("")
+  "  Visit {visit.number}: {visit.truck}{remark}\n{weighings}"
+}
+
+pub fn yard_list(state: Yard, now: Moment, local: Zone) -> Text {
+  inside = state.still_inside(now)
+  var text = "Trucks still in the yard: {inside.size}\n"
+  for visit in inside { text += list_entry(visit, "", local) }
+
+  problems = state.for_attendant(now)
+  text += "Visits for the attendant: {problems.size}\n"
+  for held in problems {
+    text += list_entry(held.visit, ", {problem_words(held.problem)}", local)
+  }
+
+  if state.on_scale is some(standing) {
+    text += "Last seen on the scale: {standing.receipt.truck}\n"
+  }
+
+  for ticket in state.pending_tickets { text += "Ticket {ticket.number} is pending\n" }
+  text
 }

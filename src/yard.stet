@@ -175,3 +175,19 @@ fn Yard.end(edit self, take visit: Visit) -> Outcome {
 pub fn Yard.forget_ticket(edit self, written: Ticket) {
   @pending_tickets.retain(ticket => ticket != written)
 }
+
+// The trucks that are believed to be in the yard, in order of arrival.
+pub fn Yard.still_inside(self, now: Moment) -> List<Visit> {
+  @inside.values()
+    .filter(visit => not visit.is_overdue(now, @max_stay))
+    .sorted_by(visit => visit.number)
+}
+
+// An overdue visit stays open until its truck is weighed again, so that a clock that's wrong for a
+// while after a power cut doesn't end them all.
+pub fn Yard.for_attendant(self, now: Moment) -> List<Held> {
+  overdue = @inside.values().filter(visit => visit.is_overdue(now, @max_stay))
+  (@held + overdue.map(visit => Held { visit, problem: :no_departure })).sorted_by(
+    held => held.visit.number
+  )
+}
