@@ -24,6 +24,7 @@ type Command =
   | reweigh(truck: TypedPlate)           // weigh a truck between dumping and loading
   | depart(truck: TypedPlate)            // weigh a truck out, and issue its ticket
   | list                                 // show the trucks inside, and the visits for the attendant
+  | settle(visit: Int, note: Note)       // close a visit by hand, with no ticket
 
 data Run {
   scale: cli.File,              // the indicator's serial port, or a named pipe
@@ -35,6 +36,8 @@ data Run {
 
 type SettleTime = Duration where 1s <= it <= control.patience / 2, "must be from 1s to 10s"
 type Stay = Duration where it >= 1s, "must be at least 1s"
+
+type Note = Text where not it.is_blank(), "can't be blank"
 
 type TypedPlate = Text
   where Plate.of(it.upper_ascii()) is not none, "must be 1 to 32 letters, digits or hyphens"
@@ -86,6 +89,7 @@ fn obey(folder: Path, command: Command) -> u8 {
     :reweigh(truck) => weigh(folder, truck, :between)
     :depart(truck) => weigh(folder, truck, :departure)
     :list => list(folder)
+    :settle(visit, note) => ask(folder, :settle(visit, note))
   }
 }
 

@@ -203,3 +203,35 @@ test "a clock that's wrong for a while after a power cut spoils no visit" {
     expect cross(scale, 12_000, "depart A").stdout.contains("Ticket 1")
   })
 }
+
+test "a visit that the attendant has settled can't be paired again" {
+  in_yard(() => {
+    scale = start_recorder()
+    _ = cross(scale, 30_000, "arrive A dump")
+    expect run_command("-f yard settle 1 left-unweighed") == printed("Visit 1 is settled.")
+    expect run_command("-f yard settle 1 again") == refusal("visit 1 isn't on the yard list")
+    expect read_file("yard/settled/visit-000001.txt") == """
+      Settled by the attendant, 2027-03-01 09:00 UTC
+      Truck A, visit 1
+
+      2027-03-01 09:00 UTC  arrived to dump  30,000 kg
+
+      left-unweighed
+
+      """
+    expect cross(scale, 12_000, "depart A").stdout.ends_with("not weighed on arrival.\n")
+  })
+}
+
+test "whatever fails as a held visit is settled, it's either listed or on file" {
+  in_yard(() => {
+    _ = cross(start_recorder(), 12_000, "depart A")
+    answer = simulate(() => run_command("-f yard settle 1 paid"))
+    power_loss()
+    _ = start_recorder()
+
+    is_on_file = read_file("yard/settled/visit-000001.txt")?.ends_with("paid\n") == true
+    expect is_on_file != run_command("-f yard list").stdout.contains("Visit 1")
+    expect is_on_file or answer.exit_code != 0
+  })
+}

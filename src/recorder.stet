@@ -61,7 +61,20 @@ fn Recorder.take_turn(edit self) {
 fn Recorder.handle(edit self, caller: CallerId, request: Request, now: MonotonicTime) {
   match request {
     :weigh(truck, stage) => @waiting.push(Waiting { caller, truck, stage, asked_at: now })
+    :settle(visit, note) => {
+      answer = @settle(visit, note)
+      @callers.answer(caller, answer)
+    }
   }
+}
+
+fn Recorder.settle(edit self, visit: Int, note: Str) -> Answer {
+  if not @yard.settle(visit, note, Clock.now()) {
+    return :refused("visit {visit} isn't on the yard list")
+  }
+
+  @store.commit(edit @yard)
+  :done("Visit {visit} is settled.")
 }
 
 fn Recorder.answer_waiting(edit self, sight: Sight, now: MonotonicTime) {

@@ -6,7 +6,7 @@ import io
 import json
 import zone { Zone }
 import ./wording
-import ./yard { Ticket, Yard }
+import ./yard { Settlement, Ticket, Yard }
 
 fn yard_file(folder: Path) -> Path { "{folder}/yard.json" }
 fn ticket_file(folder: Path, number: Int) -> Path { "{folder}/tickets/{number.zero_pad(6)}.txt" }
@@ -43,7 +43,7 @@ pub fn Store.recover(self, max_stay: Duration) -> Yard {
   recovered
 }
 
-// Makes the yard durable, and then its pending tickets.
+// Makes the yard durable, and then its pending tickets and settlements.
 pub fn Store.commit(self, edit state: Yard) {
   claim if succeeds { io.save returned _ and state.pending_tickets.is_empty() }
   claim before Store.write_ticket(_, _) { Store.save returned _ }
@@ -55,6 +55,12 @@ pub fn Store.commit(self, edit state: Yard) {
     state.forget_ticket(ticket)
     @save(state)
   }
+
+  while state.pending_settlements.first() is some(settlement) {
+    @write_settlement(settlement)
+    state.forget_settlement(settlement)
+    @save(state)
+  }
 }
 
 fn Store.save(self, state: Yard) { io.save(yard_file(@folder), json.encode(state) + "\n") }
@@ -63,4 +69,11 @@ fn Store.write_ticket(self, ticket: Ticket) {
   io.make_folders("{@folder}/tickets")
   io.save(ticket_file(@folder, ticket.number), wording.ticket_text(ticket, @local))
   Log.line("wrote ticket {ticket.number}")
+}
+
+fn Store.write_settlement(self, settlement: Settlement) {
+  io.make_folders("{@folder}/settled")
+  file: Path = "{@folder}/settled/visit-{settlement.visit.number.zero_pad(6)}.txt"
+  io.save(file, wording.settlement_text(settlement, @local))
+  Log.line("visit {settlement.visit.number} is settled")
 }

@@ -2,7 +2,7 @@
 import unicode
 import zone { Zone }
 import ./visits { Problem, Stage, Visit }
-import ./yard { Receipt, Ticket, Yard }
+import ./yard { Receipt, Settlement, Ticket, Yard }
 
 fn kilograms(kg: Int) -> Text { "{kg.with_commas()} kg" }
 fn local_time(at: Moment, local: Zone) -> Text { local.format("%Y-%m-%d %H:%M %Z", at) }
@@ -61,6 +61,13 @@ pub fn ticket_text(ticket: Ticket, local: Zone) -> Text {
 
   "Ticket {ticket.number}\nTruck {ticket.visit.truck}, visit {ticket.visit.number}\n\n"
     + "{weighings_table(ticket.visit, local)}\n{unicode.format_table(loads, [:left, :right])}"
+}
+
+pub fn settlement_text(settlement: Settlement, local: Zone) -> Text {
+  visit = settlement.visit
+  "Settled by the attendant, {local_time(settlement.at, local)}\n"
+    + "Truck {visit.truck}, visit {visit.number}\n\n"
+    + "{weighings_table(visit, local)}\n{settlement.note}\n"
 }
 
 fn list_entry(visit: Visit, remark: Str, local: Zone) -> Text {

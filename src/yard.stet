@@ -20,6 +20,9 @@ pub Ticket is Json
 // A visit that ended without a ticket, and is waiting for the attendant.
 pub data Held { visit: Visit, problem: Problem }
 
+// A visit that the attendant has closed by hand.
+pub data Settlement { visit: Visit, note: Text, at: Moment }
+
 pub type Outcome = in_yard | ticketed(Ticket) | held(Problem)
 
 // What the driver is told about a weighing.
@@ -36,8 +39,9 @@ pub type Yard {
   pub readonly inside: Map<Plate, Visit> = Map(),
   pub readonly held: List<Held> = [],
   pub readonly on_scale: Standing? = none,
-  // Tickets that have their numbers, but may not have been written out yet.
+  // These are final, but their files may not have been written yet.
   pub readonly pending_tickets: List<Ticket> = [],
+  pub readonly pending_settlements: List<Settlement> = [],
   pub readonly next_visit: Int = 1,
   pub readonly next_ticket: Int = 1,
 }
@@ -190,4 +194,33 @@ pub fn Yard.for_attendant(self, now: Moment) -> List<Held> {
   (@held + overdue.map(visit => Held { visit, problem: :no_departure })).sorted_by(
     held => held.visit.number
   )
+}
+
+// Closes a visit that's open or held. Returns false if there's no such visit.
+pub fn Yard.settle(edit self, number: Int, note: Str, now: Moment) -> Bool {
+  claim @pending_tickets == old @pending_tickets and @next_ticket == old @next_ticket
+  claim @on_scale == old @on_scale
+  claim if result {
+    @pending_settlements.last()?.visit.number == number
+  } else {
+    identical(self, old self)
+  }
+
+  visit = @remove_visit(number) else return false
+  @pending_settlements.push(Settlement { visit, note, at: now })
+  true
+}
+
+fn Yard.remove_visit(edit self, number: Int) -> Visit? {
+  if @held.find_where(held => held.visit.number == number) is some(at) {
+    return @held.remove(at).visit
+  }
+
+  open = @inside.values()
+  @inside.swap_remove((try open.first_where(visit => visit.number == number)).truck)
+}
+
+// Call this once the settlement has been written out.
+pub fn Yard.forget_settlement(edit self, written: Settlement) {
+  @pending_settlements.retain(settlement => settlement != written)
 }
