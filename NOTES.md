@@ -2,7 +2,7 @@
 
 ## Open questions
 - **How is a truck identified?** SPEC.md doesn't say. Here the attendant, or a keypad's script, gives its plate and says whether it's arriving, weighing again or departing. On arrival it also says what it came for, since otherwise a skipped middle weighing can't be noticed.
-- **What if a truck leaves and comes back during one power cut?** Both its departure and its next arrival are then missed, and nothing on the scale shows it. The recorder only catches that if the visit outlasts `--max-stay` (4 hours is a guess), or its weights go the wrong way. Otherwise the attendant has to settle the old visit first.
+- **What if a truck leaves and comes back during one power cut?** Both its departure and its next arrival are then missed, and nothing on the scale shows it. So a visit that was open through an outage longer than `--round-trip` keeps its weighings, but is ticketed only when the attendant approves it. The default of 30 minutes is a guess, and a truck that's quicker than the setting would be paired wrongly. The 4 hours of `--max-stay` are a guess too.
 - **Which indicator does the yard have?** This assumes one that sends a line for each reading, in kilograms, on a serial port.
 - **May the attendant type in a weight?** This assumes not, since every load has to come from two steady weighings. The attendant settles a visit with a note, and writes any ticket by hand.
 
@@ -23,3 +23,4 @@
 - A request waits up to 20 seconds for a steady weight. It's refused at once if a reading shows no truck, or after two seconds if the scale is silent. Stopping the command withdraws it.
 - A plate is 1 to 32 ASCII letters, digits or hyphens. Case doesn't matter, but hyphens do.
 - If a save fails, the recorder exits with 1. It won't start if yard.json is damaged, or if the next ticket's file already exists.
+- An outage is any time with no good readings. It's measured by the machine's clock, which has to keep time through a power cut, and may be overestimated by up to a minute.

@@ -11,6 +11,7 @@ import ./scale { Tolerance, Wobble }
 import ./store { Store }
 import ./visits { Job, Plate, Stage }
 import ./wording
+import ./yard
 
 // Weighs trucks in and out of a yard, and keeps their visits through power cuts.
 data Options {
@@ -25,6 +26,7 @@ type Command =
   | depart(truck: TypedPlate)            // weigh a truck out, and issue its ticket
   | list                                 // show the trucks inside, and the visits for the attendant
   | settle(visit: Int, note: Note)       // close a visit by hand, with no ticket
+  | approve(visit: Int)                  // ticket a visit whose truck stayed through an outage
 
 data Run {
   scale: cli.File,              // the indicator's serial port, or a named pipe
@@ -32,11 +34,13 @@ data Run {
   wobble: Wobble = 40,          // how far apart a steady weight's readings may be
   steady_for: SettleTime = 2s,  // how long they have to stay that close
   max_stay: Stay = 4h,          // a longer visit goes to the attendant
+  round_trip: RoundTrip = 30m,  // the quickest that a truck can leave and come back
 }
 
 type SettleTime = Duration where 1s <= it <= control.patience / 2, "must be from 1s to 10s"
 type Stay = Duration where it >= 1s, "must be at least 1s"
 
+type RoundTrip = Duration where it >= yard.heartbeat * 2, "must be at least 2m"
 type Note = Text where not it.is_blank(), "can't be blank"
 
 type TypedPlate = Text
@@ -51,8 +55,11 @@ fn record(folder: Path, options: Run) -> u8 {
       Store.open(folder, zone.local(system.time_zone())),
       control.Callers.listen(folder),
       Indicator(options.scale.path(), options.baud),
-      Tolerance { wobble: options.wobble, settle_time: options.steady_for },
-      options.max_stay,
+      recorder.Settings {
+        tolerance: Tolerance { wobble: options.wobble, settle_time: options.steady_for },
+        max_stay: options.max_stay,
+        round_trip: options.round_trip,
+      },
     )
   })
 
@@ -90,6 +97,7 @@ fn obey(folder: Path, command: Command) -> u8 {
     :depart(truck) => weigh(folder, truck, :departure)
     :list => list(folder)
     :settle(visit, note) => ask(folder, :settle(visit, note))
+    :approve(visit) => ask(folder, :approve(visit))
   }
 }
 

@@ -9,8 +9,8 @@ with scenarios
 
 fn in_yard(scene: fn()) { scenarios.run(main, autostart: false, scene) }
 
-fn start_recorder() -> HostProcess {
-  process = start_command("-f yard run --scale /dev/tty", has_terminal: true)
+fn start_recorder(options: Str = "") -> HostProcess {
+  process = start_command("-f yard run --scale /dev/tty {options}", has_terminal: true)
   wait(1s)
   process
 }
@@ -233,5 +233,40 @@ test "whatever fails as a held visit is settled, it's either listed or on file" 
     is_on_file = read_file("yard/settled/visit-000001.txt")?.ends_with("paid\n") == true
     expect is_on_file != run_command("-f yard list").stdout.contains("Visit 1")
     expect is_on_file or answer.exit_code != 0
+  })
+}
+
+test "after an outage that's long enough for a round trip, the ticket waits for the attendant" {
+  in_yard(() => {
+    var scale = start_recorder()
+    _ = cross(scale, 30_000, "arrive A dump")
+    _ = cross(scale, 25_000, "arrive B both")
+
+    // Either the whole yard loses power, or just the indicator does.
+    is_power_cut = each(true, false)
+    if is_power_cut { power_loss() }
+    move_clock(31m)
+    if is_power_cut { scale = start_recorder() }
+
+    expect cross(scale, 12_000, "depart A").stdout.ends_with("come back during an outage.\n")
+    expect read_file("yard/tickets/000001.txt") is none
+    expect run_command("-f yard approve 1") == printed("Ticket 1: 18,000 kg of rubble.")
+    expect run_command("-f yard approve 1") == refusal("visit 1 isn't waiting for approval")
+
+    // Approval doesn't make up for a missing weighing.
+    _ = cross(scale, 20_000, "depart B")
+    expect run_command("-f yard approve 2") == refusal("visit 2 isn't waiting for approval")
+    expect ticket_names() == ["000001.txt"]
+  })
+}
+
+test "the quiet time before a power cut isn't counted as part of it" {
+  in_yard(() => {
+    scale = start_recorder("--round-trip 3m")
+    _ = cross(scale, 30_000, "arrive A dump")
+    hold(scale, 0, 150)
+    power_loss()
+    wait(100s)
+    expect cross(start_recorder("--round-trip 3m"), 12_000, "depart A").stdout.contains("Ticket 1")
   })
 }

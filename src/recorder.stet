@@ -12,6 +12,8 @@ import ./yard { Yard }
 // The longest that the loop waits before it looks at the time.
 const tick = 250ms
 
+pub data Settings { tolerance: Tolerance, max_stay: Duration, round_trip: Duration }
+
 // A request that's waiting for a steady weight.
 data Waiting { caller: CallerId, truck: Plate, stage: Stage, asked_at: MonotonicTime }
 
@@ -21,6 +23,7 @@ unique type Recorder {
   indicator: Indicator,
   scale: Scale,
   callers: Callers,
+  round_trip: Duration,
   waiting: List<Waiting> = [],
 }
 
@@ -30,13 +33,20 @@ pub fn run(
   take store: Store,
   take callers: Callers,
   take indicator: Indicator,
-  tolerance: Tolerance,
-  max_stay: Duration,
+  settings: Settings,
 ) {
-  yard = store.recover(max_stay)
+  yard = store.recover(settings.max_stay)
   Log.line("trucks still in the yard: {yard.inside.size}")
 
-  var recorder = Recorder { store, yard, indicator, scale: Scale(tolerance), callers }
+  var recorder = Recorder {
+    store,
+    yard,
+    indicator,
+    scale: Scale(settings.tolerance),
+    callers,
+    round_trip: settings.round_trip,
+  }
+
   while not tasks.is_canceled() { recorder.take_turn() }
 }
 
@@ -50,7 +60,7 @@ fn Recorder.take_turn(edit self) {
   requests = @callers.take_requests()
   for reading in @indicator.decode(received) {
     sight = @scale.observe(reading, now)
-    @watch(sight)
+    if not @scale.is_silent(now) { @watch(sight) }
     @answer_waiting(sight, now)
   }
 
@@ -59,13 +69,13 @@ fn Recorder.take_turn(edit self) {
 }
 
 fn Recorder.handle(edit self, caller: CallerId, request: Request, now: MonotonicTime) {
-  match request {
-    :weigh(truck, stage) => @waiting.push(Waiting { caller, truck, stage, asked_at: now })
-    :settle(visit, note) => {
-      answer = @settle(visit, note)
-      @callers.answer(caller, answer)
-    }
+  answer = match request {
+    :weigh(truck, stage) => return @waiting.push(Waiting { caller, truck, stage, asked_at: now })
+    :settle(visit, note) => @settle(visit, note)
+    :approve(visit) => @approve(visit)
   }
+
+  @callers.answer(caller, answer)
 }
 
 fn Recorder.settle(edit self, visit: Int, note: Str) -> Answer {
@@ -75,6 +85,12 @@ fn Recorder.settle(edit self, visit: Int, note: Str) -> Answer {
 
   @store.commit(edit @yard)
   :done("Visit {visit} is settled.")
+}
+
+fn Recorder.approve(edit self, visit: Int) -> Answer {
+  ticket = @yard.approve(visit) else return :refused("visit {visit} isn't waiting for approval")
+  @store.commit(edit @yard)
+  :done(wording.ticket_summary(ticket))
 }
 
 fn Recorder.answer_waiting(edit self, sight: Sight, now: MonotonicTime) {
@@ -126,6 +142,8 @@ fn Recorder.weigh(edit self, truck: Plate, stage: Stage, steady: Steady) -> Answ
 }
 
 fn Recorder.watch(edit self, sight: Sight) {
+  if @yard.note_watched(Clock.now(), @round_trip) { @store.commit(edit @yard) }
+
   before = @yard.on_scale else return
   truck = system.unquoted_line(before.receipt.truck)
   @yard.watch(sight)

@@ -12,13 +12,23 @@ pub type Job = dump | collect | both
 pub type Stage = arrival(Job) | between | departure
 
 pub data Weighing { stage: Stage, kg: Weight, at: Moment }
-pub data Visit { number: Int, truck: Plate, weighings: List<Weighing> } where weighings.size > 0
+
+// `spans_outage` means that the scale went unwatched for long enough that the truck could have left
+// and come back.
+pub data Visit { number: Int, truck: Plate, weighings: List<Weighing>, spans_outage: Bool = false }
+  where weighings.size > 0
 
 pub type Cargo = rubble | stone
 pub data Load { cargo: Cargo, kg: Int }
 
 // Why a visit needs the attendant.
-pub type Problem = no_arrival | no_middle_weighing | no_departure | extra_weighing | no_load(Cargo)
+pub type Problem =
+  | no_arrival
+  | no_middle_weighing
+  | no_departure
+  | extra_weighing
+  | no_load(Cargo)
+  | long_outage
 
 pub spec fn is_complete(weighings: [Weighing]) -> Bool {
   match weighings {

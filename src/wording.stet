@@ -22,15 +22,18 @@ table problem_words(problem: Problem) -> Str {
   :extra_weighing     => "weighed more often than its job needs"
   :no_load(:rubble)   => "no lighter after dumping"
   :no_load(:stone)    => "no heavier after loading"
+  :long_outage        => "may have left and come back during an outage"
+}
+
+pub fn ticket_summary(ticket: Ticket) -> Text {
+  loads = ticket.loads.map(load => "{kilograms(load.kg)} of {load.cargo.name}")
+  "Ticket {ticket.number}: {loads.join(" and ")}."
 }
 
 pub fn receipt_text(receipt: Receipt) -> Text {
   ending = match receipt.outcome {
     :in_yard => ""
-    :ticketed(ticket) => {
-      loads = ticket.loads.map(load => "{kilograms(load.kg)} of {load.cargo.name}")
-      " Ticket {ticket.number}: {loads.join(" and ")}."
-    }
+    :ticketed(ticket) => " {ticket_summary(ticket)}"
     :held(problem) => " No ticket, see the attendant: {problem_words(problem)}."
   }
 

@@ -7,6 +7,9 @@ import ./visits { Load, Plate, Problem, Stage, Visit, Weighing }
 // A standing truck's weight can change by this many kilograms, as people climb in and out.
 const same_truck_margin = 400
 
+// How often the yard notes that the scale is being watched.
+pub const heartbeat = 1m
+
 pub type Ticket {
   pub readonly number: Int,
   pub readonly visit: Visit,
@@ -39,6 +42,7 @@ pub type Yard {
   pub readonly inside: Map<Plate, Visit> = Map(),
   pub readonly held: List<Held> = [],
   pub readonly on_scale: Standing? = none,
+  last_watched: Moment = Moment.epoch(),
   // These are final, but their files may not have been written yet.
   pub readonly pending_tickets: List<Ticket> = [],
   pub readonly pending_settlements: List<Settlement> = [],
@@ -76,6 +80,26 @@ pub fn Yard.watch(edit self, sight: Sight) {
   }
 }
 
+// Call this at each good reading. If a truck could have left and come back since the last one, the
+// open visits are in doubt. Returns whether the yard should be saved.
+pub fn Yard.note_watched(edit self, now: Moment, round_trip: Duration) -> Bool {
+  claim if now - old @last_watched > max(round_trip, heartbeat) {
+    every _, visit in @inside { visit.spans_outage }
+  }
+
+  claim @on_scale == old @on_scale
+
+  unwatched = now - @last_watched
+  if unwatched < heartbeat { return false }
+
+  if unwatched > round_trip {
+    for _, edit visit in @inside { visit.spans_outage = true }
+  }
+
+  @last_watched = now
+  not @inside.is_empty()
+}
+
 // Records the weighing, unless the truck that was weighed last could still be on the scale.
 pub fn Yard.weigh(edit self, truck: Plate, stage: Stage, steady: Steady, now: Moment) -> Weighed {
   claim if result is :recorded(receipt) {
@@ -105,6 +129,7 @@ pub fn Yard.weigh(edit self, truck: Plate, stage: Stage, steady: Steady, now: Mo
 
   receipt = @record(truck, stage, steady, now)
   @on_scale = Standing { receipt }
+  @last_watched = now
   :recorded(receipt)
 }
 
@@ -116,6 +141,7 @@ fn Yard.record(edit self, truck: Plate, stage: Stage, steady: Steady, now: Momen
   claim if result.outcome is :ticketed(ticket) {
     (old @inside).get(truck) is some(open)
       and not open.is_overdue(now, @max_stay)
+      and not open.spans_outage
       and ticket.visit.number == open.number
       and ticket.visit.truck == truck
       and ticket.visit.weighings == open.weighings + [result.weighing]
@@ -164,15 +190,36 @@ fn Yard.take_visit(edit self, truck: Plate, weighing: Weighing) -> Visit {
 }
 
 fn Yard.end(edit self, take visit: Visit) -> Outcome {
-  loads = visit.loads() catch problem {
-    @held.push(Held { visit, problem })
-    return :held(problem)
-  }
+  loads = visit.loads() catch problem { return @hold(visit, problem) }
+  if visit.spans_outage { return @hold(visit, :long_outage) }
 
   ticket = Ticket { number: @next_ticket, visit, loads }
   @next_ticket += 1
   @pending_tickets.push(ticket)
   :ticketed(ticket)
+}
+
+fn Yard.hold(edit self, take visit: Visit, problem: Problem) -> Outcome {
+  @held.push(Held { visit, problem })
+  :held(problem)
+}
+
+// The attendant vouches that a truck stayed through a long outage. Returns none unless that's all
+// that kept its visit from a ticket.
+pub fn Yard.approve(edit self, number: Int) -> Ticket? {
+  claim @on_scale == old @on_scale
+  claim if result is some(ticket) {
+    ticket.number == old @next_ticket
+      and @next_ticket == ticket.number + 1
+      and @held.size == old @held.size - 1
+      and any held in old @held {
+        held.visit.number == number and held.visit.weighings == ticket.visit.weighings
+      }
+  }
+
+  at = try @held.find_where(held => held.visit.number == number and held.problem is :long_outage)
+  approved = Visit { ..@held.remove(at).visit, spans_outage: false }
+  if @end(approved) is :ticketed(ticket) { ticket } else { none }
 }
 
 // Call this once the ticket has been written out.

@@ -116,7 +116,7 @@ fn Trip.payloads(self) -> List<Int> {
   }
 }
 
-// The trips are further apart than the longest stay. NOTES.md has the case where they aren't.
+// The trips are further apart than the longest stay, which is what tells two broken ones apart.
 test "the tickets show what was really carried on the trips that were fully weighed" (
   trips: List<Trip>,
 ) {
