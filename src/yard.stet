@@ -153,6 +153,34 @@ fn Yard.record(edit self, truck: Plate, stage: Stage, steady: Steady, now: Momen
     @pending_tickets == old @pending_tickets and @next_ticket == old @next_ticket
   }
 
+  // A visit with nothing wrong does get its ticket.
+  claim if (old @inside).get(truck) is some(open)
+      and not open.is_overdue(now, @max_stay)
+      and not open.spans_outage
+      and visits.is_complete(open.weighings + [result.weighing])
+      and visits.did_its_job(open.weighings + [result.weighing]) {
+    result.outcome is :ticketed(_)
+  }
+
+  // Any other departure goes to the attendant, whose list loses nothing.
+  claim if stage is :departure and result.outcome is not :ticketed(_) {
+    @held.last() is some(held)
+      and held.visit.truck == truck
+      and held.visit.weighings.last() == result.weighing
+  }
+
+  claim @held.size >= old @held.size and @held[..old @held.size] == old @held
+
+  // A middle weighing is added to the truck's own visit.
+  claim if stage is :between
+      and (old @inside).get(truck) is some(open)
+      and not open.is_overdue(now, @max_stay) {
+    @inside.get(truck) is some(visit)
+      and visit.number == open.number
+      and visit.spans_outage == open.spans_outage
+      and visit.weighings == open.weighings + [result.weighing]
+  }
+
   // An arrival always starts afresh, and a visit that it cuts short goes to the attendant.
   claim if stage is :arrival(_) {
     @inside.get(truck) is some(visit)
