@@ -83,7 +83,7 @@ fn weigh(folder: Path, truck: TypedPlate, stage: Stage) -> u8 {
 // This reads the folder, so it works while the recorder is down.
 fn list(folder: Path) -> u8 {
   state = store.load(folder) else return report("there's no yard in {folder.display()}")
-  io.write_stdout(wording.yard_list(state, Clock.now(), zone.local(system.time_zone())))
+  Console.print(wording.yard_list(state, Clock.now(), zone.local(system.time_zone())).trim_end())
   0
 }
 
