@@ -61,6 +61,13 @@ test "a damaged yard is left as it is" {
   expect io.read_text("yard/yard.json") == "\{"
 }
 
+test "a saved ticket whose loads don't match its weighings is refused" {
+  saved = json.encode(almost_ticketed(open()))
+  wrong = each(`"kg":9400`, `"kg":9500},{"cargo":"stone","kg":1`)
+  io.save("yard/yard.json", saved.replace(`"kg":9500`, wrong))
+  expect load("yard") fails e and "{e}".contains("damaged")
+}
+
 test "ticket numbers don't start again if the yard is lost" {
   Fs.files["yard/tickets/000001.txt"] = []
   expect open().recover(4h) fails e and "{e}".contains("older than ticket 1")

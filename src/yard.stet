@@ -247,7 +247,8 @@ pub fn Yard.approve(edit self, number: Int) -> Ticket? {
 
   at = try @held.find_where(held => held.visit.number == number and held.problem is :long_outage)
   approved = Visit { ..@held.remove(at).visit, spans_outage: false }
-  if @end(approved) is :ticketed(ticket) { ticket } else { none }
+  :ticketed(ticket) = @end(approved) else panic("only a complete visit is held for an outage")
+  ticket
 }
 
 // Call this once the ticket has been written out.
@@ -266,9 +267,8 @@ pub fn Yard.still_inside(self, now: Moment) -> List<Visit> {
 // while after a power cut doesn't end them all.
 pub fn Yard.for_attendant(self, now: Moment) -> List<Held> {
   overdue = @inside.values().filter(visit => visit.is_overdue(now, @max_stay))
-  (@held + overdue.map(visit => Held { visit, problem: :no_departure })).sorted_by(
-    held => held.visit.number
-  )
+  all = @held + overdue.map(visit => Held { visit, problem: :no_departure })
+  all.sorted_by(held => held.visit.number)
 }
 
 // Closes a visit that's open or held. Returns false if there's no such visit.
