@@ -22,8 +22,9 @@ The indicator has to send gross kilograms continuously, as lines like `ST,GS,+00
 
 ```sh
 mkfifo scale
-yard -f demo run --scale scale &
+yard -f demo run --scale scale 2> recorder.log &
 recorder=$!
+sleep 1
 load() { for i in $(seq 30); do echo $(($1 + i % 3 * 20 - 20)); sleep 0.1; done > scale; }
 
 load 30000 & yard -f demo arrive AB12 both; wait $!; load 0
