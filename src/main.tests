@@ -270,3 +270,125 @@ test "the quiet time before a power cut isn't counted as part of it" {
     expect cross(start_recorder("--round-trip 3m"), 12_000, "depart A").stdout.contains("Ticket 1")
   })
 }
+
+// The indicator sends the same line once a second.
+fn send_until(recorder: HostProcess, line: Str, end: Moment) {
+  while Clock.now() < end {
+    recorder.type_text("{line}\r\n")
+    if tasks.sleep(1s) is not :woke { return }
+  }
+}
+
+type Outage = power_cut | killed | silence | noise
+
+// A yard whose times are given from when its recorder first started.
+type Shift { recorder: HostProcess, options: Text, began: Moment }
+
+fn Shift.new(options: Str = "") -> Shift {
+  Shift { recorder: start_recorder(options), options, began: Clock.now() }
+}
+
+fn Shift.elapsed(self) -> Duration { Clock.now() - @began }
+
+// The scale is working and empty until then.
+fn Shift.idle_until(self, end: Duration) { send_until(@recorder, "0", @began + end) }
+
+// Returns what the driver is told.
+fn Shift.cross_at(self, at: Duration, kg: Int, command: Str) -> Text {
+  @idle_until(at)
+  cross(@recorder, kg, command).stdout
+}
+
+fn Shift.interrupt(edit self, outage: Outage, start: Duration, end: Duration) {
+  @idle_until(start)
+  match outage {
+    :power_cut => power_loss()
+    :killed => @recorder.signal(:kill)
+    :silence => {}
+    :noise => send_until(@recorder, "OL,GS,-------kg", @began + end)
+  }
+
+  _ = tasks.sleep(end - @elapsed())
+  if outage is :power_cut | :killed { @recorder = start_recorder(@options) }
+}
+
+fn is_held(answer: Str) -> Bool {
+  answer.ends_with("No ticket, see the attendant: may have left and come back during an outage.\n")
+}
+
+test "a truck that could have left in one short outage and come back in the next is held" {
+  in_yard(() => {
+    var shift = Shift("--round-trip 2m")
+    _ = shift.cross_at(0s, 30_000, "arrive AB12 dump")
+    shift.interrupt(:killed, 5s, 35s)
+    shift.interrupt(:killed, 135s, 165s)
+    expect is_held(shift.cross_at(165s, 12_000, "depart AB12"))
+    expect read_file("yard/tickets/000001.txt") is none
+    expect run_command("-f yard approve 1") == printed("Ticket 1: 18,000 kg of rubble.")
+  })
+}
+
+test "a truck that arrives between two outages isn't held, and doesn't clear one that is" {
+  in_yard(() => {
+    outage = each(Outage.power_cut, Outage.silence)
+    var shift = Shift()
+    _ = shift.cross_at(0m, 30_000, "arrive A dump")
+    shift.interrupt(outage, 10m, 15m)
+    _ = shift.cross_at(45m, 25_000, "arrive B dump")
+    shift.interrupt(outage, 55m, 60m)
+    expect is_held(shift.cross_at(65m, 12_000, "depart A"))
+    expect read_file("yard/tickets/000001.txt") is none
+    expect shift.cross_at(66m, 10_000, "depart B").ends_with("Ticket 1: 15,000 kg of rubble.\n")
+  })
+}
+
+test "outages that span 28 minutes hold no visit, until a cut of ten seconds follows them" {
+  in_yard(() => {
+    has_third_cut = each(false, true)
+    var shift = Shift()
+    _ = shift.cross_at(0m, 30_000, "arrive A dump")
+    shift.interrupt(:power_cut, 10m, 15m)
+    shift.interrupt(:power_cut, 33m, 38m)
+    if has_third_cut { shift.interrupt(:power_cut, 42m, 42m + 10s) }
+
+    answer = shift.cross_at(90m, 12_000, "depart A")
+    if has_third_cut {
+      expect is_held(answer) and read_file("yard/tickets/000001.txt") is none
+    } else {
+      expect answer.ends_with("Ticket 1: 18,000 kg of rubble.\n")
+    }
+  })
+}
+
+test "a middle weighing between two outages clears the truck, but one after them doesn't" {
+  in_yard(() => {
+    is_between_cuts = each(true, false)
+    var shift = Shift()
+    _ = shift.cross_at(0m, 30_000, "arrive A both")
+    shift.interrupt(:power_cut, 5m, 15m)
+    if is_between_cuts { _ = shift.cross_at(25m, 12_000, "reweigh A") }
+    shift.interrupt(:power_cut, 40m, 50m)
+    if not is_between_cuts { _ = shift.cross_at(52m, 12_000, "reweigh A") }
+
+    answer = shift.cross_at(55m, 28_000, "depart A")
+    if is_between_cuts {
+      expect answer.ends_with("Ticket 1: 18,000 kg of rubble and 16,000 kg of stone.\n")
+    } else {
+      expect is_held(answer) and read_file("yard/tickets/000001.txt") is none
+    }
+  })
+}
+
+test "an outage isn't taken to start late because it begins with unreadable lines" {
+  in_yard(() => {
+    var shift = Shift("--round-trip 2m")
+    _ = shift.cross_at(0s, 30_000, "arrive A dump")
+
+    // In one of these, the heartbeat is due as the noise begins.
+    shift.idle_until(1s * each(58..68))
+
+    // The last good reading was a second ago, so this is just over the round trip.
+    shift.interrupt(:noise, shift.elapsed(), shift.elapsed() + 2m)
+    expect is_held(cross(shift.recorder, 12_000, "depart A").stdout)
+  })
+}
