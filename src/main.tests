@@ -392,3 +392,74 @@ test "an outage isn't taken to start late because it begins with unreadable line
     expect is_held(cross(shift.recorder, 12_000, "depart A").stdout)
   })
 }
+
+// A few of these add up to a round trip of three minutes.
+table Length | time: Duration {
+  instant    | 0s
+  brief      | 20s
+  minute     | 55s
+  long       | 100s
+  round_trip | 185s
+}
+
+type Truck = a | b
+
+// The scale works for a while, is out for a while, and then may weigh a truck.
+type Step { working: Length, outage: Outage, out: Length, weighed: Truck? }
+type Steps = List<Step> where 2 <= it.size <= 8
+
+type Gap { start: Duration, end: Duration }
+
+// What really happened since a truck arrived. `longest_absence` is the longest that it could have
+// been away, by leaving in one gap and coming back in that or a later one.
+type Trip { weighings: Int = 0, gaps: List<Gap> = [], longest_absence: Duration = 0s }
+
+fn Trip.add_gap(edit self, back: Gap) {
+  @gaps.push(back)
+  for left in @gaps {
+    @longest_absence = max(@longest_absence, back.end - left.start)
+  }
+}
+
+// Makes the trip's next weighing, and checks the answer if it's the departure.
+fn Trip.weigh(edit self, shift: Shift, truck: Truck, round_trip: Duration) {
+  @gaps = []
+  @weighings += 1
+  if @weighings == 1 {
+    self = Trip { weighings: 1 }
+    expect cross(shift.recorder, 30_000, "arrive {truck} both").exit_code == 0
+  } else if @weighings == 2 {
+    expect cross(shift.recorder, 12_000, "reweigh {truck}").exit_code == 0
+  } else {
+    answer = cross(shift.recorder, 28_000, "depart {truck}").stdout
+    expect is_held(answer) or answer.ends_with("18,000 kg of rubble and 16,000 kg of stone.\n")
+    if @longest_absence > round_trip { expect is_held(answer) }
+
+    // A gap may be taken to start a minute before its last reading, which was a second before it.
+    if @longest_absence + 1m + 1s <= round_trip { expect not is_held(answer) }
+    self = Trip {}
+  }
+}
+
+test "whatever the outages, a truck is held if it had time for a round trip, and else is ticketed" (
+  steps: Steps,
+) {
+  in_yard(() => {
+    var shift = Shift("--round-trip 3m"), trips = [Trip {}, Trip {}]
+    trips[0].weigh(shift, :a, 3m)
+    for step in steps {
+      shift.idle_until(shift.elapsed() + 1s + step.working.time)
+      start = shift.elapsed()
+      shortest = if step.outage is :silence | :noise { 2s } else { 0s }
+      shift.interrupt(step.outage, start, start + shortest + step.out.time)
+      for edit trip in trips { trip.add_gap(Gap { start, end: shift.elapsed() }) }
+
+      if step.weighed is some(truck) { trips[Int(truck)].weigh(shift, truck, 3m) }
+    }
+
+    for truck in Truck.all {
+      edit trip = trips[Int(truck)]
+      while trip.weighings > 0 { trip.weigh(shift, truck, 3m) }
+    }
+  })
+}
