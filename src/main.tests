@@ -2,7 +2,7 @@
 import tasks
 import server/scenarios {
   CommandResult, HostProcess, main_host, move_clock, power_loss, read_file, run_command,
-  start_command, wait,
+  start_command, wait, write_file,
 }
 
 with scenarios
@@ -461,5 +461,41 @@ test "whatever the outages, a truck is held if it had time for a round trip, and
       edit trip = trips[Int(truck)]
       while trip.weighings > 0 { trip.weigh(shift, truck, 3m) }
     }
+  })
+}
+
+test "a yard that was saved with no record of its outages opens, and assumes the worst of them" {
+  in_yard(() => {
+    stay = each(25m, 35m)
+    arrival = `{"stage":{"arrival":"dump"},"kg":30000,"at":"` + "{Clock.now() - stay}" + `"}`
+    write_file(
+      "yard/yard.json",
+      `{"max_stay":14400,"inside":{"A":{"number":2,"truck":"A","weighings":[`
+        + arrival
+        + `],"spans_outage":false}},"held":[],"last_watched":"`
+        + "{Clock.now()}"
+        + `","pending_tickets":[],"pending_settlements":[],"next_visit":3,"next_ticket":2}`,
+    )
+
+    scale = start_recorder()
+    answer = cross(scale, 12_000, "depart A").stdout
+    expect answer.starts_with("Visit 2: A departed") and is_held(answer) == (stay > 30m)
+
+    ticket = if is_held(answer) { run_command("-f yard approve 2").stdout } else { answer }
+    expect ticket.ends_with("Ticket 2: 18,000 kg of rubble.\n")
+    expect cross(scale, 25_000, "arrive B dump").stdout.starts_with("Visit 3: B ")
+  })
+}
+
+test "whatever fails as an outage ends, it still counts after the next power cut" {
+  in_yard(() => {
+    var shift = Shift("--round-trip 2m")
+    _ = shift.cross_at(0s, 30_000, "arrive A dump")
+    shift.interrupt(:power_cut, 5s, 15s)
+    simulate(() => hold(shift.recorder, 0, 1))
+
+    shift.interrupt(:power_cut, 20s, 25s)
+    shift.interrupt(:power_cut, 125s, 130s)
+    expect is_held(shift.cross_at(130s, 12_000, "depart A"))
   })
 }

@@ -59,8 +59,11 @@ fn Recorder.take_turn(edit self) {
   now = Clock.monotonic()
   requests = @callers.take_requests()
   for reading in @indicator.decode(received) {
+    // A new Scale is silent until its first good reading, so a restart is an outage too.
+    if reading is some(read) and scale.is_good(read) { @note_watched(@scale.is_silent(now)) }
+
     sight = @scale.observe(reading, now)
-    if not @scale.is_silent(now) { @watch(sight) }
+    @watch(sight)
     @answer_waiting(sight, now)
   }
 
@@ -141,9 +144,11 @@ fn Recorder.weigh(edit self, truck: Plate, stage: Stage, steady: Steady) -> Answ
   }
 }
 
-fn Recorder.watch(edit self, sight: Sight) {
-  if @yard.note_watched(Clock.now(), @round_trip) { @store.commit(edit @yard) }
+fn Recorder.note_watched(edit self, ends_outage: Bool) {
+  if @yard.note_watched(Clock.now(), ends_outage, @round_trip) { @store.commit(edit @yard) }
+}
 
+fn Recorder.watch(edit self, sight: Sight) {
   before = @yard.on_scale else return
   truck = system.unquoted_line(before.receipt.truck)
   @yard.watch(sight)

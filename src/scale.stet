@@ -86,6 +86,9 @@ pub fn Scale.is_silent(self, now: MonotonicTime) -> Bool {
   now - (@last_heard else return true) > max_silence
 }
 
+// A weight far below zero means that the indicator has lost its zero.
+pub fn is_good(reading: Reading) -> Bool { reading.kg > -lightest_truck }
+
 // Takes the next reading, which is none for a line that couldn't be read.
 pub fn Scale.observe(edit self, reading: Reading?, now: MonotonicTime) -> Sight {
   // The run is always the latest readings, with none left out and none marked as moving.
@@ -112,8 +115,7 @@ pub fn Scale.observe(edit self, reading: Reading?, now: MonotonicTime) -> Sight 
   claim if result is :empty { reading is some(read) and -400 < read.kg < 400 }
   claim @tolerance == old @tolerance
 
-  // A weight far below zero means that the indicator has lost its zero.
-  if reading is some(valid) and valid.kg > -lightest_truck { return @observe_valid(valid, now) }
+  if reading is some(valid) and is_good(valid) { return @observe_valid(valid, now) }
 
   @start_over()
   :unsettled

@@ -13,10 +13,19 @@ pub type Stage = arrival(Job) | between | departure
 
 pub data Weighing { stage: Stage, kg: Weight, at: Moment }
 
-// `spans_outage` means that the scale went unwatched for long enough that the truck could have left
-// and come back.
-pub data Visit { number: Int, truck: Plate, weighings: List<Weighing>, spans_outage: Bool = false }
-  where weighings.size > 0
+// When the first outage after a visit's last weighing began. It's :unknown for a visit that was
+// saved by a release that didn't keep this.
+pub type FirstOutage = not_yet | began(Moment) | unknown
+
+// `spans_outage` means that the truck had time to leave during one outage, and come back during the
+// same or a later one.
+pub data Visit {
+  number: Int,
+  truck: Plate,
+  weighings: List<Weighing>,
+  spans_outage: Bool = false,
+  first_outage: FirstOutage = :unknown,
+} where weighings.size > 0
 
 pub type Cargo = rubble | stone
 pub data Load { cargo: Cargo, kg: Int }
@@ -98,6 +107,44 @@ fn load_between(before: Weighing, after: Weighing, cargo: Cargo) -> Load {
 
   if kg <= 0 { fail Problem.no_load(cargo) }
   Load { cargo, kg }
+}
+
+// Whether the truck could have left unseen by that time, and not have been weighed since.
+pub spec fn Visit.could_have_left_by(self, at: Moment) -> Bool {
+  match @first_outage {
+    :not_yet => false
+    :began(start) => start <= at
+    :unknown => @weighings[@weighings.size - 1].at <= at
+  }
+}
+
+// Returns the visit as it stands after an outage from `start` to `end`.
+pub fn Visit.after_outage(take self, start: Moment, end: Moment, round_trip: Duration) -> Visit {
+  claim result.number == @number and result.truck == @truck and result.weighings == @weighings
+
+  // No chance to leave is forgotten, and none is made up.
+  claim every at: Moment {
+    result.could_have_left_by(at) == (start <= at or @could_have_left_by(at))
+  }
+
+  // However long ago the truck left, it can't come back from a round trip without being doubted.
+  claim every left: Moment {
+    if result.could_have_left_by(left) and end - left > round_trip { result.spans_outage }
+  }
+
+  // Nothing else puts the visit in doubt, and a doubt stays.
+  claim result.first_outage is :began(first)
+    and result.spans_outage == (@spans_outage or end - first > round_trip)
+
+  // The earlier outage may have the later time, if the clock has been set back.
+  first = match @first_outage {
+    :not_yet => start
+    :began(earlier) => min(earlier, start)
+    :unknown => min(@weighings[@weighings.size - 1].at, start)
+  }
+
+  spans_outage = @spans_outage or end - first > round_trip
+  Visit { ..self, spans_outage, first_outage: :began(first) }
 }
 
 // After `max_stay` the truck has probably left unweighed, so its next weighing may belong to

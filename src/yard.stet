@@ -7,7 +7,8 @@ import ./visits { Load, Plate, Problem, Stage, Visit, Weighing }
 // A standing truck's weight can change by this many kilograms, as people climb in and out.
 const same_truck_margin = 400
 
-// How often the yard notes that the scale is being watched.
+// How often the yard notes that the scale is being watched. An outage is taken to start at the last
+// such note, or at the last weighing if that's later.
 pub const heartbeat = 1m
 
 pub type Ticket {
@@ -80,21 +81,40 @@ pub fn Yard.watch(edit self, sight: Sight) {
   }
 }
 
-// Call this at each good reading. If a truck could have left and come back since the last one, the
-// open visits are in doubt. Returns whether the yard should be saved.
-pub fn Yard.note_watched(edit self, now: Moment, round_trip: Duration) -> Bool {
-  claim if now - old @last_watched > max(round_trip, heartbeat) {
+// Call this at each good reading, and at no other. `ends_outage` means that it's the first since a
+// restart or a silence. Returns whether the yard should be saved.
+pub fn Yard.note_watched(edit self, now: Moment, ends_outage: Bool, round_trip: Duration) -> Bool {
+  // Every outage counts against every open visit, and nothing else does.
+  claim if ends_outage or now - old @last_watched > heartbeat + scale.max_silence {
+    every truck: Plate {
+      @inside.get(truck)
+        == (old @inside).get(truck)?.after_outage(old @last_watched, now, round_trip)
+    }
+  } else {
+    identical(@inside, old @inside)
+  }
+
+  claim if now - old @last_watched > max(round_trip, heartbeat + scale.max_silence) {
     every _, visit in @inside { visit.spans_outage }
   }
 
+  // The next outage will be taken to start less than a minute before this reading.
+  claim now - @last_watched < 1m and (@last_watched == now or @last_watched == old @last_watched)
+
+  claim if @inside != old @inside { result }
   claim @on_scale == old @on_scale
 
+  // A missed heartbeat shows an outage that only the clock can, as when the machine was suspended.
   unwatched = now - @last_watched
-  if unwatched < heartbeat { return false }
-
-  if unwatched > round_trip {
-    for _, edit visit in @inside { visit.spans_outage = true }
+  var has_changed = false
+  if ends_outage or unwatched > heartbeat + scale.max_silence {
+    before = @inside
+    for _, edit visit in @inside { visit = visit.after_outage(@last_watched, now, round_trip) }
+    has_changed = @inside != before
   }
+
+  // Saving after every outage could go on forever, since a slow save looks like a silence.
+  if unwatched < heartbeat { return has_changed }
 
   @last_watched = now
   not @inside.is_empty()
@@ -171,13 +191,15 @@ fn Yard.record(edit self, truck: Plate, stage: Stage, steady: Steady, now: Momen
 
   claim @held.size >= old @held.size and @held[..old @held.size] == old @held
 
-  // A middle weighing is added to the truck's own visit.
+  // A middle weighing is added to the truck's own visit. It keeps any doubt, but parts the outages
+  // before it from those after it.
   claim if stage is :between
       and (old @inside).get(truck) is some(open)
       and not open.is_overdue(now, @max_stay) {
     @inside.get(truck) is some(visit)
       and visit.number == open.number
       and visit.spans_outage == open.spans_outage
+      and visit.first_outage is :not_yet
       and visit.weighings == open.weighings + [result.weighing]
   }
 
@@ -185,6 +207,8 @@ fn Yard.record(edit self, truck: Plate, stage: Stage, steady: Steady, now: Momen
   claim if stage is :arrival(_) {
     @inside.get(truck) is some(visit)
       and visit.weighings == [result.weighing]
+      and not visit.spans_outage
+      and visit.first_outage is :not_yet
       and if (old @inside).get(truck) is some(open) { @held.last()?.visit == open }
   }
 
@@ -207,14 +231,14 @@ fn Yard.record(edit self, truck: Plate, stage: Stage, steady: Steady, now: Momen
 fn Yard.take_visit(edit self, truck: Plate, weighing: Weighing) -> Visit {
   if @inside.swap_remove(truck) is some(open) {
     if weighing.stage is not :arrival(_) and not open.is_overdue(weighing.at, @max_stay) {
-      return Visit { ..open, weighings: open.weighings + [weighing] }
+      return Visit { ..open, weighings: open.weighings + [weighing], first_outage: :not_yet }
     }
 
     @held.push(Held { visit: open, problem: :no_departure })
   }
 
   @next_visit += 1
-  Visit { number: @next_visit - 1, truck, weighings: [weighing] }
+  Visit { number: @next_visit - 1, truck, weighings: [weighing], first_outage: :not_yet }
 }
 
 fn Yard.end(edit self, take visit: Visit) -> Outcome {
@@ -232,10 +256,10 @@ fn Yard.hold(edit self, take visit: Visit, problem: Problem) -> Outcome {
   :held(problem)
 }
 
-// The attendant vouches that a truck stayed through a long outage. Returns none unless that's all
+// The attendant vouches that a truck stayed through the outages. Returns none unless that's all
 // that kept its visit from a ticket.
 pub fn Yard.approve(edit self, number: Int) -> Ticket? {
-  claim @on_scale == old @on_scale
+  claim @on_scale == old @on_scale and @inside == old @inside
   claim if result is some(ticket) {
     ticket.number == old @next_ticket
       and @next_ticket == ticket.number + 1
@@ -275,6 +299,7 @@ pub fn Yard.for_attendant(self, now: Moment) -> List<Held> {
 pub fn Yard.settle(edit self, number: Int, note: Str, now: Moment) -> Bool {
   claim @pending_tickets == old @pending_tickets and @next_ticket == old @next_ticket
   claim @on_scale == old @on_scale
+  claim every truck, visit in @inside { (old @inside).get(truck) == visit }
   claim if result {
     @pending_settlements.last()?.visit.number == number
   } else {

@@ -141,3 +141,19 @@ test "the tickets show what was really carried on the trips that were fully weig
     + yard.pending_tickets.map(ticket => ticket.visit)
   expect kept.sum(visit => visit.weighings.size) == weighings
 }
+
+test "outages hold a visit only if they span more than the round trip" {
+  var yard = Yard(4h)
+  _ = yard.cross("A", :arrival(:dump), 30_000)
+  span = each(30m, 30m + 1ms)
+  _ = yard.note_watched(Moment.epoch() + 29m + 50s, ends_outage: true, round_trip: 30m)
+  _ = yard.note_watched(Moment.epoch() + span, ends_outage: true, round_trip: 30m)
+  expect (yard.cross("A", :departure, 12_000, after: 31m) is :held(:long_outage)) == (span > 30m)
+}
+
+test "a short outage asks for a save only if it changes a visit" {
+  var yard = Yard(4h)
+  _ = yard.cross("A", :arrival(:dump), 30_000)
+  expect yard.note_watched(Moment.epoch() + 3s, ends_outage: true, round_trip: 30m)
+  expect not yard.note_watched(Moment.epoch() + 6s, ends_outage: true, round_trip: 30m)
+}
