@@ -2,7 +2,7 @@
 import tasks
 import server/scenarios {
   CommandResult, HostProcess, main_host, move_clock, power_loss, read_file, run_command,
-  start_command, wait, write_file,
+  set_disk_fault, start_command, wait, write_file,
 }
 
 with scenarios
@@ -389,6 +389,26 @@ test "an outage isn't taken to start late because it begins with unreadable line
 
     // The last good reading was a second ago, so this is just over the round trip.
     shift.interrupt(:noise, shift.elapsed(), shift.elapsed() + 2m)
+    expect is_held(cross(shift.recorder, 12_000, "depart A").stdout)
+  })
+}
+
+test "a stalled save is an outage, even if another truck is weighed as it ends" {
+  in_yard(() => {
+    shift = Shift("--round-trip 2m")
+    _ = shift.cross_at(0s, 30_000, "arrive A dump")
+
+    // In one of these, the heartbeat is saved at the very reading that weighs B.
+    send_until(shift.recorder, "25000", shift.began + 1s * each(58..68))
+    driver = start_command("-f yard arrive B dump")
+    wait(100ms)
+    set_disk_fault(:slow(130s))
+    hold(shift.recorder, 25_000, 1)
+    set_disk_fault(:ok)
+    wait(130s)
+
+    expect driver.wait_for_exit(1s) == 1
+    hold(shift.recorder, 0, 6)
     expect is_held(cross(shift.recorder, 12_000, "depart A").stdout)
   })
 }

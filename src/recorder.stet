@@ -3,6 +3,7 @@ import system
 import tasks
 import ./control { Answer, CallerId, Callers, Request }
 import ./indicator { Indicator }
+import ./readings { Reading }
 import ./scale { Scale, Sight, Steady, Tolerance }
 import ./store { Store }
 import ./visits { Plate, Stage }
@@ -13,6 +14,12 @@ import ./yard { Yard }
 const tick = 250ms
 
 pub data Settings { tolerance: Tolerance, max_stay: Duration, round_trip: Duration }
+
+// What both clocks said as a turn began. The whole turn goes by this. If a weighing read the clock
+// again after a stalled save, the yard would take the scale to have been watched through the stall.
+data Instant { wall: Moment, monotonic: MonotonicTime }
+
+fn Instant.now() -> Instant { Instant { wall: Clock.now(), monotonic: Clock.monotonic() } }
 
 // A request that's waiting for a steady weight.
 data Waiting { caller: CallerId, truck: Plate, stage: Stage, asked_at: MonotonicTime }
@@ -56,19 +63,23 @@ fn Recorder.take_turn(edit self) {
     tasks.race(() => @callers.wait(), () => tasks.limit_waits(tick, () => @indicator.receive()))
 
   // The readings go first, so that a request never gets a weight from before it was made.
-  now = Clock.monotonic()
+  now = Instant.now()
   requests = @callers.take_requests()
-  for reading in @indicator.decode(received) {
-    // A new Scale is silent until its first good reading, so a restart is an outage too.
-    if reading is some(read) and scale.is_good(read) { @note_watched(@scale.is_silent(now)) }
-
-    sight = @scale.observe(reading, now)
-    @watch(sight)
-    @answer_waiting(sight, now)
-  }
+  for reading in @indicator.decode(received) { @take_reading(reading, now) }
 
   @answer_waiting(:unsettled, now)  // Requests time out even when the scale is silent.
-  for (caller, request) in requests { @handle(caller, request, now) }
+  for (caller, request) in requests { @handle(caller, request, now.monotonic) }
+}
+
+fn Recorder.take_reading(edit self, reading: Reading?, now: Instant) {
+  // A new Scale is silent until its first good reading, so a restart is an outage too.
+  if reading is some(read) and scale.is_good(read) {
+    @note_watched(now.wall, @scale.is_silent(now.monotonic))
+  }
+
+  sight = @scale.observe(reading, now.monotonic)
+  @watch(sight)
+  @answer_waiting(sight, now)
 }
 
 fn Recorder.handle(edit self, caller: CallerId, request: Request, now: MonotonicTime) {
@@ -96,7 +107,7 @@ fn Recorder.approve(edit self, visit: Int) -> Answer {
   :done(wording.ticket_summary(ticket))
 }
 
-fn Recorder.answer_waiting(edit self, sight: Sight, now: MonotonicTime) {
+fn Recorder.answer_waiting(edit self, sight: Sight, now: Instant) {
   for request in replace(edit @waiting, []) {
     if not @callers.is_connected(request.caller) { continue }
 
@@ -109,28 +120,28 @@ fn Recorder.answer_waiting(edit self, sight: Sight, now: MonotonicTime) {
 }
 
 // Returns none if the request should go on waiting.
-fn Recorder.answer_for(edit self, request: Waiting, sight: Sight, now: MonotonicTime) -> Answer? {
-  waited = now - request.asked_at
+fn Recorder.answer_for(edit self, request: Waiting, sight: Sight, now: Instant) -> Answer? {
+  waited = now.monotonic - request.asked_at
   if waited > control.patience { return :refused("the weight didn't settle") }
-  if waited > scale.max_silence and @scale.is_silent(now) {
+  if waited > scale.max_silence and @scale.is_silent(now.monotonic) {
     return :refused("the scale isn't sending weights")
   }
 
   match sight {
-    :steady(steady) => @weigh(request.truck, request.stage, steady)
+    :steady(steady) => @weigh(request.truck, request.stage, steady, now.wall)
     // If this waited, it would give the next truck's weight to this one.
     :light | :empty => :refused("there's no truck on the scale")
     :unsettled => none
   }
 }
 
-fn Recorder.weigh(edit self, truck: Plate, stage: Stage, steady: Steady) -> Answer {
+fn Recorder.weigh(edit self, truck: Plate, stage: Stage, steady: Steady, now: Moment) -> Answer {
   // A weighing is saved before the driver is told.
   claim if succeeds {
     after Yard.weigh(_, _, _, _, _) returned :recorded(_) { Store.commit returned _ }
   }
 
-  match @yard.weigh(truck, stage, steady, Clock.now()) {
+  match @yard.weigh(truck, stage, steady, now) {
     :recorded(receipt) => {
       @store.commit(edit @yard)
       text = wording.receipt_text(receipt)
@@ -144,8 +155,8 @@ fn Recorder.weigh(edit self, truck: Plate, stage: Stage, steady: Steady) -> Answ
   }
 }
 
-fn Recorder.note_watched(edit self, ends_outage: Bool) {
-  if @yard.note_watched(Clock.now(), ends_outage, @round_trip) { @store.commit(edit @yard) }
+fn Recorder.note_watched(edit self, now: Moment, ends_outage: Bool) {
+  if @yard.note_watched(now, ends_outage, @round_trip) { @store.commit(edit @yard) }
 }
 
 fn Recorder.watch(edit self, sight: Sight) {
