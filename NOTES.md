@@ -23,4 +23,5 @@
 - A plate is 1 to 32 ASCII letters, digits or hyphens. Case doesn't matter, but hyphens do.
 - If a save fails, the recorder exits with 1. It won't start if yard.json is damaged, or if the next ticket's file already exists.
 - An outage ends at the next good reading. It's measured by the machine's clock, which has to keep time through a power cut.
+- Setting the clock back by a second or more while the recorder runs doesn't change how long an outage is taken to be. Weighings keep the times that they were given.
 - It's also an outage if the recorder stalls for over two seconds, or the clock jumps forward by over a minute, as after a suspend. A smaller jump may count too.

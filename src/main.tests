@@ -413,6 +413,26 @@ test "a stalled save is an outage, even if another truck is weighed as it ends" 
   })
 }
 
+test "setting the clock back neither shortens the outages nor lengthens them" {
+  in_yard(() => {
+    var scale = start_recorder("--round-trip 3m")
+    _ = cross(scale, 30_000, "arrive A dump")
+    if each(false, true) { wait(5s) }  // The first outage may be over before the clock is set.
+    hold(scale, 0, 1)
+
+    // The scale may be working or silent as that happens.
+    move_clock(-1h)
+    if each(true, false) { hold(scale, 0, 1) } else { wait(1s) }
+
+    out = each(160s, 185s)
+    power_loss()
+    wait(out)
+    scale = start_recorder("--round-trip 3m")
+    answer = cross(scale, 12_000, "depart A").stdout
+    expect if out > 3m { is_held(answer) } else { answer.contains("Ticket 1") }
+  })
+}
+
 // A few of these add up to a round trip of three minutes.
 table Length | time: Duration {
   instant    | 0s

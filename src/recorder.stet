@@ -13,6 +13,9 @@ import ./yard { Yard }
 // The longest that the loop waits before it looks at the time.
 const tick = 250ms
 
+// The two clocks aren't read at quite the same time, so a smaller step is ignored.
+const smallest_setback = 1s
+
 pub data Settings { tolerance: Tolerance, max_stay: Duration, round_trip: Duration }
 
 // What both clocks said as a turn began. The whole turn goes by this. If a weighing read the clock
@@ -20,6 +23,12 @@ pub data Settings { tolerance: Tolerance, max_stay: Duration, round_trip: Durati
 data Instant { wall: Moment, monotonic: MonotonicTime }
 
 fn Instant.now() -> Instant { Instant { wall: Clock.now(), monotonic: Clock.monotonic() } }
+
+// How far the wall clock has been set back since the earlier instant, if it has.
+fn Instant.setback_since(self, earlier: Instant) -> Duration? {
+  lost = (@monotonic - earlier.monotonic) - (@wall - earlier.wall)
+  if lost >= smallest_setback { lost } else { none }
+}
 
 // A request that's waiting for a steady weight.
 data Waiting { caller: CallerId, truck: Plate, stage: Stage, asked_at: MonotonicTime }
@@ -31,6 +40,7 @@ unique type Recorder {
   scale: Scale,
   callers: Callers,
   round_trip: Duration,
+  last_turn: Instant,
   waiting: List<Waiting> = [],
 }
 
@@ -52,6 +62,7 @@ pub fn run(
     scale: Scale(settings.tolerance),
     callers,
     round_trip: settings.round_trip,
+    last_turn: Instant.now(),
   }
 
   while not tasks.is_canceled() { recorder.take_turn() }
@@ -62,13 +73,22 @@ fn Recorder.take_turn(edit self) {
   (_, received) =
     tasks.race(() => @callers.wait(), () => tasks.limit_waits(tick, () => @indicator.receive()))
 
-  // The readings go first, so that a request never gets a weight from before it was made.
   now = Instant.now()
+  @follow_clock(now)
+
+  // The readings go first, so that a request never gets a weight from before it was made.
   requests = @callers.take_requests()
   for reading in @indicator.decode(received) { @take_reading(reading, now) }
 
   @answer_waiting(:unsettled, now)  // Requests time out even when the scale is silent.
   for (caller, request) in requests { @handle(caller, request, now.monotonic) }
+}
+
+fn Recorder.follow_clock(edit self, now: Instant) {
+  setback = now.setback_since(replace(edit @last_turn, now)) else return
+  @yard.note_setback(setback)
+  @store.commit(edit @yard)
+  Log.line("the clock was set back by {setback}")
 }
 
 fn Recorder.take_reading(edit self, reading: Reading?, now: Instant) {

@@ -147,6 +147,17 @@ pub fn Visit.after_outage(take self, start: Moment, end: Moment, round_trip: Dur
   Visit { ..self, spans_outage, first_outage: :began(first) }
 }
 
+// Returns the visit as it stands after the clock has been set back.
+pub fn Visit.after_setback(take self, setback: Duration) -> Visit {
+  first = match @first_outage {
+    :not_yet => return self
+    :began(start) => start
+    :unknown => @weighings[@weighings.size - 1].at
+  }
+
+  Visit { ..self, first_outage: :began(first - setback) }
+}
+
 // After `max_stay` the truck has probably left unweighed, so its next weighing may belong to
 // another visit. A clock that a power cut has set far back leaves the same doubt.
 pub fn Visit.is_overdue(self, now: Moment, max_stay: Duration) -> Bool {

@@ -120,6 +120,13 @@ pub fn Yard.note_watched(edit self, now: Moment, ends_outage: Bool, round_trip: 
   not @inside.is_empty()
 }
 
+// Call this when the clock has been set back. The times that outages are measured from go back with
+// it, or an outage would seem that much shorter. Weighings keep the times that they were given.
+pub fn Yard.note_setback(edit self, setback: Duration) {
+  @last_watched -= setback
+  for _, edit visit in @inside { visit = visit.after_setback(setback) }
+}
+
 // Records the weighing, unless the truck that was weighed last could still be on the scale.
 pub fn Yard.weigh(edit self, truck: Plate, stage: Stage, steady: Steady, now: Moment) -> Weighed {
   claim if result is :recorded(receipt) {
