@@ -70,6 +70,20 @@ pub spec fn did_its_job(weighings: [Weighing]) -> Bool {
   }
 }
 
+pub spec fn Visit.has_just_begun(self, weighing: Weighing) -> Bool {
+  @weighings == [weighing] and not @spans_outage and @first_outage is :not_yet
+}
+
+// Whether this is the open visit with one more weighing. That keeps any doubt, but parts the
+// outages before it from those after it.
+pub spec fn Visit.continues(self, open: Visit, weighing: Weighing) -> Bool {
+  @number == open.number
+    and @truck == open.truck
+    and @weighings == open.weighings + [weighing]
+    and @spans_outage == open.spans_outage
+    and @first_outage is :not_yet
+}
+
 fn Job.cargoes(self) -> List<Cargo> {
   match self {
     :dump => [:rubble]
@@ -161,6 +175,8 @@ pub fn Visit.after_setback(take self, setback: Duration) -> Visit {
 // After `max_stay` the truck has probably left unweighed, so its next weighing may belong to
 // another visit. A clock that a power cut has set far back leaves the same doubt.
 pub fn Visit.is_overdue(self, now: Moment, max_stay: Duration) -> Bool {
+  claim result == ((now.micros() - @weighings[0].at.micros()).abs() > max_stay.micros())
+
   began = @weighings[0].at
   now - began > max_stay or began - now > max_stay
 }

@@ -127,6 +127,23 @@ pub fn Yard.note_setback(edit self, setback: Duration) {
   for _, edit visit in @inside { visit = visit.after_setback(setback) }
 }
 
+// The visit that a weighing belongs to, or none if it has to begin a new one.
+spec fn Yard.visit_to_continue(self, truck: Plate, stage: Stage, now: Moment) -> Visit? {
+  open = try @inside.get(truck)
+  if stage is :arrival(_) or open.is_overdue(now, @max_stay) { none } else { open }
+}
+
+// Whether this is the visit that the receipt's weighing should leave its truck with.
+spec fn Yard.gives_visit(self, receipt: Receipt, visit: Visit) -> Bool {
+  weighing = receipt.weighing
+  is_right = match @visit_to_continue(receipt.truck, weighing.stage, weighing.at) {
+    some(open) => visit.continues(open, weighing)
+    none => visit.number == @next_visit and visit.has_just_begun(weighing)
+  }
+
+  is_right and visit.number == receipt.visit and visit.truck == receipt.truck
+}
+
 // Records the weighing, unless the truck that was weighed last could still be on the scale.
 pub fn Yard.weigh(edit self, truck: Plate, stage: Stage, steady: Steady, now: Moment) -> Weighed {
   claim if result is :recorded(receipt) {
@@ -144,7 +161,96 @@ pub fn Yard.weigh(edit self, truck: Plate, stage: Stage, steady: Steady, now: Mo
       and (truck != standing.receipt.truck or stage != standing.receipt.weighing.stage)
   }
 
+  // Any other truck is.
   claim if old @on_scale is none { result is :recorded(_) }
+  claim if old @on_scale is some(standing)
+      and standing.may_have_left
+      and (steady.kg - standing.receipt.weighing.kg).abs() > 400
+      and (truck != standing.receipt.truck or stage != standing.receipt.weighing.stage) {
+    result is :recorded(_)
+  }
+
+  // Only the same request, at about the same weight, is told that it was recorded before.
+  claim if old @on_scale is some(standing)
+      and (steady.kg - standing.receipt.weighing.kg).abs() <= 400
+      and truck == standing.receipt.truck
+      and stage == standing.receipt.weighing.stage {
+    result == :already_recorded(standing.receipt)
+  } else {
+    result is not :already_recorded(_)
+  }
+
+  // A ticket is for the visit that this truck had open, which it ends, and takes the next number.
+  claim if result is :recorded(receipt) and receipt.outcome is :ticketed(ticket) {
+    (old self).visit_to_continue(truck, stage, now) is some(open)
+      and not open.spans_outage
+      and ticket.visit.continues(open, receipt.weighing)
+      and not @inside.has(truck)
+      and ticket.number == old @next_ticket
+      and @next_ticket == ticket.number + 1
+      and @pending_tickets == old @pending_tickets + [ticket]
+      and @held == old @held
+  } else {
+    @pending_tickets == old @pending_tickets and @next_ticket == old @next_ticket
+  }
+
+  // A visit with nothing wrong does get its ticket, and one that's only in doubt can be approved.
+  claim if result is :recorded(receipt)
+      and (old self).visit_to_continue(truck, stage, now) is some(open)
+      and visits.is_complete(open.weighings + [receipt.weighing])
+      and visits.did_its_job(open.weighings + [receipt.weighing]) {
+    if open.spans_outage {
+      receipt.outcome is :held(:long_outage)
+    } else {
+      receipt.outcome is :ticketed(_)
+    }
+  }
+
+  // Any other departure goes to the attendant with all its weighings, and the driver is told why.
+  claim if result is :recorded(receipt)
+      and stage is :departure
+      and receipt.outcome is not :ticketed(_) {
+    @held.size > old @held.size
+      and @held.last() is some(held)
+      and receipt.outcome == :held(held.problem)
+      and not @inside.has(truck)
+      and (old self).gives_visit(receipt, held.visit)
+  }
+
+  // Any other weighing leaves the truck inside.
+  claim if result is :recorded(receipt) and stage is not :departure {
+    receipt.outcome is :in_yard
+      and @inside.get(truck) is some(visit)
+      and (old self).gives_visit(receipt, visit)
+  }
+
+  // The attendant gets a visit that's overdue or cut short by an arrival, and loses none.
+  claim if result is :recorded(_)
+      and (old @inside).get(truck) is some(open)
+      and (old self).visit_to_continue(truck, stage, now) is none {
+    @held.get(old @held.size) == Held { visit: open, problem: :no_departure }
+      and @held.size == old @held.size + if stage is :departure { 2 } else { 1 }
+  } else {
+    @held.size <= old @held.size + if stage is :departure { 1 } else { 0 }
+  }
+
+  claim @held.size >= old @held.size and @held[..old @held.size] == old @held
+
+  claim every other: Plate {
+    if other != truck { @inside.get(other) == (old @inside).get(other) }
+  }
+
+  claim @next_visit
+    == old @next_visit
+      + if result is :recorded(_) and (old self).visit_to_continue(truck, stage, now) is none {
+        1
+      } else {
+        0
+      }
+
+  // The next outage can't be taken to start before this weighing, or in the future.
+  claim if result is :recorded(_) { @last_watched == now }
+  claim @max_stay == old @max_stay and @pending_settlements == old @pending_settlements
 
   if @on_scale is some(standing) {
     last = standing.receipt
@@ -162,67 +268,6 @@ pub fn Yard.weigh(edit self, truck: Plate, stage: Stage, steady: Steady, now: Mo
 
 // Adds a weighing to the truck's visit, and ends the visit if it's a departure.
 fn Yard.record(edit self, truck: Plate, stage: Stage, steady: Steady, now: Moment) -> Receipt {
-  claim result.truck == truck and result.weighing == Weighing { stage, kg: steady.kg, at: now }
-
-  // A ticket is for the visit that this truck had open, which it ends, and takes the next number.
-  claim if result.outcome is :ticketed(ticket) {
-    (old @inside).get(truck) is some(open)
-      and not open.is_overdue(now, @max_stay)
-      and not open.spans_outage
-      and ticket.visit.number == open.number
-      and ticket.visit.truck == truck
-      and ticket.visit.weighings == open.weighings + [result.weighing]
-      and not @inside.has(truck)
-      and ticket.number == old @next_ticket
-      and @next_ticket == ticket.number + 1
-      and @pending_tickets == old @pending_tickets + [ticket]
-  } else {
-    @pending_tickets == old @pending_tickets and @next_ticket == old @next_ticket
-  }
-
-  // A visit with nothing wrong does get its ticket.
-  claim if (old @inside).get(truck) is some(open)
-      and not open.is_overdue(now, @max_stay)
-      and not open.spans_outage
-      and visits.is_complete(open.weighings + [result.weighing])
-      and visits.did_its_job(open.weighings + [result.weighing]) {
-    result.outcome is :ticketed(_)
-  }
-
-  // Any other departure goes to the attendant, whose list loses nothing.
-  claim if stage is :departure and result.outcome is not :ticketed(_) {
-    @held.last() is some(held)
-      and held.visit.truck == truck
-      and held.visit.weighings.last() == result.weighing
-  }
-
-  claim @held.size >= old @held.size and @held[..old @held.size] == old @held
-
-  // A middle weighing is added to the truck's own visit. It keeps any doubt, but parts the outages
-  // before it from those after it.
-  claim if stage is :between
-      and (old @inside).get(truck) is some(open)
-      and not open.is_overdue(now, @max_stay) {
-    @inside.get(truck) is some(visit)
-      and visit.number == open.number
-      and visit.spans_outage == open.spans_outage
-      and visit.first_outage is :not_yet
-      and visit.weighings == open.weighings + [result.weighing]
-  }
-
-  // An arrival always starts afresh, and a visit that it cuts short goes to the attendant.
-  claim if stage is :arrival(_) {
-    @inside.get(truck) is some(visit)
-      and visit.weighings == [result.weighing]
-      and not visit.spans_outage
-      and visit.first_outage is :not_yet
-      and if (old @inside).get(truck) is some(open) { @held.last()?.visit == open }
-  }
-
-  claim every other: Plate {
-    if other != truck { @inside.get(other) == (old @inside).get(other) }
-  }
-
   weighing = Weighing { stage, kg: steady.kg, at: now }
   visit = @take_visit(truck, weighing)
   number = visit.number
