@@ -68,6 +68,13 @@ test "a saved ticket whose loads don't match its weighings is refused" {
   expect load("yard") fails e and "{e}".contains("damaged")
 }
 
+test "a saved visit that waits for approval with a weighing missing is refused" {
+  var state = open().recover(4h)
+  _ = state.weigh("AB12", :departure, steady(12_000), Moment.epoch())
+  io.save("yard/yard.json", json.encode(state).replace("no_arrival", "long_outage"))
+  expect load("yard") fails e and "{e}".contains("damaged")
+}
+
 test "ticket numbers don't start again if the yard is lost" {
   Fs.files["yard/tickets/000001.txt"] = []
   expect open().recover(4h) fails e and "{e}".contains("older than ticket 1")

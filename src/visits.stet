@@ -70,6 +70,10 @@ pub spec fn did_its_job(weighings: [Weighing]) -> Bool {
   }
 }
 
+pub spec fn can_be_ticketed(weighings: [Weighing]) -> Bool {
+  is_complete(weighings) and did_its_job(weighings)
+}
+
 pub spec fn Visit.has_just_begun(self, weighing: Weighing) -> Bool {
   @weighings == [weighing] and not @spans_outage and @first_outage is :not_yet
 }
@@ -94,7 +98,7 @@ fn Job.cargoes(self) -> List<Cargo> {
 
 // Returns the loads of a visit that has ended, or fails with the reason that it can't be ticketed.
 pub fn Visit.loads(self) -> List<Load> {
-  claim succeeds == (is_complete(@weighings) and did_its_job(@weighings))
+  claim succeeds == can_be_ticketed(@weighings)
   claim if succeeds { are_differences(result, @weighings) }
 
   :arrival(job) = @weighings[0].stage else fail Problem.no_arrival

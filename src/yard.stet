@@ -53,6 +53,11 @@ pub type Yard {
   claim every truck, visit in @inside { visit.truck == truck }
   claim every ticket in @pending_tickets { ticket.number < @next_ticket }
 
+  // So approval can't make up for a missing weighing.
+  claim every held in @held {
+    if held.problem is :long_outage { visits.can_be_ticketed(held.visit.weighings) }
+  }
+
 pub Yard is Json { is_saved = true }
 
 pub fn Yard.new(max_stay: Duration) -> Yard { Yard { max_stay } }
@@ -197,8 +202,7 @@ pub fn Yard.weigh(edit self, truck: Plate, stage: Stage, steady: Steady, now: Mo
   // A visit with nothing wrong does get its ticket, and one that's only in doubt can be approved.
   claim if result is :recorded(receipt)
       and (old self).visit_to_continue(truck, stage, now) is some(open)
-      and visits.is_complete(open.weighings + [receipt.weighing])
-      and visits.did_its_job(open.weighings + [receipt.weighing]) {
+      and visits.can_be_ticketed(open.weighings + [receipt.weighing]) {
     if open.spans_outage {
       receipt.outcome is :held(:long_outage)
     } else {
@@ -304,6 +308,8 @@ fn Yard.end(edit self, take visit: Visit) -> Outcome {
 }
 
 fn Yard.hold(edit self, take visit: Visit, problem: Problem) -> Outcome {
+  proved require if problem is :long_outage { visits.can_be_ticketed(visit.weighings) }
+
   @held.push(Held { visit, problem })
   :held(problem)
 }
@@ -311,19 +317,39 @@ fn Yard.hold(edit self, take visit: Visit, problem: Problem) -> Outcome {
 // The attendant vouches that a truck stayed through the outages. Returns none unless that's all
 // that kept its visit from a ticket.
 pub fn Yard.approve(edit self, number: Int) -> Ticket? {
-  claim @on_scale == old @on_scale and @inside == old @inside
+  claim (result is not none)
+    == any held in old @held { held.visit.number == number and held.problem is :long_outage }
+
+  // The ticket is for the visit that leaves the attendant's list, and no other leaves it.
+  claim if result is some(ticket) {
+    any at, held in old @held {
+      held.visit.number == number
+        and held.problem is :long_outage
+        and ticket.visit == Visit { ..held.visit, spans_outage: false }
+        and @held == (old @held).without(at)
+    }
+  }
+
+  // It takes the next number and becomes pending. Nothing else changes.
   claim if result is some(ticket) {
     ticket.number == old @next_ticket
       and @next_ticket == ticket.number + 1
-      and @held.size == old @held.size - 1
-      and any held in old @held {
-        held.visit.number == number and held.visit.weighings == ticket.visit.weighings
-      }
+      and @pending_tickets == old @pending_tickets + [ticket]
+      and identical(self, Yard {
+        ..old self,
+        held: @held,
+        pending_tickets: @pending_tickets,
+        next_ticket: @next_ticket,
+      })
+  } else {
+    identical(self, old self)
   }
 
   at = try @held.find_where(held => held.visit.number == number and held.problem is :long_outage)
   approved = Visit { ..@held.remove(at).visit, spans_outage: false }
-  :ticketed(ticket) = @end(approved) else panic("only a complete visit is held for an outage")
+  outcome = @end(approved)
+  prove outcome is :ticketed(_)  // The claims above say nothing of a call that panics.
+  :ticketed(ticket) = outcome else panic("only a complete visit is held for an outage")
   ticket
 }
 
@@ -347,13 +373,39 @@ pub fn Yard.for_attendant(self, now: Moment) -> List<Held> {
   all.sorted_by(held => held.visit.number)
 }
 
+// Whether the open and held visits are those from before, less this one.
+spec fn Yard.has_lost_only(self, visit: Visit, before: Yard) -> Bool {
+  was_held = @inside == before.inside
+    and any at, held in before.held { held.visit == visit and @held == before.held.without(at) }
+  was_open = @held == before.held
+    and before.inside.get(visit.truck) == visit
+    and every truck: Plate {
+      @inside.get(truck) == if truck == visit.truck { none } else { before.inside.get(truck) }
+    }
+
+  was_held or was_open
+}
+
 // Closes a visit that's open or held. Returns false if there's no such visit.
 pub fn Yard.settle(edit self, number: Int, note: Str, now: Moment) -> Bool {
-  claim @pending_tickets == old @pending_tickets and @next_ticket == old @next_ticket
-  claim @on_scale == old @on_scale
-  claim every truck, visit in @inside { (old @inside).get(truck) == visit }
+  claim result
+    == ((any held in old @held { held.visit.number == number })
+      or (any _, open in old @inside { open.number == number }))
+
+  // The visit that's filed is the one that was asked for, and every other stays where it was.
   claim if result {
-    @pending_settlements.last()?.visit.number == number
+    @pending_settlements.last() is some(settled)
+      and settled.visit.number == number
+      and settled.note == note
+      and settled.at == now
+      and @pending_settlements == old @pending_settlements + [settled]
+      and @has_lost_only(settled.visit, old self)
+      and identical(self, Yard {
+        ..old self,
+        inside: @inside,
+        held: @held,
+        pending_settlements: @pending_settlements,
+      })
   } else {
     identical(self, old self)
   }
