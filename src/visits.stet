@@ -167,6 +167,16 @@ pub fn Visit.after_outage(take self, start: Moment, end: Moment, round_trip: Dur
 
 // Returns the visit as it stands after the clock has been set back.
 pub fn Visit.after_setback(take self, setback: Duration) -> Visit {
+  claim result == Visit { ..self, first_outage: result.first_outage }
+
+  // Each chance to leave is as long ago as it was.
+  claim every at: Moment {
+    if @could_have_left_by(at) { result.could_have_left_by(at - setback) }
+  }
+
+  claim if @first_outage is :not_yet { result == self }
+  claim if @first_outage is :began(start) { result.first_outage == :began(start - setback) }
+
   first = match @first_outage {
     :not_yet => return self
     :began(start) => start

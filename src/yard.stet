@@ -58,6 +58,22 @@ pub type Yard {
     if held.problem is :long_outage { visits.can_be_ticketed(held.visit.weighings) }
   }
 
+  // No number is given twice.
+  claim every method {
+    @next_visit >= old @next_visit and @next_ticket >= old @next_ticket
+  }
+  claim every method {
+    every ticket in @pending_tickets {
+      (old @pending_tickets).has(ticket) or ticket.number == old @next_ticket
+    }
+  }
+
+  // No other method, now or later, can forget a standing truck or move the start of an outage.
+  claim every method except [watch, weigh] { @on_scale == old @on_scale }
+  claim every method except [note_watched, note_setback, weigh] {
+    @last_watched == old @last_watched
+  }
+
 pub Yard is Json { is_saved = true }
 
 pub fn Yard.new(max_stay: Duration) -> Yard { Yard { max_stay } }
@@ -106,8 +122,10 @@ pub fn Yard.note_watched(edit self, now: Moment, ends_outage: Bool, round_trip: 
   // The next outage will be taken to start less than a minute before this reading.
   claim now - @last_watched < 1m and (@last_watched == now or @last_watched == old @last_watched)
 
-  claim if @inside != old @inside { result }
-  claim @on_scale == old @on_scale
+  // A restart has to find every change to a visit, and the time too if a truck is inside.
+  claim result
+    == (@inside != old @inside or (@last_watched != old @last_watched and not @inside.is_empty()))
+  claim identical(self, Yard { ..old self, inside: @inside, last_watched: @last_watched })
 
   // A missed heartbeat shows an outage that only the clock can, as when the machine was suspended.
   unwatched = now - @last_watched
@@ -128,6 +146,16 @@ pub fn Yard.note_watched(edit self, now: Moment, ends_outage: Bool, round_trip: 
 // Call this when the clock has been set back. The times that outages are measured from go back with
 // it, or an outage would seem that much shorter. Weighings keep the times that they were given.
 pub fn Yard.note_setback(edit self, setback: Duration) {
+  claim every truck: Plate {
+    @inside.get(truck) == (old @inside).get(truck)?.after_setback(setback)
+  }
+
+  claim identical(self, Yard {
+    ..old self,
+    inside: @inside,
+    last_watched: old @last_watched - setback,
+  })
+
   @last_watched -= setback
   for _, edit visit in @inside { visit = visit.after_setback(setback) }
 }
@@ -355,11 +383,16 @@ pub fn Yard.approve(edit self, number: Int) -> Ticket? {
 
 // Call this once the ticket has been written out.
 pub fn Yard.forget_ticket(edit self, written: Ticket) {
+  claim @pending_tickets == (old @pending_tickets).filter(ticket => ticket != written)
+  claim identical(self, Yard { ..old self, pending_tickets: @pending_tickets })
+
   @pending_tickets.retain(ticket => ticket != written)
 }
 
 // The trucks that are believed to be in the yard, in order of arrival.
 pub fn Yard.still_inside(self, now: Moment) -> List<Visit> {
+  claim every _, visit in @inside { result.has(visit) == not visit.is_overdue(now, @max_stay) }
+
   @inside.values()
     .filter(visit => not visit.is_overdue(now, @max_stay))
     .sorted_by(visit => visit.number)
@@ -368,6 +401,11 @@ pub fn Yard.still_inside(self, now: Moment) -> List<Visit> {
 // An overdue visit stays open until its truck is weighed again, so that a clock that's wrong for a
 // while after a power cut doesn't end them all.
 pub fn Yard.for_attendant(self, now: Moment) -> List<Held> {
+  claim every held in @held { result.has(held) }
+  claim every _, visit in @inside {
+    if visit.is_overdue(now, @max_stay) { result.has(Held { visit, problem: :no_departure }) }
+  }
+
   overdue = @inside.values().filter(visit => visit.is_overdue(now, @max_stay))
   all = @held + overdue.map(visit => Held { visit, problem: :no_departure })
   all.sorted_by(held => held.visit.number)
@@ -426,5 +464,9 @@ fn Yard.remove_visit(edit self, number: Int) -> Visit? {
 
 // Call this once the settlement has been written out.
 pub fn Yard.forget_settlement(edit self, written: Settlement) {
+  claim @pending_settlements
+    == (old @pending_settlements).filter(settlement => settlement != written)
+  claim identical(self, Yard { ..old self, pending_settlements: @pending_settlements })
+
   @pending_settlements.retain(settlement => settlement != written)
 }
