@@ -75,19 +75,35 @@ fn Run.steady_weight(self, now: MonotonicTime, settle_time: Duration) -> Weight?
 pub type Scale {
   tolerance: Tolerance,
   run: Run? = none,
-  light_since: MonotonicTime? = none,
+  pub readonly light_since: MonotonicTime? = none,
   last_heard: MonotonicTime? = none,
-  follows_gap: Bool = true,
+  pub readonly follows_gap: Bool = true,
 }
 
-pub fn Scale.new(tolerance: Tolerance) -> Scale { Scale { tolerance } }
+pub fn Scale.new(tolerance: Tolerance) -> Scale {
+  // A restart is a gap in the readings.
+  claim every now: MonotonicTime { result.is_silent(now) }
+
+  Scale { tolerance }
+}
 
 pub fn Scale.is_silent(self, now: MonotonicTime) -> Bool {
+  claim result == not (@last_heard is some(heard) and now - heard <= 2s)
+
   now - (@last_heard else return true) > max_silence
 }
 
+// Whether there has been a gap in the readings since the scale was last steady or empty.
+spec fn Scale.is_after_gap(self, now: MonotonicTime) -> Bool { @follows_gap or @is_silent(now) }
+
+spec fn is_light(reading: Reading?) -> Bool { reading is some(read) and -400 < read.kg < 400 }
+
 // A weight far below zero means that the indicator has lost its zero.
-pub fn is_good(reading: Reading) -> Bool { reading.kg > -lightest_truck }
+pub fn is_good(reading: Reading) -> Bool {
+  claim result == (reading.kg > -400)
+
+  reading.kg > -lightest_truck
+}
 
 // Takes the next reading, which is none for a line that couldn't be read.
 pub fn Scale.observe(edit self, reading: Reading?, now: MonotonicTime) -> Sight {
@@ -112,7 +128,27 @@ pub fn Scale.observe(edit self, reading: Reading?, now: MonotonicTime) -> Sight 
       and every sample in run.samples { (sample.kg - steady.kg).abs() <= @tolerance.wobble }
   }
 
-  claim if result is :empty { reading is some(read) and -400 < read.kg < 400 }
+  // Light readings are timed from the first, and any other line or a silence starts that again.
+  claim (result is :light | :empty) == is_light(reading)
+  claim if not is_light(reading) {
+    @light_since is none
+  } else if old @light_since is some(since) and not (old self).is_silent(now) {
+    @light_since == since
+  } else {
+    @light_since == now
+  }
+
+  // The scale is empty once they've lasted a second, or five after a gap.
+  claim (result is :empty)
+    == (@light_since is some(since)
+      and now - since >= if (old self).is_after_gap(now) { 5s } else { 1s })
+
+  // A gap is remembered until the scale is steady or empty, and that steady weight follows it.
+  claim @is_after_gap(now) == ((old self).is_after_gap(now) and result is :light | :unsettled)
+  claim if result is :steady(steady) { steady.follows_gap == (old self).is_after_gap(now) }
+
+  // Only a good reading breaks a silence.
+  claim @last_heard == if reading is some(read) and read.kg > -400 { now } else { old @last_heard }
   claim @tolerance == old @tolerance
 
   if reading is some(valid) and is_good(valid) { return @observe_valid(valid, now) }
