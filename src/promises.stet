@@ -1,9 +1,9 @@
 // Proofs that the harms which the recorder exists to prevent can't happen, however long the story.
 // Nothing calls these functions. Each plays a story on the real scale and yard, for any inputs.
 import ./readings { Reading }
-import ./scale { Scale, Tolerance }
+import ./scale { Scale, Sight, Steady, Tolerance }
 import ./visits { Plate, Stage }
-import ./yard { Yard }
+import ./yard { Weighed, Yard }
 
 // A line from the indicator, and a request that's waiting as it arrives.
 pub data Line { reading: Reading?, heard: MonotonicTime, truck: Plate, stage: Stage, at: Moment }
@@ -46,4 +46,72 @@ pub fn stand_through_restart(
     state.watch(sight)
     if sight is :steady(steady) { _ = state.weigh(line.truck, line.stage, steady, line.at) }
   }
+}
+
+pub type Event =
+  | sight(Sight)
+  | good_reading(at: Moment, ends_outage: Bool)
+  | weighing(Plate, Stage, Steady, at: Moment)
+  | approval(visit: Int)
+  | settlement(visit: Int, note: Text, at: Moment)
+
+fn play(edit state: Yard, event: Event, round_trip: Duration) {
+  match event {
+    :sight(sight) => state.watch(sight)
+    :good_reading(at, ends_outage) => _ = state.note_watched(at, ends_outage, round_trip)
+    :weighing(truck, stage, steady, at) => _ = state.weigh(truck, stage, steady, at)
+    :approval(visit) => _ = state.approve(visit)
+    :settlement(visit, note, at) => _ = state.settle(visit, note, at)
+  }
+}
+
+// A truck leaves unweighed in one outage, and comes back unweighed in the same or a later one.
+pub data Absence {
+  truck: Plate,
+  left: Moment,
+  first_outage_ended: Moment,
+  meanwhile: List<Event>,
+  last_outage_ended: Moment,
+  afterward: List<Event>,
+}
+
+// Whatever else happens in the yard, that truck's departure gets no automatic ticket.
+pub fn depart_after_absence(
+  edit state: Yard,
+  absence: Absence,
+  round_trip: Duration,
+  steady: Steady,
+  now: Moment,
+) -> Weighed {
+  proved require state.outage_start() <= absence.left
+  proved require absence.last_outage_ended - absence.left > round_trip
+  proved require every event in absence.meanwhile {
+    if event is :weighing(truck, _, _, _) { truck != absence.truck }
+  }
+
+  proved require every event in absence.afterward {
+    if event is :weighing(truck, :arrival(_), _, _) { truck != absence.truck }
+  }
+
+  claim if result is :recorded(receipt) { receipt.outcome is :held(_) }
+
+  _ = state.note_watched(absence.first_outage_ended, true, round_trip)
+  for event in absence.meanwhile {
+    invariant if state.inside.get(absence.truck) is some(visit) {
+      visit.could_have_left_by(absence.left)
+    }
+
+    play(edit state, event, round_trip)
+  }
+
+  _ = state.note_watched(absence.last_outage_ended, true, round_trip)
+  for event in absence.afterward {
+    invariant if state.inside.get(absence.truck) is some(visit) {
+      visit.spans_outage or visit.weighings[0].stage is not :arrival(_)
+    }
+
+    play(edit state, event, round_trip)
+  }
+
+  state.weigh(absence.truck, :departure, steady, now)
 }

@@ -102,6 +102,9 @@ pub fn Yard.watch(edit self, sight: Sight) {
   }
 }
 
+// When an outage that began now would be taken to start.
+pub spec fn Yard.outage_start(self) -> Moment { @last_watched }
+
 // Call this at each good reading, and at no other. `ends_outage` means that it's the first since a
 // restart or a silence. Returns whether the yard should be saved.
 pub fn Yard.note_watched(edit self, now: Moment, ends_outage: Bool, round_trip: Duration) -> Bool {
