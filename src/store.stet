@@ -11,6 +11,10 @@ import ./yard { Settlement, Ticket, Yard }
 fn yard_file(folder: Path) -> Path { "{folder}/yard.json" }
 fn ticket_file(folder: Path, number: Int) -> Path { "{folder}/tickets/{number.zero_pad(6)}.txt" }
 
+fn settlement_file(folder: Path, settlement: Settlement) -> Path {
+  "{folder}/settled/visit-{settlement.visit.number.zero_pad(6)}.txt"
+}
+
 // Returns none if nothing has been saved in the folder. It's safe beside a running recorder.
 pub fn load(folder: Path) -> Yard? {
   saved = io.read(yard_file(folder)) catch io.Error { reason: :missing, .. } { return none }
@@ -31,6 +35,17 @@ pub fn Store.open(folder: Path, local: Zone) -> Store {
 
 // Rebuilds the yard, and finishes its pending tickets.
 pub fn Store.recover(self, max_stay: Duration) -> Yard {
+  claim if succeeds { was_last_saved(result) and result.max_stay == max_stay }
+  claim if succeeds {
+    result.pending_tickets.is_empty() and result.pending_settlements.is_empty()
+  }
+
+  // It carries on from the yard that was saved, if there is one.
+  claim before Store.commit(_, state) {
+    last load(@folder) returned loaded
+      and if loaded is some(saved) { state.differs_only_in_max_stay(saved) }
+  }
+
   var recovered = load(@folder) else Yard(max_stay)
   if io.exists(ticket_file(@folder, recovered.next_ticket)) {
     fail error.other("yard.json is missing or older than ticket {recovered.next_ticket}")
@@ -43,14 +58,45 @@ pub fn Store.recover(self, max_stay: Duration) -> Yard {
   recovered
 }
 
+// Whether the latest save succeeded, and was of this yard.
+pub spec fn was_last_saved(state: Yard) -> Bool {
+  last Store.save(_, saved) returned _ and identical(saved, state)
+}
+
 // Makes the yard durable, and then its pending tickets and settlements.
 pub fn Store.commit(self, edit state: Yard) {
-  claim if succeeds { io.save returned _ and state.pending_tickets.is_empty() }
-  claim before Store.write_ticket(_, _) { Store.save returned _ }
+  claim if succeeds { was_last_saved(state) }
+  claim if succeeds {
+    state.pending_tickets.is_empty() and state.pending_settlements.is_empty()
+  }
+
+  claim state.differs_only_in_pending(old state)
+
+  // A file is only written for what the saved yard has pending, so a restart writes the same one.
+  claim before Store.write_ticket(_, ticket) {
+    last Store.save(_, saved) returned _ and saved.pending_tickets.has(ticket)
+  }
+
+  claim before Store.write_settlement(_, settlement) {
+    last Store.save(_, saved) returned _ and saved.pending_settlements.has(settlement)
+  }
+
+  // Nothing stops being pending until its file is written.
+  claim if succeeds {
+    every pending in old state.pending_tickets { Store.write_ticket(ticket: pending) returned _ }
+  }
+
   claim before Yard.forget_ticket(_, written) { Store.write_ticket(ticket: written) returned _ }
+  claim before Yard.forget_settlement(_, written) {
+    Store.write_settlement(settlement: written) returned _
+  }
 
   @save(state)
   while state.pending_tickets.first() is some(ticket) {
+    invariant every pending in old state.pending_tickets {
+      state.pending_tickets.has(pending) or Store.write_ticket(ticket: pending) returned _
+    }
+
     @write_ticket(ticket)
     state.forget_ticket(ticket)
     @save(state)
@@ -63,17 +109,32 @@ pub fn Store.commit(self, edit state: Yard) {
   }
 }
 
-fn Store.save(self, state: Yard) { io.save(yard_file(@folder), json.encode(state) + "\n") }
+spec fn was_written(file: Path, text: [u8]) -> Bool {
+  any io.save(path, bytes, is_durable) returned _ { path == file and bytes == text and is_durable }
+}
+
+fn Store.save(self, state: Yard) {
+  claim if succeeds { was_written(yard_file(@folder), json.encode(state) + "\n") }
+
+  io.save(yard_file(@folder), json.encode(state) + "\n")
+}
 
 fn Store.write_ticket(self, ticket: Ticket) {
+  claim if succeeds {
+    was_written(ticket_file(@folder, ticket.number), wording.ticket_text(ticket, @local))
+  }
+
   io.make_folders("{@folder}/tickets")
   io.save(ticket_file(@folder, ticket.number), wording.ticket_text(ticket, @local))
   Log.line("wrote ticket {ticket.number}")
 }
 
 fn Store.write_settlement(self, settlement: Settlement) {
+  claim if succeeds {
+    was_written(settlement_file(@folder, settlement), wording.settlement_text(settlement, @local))
+  }
+
   io.make_folders("{@folder}/settled")
-  file: Path = "{@folder}/settled/visit-{settlement.visit.number.zero_pad(6)}.txt"
-  io.save(file, wording.settlement_text(settlement, @local))
+  io.save(settlement_file(@folder, settlement), wording.settlement_text(settlement, @local))
   Log.line("visit {settlement.visit.number} is settled")
 }

@@ -78,6 +78,18 @@ pub Yard is Json { is_saved = true }
 
 pub fn Yard.new(max_stay: Duration) -> Yard { Yard { max_stay } }
 
+pub spec fn Yard.differs_only_in_max_stay(self, other: Yard) -> Bool {
+  identical(self, Yard { ..other, max_stay: @max_stay })
+}
+
+pub spec fn Yard.differs_only_in_pending(self, other: Yard) -> Bool {
+  identical(@with_nothing_pending(), other.with_nothing_pending())
+}
+
+spec fn Yard.with_nothing_pending(self) -> Yard {
+  Yard { ..self, pending_tickets: [], pending_settlements: [] }
+}
+
 fn Standing.could_weigh(self, kg: Weight) -> Bool {
   (kg - @receipt.weighing.kg).abs() <= same_truck_margin
 }
