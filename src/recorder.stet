@@ -36,6 +36,7 @@ data Waiting { caller: CallerId, truck: Plate, stage: Stage, asked_at: Monotonic
 unique type Recorder {
   store: Store,
   yard: Yard,
+  saved: ProofOnly<Yard>,  // What was last written to the disk
   indicator: Indicator,
   scale: Scale,
   callers: Callers,
@@ -43,6 +44,12 @@ unique type Recorder {
   last_turn: Instant,
   waiting: List<Waiting> = [],
 }
+  // Every change is saved, including one that nobody asked for, such as an outage's.
+  claim every method {
+    if succeeds and (old self).is_saved() { @is_saved() }
+  }
+
+spec fn Recorder.is_saved(self) -> Bool { @yard.can_restart_from(@saved) }
 
 // Records until the task is canceled. It fails if a change can't be saved, since only a restart can
 // then tell what's on the disk.
@@ -52,12 +59,17 @@ pub fn run(
   take indicator: Indicator,
   settings: Settings,
 ) {
+  // `take_requests` only refuses what isn't a request.
+  claim never uses Callers.answer except [Recorder.answer, Callers.take_requests]
+  claim never uses Store.commit except [Recorder.save, Store.recover]
+
   yard = store.recover(settings.max_stay)
   Log.line("trucks still in the yard: {yard.inside.size}")
 
   var recorder = Recorder {
     store,
     yard,
+    saved: proof_only(yard),
     indicator,
     scale: Scale(settings.tolerance),
     callers,
@@ -65,10 +77,16 @@ pub fn run(
     last_turn: Instant.now(),
   }
 
-  while not tasks.is_canceled() { recorder.take_turn() }
+  while not tasks.is_canceled() {
+    invariant recorder.is_saved()
+
+    recorder.take_turn()
+  }
 }
 
 fn Recorder.take_turn(edit self) {
+  proved require @is_saved()
+
   @indicator.connect_if_due()
   (_, received) =
     tasks.race(() => @callers.wait(), () => tasks.limit_waits(tick, () => @indicator.receive()))
@@ -78,20 +96,30 @@ fn Recorder.take_turn(edit self) {
 
   // The readings go first, so that a request never gets a weight from before it was made.
   requests = @callers.take_requests()
-  for reading in @indicator.decode(received) { @take_reading(reading, now) }
+  for reading in @indicator.decode(received) {
+    invariant @is_saved()
+
+    @take_reading(reading, now)
+  }
 
   @answer_waiting(:unsettled, now)  // Requests time out even when the scale is silent.
-  for (caller, request) in requests { @handle(caller, request, now.monotonic) }
+  for (caller, request) in requests {
+    invariant @is_saved()
+
+    @handle(caller, request, now.monotonic)
+  }
 }
 
 fn Recorder.follow_clock(edit self, now: Instant) {
   setback = now.setback_since(replace(edit @last_turn, now)) else return
   @yard.note_setback(setback)
-  @store.commit(edit @yard)
+  @save()
   Log.line("the clock was set back by {setback}")
 }
 
 fn Recorder.take_reading(edit self, reading: Reading?, now: Instant) {
+  proved require @is_saved()
+
   // A new Scale is silent until its first good reading, so a restart is an outage too.
   if reading is some(read) and scale.is_good(read) {
     @note_watched(now.wall, @scale.is_silent(now.monotonic))
@@ -103,13 +131,29 @@ fn Recorder.take_reading(edit self, reading: Reading?, now: Instant) {
 }
 
 fn Recorder.handle(edit self, caller: CallerId, request: Request, now: MonotonicTime) {
+  proved require @is_saved()
+
   answer = match request {
     :weigh(truck, stage) => return @waiting.push(Waiting { caller, truck, stage, asked_at: now })
     :settle(visit, note) => @settle(visit, note)
     :approve(visit) => @approve(visit)
   }
 
+  @answer(caller, answer)
+}
+
+fn Recorder.answer(edit self, caller: CallerId, answer: Answer) {
+  // Nobody is answered while the yard has a change that isn't saved.
+  proved require @is_saved()
+
   @callers.answer(caller, answer)
+}
+
+fn Recorder.save(edit self) {
+  claim if succeeds { store.was_last_saved(@saved) and identical(@yard, @saved) }
+
+  @store.commit(edit @yard)
+  @saved = proof_only(@yard)
 }
 
 fn Recorder.settle(edit self, visit: Int, note: Str) -> Answer {
@@ -117,22 +161,26 @@ fn Recorder.settle(edit self, visit: Int, note: Str) -> Answer {
     return :refused("visit {visit} isn't on the yard list")
   }
 
-  @store.commit(edit @yard)
+  @save()
   :done("Visit {visit} is settled.")
 }
 
 fn Recorder.approve(edit self, visit: Int) -> Answer {
   ticket = @yard.approve(visit) else return :refused("visit {visit} isn't waiting for approval")
-  @store.commit(edit @yard)
+  @save()
   :done(wording.ticket_summary(ticket))
 }
 
 fn Recorder.answer_waiting(edit self, sight: Sight, now: Instant) {
+  proved require @is_saved()
+
   for request in replace(edit @waiting, []) {
+    invariant @is_saved()
+
     if not @callers.is_connected(request.caller) { continue }
 
     if @answer_for(request, sight, now) is some(answer) {
-      @callers.answer(request.caller, answer)
+      @answer(request.caller, answer)
     } else {
       @waiting.push(request)
     }
@@ -163,7 +211,7 @@ fn Recorder.weigh(edit self, truck: Plate, stage: Stage, steady: Steady, now: Mo
 
   match @yard.weigh(truck, stage, steady, now) {
     :recorded(receipt) => {
-      @store.commit(edit @yard)
+      @save()
       text = wording.receipt_text(receipt)
       Log.line(system.unquoted_line(text))
       :done(text)
@@ -176,14 +224,14 @@ fn Recorder.weigh(edit self, truck: Plate, stage: Stage, steady: Steady, now: Mo
 }
 
 fn Recorder.note_watched(edit self, now: Moment, ends_outage: Bool) {
-  if @yard.note_watched(now, ends_outage, @round_trip) { @store.commit(edit @yard) }
+  if @yard.note_watched(now, ends_outage, @round_trip) { @save() }
 }
 
 fn Recorder.watch(edit self, sight: Sight) {
   before = @yard.on_scale else return
   truck = system.unquoted_line(before.receipt.truck)
   @yard.watch(sight)
-  if @yard.on_scale != before { @store.commit(edit @yard) }
+  if @yard.on_scale != before { @save() }
 
   standing = @yard.on_scale else return Log.line("{truck} has left the scale")
   if sight is :steady(steady) and steady.follows_gap {

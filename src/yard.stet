@@ -78,6 +78,12 @@ pub Yard is Json { is_saved = true }
 
 pub fn Yard.new(max_stay: Duration) -> Yard { Yard { max_stay } }
 
+// Whether the saved yard has all that matters. With no truck inside, an outage's length doesn't.
+pub spec fn Yard.can_restart_from(self, saved: Yard) -> Bool {
+  self == Yard { ..saved, last_watched: @last_watched }
+    and (@last_watched == saved.last_watched or @inside.is_empty())
+}
+
 pub spec fn Yard.differs_only_in_max_stay(self, other: Yard) -> Bool {
   identical(self, Yard { ..other, max_stay: @max_stay })
 }
