@@ -120,6 +120,27 @@ fn Recorder.follow_clock(edit self, now: Instant) {
 fn Recorder.take_reading(edit self, reading: Reading?, now: Instant) {
   proved require @is_saved()
 
+  // The yard hears of each good reading and no other, and of whether it ends an outage.
+  claim if succeeds and reading is some(read) and scale.is_good(read) { Yard.note_watched called }
+  claim before Yard.note_watched(_, at, ends_outage, round_trip) {
+    reading is some(read)
+      and scale.is_good(read)
+      and at == now.wall
+      and ends_outage == (old @scale).is_silent(now.monotonic)
+      and round_trip == old @round_trip
+  }
+
+  // The scale gets each line once, and a standing truck is judged by what that shows.
+  claim if succeeds { Scale.observe.calls.size == 1 }
+  claim before Scale.observe(_, line, at) { line == reading and at == now.monotonic }
+  claim if succeeds and old @yard.on_scale is not none { Yard.watch called }
+  claim before Yard.watch(_, sight) { Scale.observe returned sight }
+
+  // Only this reading's steady weight is recorded, and only once any outage has been counted.
+  claim before Yard.weigh(_, _, _, steady, at) {
+    Scale.observe returned :steady(steady) and Yard.note_watched called and at == now.wall
+  }
+
   // A new Scale is silent until its first good reading, so a restart is an outage too.
   if reading is some(read) and scale.is_good(read) {
     @note_watched(now.wall, @scale.is_silent(now.monotonic))
@@ -157,6 +178,10 @@ fn Recorder.save(edit self) {
 }
 
 fn Recorder.settle(edit self, visit: Int, note: Str) -> Answer {
+  claim if succeeds {
+    (result is :done(_)) == (Yard.settle(_, visit, note, _) returned true)
+  }
+
   if not @yard.settle(visit, note, Clock.now()) {
     return :refused("visit {visit} isn't on the yard list")
   }
@@ -166,6 +191,10 @@ fn Recorder.settle(edit self, visit: Int, note: Str) -> Answer {
 }
 
 fn Recorder.approve(edit self, visit: Int) -> Answer {
+  claim if succeeds {
+    (result is :done(_)) == (Yard.approve(_, visit) returned some(_))
+  }
+
   ticket = @yard.approve(visit) else return :refused("visit {visit} isn't waiting for approval")
   @save()
   :done(wording.ticket_summary(ticket))
@@ -207,6 +236,11 @@ fn Recorder.weigh(edit self, truck: Plate, stage: Stage, steady: Steady, now: Mo
   // A weighing is saved before the driver is told.
   claim if succeeds {
     after Yard.weigh(_, _, _, _, _) returned :recorded(_) { Store.commit returned _ }
+  }
+
+  claim if succeeds {
+    last Yard.weigh(_, truck, stage, _, _) returned weighed
+      and (result is :done(_)) == (weighed is :recorded(_) | :already_recorded(_))
   }
 
   match @yard.weigh(truck, stage, steady, now) {
