@@ -119,6 +119,30 @@ test "a truck that left before the power cut isn't mistaken for the next one" {
   })
 }
 
+test "a truck that takes another's place on the scale during a power cut is recorded" {
+  in_yard(() => {
+    _ = stand(start_recorder(), 30_000, "arrive A dump")
+    power_loss()
+    scale = start_recorder()
+    expect stand(scale, 25_000, "arrive B dump").stdout.starts_with("Visit 2: B ")
+    expect scale.stderr().contains("the weight on the scale has changed since A was weighed")
+  })
+}
+
+test "the recorder goes by the tolerances and the longest stay that it's given" {
+  in_yard(() => {
+    scale = start_recorder("--wobble 200 --steady-for 6s --max-stay 1m")
+    driver = start_command("-f yard arrive A dump")
+    for second in 0..8 {
+      expect driver.stdout().is_empty() == (second <= 6)
+      hold(scale, 30_000 + second % 2 * 100, 1)
+    }
+
+    hold(scale, 0, 60)
+    expect cross(scale, 12_000, "depart A").stdout.ends_with("not weighed on arrival.\n")
+  })
+}
+
 test "of several requests at once for one truck's weight, one is recorded" {
   in_yard(() => {
     scale = start_recorder()
@@ -325,6 +349,48 @@ test "a truck that could have left in one short outage and come back in the next
     expect is_held(shift.cross_at(165s, 12_000, "depart AB12"))
     expect read_file("yard/tickets/000001.txt") is none
     expect run_command("-f yard approve 1") == printed("Ticket 1: 18,000 kg of rubble.")
+  })
+}
+
+// Visit 1 waits for approval, and visit 2 is missing its arrival.
+fn hold_two_visits() {
+  var shift = Shift("--round-trip 2m")
+  _ = shift.cross_at(0s, 30_000, "arrive A dump")
+  shift.interrupt(:power_cut, 5s, 3m)
+  _ = shift.cross_at(3m, 10_000, "depart B")
+  expect is_held(shift.cross_at(3m, 12_000, "depart A"))
+}
+
+test "whatever fails as a visit is approved, it's either listed or has one ticket" {
+  in_yard(() => {
+    hold_two_visits()
+    answer = simulate(() => run_command("-f yard approve 1"))
+    power_loss()
+    _ = start_recorder()
+
+    has_ticket = read_file("yard/tickets/000001.txt")?.ends_with("18,000 kg\n") == true
+    listed = run_command("-f yard list").stdout
+    expect has_ticket != listed.contains("Visit 1") and listed.contains("Visit 2")
+    expect has_ticket or answer.exit_code != 0
+
+    expect run_command("-f yard approve 1").exit_code == if has_ticket { 1 } else { 0 }
+    expect ticket_names() == ["000001.txt"]
+  })
+}
+
+test "of several attendants who close one visit at once, one does" {
+  in_yard(() => {
+    hold_two_visits()
+    commands: [Str] = ["approve 1", "settle 1 paid", "approve 1"]
+    answers =
+      simulate(only: [], () => tasks.map(commands, command => run_command("-f yard {command}")))
+    expect answers.map(answer => answer.exit_code).sorted() == [0, 1, 1]
+
+    is_settled = answers[1].exit_code == 0
+    expect (read_file("yard/settled/visit-000001.txt") is not none) == is_settled
+    expect (read_file("yard/tickets/000001.txt") is none) == is_settled
+    listed = run_command("-f yard list").stdout
+    expect not listed.contains("Visit 1") and listed.contains("Visit 2")
   })
 }
 
