@@ -2,6 +2,7 @@
 
 ## Open questions
 - **Should a visit saved by a release that kept no record of outages get the benefit of the doubt?** This assumes not, and takes it to have had an outage just after its last weighing. So it needs approval if the upgrade's restart, or a later outage before its next weighing, ends more than `--round-trip` after that weighing. Upgrading with the yard empty avoids it.
+- **Should the trucks inside need approval if the recorder starts with its clock behind the saved yard's?** This assumes not, so that a clock that's only wrong for a while after a power cut spoils no visit. But if it stays behind, that outage seems shorter than it was, and so may later ones, so rule 7 can fail for those trucks. A clock with a battery avoids it.
 
 ## What must always hold
 1. A truck that stays on the scale is recorded once, even through a restart.

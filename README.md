@@ -20,7 +20,7 @@ If a weighing gets no answer, repeat the command before the truck moves. The exi
 
 Every restart of the recorder and every silence of the scale is an outage, however short, and may be taken to start up to a minute early. Take the outages between two consecutive weighings of a visit. If more than `--round-trip` (30 minutes by default) passes from the start of the first to the end of the last, the truck could have left and come back unweighed, so its ticket waits for `approve`.
 
-**Two trips can still be paired** on one ticket if the truck is quicker than `--round-trip`, or passes the scale unweighed while it's working.
+**Two trips can still be paired** on one ticket if the truck is quicker than `--round-trip`, or passes the scale unweighed while it's working, or if the clock loses time while the recorder is down.
 
 The indicator has to send gross kilograms continuously, as lines like `ST,GS,+0012340kg` or just `12340`. To try it with a named pipe in place of a scale:
 
@@ -40,13 +40,37 @@ kill $recorder
 ```
 
 ## What's proved
-- A steady weight is within `--wobble` of every one of at least five consecutive readings, which lasted `--steady-for`.
-- Every ticket has all the weighings that its job needs, and each load is the exact difference between one and the next. That's checked again when a saved ticket is read.
-- A departure's ticket has the weighings of that truck's open visit and the departure, and no others. Any departure with no ticket goes to the attendant, and so does a visit that a new arrival cuts short.
-- A complete visit gets the next ticket number, unless it's overdue, is in doubt after outages, or has a load that's zero or goes the wrong way.
-- An outage that the recorder notices counts against every open visit. It puts one in doubt exactly when it ends more than `--round-trip` after the first since that truck's last weighing began. A visit in doubt gets no ticket until it's approved, and neither a middle weighing nor another truck's clears the doubt.
-- After a weighing, no other is recorded until the scale is found empty. The one exception needs a gap in the readings, a weight over 400 kg different, and another truck or stage.
-- The yard is saved before a new weighing is confirmed or a ticket's file is written, and a ticket stops being pending only after its file is written.
+**The scale.** These start from readings that have been parsed and timed.
+- A steady weight is within `--wobble` of every one of at least five consecutive readings, which lasted `--steady-for`. A weighing records the steady weight of the reading in hand.
+- The scale is empty exactly when it has read under 400 kg, with no other line or silence between, for a second. That's five seconds after a restart or a silence, until it's next steady or empty.
+- After a weighing, no other is recorded until the scale is found empty. The one exception needs a gap in the readings, a first steady weight after it that's over 400 kg different, and another truck or stage.
+- So a truck that stands through a restart isn't recorded again, whoever asks, if the indicator starts with under five seconds of zeros and then stays within 400 kg, less `--wobble`, of the recorded weight.
+
+**Visits and tickets.** These are about the recorder's own records, and stop short of the printed words.
+- Every ticket has all the weighings that its job needs, and each load is the exact difference between one and the next.
+- A departure's ticket has the weighings of that truck's open visit and the departure, and no others. Any departure with no ticket goes on the attendant's list with its weighings, and so does a visit that's overdue or that a new arrival cuts short.
+- A complete visit gets the next ticket number, unless it's overdue, is in doubt after outages, or has a load that's zero or goes the wrong way. Ticket and visit numbers only go up.
+- `approve` works exactly when the visit is held for outages, and such a visit has nothing else wrong with it. That visit leaves the list, and gets the next ticket.
+- `settle` works exactly when the visit is open or held, and files that visit with its note. Neither command changes any other visit, and a weighing changes no other truck's.
+
+**Outages.** These go by the times that the machine's clocks give.
+- The first good reading after a restart or a silence counts as an outage against every open visit, before that reading can weigh a truck. The outage is taken to start at the last weighing, or less than a minute before the last good reading.
+- It puts a visit in doubt exactly when it ends more than `--round-trip` after the first since that truck's last weighing began. A visit in doubt gets no ticket until it's approved, and neither a middle weighing nor another truck's clears the doubt. An outage changes no held visit and no ticket.
+- So a truck that leaves unweighed in one outage, and is back unweighed more than `--round-trip` later in that or another, gets no automatic ticket, whatever other trucks and the attendant do. That proof doesn't cover a clock that's set back.
+
+**Saving.** These stop at the call that saves a file, and trust it to be atomic and durable.
+- No request is answered while the yard has an unsaved change, whether from a weighing, an approval, a settlement, an outage or a truck leaving the scale. Each is also saved before the next reading is looked at. Only the time of the last reading in an empty yard is left unsaved.
+- A ticket or a settlement is in the saved yard before its own file is written, and stops being pending only after that.
+- A restart carries on from the yard that it read, and finishes what was pending.
+
+## What's checked as it runs
+When yard.json is read, its tickets have to match their weighings, and a visit that waits for approval has to be complete. The recorder won't start otherwise, or if the next ticket's file already exists.
 
 ## What's only tested
-Reading the indicator's lines, noticing and timing an outage, timing an empty scale or an overdue visit, and the wording of tickets and lists. So is recovery: that a restart loses no confirmed weighing and no outage, records no truck twice and repeats no ticket number. The tests in src/ do that with simulated kills, power cuts and disk faults, and those in test/ use a real pseudo-terminal, socket and signals. It hasn't met a physical indicator.
+- Reading the indicator's lines, and that a truck which stands still does get a steady weight.
+- Passing the options and each request to the recorder, and each answer to the right caller.
+- Reading the clocks, and so timing an outage across a stalled save or a clock that's set back.
+- The wording of answers, tickets and lists, and the names of their files.
+- That yard.json reads back as it was written, and so that a restart loses no confirmed weighing and no outage, records no truck twice and repeats no ticket number.
+
+The tests in src/ use simulated kills, power cuts and disk faults, with trucks that stand on the scale through an outage or pass it unweighed. Those in test/ use a real pseudo-terminal, socket and signals. It hasn't met a physical indicator.
