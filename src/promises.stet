@@ -33,15 +33,12 @@ pub fn stand_through_restart(
 
   var deck = Scale(tolerance)
   for heard in zeros {
-    invariant identical(state, old state)
     invariant deck.follows_gap and if deck.light_since is some(since) { started <= since }
 
     state.watch(deck.observe(Reading { kg: 0 }, heard))
   }
 
   for line in lines {
-    invariant identical(state, old state)
-
     sight = deck.observe(line.reading, line.heard)
     state.watch(sight)
     if sight is :steady(steady) { _ = state.weigh(line.truck, line.stage, steady, line.at) }

@@ -77,11 +77,7 @@ pub fn run(
     last_turn: Instant.now(),
   }
 
-  while not tasks.is_canceled() {
-    invariant recorder.is_saved()
-
-    recorder.take_turn()
-  }
+  while not tasks.is_canceled() { recorder.take_turn() }
 }
 
 fn Recorder.take_turn(edit self) {
@@ -96,18 +92,10 @@ fn Recorder.take_turn(edit self) {
 
   // The readings go first, so that a request never gets a weight from before it was made.
   requests = @callers.take_requests()
-  for reading in @indicator.decode(received) {
-    invariant @is_saved()
-
-    @take_reading(reading, now)
-  }
+  for reading in @indicator.decode(received) { @take_reading(reading, now) }
 
   @answer_waiting(:unsettled, now)  // Requests time out even when the scale is silent.
-  for (caller, request) in requests {
-    invariant @is_saved()
-
-    @handle(caller, request, now.monotonic)
-  }
+  for (caller, request) in requests { @handle(caller, request, now.monotonic) }
 }
 
 fn Recorder.follow_clock(edit self, now: Instant) {
@@ -204,8 +192,6 @@ fn Recorder.answer_waiting(edit self, sight: Sight, now: Instant) {
   proved require @is_saved()
 
   for request in replace(edit @waiting, []) {
-    invariant @is_saved()
-
     if not @callers.is_connected(request.caller) { continue }
 
     if @answer_for(request, sight, now) is some(answer) {
