@@ -40,6 +40,8 @@ kill $recorder
 ```
 
 ## What's proved
+src/promises.stet has the two proofs below that begin with "So". The others are claims beside the code.
+
 **The scale.** These start from readings that have been parsed and timed.
 - A steady weight is within `--wobble` of every one of at least five consecutive readings, which lasted `--steady-for`. A weighing records the steady weight of the reading in hand.
 - The scale is empty exactly when it has read under 400 kg, with no other line or silence between, for a second. That's five seconds after a restart or a silence, until it's next steady or empty.
@@ -54,7 +56,7 @@ kill $recorder
 - `settle` works exactly when the visit is open or held, and files that visit with its note. Neither command changes any other visit, and a weighing changes no other truck's.
 
 **Outages.** These go by the times that the machine's clocks give.
-- The first good reading after a restart or a silence counts as an outage against every open visit, before that reading can weigh a truck. The outage is taken to start at the last weighing, or less than a minute before the last good reading.
+- The first good reading after a restart or a silence counts as an outage against every open visit, before that reading can weigh a truck. The outage is taken to start at the last weighing, or no earlier than a minute before the last good reading.
 - It puts a visit in doubt exactly when it ends more than `--round-trip` after the first since that truck's last weighing began. A visit in doubt gets no ticket until it's approved, and neither a middle weighing nor another truck's clears the doubt. An outage changes no held visit and no ticket.
 - So a truck that leaves unweighed in one outage, and is back unweighed more than `--round-trip` later in that or another, gets no automatic ticket, whatever other trucks and the attendant do. That proof doesn't cover a clock that's set back.
 
@@ -68,7 +70,7 @@ When yard.json is read, its tickets have to match their weighings, and a visit t
 
 ## What's only tested
 - Reading the indicator's lines, and that a truck which stands still does get a steady weight.
-- Passing the options and each request to the recorder, and each answer to the right caller.
+- Passing the options, each line and each request to the recorder, and each answer to the right caller.
 - Reading the clocks, and so timing an outage across a stalled save or a clock that's set back.
 - The wording of answers, tickets and lists, and the names of their files.
 - That yard.json reads back as it was written, and so that a restart loses no confirmed weighing and no outage, records no truck twice and repeats no ticket number.
