@@ -741,3 +741,38 @@ test "whatever fails as an outage ends, it still counts after the next power cut
     expect is_held(shift.cross_at(130s, 12_000, "depart A"))
   })
 }
+
+// The indicator sends one weight, ten times a second.
+fn show(recorder: HostProcess, kg: Int, time: Duration) {
+  for _ in 0..time / 100ms {
+    recorder.type_text("{kg}\r\n")
+    _ = tasks.sleep(100ms)
+  }
+}
+
+test "a truck that pauses half on the scale isn't weighed there, even if the recorder stalls" {
+  in_yard(() => {
+    scale = start_recorder()
+    driver = start_command("-f yard arrive A dump")
+    show(scale, 9000, 400ms)
+    scale.signal(:stop)
+    show(scale, 9000, 200ms)
+    show(scale, 30_000, 1.6s)
+    scale.signal(:cont)
+    show(scale, 30_000, 3s)
+    expect driver.stdout() == "Visit 1: A arrived to dump at 30,000 kg.\n"
+  })
+}
+
+test "a flicker to zero doesn't clear the scale, even if the recorder stalls" {
+  in_yard(() => {
+    scale = start_recorder()
+    first = stand(scale, 30_000, "arrive A dump")
+    show(scale, 0, 100ms)
+    scale.signal(:stop)
+    show(scale, 0, 100ms)
+    show(scale, 30_000, 1s)
+    scale.signal(:cont)
+    expect stand(scale, 30_000, "arrive A dump").stdout == "Already recorded. {first.stdout}"
+  })
+}
