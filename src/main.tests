@@ -776,3 +776,34 @@ test "a flicker to zero doesn't clear the scale, even if the recorder stalls" {
     expect stand(scale, 30_000, "arrive A dump").stdout == "Already recorded. {first.stdout}"
   })
 }
+
+type Tenths = Int where 0 <= it <= 9
+
+// A truck edges onto the scale, and the recorder stalls from before each move until after it.
+type Move { watched: Tenths, stall_before: Tenths, stall_after: Tenths }
+type Moves = List<Move> where 1 <= it.size <= 5
+
+test "whenever the recorder stalls, the weight that it records was really held" (moves: Moves) {
+  in_yard(() => {
+    scale = start_recorder("--steady-for 1s")
+    driver = start_command("-f yard arrive A dump")
+    var kg = 5000, held = 0s, steady_weights = List<Int>()
+    for move in moves {
+      show(scale, kg, 100ms * (1 + move.watched))
+      scale.signal(:stop)
+      show(scale, kg, 100ms * move.stall_before)
+
+      // From its first reading to its last, less the 0.35 s that the README allows
+      held += 100ms * (move.watched + move.stall_before)
+      if held >= 1s - 350ms { steady_weights.push(kg) }
+
+      (kg, held) = (kg + 5000, 100ms * move.stall_after)
+      show(scale, kg, held)
+      scale.signal(:cont)
+    }
+
+    show(scale, kg, 1.5s)
+    steady_weights.push(kg)
+    expect steady_weights.any(weight => driver.stdout().ends_with(" {weight.with_commas()} kg.\n"))
+  })
+}
