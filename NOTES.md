@@ -16,6 +16,7 @@
 ## Other rules
 - A reading under 400 kg isn't a truck. The scale is empty after a second of those, or five seconds after a restart or a silence, since an indicator may send zeros as it starts.
 - A silence is over two seconds with no good reading. A reading of -400 kg or less isn't a good one.
+- If the recorder stalls for over 0.35 s, as in a slow save, the wait for a steady or an empty scale starts again. The lines that came meanwhile count as heard when the stall ends.
 - After a restart or a silence, a weight within 400 kg of the last weighing is taken for the same truck.
 - A visit also goes to the attendant if it has more weighings than its job needs, or if a load is zero or goes the wrong way.
 - A visit is also overdue if the clock is more than `--max-stay` before its first weighing.

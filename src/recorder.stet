@@ -13,6 +13,9 @@ import ./yard { Yard }
 // The longest that the loop waits before it looks at the time.
 const tick = 250ms
 
+// A turn that comes any later after the one before has been held up.
+const longest_turn = tick + 100ms
+
 // The two clocks aren't read at quite the same time, so a smaller step is ignored.
 const smallest_setback = 1s
 
@@ -88,7 +91,12 @@ fn Recorder.take_turn(edit self) {
     tasks.race(() => @callers.wait(), () => tasks.limit_waits(tick, () => @indicator.receive()))
 
   now = Instant.now()
+  has_stalled = now.monotonic - @last_turn.monotonic > longest_turn
   @follow_clock(now)
+
+  // The lines that queued during a stall are older than `now`, so they mustn't add to how long the
+  // scale has been steady or light. An unreadable line starts both again.
+  if has_stalled { @take_reading(none, now) }
 
   // The readings go first, so that a request never gets a weight from before it was made.
   requests = @callers.take_requests()
