@@ -807,3 +807,20 @@ test "whenever the recorder stalls, the weight that it records was really held" 
     expect steady_weights.any(weight => driver.stdout().ends_with(" {weight.with_commas()} kg.\n"))
   })
 }
+
+test "a request that the recorder reads late doesn't get the next truck's weight" {
+  in_yard(() => {
+    scale = start_recorder()
+    hold(scale, 30_000, 1)
+    scale.signal(:stop)
+    driver = start_command("-f yard arrive A dump")
+    hold(scale, 30_000, 3)
+    hold(scale, 0, 3)
+    hold(scale, 20_000, 1)
+    scale.signal(:cont)
+    hold(scale, 20_000, 3)
+    expect driver.stdout() == ""
+    expect driver.stderr() == "yard: the truck may have moved since you asked, so ask again\n"
+    expect stand(scale, 20_000, "arrive B dump").stdout.starts_with("Visit 1: B ")
+  })
+}
