@@ -824,3 +824,33 @@ test "a request that the recorder reads late doesn't get the next truck's weight
     expect stand(scale, 20_000, "arrive B dump").stdout.starts_with("Visit 1: B ")
   })
 }
+
+type HalfSeconds = Int where 0 <= it <= 16
+
+// A's driver asks, stands for a while and drives off, and B drives on. The scale shows that for
+// half a second, or is silent for five. The recorder may stall, from before the request or later.
+type Swap { stands: HalfSeconds, is_silent: Bool, stall_start: HalfSeconds, stall: HalfSeconds }
+
+test "whenever the recorder stalls, a truck gets its own weight or none" (swap: Swap) {
+  in_yard(() => {
+    scale = start_recorder()
+    hold(scale, 30_000, 1)
+    lines = List.filled(1 + swap.stands, "30000\n")
+      + (if swap.is_silent { List.filled(10, "") } else { List.filled(1, "0\n") })
+      + List.filled(40, "20000\n")
+
+    var driver: HostProcess? = none
+    for i, line in lines {
+      if i == swap.stall_start { scale.signal(:stop) }
+      if i == swap.stall_start + swap.stall { scale.signal(:cont) }
+      if i == 0 { driver = start_command("-f yard arrive A dump") }
+      scale.type_text(line)
+      _ = tasks.sleep(500ms)
+    }
+
+    is_weighed = driver?.stdout() == "Visit 1: A arrived to dump at 30,000 kg.\n"
+    expect is_weighed or driver?.exit_code() == 1
+    expect run_command("-f yard list").stdout.contains("Visit 1") == is_weighed
+    if swap.stands >= 2 and (swap.stall == 0 or swap.stall_start > 2) { expect is_weighed }
+  })
+}
