@@ -21,7 +21,7 @@
 - A visit also goes to the attendant if it has more weighings than its job needs, or if a load is zero or goes the wrong way.
 - A visit is also overdue if the clock is more than `--max-stay` before its first weighing.
 - A truck that weighs again with no arrival stays on the yard list, and goes to the attendant when it departs or is overdue.
-- A request waits up to 20 seconds for a steady weight. It's refused at once if a reading shows no truck, or after two seconds if the scale is silent. Stopping the command withdraws it.
+- A request waits up to 20 seconds for a steady weight. It's refused at once if a reading shows no truck, or after two seconds if the scale is silent or the recorder stalls. All of that counts from when the command was given, however late the recorder reads it. Stopping the command withdraws it.
 - A plate is 1 to 32 ASCII letters, digits or hyphens. Case doesn't matter, but hyphens do.
 - If a save fails, the recorder exits with 1. It won't start if yard.json is damaged, or if the next ticket's file already exists.
 - An outage ends at the next good reading. It's measured by the machine's clock, which has to keep time through a power cut.

@@ -13,7 +13,12 @@ const max_message_bytes = 1 << 20
 // How long a request may wait for a steady weight.
 pub const patience = 20s
 
-pub type Request = weigh(Plate, Stage) | settle(visit: Int, note: Text) | approve(visit: Int)
+// A weighing says when it was asked for, since the recorder may not read it until much later.
+pub type Request =
+  | weigh(Plate, Stage, asked_at: Moment)
+  | settle(visit: Int, note: Text)
+  | approve(visit: Int)
+
 pub type Answer = done(Text) | refused(Text)
 
 Request is Json

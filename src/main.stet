@@ -77,7 +77,7 @@ fn ask(folder: Path, request: control.Request) -> u8 {
 }
 
 fn weigh(folder: Path, truck: TypedPlate, stage: Stage) -> u8 {
-  ask(folder, :weigh(truck.upper_ascii(), stage))
+  ask(folder, :weigh(truck.upper_ascii(), stage, Clock.now()))
 }
 
 // This reads the folder, so it works while the recorder is down.

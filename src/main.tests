@@ -773,6 +773,7 @@ test "a flicker to zero doesn't clear the scale, even if the recorder stalls" {
     show(scale, 0, 100ms)
     show(scale, 30_000, 1s)
     scale.signal(:cont)
+    show(scale, 30_000, 100ms)
     expect stand(scale, 30_000, "arrive A dump").stdout == "Already recorded. {first.stdout}"
   })
 }

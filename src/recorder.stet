@@ -46,6 +46,8 @@ unique type Recorder {
   round_trip: Duration,
   last_turn: Instant,
   waiting: List<Waiting> = [],
+  // A request from before this may be for a truck that has since driven off.
+  stale_before: MonotonicTime = MonotonicTime.distant_past(),
 }
   // Every change is saved, including one that nobody asked for, such as an outage's.
   claim every method {
@@ -103,7 +105,7 @@ fn Recorder.take_turn(edit self) {
   for reading in @indicator.decode(received) { @take_reading(reading, now) }
 
   @answer_waiting(:unsettled, now)  // Requests time out even when the scale is silent.
-  for (caller, request) in requests { @handle(caller, request, now.monotonic) }
+  for (caller, request) in requests { @handle(caller, request, now) }
 }
 
 fn Recorder.follow_clock(edit self, now: Instant) {
@@ -139,19 +141,26 @@ fn Recorder.take_reading(edit self, reading: Reading?, now: Instant) {
 
   // A new Scale is silent until its first good reading, so a restart is an outage too.
   if reading is some(read) and scale.is_good(read) {
-    @note_watched(now.wall, @scale.is_silent(now.monotonic))
+    was_silent = @scale.is_silent(now.monotonic)
+    if was_silent { @stale_before = now.monotonic - scale.max_silence }
+    @note_watched(now.wall, was_silent)
   }
 
   sight = @scale.observe(reading, now.monotonic)
+  if sight is :light | :empty { @stale_before = now.monotonic }
   @watch(sight)
   @answer_waiting(sight, now)
 }
 
-fn Recorder.handle(edit self, caller: CallerId, request: Request, now: MonotonicTime) {
+fn Recorder.handle(edit self, caller: CallerId, request: Request, now: Instant) {
   proved require @is_saved()
 
   answer = match request {
-    :weigh(truck, stage) => return @waiting.push(Waiting { caller, truck, stage, asked_at: now })
+    :weigh(truck, stage, asked_at) => {
+      // One from before the clock was set back is of unknown age, so it mustn't pass for new.
+      age = (now.wall - asked_at).abs()
+      return @waiting.push(Waiting { caller, truck, stage, asked_at: now.monotonic - age })
+    }
     :settle(visit, note) => @settle(visit, note)
     :approve(visit) => @approve(visit)
   }
@@ -219,9 +228,11 @@ fn Recorder.answer_for(edit self, request: Waiting, sight: Sight, now: Instant) 
   }
 
   match sight {
-    :steady(steady) => @weigh(request.truck, request.stage, steady, now.wall)
-    // If this waited, it would give the next truck's weight to this one.
+    // If these waited, they would give the next truck's weight to this one.
     :light | :empty => :refused("there's no truck on the scale")
+    _ if request.asked_at < @stale_before =>
+      :refused("the truck may have moved since you asked, so ask again")
+    :steady(steady) => @weigh(request.truck, request.stage, steady, now.wall)
     :unsettled => none
   }
 }
