@@ -855,3 +855,37 @@ test "whenever the recorder stalls, a truck gets its own weight or none" (swap: 
     if swap.stands >= 2 and (swap.stall == 0 or swap.stall_start > 2) { expect is_weighed }
   })
 }
+
+// While a machine is suspended, only its wall clock moves.
+test "a truck that stands on the scale through a suspend is recorded once" {
+  in_yard(() => {
+    scale = start_recorder()
+    first = stand(scale, 30_000, "arrive A dump")
+    move_clock(10m)
+    hold(scale, 0, 3)  // The indicator starts up with zeros.
+    expect stand(scale, 30_000, "arrive A dump").stdout == "Already recorded. {first.stdout}"
+  })
+}
+
+test "a request from before a suspend doesn't get the weight of a truck from after it" {
+  in_yard(() => {
+    scale = start_recorder()
+    driver = start_command("-f yard arrive A dump")
+    hold(scale, 30_000, 1)
+    move_clock(each(10s, 10m))
+    hold(scale, 20_000, 3)
+    expect driver.stdout() == "" and driver.exit_code() == 1
+    expect stand(scale, 20_000, "arrive B dump").stdout.starts_with("Visit 1: B ")
+  })
+}
+
+test "a truck that could have left in one short suspend and come back in the next is held" {
+  in_yard(() => {
+    scale = start_recorder("--round-trip 2m")
+    _ = cross(scale, 30_000, "arrive A dump")
+    move_clock(30s)
+    hold(scale, 0, 100)
+    move_clock(20s)
+    expect is_held(cross(scale, 12_000, "depart A").stdout)
+  })
+}
