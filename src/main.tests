@@ -303,7 +303,7 @@ fn send_until(recorder: HostProcess, line: Str, end: Moment) {
   }
 }
 
-type Outage = power_cut | killed | silence | noise
+type Outage = power_cut | killed | silence | noise | suspend
 
 // A yard whose times are given from when its recorder first started.
 type Shift { recorder: HostProcess, options: Text, began: Moment }
@@ -330,6 +330,7 @@ fn Shift.interrupt(edit self, outage: Outage, start: Duration, end: Duration) {
     :killed => @recorder.signal(:kill)
     :silence => {}
     :noise => send_until(@recorder, "OL,GS,-------kg", @began + end)
+    :suspend => move_clock(end - @elapsed())
   }
 
   _ = tasks.sleep(end - @elapsed())
@@ -518,7 +519,7 @@ type Gap { start: Duration, end: Duration }
 
 fn Shift.go_out(edit self, outage: Outage, length: Length) -> Gap {
   start = @elapsed()
-  shortest = if outage is :silence | :noise { 2s } else { 0s }
+  shortest = if outage is :silence | :noise | :suspend { 2s } else { 0s }
   @interrupt(outage, start, start + shortest + length.time)
   Gap { start, end: @elapsed() }
 }
