@@ -26,4 +26,4 @@
 - If a save fails, the recorder exits with 1. It won't start if yard.json is damaged, or if the next ticket's file already exists.
 - An outage ends at the next good reading. It's measured by the machine's clock, which has to keep time through a power cut.
 - Setting the clock back by a second or more while the recorder runs doesn't change how long an outage is taken to be. Weighings keep the times that they were given.
-- It's also an outage if the recorder stalls for over two seconds, or the clock jumps forward by over a minute, as after a suspend. A smaller jump may count too.
+- A stall of over two seconds is a silence, and so an outage. If the clock jumps forward by a second or more, as after a suspend, that's a stall of the same length.

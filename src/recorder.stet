@@ -16,8 +16,8 @@ const tick = 250ms
 // A turn that comes any later after the one before has been held up.
 const longest_turn = tick + 100ms
 
-// The two clocks aren't read at quite the same time, so a smaller step is ignored.
-const smallest_setback = 1s
+// The two clocks aren't read at quite the same time, so a smaller jump is ignored.
+const smallest_jump = 1s
 
 pub data Settings { tolerance: Tolerance, max_stay: Duration, round_trip: Duration }
 
@@ -27,10 +27,10 @@ data Instant { wall: Moment, monotonic: MonotonicTime }
 
 fn Instant.now() -> Instant { Instant { wall: Clock.now(), monotonic: Clock.monotonic() } }
 
-// How far the wall clock has been set back since the earlier instant, if it has.
-fn Instant.setback_since(self, earlier: Instant) -> Duration? {
-  lost = (@monotonic - earlier.monotonic) - (@wall - earlier.wall)
-  if lost >= smallest_setback { lost } else { none }
+// How far the wall clock has jumped since the earlier instant. It's negative if it was set back.
+fn Instant.jump_since(self, earlier: Instant) -> Duration {
+  jump = (@wall - earlier.wall) - (@monotonic - earlier.monotonic)
+  if jump.abs() >= smallest_jump { jump } else { 0s }
 }
 
 // A request that's waiting for a steady weight.
@@ -45,6 +45,7 @@ unique type Recorder {
   callers: Callers,
   round_trip: Duration,
   last_turn: Instant,
+  suspended: Duration = 0s,  // How much time the machine's monotonic clock may have missed
   waiting: List<Waiting> = [],
   // A request from before this may be for a truck that has since driven off.
   stale_before: MonotonicTime = MonotonicTime.distant_past(),
@@ -92,13 +93,12 @@ fn Recorder.take_turn(edit self) {
   (_, received) =
     tasks.race(() => @callers.wait(), () => tasks.limit_waits(tick, () => @indicator.receive()))
 
-  now = Instant.now()
-  has_stalled = now.monotonic - @last_turn.monotonic > longest_turn
-  @follow_clock(now)
+  before = @last_turn
+  now = @read_clocks()
 
   // The lines that queued during a stall are older than `now`, so they mustn't add to how long the
   // scale has been steady or light. An unreadable line starts both again.
-  if has_stalled { @take_reading(none, now) }
+  if now.monotonic - before.monotonic > longest_turn { @take_reading(none, now) }
 
   // The readings go first, so that a request never gets a weight from before it was made.
   requests = @callers.take_requests()
@@ -108,8 +108,24 @@ fn Recorder.take_turn(edit self) {
   for (caller, request) in requests { @handle(caller, request, now) }
 }
 
-fn Recorder.follow_clock(edit self, now: Instant) {
-  setback = now.setback_since(replace(edit @last_turn, now)) else return
+// The monotonic clock stops while the machine is suspended, so that only shows as a jump forward of
+// the wall clock. Adding those jumps to the monotonic time makes a suspend a stall like any other.
+fn Recorder.read_clocks(edit self) -> Instant {
+  var now = Instant.now()
+  now.monotonic += @suspended
+  jump = now.jump_since(@last_turn)
+  if jump > 0s {
+    @suspended += jump
+    now.monotonic += jump
+  } else if jump < 0s {
+    @note_setback(-jump)
+  }
+
+  @last_turn = now
+  now
+}
+
+fn Recorder.note_setback(edit self, setback: Duration) {
   @yard.note_setback(setback)
   @save()
   Log.line("the clock was set back by {setback}")

@@ -148,7 +148,7 @@ pub fn Yard.note_watched(edit self, now: Moment, ends_outage: Bool, round_trip: 
     == (@inside != old @inside or (@last_watched != old @last_watched and not @inside.is_empty()))
   claim identical(self, Yard { ..old self, inside: @inside, last_watched: @last_watched })
 
-  // A missed heartbeat shows an outage that only the clock can, as when the machine was suspended.
+  // A missed heartbeat shows an outage, whatever the caller says.
   unwatched = now - @last_watched
   var has_changed = false
   if ends_outage or unwatched > heartbeat + scale.max_silence {
