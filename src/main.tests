@@ -500,6 +500,18 @@ test "setting the clock back neither shortens the outages nor lengthens them" {
   })
 }
 
+test "a clock that has lost time in a power cut doesn't hide the next outage" {
+  in_yard(() => {
+    _ = cross(start_recorder(), 30_000, "arrive A dump")
+    power_loss()
+    move_clock(-1h)
+    scale = start_recorder("--round-trip 2m")
+    hold(scale, 0, 10)
+    wait(3m)
+    expect is_held(cross(scale, 12_000, "depart A").stdout)
+  })
+}
+
 // A few of these add up to a round trip of three minutes.
 table Length | time: Duration {
   instant    | 0s
