@@ -536,6 +536,15 @@ fn Shift.go_out(edit self, outage: Outage, length: Length) -> Gap {
   Gap { start, end: @elapsed() }
 }
 
+fn Shift.lose_time(edit self, loss: Duration) -> Gap {
+  start = @elapsed()
+  power_loss()
+  move_clock(-loss)
+  @began -= loss
+  @recorder = start_recorder(@options)
+  Gap { start, end: @elapsed() }
+}
+
 // What really happened since a truck arrived. `longest_absence` is the longest that it could have
 // been away, by leaving in one gap and coming back in that or a later one.
 type Trip { weighings: Int = 0, gaps: List<Gap> = [], longest_absence: Duration = 0s }
@@ -572,12 +581,13 @@ fn Trip.weigh(edit self, shift: Shift, truck: Truck, round_trip: Duration) {
   }
 }
 
-test "whatever the outages, a truck is held if it had time for a round trip, and else is ticketed" (
-  steps: Steps,
-) {
+// Truck a arrives, and the steps follow. Before them, the clock may lose time in a brief power cut.
+fn check_outages(steps: [Step], clock_loss: Duration? = none) {
   in_yard(() => {
     var shift = Shift("--round-trip 3m"), trips = [Trip {}, Trip {}]
     trips[0].weigh(shift, :a, 3m)
+    if clock_loss is some(loss) { trips[0].add_gap(shift.lose_time(loss)) }
+
     for step in steps {
       shift.idle_until(shift.elapsed() + 1s + step.working.time)
       gap = shift.go_out(step.outage, step.out)
@@ -591,6 +601,22 @@ test "whatever the outages, a truck is held if it had time for a round trip, and
       while trip.weighings > 0 { trip.weigh(shift, truck, 3m) }
     }
   })
+}
+
+test "whatever the outages, a truck is held if it had time for a round trip, and else is ticketed" (
+  steps: Steps,
+) {
+  check_outages(steps)
+}
+
+// A suspend that's longer than the loss can't be told from the clock being put right.
+type LostMinutes = Int where 4 <= it <= 180
+
+test "outages hold the same trucks after a power cut has left the clock behind" (
+  steps: Steps,
+  minutes: LostMinutes,
+) {
+  check_outages(steps, clock_loss: 1m * minutes)
 }
 
 // How a truck gets over the scale. It may stand there through an outage once it has been weighed,
