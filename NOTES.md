@@ -2,7 +2,7 @@
 
 ## Open questions
 - **Should a visit saved by a release that kept no record of outages get the benefit of the doubt?** This assumes not, and takes it to have had an outage just after its last weighing. So it needs approval if the upgrade's restart, or a later outage before its next weighing, ends more than `--round-trip` after that weighing. Upgrading with the yard empty avoids it.
-- **Should the trucks inside need approval if the recorder starts with its clock behind the saved yard's?** This assumes not, so that a clock that's only wrong for a while after a power cut spoils no visit. But if it stays behind, that outage seems shorter than it was, and so may later ones, so rule 7 can fail for those trucks. A clock with a battery avoids it.
+- **Should the trucks inside need approval if the recorder starts with its clock behind the saved yard's?** This assumes not, so that a clock that's only wrong for a while after a power cut spoils no visit. That outage counts, but as if it took no time, unless the clock is put right. So rule 7 can fail for those trucks, as it can if the clock loses too little to be noticed. A clock with a battery avoids it.
 
 ## What must always hold
 1. A truck that stays on the scale is recorded once, even through a restart.
@@ -26,4 +26,5 @@
 - If a save fails, the recorder exits with 1. It won't start if yard.json is damaged, or if the next ticket's file already exists.
 - An outage ends at the next good reading. It's measured by the machine's clock, which has to keep time through a power cut.
 - Setting the clock back by a second or more while the recorder runs doesn't change how long an outage is taken to be. Weighings keep the times that they were given.
+- If the recorder starts with its clock behind the saved yard's, later outages still count in full. The exception is the first jump forward by at least that much, if it comes before the next weighing or restart. That's taken for the clock being put right, so only the excess counts.
 - A stall of over two seconds is a silence, and so an outage. If the clock jumps forward by a second or more, as after a suspend, that's a stall of the same length.

@@ -73,7 +73,7 @@ When yard.json is read, its tickets have to match their weighings, and a visit t
 - Timing those lines, and so that a stall takes at most 0.35 s off the wait for a steady or an empty scale.
 - Passing the options, each line and each request to the recorder, and each answer to the right caller.
 - That a request is refused if its truck may have driven off since it was made.
-- Reading the clocks, and so timing an outage across a stalled save or a clock that's set back.
+- Reading the clocks, and so timing an outage across a stalled save, a suspend or a clock that's set back.
 - The wording of answers, tickets and lists, and the names of their files.
 - That yard.json reads back as it was written, and so that a restart loses no confirmed weighing and no outage, records no truck twice and repeats no ticket number.
 

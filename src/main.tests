@@ -512,6 +512,33 @@ test "a clock that has lost time in a power cut doesn't hide the next outage" {
   })
 }
 
+test "putting the clock right shows how long the power cut really was" {
+  in_yard(() => {
+    _ = cross(start_recorder(), 30_000, "arrive A dump")
+    power_loss()
+    out = each(28m, 31m)
+    loss = each(1h, Clock.now() + out - Moment.epoch())
+    move_clock(out - loss)
+    scale = start_recorder()
+    hold(scale, 0, each(0, 70))
+    move_clock(loss)
+    answer = cross(scale, 12_000, "depart A").stdout
+    expect if out > 30m { is_held(answer) } else { answer.contains("Ticket 1") }
+  })
+}
+
+test "the time that the clock lost isn't taken off a suspend for a truck that came later" {
+  in_yard(() => {
+    _ = cross(start_recorder(), 30_000, "arrive A dump")
+    power_loss()
+    move_clock(-10m)
+    scale = start_recorder()
+    _ = cross(scale, 25_000, "arrive B dump")
+    move_clock(31m)
+    expect is_held(cross(scale, 10_000, "depart B").stdout)
+  })
+}
+
 // A few of these add up to a round trip of three minutes.
 table Length | time: Duration {
   instant    | 0s

@@ -46,6 +46,8 @@ unique type Recorder {
   round_trip: Duration,
   last_turn: Instant,
   suspended: Duration = 0s,  // How much time the machine's monotonic clock may have missed
+  // How far behind the saved yard the clock started, until it's put right or a truck is weighed
+  clock_loss: Duration = 0s,
   waiting: List<Waiting> = [],
   // A request from before this may be for a truck that has since driven off.
   stale_before: MonotonicTime = MonotonicTime.distant_past(),
@@ -83,7 +85,17 @@ pub fn run(
     last_turn: Instant.now(),
   }
 
+  recorder.check_clock()
   while not tasks.is_canceled() { recorder.take_turn() }
+}
+
+// A clock that starts behind the saved yard has been set back by at least that much.
+fn Recorder.check_clock(edit self) {
+  @clock_loss = max(@yard.outage_start() - @last_turn.wall, 0s)
+  if @clock_loss > 0s {
+    @note_setback(@clock_loss)
+    Log.line("the clock is {@clock_loss} behind the saved yard, so this outage can't be timed")
+  }
 }
 
 fn Recorder.take_turn(edit self) {
@@ -117,8 +129,12 @@ fn Recorder.read_clocks(edit self) -> Instant {
   if jump > 0s {
     @suspended += jump
     now.monotonic += jump
+
+    // If the clock has been put right, the saved times were right all along.
+    if 0s < @clock_loss <= jump { @note_setback(-replace(edit @clock_loss, 0s)) }
   } else if jump < 0s {
     @note_setback(-jump)
+    Log.line("the clock was set back by {-jump}")
   }
 
   @last_turn = now
@@ -128,7 +144,6 @@ fn Recorder.read_clocks(edit self) -> Instant {
 fn Recorder.note_setback(edit self, setback: Duration) {
   @yard.note_setback(setback)
   @save()
-  Log.line("the clock was set back by {setback}")
 }
 
 fn Recorder.take_reading(edit self, reading: Reading?, now: Instant) {
@@ -266,6 +281,7 @@ fn Recorder.weigh(edit self, truck: Plate, stage: Stage, steady: Steady, now: Mo
 
   match @yard.weigh(truck, stage, steady, now) {
     :recorded(receipt) => {
+      @clock_loss = 0s  // A suspend mustn't pass for a correction, and seem shorter to this truck.
       @save()
       text = wording.receipt_text(receipt)
       Log.line(system.unquoted_line(text))

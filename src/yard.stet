@@ -121,7 +121,7 @@ pub fn Yard.watch(edit self, sight: Sight) {
 }
 
 // When an outage that began now would be taken to start.
-pub spec fn Yard.outage_start(self) -> Moment { @last_watched }
+pub fn Yard.outage_start(self) -> Moment { @last_watched }
 
 // Call this at each good reading, and at no other. `ends_outage` means that it's the first since a
 // restart or a silence. Returns whether the yard should be saved.
@@ -165,7 +165,8 @@ pub fn Yard.note_watched(edit self, now: Moment, ends_outage: Bool, round_trip: 
 }
 
 // Call this when the clock has been set back. The times that outages are measured from go back with
-// it, or an outage would seem that much shorter. Weighings keep the times that they were given.
+// it, or an outage would seem that much shorter. Weighings keep the times that they were given. A
+// negative setback undoes one.
 pub fn Yard.note_setback(edit self, setback: Duration) {
   claim every truck: Plate {
     @inside.get(truck) == (old @inside).get(truck)?.after_setback(setback)
