@@ -80,6 +80,16 @@ test "ticket numbers don't start again if the yard is lost" {
   expect open().recover(4h) fails e and "{e}".contains("older than ticket 1")
 }
 
+test "a lost yard is noticed even if its first tickets have been filed elsewhere" {
+  Fs.files["yard/tickets/000002.txt"] = []
+  expect open().recover(4h) fails e and "{e}".contains("older than ticket 2")
+}
+
+test "a lost yard is noticed even if it only has settlements" {
+  Fs.files["yard/settled/visit-000003.txt"] = []
+  expect open().recover(4h) fails e and "{e}".contains("older than the settlement of visit 3")
+}
+
 test "only one recorder can use a folder" {
   _first = open()
   expect open() fails e and "{e}".contains("another recorder")
