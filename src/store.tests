@@ -94,3 +94,48 @@ test "only one recorder can use a folder" {
   _first = open()
   expect open() fails e and "{e}".contains("another recorder")
 }
+
+// The files of the tickets and settlements, and what each says.
+fn papers() -> List<(Text, List<u8>)> {
+  Fs.files.filter_map((name, text) => if name.ends_with(".txt") { (name, text) } else { none })
+}
+
+type Chore = arrive | ticket | settle | archive_first | back_up
+
+test "an old yard is refused exactly when the folder has a paper that it doesn't know of" (
+  chores: List<Chore>,
+) {
+  store = open()
+  now = Moment.epoch()
+  var state = store.recover(4h), backup: List<u8>? = none, known = papers()
+  for chore in chores {
+    if chore is :arrive | :ticket {
+      _ = state.weigh("AB12", :arrival(:dump), steady(30_000), now)
+      state.watch(:empty)
+    }
+
+    match chore {
+      :arrive => {}
+      :ticket => _ = state.weigh("AB12", :departure, steady(12_000), now)
+      :settle =>
+        _ = state.settle(state.for_attendant(now + 5h).first()?.visit.number else 0, "paid", now)
+      :archive_first => if papers().min() is some((name, _)) { io.remove(system.any_path(name)) }
+      :back_up => (backup, known) = (io.read("yard/yard.json"), papers())
+    }
+
+    state.watch(:empty)
+    store.commit(edit state)
+  }
+
+  expect store.recover(4h) == state
+
+  if backup is some(saved) { io.save("yard/yard.json", saved) } else { io.remove("yard/yard.json") }
+  before = papers()
+  if before.all(paper => known.has(paper)) {
+    _ = store.recover(4h)
+  } else {
+    expect store.recover(4h) fails e and "{e}".contains("missing or older")
+  }
+
+  expect papers() == before
+}
