@@ -23,7 +23,7 @@
 - A truck that weighs again with no arrival stays on the yard list, and goes to the attendant when it departs or is overdue.
 - A request waits up to 20 seconds for a steady weight. It's refused at once if a reading shows no truck, or after two seconds if the scale is silent or the recorder stalls. All of that counts from when the command was given, however late the recorder reads it. Stopping the command withdraws it.
 - A plate is 1 to 32 ASCII letters, digits or hyphens. Case doesn't matter, but hyphens do.
-- If a save fails, the recorder exits with 1. It won't start if yard.json is damaged, or if the next ticket's file already exists.
+- If a save fails, the recorder exits with 1. It won't start if yard.json is damaged, or is missing or older than a ticket or a settlement in the folder.
 - An outage ends at the next good reading. It's measured by the machine's clock, which has to keep time through a power cut.
 - Setting the clock back by a second or more while the recorder runs doesn't change how long an outage is taken to be. Weighings keep the times that they were given.
 - If the recorder starts with its clock behind the saved yard's, later outages still count in full. The exception is the first jump forward by at least that much, if it comes before the next weighing or restart. That's taken for the clock being put right, so only the excess counts.

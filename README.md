@@ -66,7 +66,7 @@ src/promises.stet has the two proofs below that begin with "So". The others are 
 - A restart carries on from the yard that it read, and finishes what was pending.
 
 ## What's checked as it runs
-When yard.json is read, its tickets have to match their weighings, and a visit that waits for approval has to be complete. The recorder won't start otherwise, or if the next ticket's file already exists.
+When yard.json is read, its tickets have to match their weighings, and a visit that waits for approval has to be complete. The recorder won't start otherwise, or if the folder has a ticket or a settlement that yard.json doesn't know of. That can't see files that have been moved away, so leave the newest of each when you archive them.
 
 ## What's only tested
 - Reading the indicator's lines, and that a truck which stands still does get a steady weight.

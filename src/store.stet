@@ -47,15 +47,38 @@ pub fn Store.recover(self, max_stay: Duration) -> Yard {
   }
 
   var recovered = load(@folder) else Yard(max_stay)
-  if io.exists(ticket_file(@folder, recovered.next_ticket)) {
-    fail error.other("yard.json is missing or older than ticket {recovered.next_ticket}")
-  }
-
+  @check_is_latest(recovered)
   recovered.max_stay = max_stay
 
   // This is needed even if nothing is pending, since the last run may have died before its sync.
   @commit(edit recovered)
   recovered
+}
+
+// A yard from before one of the folder's tickets or settlements would write over it.
+fn Store.check_is_latest(self, state: Yard) {
+  for number in file_numbers("{@folder}/tickets", "") {
+    if number >= state.next_ticket {
+      fail error.other("yard.json is missing or older than ticket {number}")
+    }
+  }
+
+  listed = state.inside.values() + state.held.map(held => held.visit)
+  unsettled = Set.of(listed.map(visit => visit.number))
+  for number in file_numbers("{@folder}/settled", "visit-") {
+    if number >= state.next_visit or unsettled.has(number) {
+      fail error.other("yard.json is missing or older than the settlement of visit {number}")
+    }
+  }
+}
+
+// Returns the number of each file that's named as `ticket_file` or `settlement_file` would name it.
+fn file_numbers(folder: Path, prefix: Str) -> List<Int> {
+  names = io.list_names(folder) catch io.Error { reason: :missing, .. } { return [] }
+  names.filter_map(name => {
+    number = try name.trim_prefix(prefix).trim_suffix(".txt").to_int()
+    if name == "{prefix}{number.zero_pad(6)}.txt" { number } else { none }
+  })
 }
 
 // Whether the latest save succeeded, and was of this yard.

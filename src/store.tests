@@ -90,6 +90,11 @@ test "a lost yard is noticed even if it only has settlements" {
   expect open().recover(4h) fails e and "{e}".contains("older than the settlement of visit 3")
 }
 
+test "other files among the tickets don't stop the recorder" {
+  Fs.files["yard/tickets/{each("2027.txt", "000001.txt.bak", "notes.txt")}"] = []
+  expect open().recover(4h).next_ticket == 1
+}
+
 test "only one recorder can use a folder" {
   _first = open()
   expect open() fails e and "{e}".contains("another recorder")
