@@ -71,6 +71,16 @@ pub fn run(
   claim never uses Callers.answer except [Recorder.answer, Callers.take_requests]
   claim never uses Store.commit except [Recorder.save, Store.recover]
 
+  // Nothing but a reading can clear the scale, or count as watching it.
+  claim never uses Scale.observe except [Recorder.take_reading]
+  claim never uses Yard.watch except [Recorder.take_reading]
+  claim never uses Yard.note_watched except [Recorder.take_reading]
+
+  // The recorder starts with the yard that was recovered.
+  claim before Recorder.check_clock(started) {
+    last Store.recover returned recovered and identical(started.yard, recovered)
+  }
+
   yard = store.recover(settings.max_stay)
   Log.line("trucks still in the yard: {yard.inside.size}")
 
@@ -100,6 +110,9 @@ fn Recorder.check_clock(edit self) {
 
 fn Recorder.take_turn(edit self) {
   proved require @is_saved()
+
+  // No weight is kept from an earlier turn.
+  claim before Yard.weigh(_, _, _, steady, _) { Scale.observe returned :steady(steady) }
 
   @indicator.connect_if_due()
   (_, received) =
