@@ -3,6 +3,9 @@
 ## Open questions
 - **Should a visit saved by a release that kept no record of outages get the benefit of the doubt?** This assumes not, and takes it to have had an outage just after its last weighing. So it needs approval if the upgrade's restart, or a later outage before its next weighing, ends more than `--round-trip` after that weighing. Upgrading with the yard empty avoids it.
 - **Should the trucks inside need approval if the recorder starts with its clock behind the saved yard's?** This assumes not, so that a clock that's only wrong for a while after a power cut spoils no visit. That outage counts, but as if it took no time, unless the clock is put right. So rule 7 can fail for those trucks, as it can if the clock loses too little to be noticed. A clock with a battery avoids it.
+- **What does the indicator send as it starts with a truck on it?** This assumes a silence of over two seconds, and then under five of zeros. If it's back sooner, sends zeros for longer or zeroes itself, the scale is taken to be empty, and asking again records that truck twice. Waiting longer would turn away trucks that follow closely.
+- **Should a visit be approvable if a power cut keeps its truck in past `--max-stay`?** This assumes not. Its arrival and departure become two visits, which can only be settled. The alternative is to hold them as one, as after a shorter cut.
+- **Should "Already recorded" still be the answer after a long outage, or once the visit has been approved or settled?** This assumes so, and repeats the first answer until the scale is seen empty. So it may say "No ticket" after an approval. And a truck that makes another whole trip in one outage, and is back on the scale at the same weight, is told of its old ticket. The alternative is to send those drivers to the attendant.
 
 ## What must always hold
 1. A truck that stays on the scale is recorded once, even through a restart.
@@ -16,10 +19,10 @@
 ## Other rules
 - A reading under 400 kg isn't a truck. The scale is empty after a second of those, or five seconds after a restart or a silence, since an indicator may send zeros as it starts.
 - A silence is over two seconds with no good reading. A reading of -400 kg or less isn't a good one.
-- If the recorder stalls for over 0.35 s, as in a slow save, the wait for a steady or an empty scale starts again. The lines that came meanwhile count as heard when the stall ends.
+- If the recorder stalls for over 0.35 s, as in a slow save, the wait for a steady or an empty scale starts again. The lines that came meanwhile count as heard when the stall ends, so a silence that began during it seems shorter.
 - After a restart or a silence, a weight within 400 kg of the last weighing is taken for the same truck.
 - A visit also goes to the attendant if it has more weighings than its job needs, or if a load is zero or goes the wrong way.
-- A visit is also overdue if the clock is more than `--max-stay` before its first weighing.
+- A visit is overdue if the clock is more than `--max-stay` (four hours by default) after its first weighing, or that far before it.
 - A truck that weighs again with no arrival stays on the yard list, and goes to the attendant when it departs or is overdue.
 - A request waits up to 20 seconds for a steady weight. It's refused at once if a reading shows no truck, or after two seconds if the scale is silent or the recorder stalls. All of that counts from when the command was given, however late the recorder reads it. Stopping the command withdraws it.
 - A plate is 1 to 32 ASCII letters, digits or hyphens. Case doesn't matter, but hyphens do.

@@ -16,7 +16,7 @@ Every command takes `-f FOLDER`, where the yard is kept.
 | `settle VISIT NOTE` | Closes a visit with no ticket, and files its weighings and the note in FOLDER/settled |
 | `approve VISIT` | Tickets a complete visit that was held because its truck could have left and come back during outages |
 
-If a weighing gets no answer, repeat the command before the truck moves. The exit code is 0 if it's recorded, even for a visit that goes to the attendant, 1 for a refusal or a failure, and 2 for a wrong command line.
+If a weighing gets no answer, repeat the command before the truck moves. The exit code is 0 if it's recorded, even for a visit that goes to the attendant, 1 for a refusal or a failure, and 2 for a wrong command line. It's 101 or 141 if the answer can't be printed, even though the weighing was recorded.
 
 Every restart of the recorder and every silence of the scale is an outage, however short, and may be taken to start up to a minute early. Take the outages between two consecutive weighings of a visit. If more than `--round-trip` (30 minutes by default) passes from the start of the first to the end of the last, the truck could have left and come back unweighed, so its ticket waits for `approve`.
 
@@ -42,7 +42,7 @@ kill $recorder
 ## What's proved
 src/promises.stet has the two proofs below that begin with "So". The others are claims beside the code.
 
-**The scale.** These start from readings that have been parsed and timed.
+**The scale.** These start from readings that have been parsed and timed. A stall of the recorder counts as an unreadable line.
 - A steady weight is within `--wobble` of every one of at least five consecutive readings, which lasted `--steady-for`. A weighing records the steady weight of the reading in hand.
 - The scale is empty exactly when it has read under 400 kg, with no other line or silence between, for a second. That's five seconds after a restart or a silence, until it's next steady or empty.
 - After a weighing, no other is recorded until the scale is found empty. The one exception needs a gap in the readings, a first steady weight after it that's over 400 kg different, and another truck or stage.
