@@ -955,3 +955,37 @@ test "a truck that could have left in one short suspend and come back in the nex
     expect is_held(cross(scale, 12_000, "depart A").stdout)
   })
 }
+
+test "after a power cut that can't be timed, the ticket waits for the attendant" {
+  in_yard(() => {
+    _ = cross(start_recorder(), 30_000, "arrive A dump")
+    power_loss()
+    move_clock(40m - 1h)
+    scale = start_recorder()
+    _ = cross(scale, 10_000, "arrive B collect")
+    expect cross(scale, 25_000, "depart B").stdout.ends_with("Ticket 1: 15,000 kg of stone.\n")
+    expect cross(scale, 12_000, "depart A") == printed(
+      "Visit 1: A departed at 12,000 kg. "
+        + "No ticket, see the attendant: may have left and come back during an outage."
+    )
+    expect run_command("-f yard approve 1") == printed("Ticket 2: 18,000 kg of rubble.")
+  })
+}
+
+test "doubt from a slow clock outlasts putting it right, a restart and a middle weighing" {
+  in_yard(() => {
+    _ = cross(start_recorder(), 30_000, "arrive A both")
+    power_loss()
+    move_clock(1m - 1h)
+    var scale = start_recorder()
+    hold(scale, 0, 60)
+    move_clock(1h)
+    hold(scale, 0, 1)
+    power_loss()
+    scale = start_recorder()
+    _ = cross(scale, 12_000, "reweigh A")
+    expect is_held(cross(scale, 28_000, "depart A").stdout)
+    expect run_command("-f yard approve 1")
+      == printed("Ticket 1: 18,000 kg of rubble and 16,000 kg of stone.")
+  })
+}
