@@ -1,4 +1,5 @@
 // These tests run the real main on a simulated machine, where a terminal plays the serial port.
+import json
 import tasks
 import server/scenarios {
   CommandResult, HostProcess, main_host, move_clock, power_loss, read_file, run_command,
@@ -987,5 +988,94 @@ test "doubt from a slow clock outlasts putting it right, a restart and a middle 
     expect is_held(cross(scale, 28_000, "depart A").stdout)
     expect run_command("-f yard approve 1")
       == printed("Ticket 1: 18,000 kg of rubble and 16,000 kg of stone.")
+  })
+}
+
+// The power fails, and the clock comes back this far behind the time in the saved yard.
+fn cut_power_and_fall_behind(behind: Duration) {
+  power_loss()
+  saved = json.decode_saved<yard.Yard>(read_file("yard/yard.json") else panic("there's no yard"))
+  move_clock(saved.outage_start() - behind - Clock.now())
+}
+
+table Lag   | time: Duration {
+  level     | 0s
+  slight    | 999ms
+  second    | 1s
+  minutes   | 5m
+  past_stay | 9000h
+}
+
+// What may follow a restart. Together they're far short of a round trip.
+type Sequel = idle | restart | clock_put_right | middle_weighing | other_truck
+type Sequels = List<Sequel> where it.size <= 6
+
+test "whatever follows, a start a second or more behind holds the open visits and no others" (
+  lag: Lag,
+  watched: Length,
+  sequels: Sequels,
+) {
+  in_yard(() => {
+    var scale = start_recorder()
+    _ = cross(scale, 30_000, "arrive A both")
+    _ = cross(scale, 25_000, "arrive B dump")
+    send_until(scale, "0", Clock.now() + watched.time)
+
+    right_time = Clock.now()
+    cut_power_and_fall_behind(lag.time)
+    var loss = right_time - Clock.now(), is_reweighed = false
+    scale = start_recorder()
+
+    for sequel in sequels + [Sequel.middle_weighing] {
+      // A visit would be overdue if its truck were weighed by a clock that's so far out.
+      if sequel is :clock_put_right or (sequel is :middle_weighing and lag is :past_stay) {
+        move_clock(replace(edit loss, 0s))
+        wait(1s)
+      }
+
+      match sequel {
+        :idle | :clock_put_right => hold(scale, 0, 10)
+        :restart => {
+          power_loss()
+          scale = start_recorder()
+        }
+        :middle_weighing => if not replace(edit is_reweighed, true) {
+          _ = cross(scale, 12_000, "reweigh A")
+        }
+        :other_truck => {
+          _ = cross(scale, 10_000, "arrive C collect")
+          expect cross(scale, 20_000, "depart C").stdout.ends_with("10,000 kg of stone.\n")
+        }
+      }
+    }
+
+    for visit, answer in [cross(scale, 28_000, "depart A"), cross(scale, 9000, "depart B")] {
+      expect is_held(answer.stdout) == (lag.time >= 1s)
+      ticket = if lag.time >= 1s { run_command("-f yard approve {visit + 1}") } else { answer }
+      expect ticket.stdout.contains("Ticket ")
+    }
+  })
+}
+
+test "whatever fails as the recorder starts with a slow clock, the open visit is held" {
+  in_yard(() => {
+    _ = cross(start_recorder(), 30_000, "arrive A dump")
+    cut_power_and_fall_behind(20m)
+    _ = simulate(() => start_recorder())
+    power_loss()
+    expect is_held(cross(start_recorder(), 12_000, "depart A").stdout)
+  })
+}
+
+test "a slow clock can't catch up unnoticed while the yard is being recovered" {
+  in_yard(() => {
+    _ = cross(start_recorder(), 30_000, "arrive A dump")
+    cut_power_and_fall_behind(2s)
+    set_disk_fault(:slow(3s))
+    scale = start_recorder()
+    wait(30s)
+    set_disk_fault(:ok)
+    hold(scale, 0, 10)
+    expect is_held(cross(scale, 12_000, "depart A").stdout)
   })
 }
