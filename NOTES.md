@@ -2,7 +2,6 @@
 
 ## Open questions
 - **Should a visit saved by a release that kept no record of outages get the benefit of the doubt?** This assumes not, and takes it to have had an outage just after its last weighing. So it needs approval if the upgrade's restart, or a later outage before its next weighing, ends more than `--round-trip` after that weighing. Upgrading with the yard empty avoids it.
-- **Should the trucks inside need approval if the recorder starts with its clock behind the saved yard's?** This assumes not, so that a clock that's only wrong for a while after a power cut spoils no visit. That outage counts, but as if it took no time, unless the clock is put right. So rule 7 can fail for those trucks, as it can if the clock loses too little to be noticed. A clock with a battery avoids it.
 - **What does the indicator send as it starts with a truck on it?** This assumes a silence of over two seconds, and then under five of zeros. If it's back sooner, sends zeros for longer or zeroes itself, the scale is taken to be empty, and asking again records that truck twice. Waiting longer would turn away trucks that follow closely.
 - **Should a visit be approvable if a power cut keeps its truck in past `--max-stay`?** This assumes not. Its arrival and departure become two visits, which can only be settled. The alternative is to hold them as one, as after a shorter cut.
 - **Should "Already recorded" still be the answer after a long outage, or once the visit has been approved or settled?** This assumes so, and repeats the first answer until the scale is seen empty. So it may say "No ticket" after an approval. And a truck that makes another whole trip in one outage, and is back on the scale at the same weight, is told of its old ticket. The alternative is to send those drivers to the attendant.
@@ -14,7 +13,7 @@
 4. A visit that's missing a weighing goes to the attendant, and gets no ticket.
 5. A weighing that was confirmed is never lost, whenever the power goes.
 6. Every complete visit gets one ticket, and no two tickets share a number.
-7. A truck that could have left during one outage and come back during the same or a later one gets no automatic ticket. Any other complete visit is ticketed without approval.
+7. A truck that could have left during one outage and come back during the same or a later one gets no automatic ticket. Nor does a visit that's open when the recorder starts with its clock a second or more behind the saved yard's. Any other complete visit is ticketed without approval.
 
 ## Other rules
 - A reading under 400 kg isn't a truck. The scale is empty after a second of those, or five seconds after a restart or a silence, since an indicator may send zeros as it starts.
@@ -29,5 +28,5 @@
 - If a save fails, the recorder exits with 1. It won't start if yard.json is damaged, or is missing or older than a ticket or a settlement in the folder.
 - An outage ends at the next good reading. It's measured by the machine's clock, which has to keep time through a power cut.
 - Setting the clock back by a second or more while the recorder runs doesn't change how long an outage is taken to be. Weighings keep the times that they were given.
-- If the recorder starts with its clock behind the saved yard's, later outages still count in full. The exception is the first jump forward by at least that much, if it comes before the next weighing or restart. That's taken for the clock being put right, so only the excess counts.
+- If the recorder starts with its clock behind the saved yard's, later outages still count in full. Putting the clock right is a jump forward like any other, so it counts against the trucks that are inside then.
 - A stall of over two seconds is a silence, and so an outage. If the clock jumps forward by a second or more, as after a suspend, that's a stall of the same length.

@@ -20,7 +20,9 @@ If a weighing gets no answer, repeat the command before the truck moves. The exi
 
 Every restart of the recorder and every silence of the scale is an outage, however short, and may be taken to start up to a minute early. Take the outages between two consecutive weighings of a visit. If more than `--round-trip` (30 minutes by default) passes from the start of the first to the end of the last, the truck could have left and come back unweighed, so its ticket waits for `approve`.
 
-**Two trips can still be paired** on one ticket if the truck is quicker than `--round-trip`, or passes the scale unweighed while it's working, or if the clock loses time while the recorder is down.
+If the recorder starts with its clock a second or more behind the saved yard's, that outage can't be timed. Every open visit then waits for `approve` in the same way, even if the clock is put right. That outage doesn't count against later arrivals.
+
+**Two trips can still be paired** on one ticket if the truck is quicker than `--round-trip`, or passes the scale unweighed while it's working, or if the clock loses time while the recorder is down, but not enough to start a second behind the saved yard's.
 
 The indicator has to send gross kilograms continuously, as lines like `ST,GS,+0012340kg` or just `12340`. To try it with a named pipe in place of a scale:
 

@@ -50,8 +50,11 @@ Options is cli.Cli { folder as "-f --folder FOLDER", command as "COMMAND" }
 Run is cli.Cli { scale as "--scale DEVICE", wobble as "--wobble KG" }
 
 fn record(folder: Path, options: Run) -> u8 {
+  // This comes first, since a slow clock could catch up or be put right during a wait for the disk.
+  start = recorder.Instant.now()
   (_, received) = sockets.until_signal([:int, :term, :hup], 10s, () => {
     recorder.run(
+      start,
       Store.open(folder, zone.local(system.time_zone())),
       control.Callers.listen(folder),
       Indicator(options.scale.path(), options.baud),

@@ -217,7 +217,7 @@ test "the yard list outlasts a power cut, and shows who needs the attendant" {
   })
 }
 
-test "a clock that's wrong for a while after a power cut spoils no visit" {
+test "a clock that's wrong for a while after a power cut splits no visit" {
   in_yard(() => {
     _ = cross(start_recorder(), 30_000, "arrive A dump")
     power_loss()
@@ -225,7 +225,8 @@ test "a clock that's wrong for a while after a power cut spoils no visit" {
     scale = start_recorder()
     hold(scale, 0, 10)
     move_clock(9000h)
-    expect cross(scale, 12_000, "depart A").stdout.contains("Ticket 1")
+    expect is_held(cross(scale, 12_000, "depart A").stdout)
+    expect run_command("-f yard approve 1") == printed("Ticket 1: 18,000 kg of rubble.")
   })
 }
 
@@ -508,12 +509,14 @@ test "a clock that has lost time in a power cut doesn't hide the next outage" {
     move_clock(-1h)
     scale = start_recorder("--round-trip 2m")
     hold(scale, 0, 10)
+    _ = cross(scale, 25_000, "arrive B dump")
     wait(3m)
     expect is_held(cross(scale, 12_000, "depart A").stdout)
+    expect is_held(cross(scale, 10_000, "depart B").stdout)
   })
 }
 
-test "putting the clock right shows how long the power cut really was" {
+test "putting the clock right clears no doubt, however long the power cut really was" {
   in_yard(() => {
     _ = cross(start_recorder(), 30_000, "arrive A dump")
     power_loss()
@@ -523,8 +526,7 @@ test "putting the clock right shows how long the power cut really was" {
     scale = start_recorder()
     hold(scale, 0, each(0, 70))
     move_clock(loss)
-    answer = cross(scale, 12_000, "depart A").stdout
-    expect if out > 30m { is_held(answer) } else { answer.contains("Ticket 1") }
+    expect is_held(cross(scale, 12_000, "depart A").stdout)
   })
 }
 
@@ -564,13 +566,11 @@ fn Shift.go_out(edit self, outage: Outage, length: Length) -> Gap {
   Gap { start, end: @elapsed() }
 }
 
-fn Shift.lose_time(edit self, loss: Duration) -> Gap {
-  start = @elapsed()
+fn Shift.lose_time(edit self, loss: Duration) {
   power_loss()
   move_clock(-loss)
   @began -= loss
   @recorder = start_recorder(@options)
-  Gap { start, end: @elapsed() }
 }
 
 // What really happened since a truck arrived. `longest_absence` is the longest that it could have
@@ -614,7 +614,10 @@ fn check_outages(steps: [Step], clock_loss: Duration? = none) {
   in_yard(() => {
     var shift = Shift("--round-trip 3m"), trips = [Trip {}, Trip {}]
     trips[0].weigh(shift, :a, 3m)
-    if clock_loss is some(loss) { trips[0].add_gap(shift.lose_time(loss)) }
+    if clock_loss is some(loss) {
+      shift.lose_time(loss)
+      trips[0].longest_absence = 24h  // For all that the recorder can tell
+    }
 
     for step in steps {
       shift.idle_until(shift.elapsed() + 1s + step.working.time)
@@ -637,10 +640,9 @@ test "whatever the outages, a truck is held if it had time for a round trip, and
   check_outages(steps)
 }
 
-// A suspend that's longer than the loss can't be told from the clock being put right.
-type LostMinutes = Int where 4 <= it <= 180
+type LostMinutes = Int where 1 <= it <= 180
 
-test "outages hold the same trucks after a power cut has left the clock behind" (
+test "outages hold the same later arrivals after a power cut has left the clock behind" (
   steps: Steps,
   minutes: LostMinutes,
 ) {

@@ -23,9 +23,9 @@ pub data Settings { tolerance: Tolerance, max_stay: Duration, round_trip: Durati
 
 // What both clocks said as a turn began. The whole turn goes by this. If a weighing read the clock
 // again after a stalled save, the yard would take the scale to have been watched through the stall.
-data Instant { wall: Moment, monotonic: MonotonicTime }
+pub data Instant { wall: Moment, monotonic: MonotonicTime }
 
-fn Instant.now() -> Instant { Instant { wall: Clock.now(), monotonic: Clock.monotonic() } }
+pub fn Instant.now() -> Instant { Instant { wall: Clock.now(), monotonic: Clock.monotonic() } }
 
 // How far the wall clock has jumped since the earlier instant. It's negative if it was set back.
 fn Instant.jump_since(self, earlier: Instant) -> Duration {
@@ -46,8 +46,6 @@ unique type Recorder {
   round_trip: Duration,
   last_turn: Instant,
   suspended: Duration = 0s,  // How much time the machine's monotonic clock may have missed
-  // How far behind the saved yard the clock started, until it's put right or a truck is weighed
-  clock_loss: Duration = 0s,
   waiting: List<Waiting> = [],
   // A request from before this may be for a truck that has since driven off.
   stale_before: MonotonicTime = MonotonicTime.distant_past(),
@@ -62,6 +60,7 @@ spec fn Recorder.is_saved(self) -> Bool { @yard.can_restart_from(@saved) }
 // Records until the task is canceled. It fails if a change can't be saved, since only a restart can
 // then tell what's on the disk.
 pub fn run(
+  start: Instant,
   take store: Store,
   take callers: Callers,
   take indicator: Indicator,
@@ -81,6 +80,9 @@ pub fn run(
     last Store.recover returned recovered and identical(started.yard, recovered)
   }
 
+  // It looks at no reading and no request until it has checked the clock against that yard.
+  claim before Recorder.take_turn(_) { Recorder.check_clock returned _ }
+
   yard = store.recover(settings.max_stay)
   Log.line("trucks still in the yard: {yard.inside.size}")
 
@@ -92,19 +94,21 @@ pub fn run(
     scale: Scale(settings.tolerance),
     callers,
     round_trip: settings.round_trip,
-    last_turn: Instant.now(),
+    last_turn: start,
   }
 
   recorder.check_clock()
   while not tasks.is_canceled() { recorder.take_turn() }
 }
 
-// A clock that starts behind the saved yard has been set back by at least that much.
 fn Recorder.check_clock(edit self) {
-  @clock_loss = max(@yard.outage_start() - @last_turn.wall, 0s)
-  if @clock_loss > 0s {
-    @note_setback(@clock_loss)
-    Log.line("the clock is {@clock_loss} behind the saved yard, so this outage can't be timed")
+  claim Yard.note_start(_, old @last_turn.wall) called
+
+  lag = @yard.outage_start() - @last_turn.wall
+  @yard.note_start(@last_turn.wall)
+  if lag > 0s {
+    @save()
+    Log.line("the clock is {lag} behind the saved yard, so this outage can't be timed")
   }
 }
 
@@ -142,9 +146,6 @@ fn Recorder.read_clocks(edit self) -> Instant {
   if jump > 0s {
     @suspended += jump
     now.monotonic += jump
-
-    // If the clock has been put right, the saved times were right all along.
-    if 0s < @clock_loss <= jump { @note_setback(-replace(edit @clock_loss, 0s)) }
   } else if jump < 0s {
     @note_setback(-jump)
     Log.line("the clock was set back by {-jump}")
@@ -294,7 +295,6 @@ fn Recorder.weigh(edit self, truck: Plate, stage: Stage, steady: Steady, now: Mo
 
   match @yard.weigh(truck, stage, steady, now) {
     :recorded(receipt) => {
-      @clock_loss = 0s  // A suspend mustn't pass for a correction, and seem shorter to this truck.
       @save()
       text = wording.receipt_text(receipt)
       Log.line(system.unquoted_line(text))

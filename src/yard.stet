@@ -11,6 +11,9 @@ const same_truck_margin = 400
 // such note, or at the last weighing if that's later.
 pub const heartbeat = 1m
 
+// A clock that starts this far behind the saved yard can't tell how long the recorder was down.
+const doubtful_lag = 1s
+
 pub type Ticket {
   pub readonly number: Int,
   pub readonly visit: Visit,
@@ -70,7 +73,7 @@ pub type Yard {
 
   // No other method, now or later, can forget a standing truck or move the start of an outage.
   claim every method except [watch, weigh] { @on_scale == old @on_scale }
-  claim every method except [note_watched, note_setback, weigh] {
+  claim every method except [note_watched, note_setback, note_start, weigh] {
     @last_watched == old @last_watched
   }
 
@@ -165,8 +168,7 @@ pub fn Yard.note_watched(edit self, now: Moment, ends_outage: Bool, round_trip: 
 }
 
 // Call this when the clock has been set back. The times that outages are measured from go back with
-// it, or an outage would seem that much shorter. Weighings keep the times that they were given. A
-// negative setback undoes one.
+// it, or an outage would seem that much shorter. Weighings keep the times that they were given.
 pub fn Yard.note_setback(edit self, setback: Duration) {
   claim every truck: Plate {
     @inside.get(truck) == (old @inside).get(truck)?.after_setback(setback)
@@ -180,6 +182,35 @@ pub fn Yard.note_setback(edit self, setback: Duration) {
 
   @last_watched -= setback
   for _, edit visit in @inside { visit = visit.after_setback(setback) }
+}
+
+// Call this with the time at which the recorder started. A clock that's behind the yard has been
+// set back by at least that much, and maybe by enough more to hide a round trip.
+pub fn Yard.note_start(edit self, now: Moment) {
+  // A second or more behind puts every open visit in doubt, and less puts none.
+  claim every truck: Plate {
+    if (old @inside).get(truck) is some(before) {
+      @inside.get(truck) is some(visit)
+        and visit.number == before.number
+        and visit.weighings == before.weighings
+        and visit.spans_outage == (before.spans_outage or old @last_watched - now >= 1s)
+    } else {
+      not @inside.has(truck)
+    }
+  }
+
+  // Later outages are timed by the clock as it is now.
+  claim identical(self, Yard {
+    ..old self,
+    inside: @inside,
+    last_watched: min(old @last_watched, now),
+  })
+
+  lag = @last_watched - now
+  if lag > 0s { @note_setback(lag) }
+  if lag >= doubtful_lag {
+    for _, edit visit in @inside { visit.spans_outage = true }
+  }
 }
 
 // The visit that a weighing belongs to, or none if it has to begin a new one.
