@@ -1081,3 +1081,67 @@ test "a slow clock can't catch up unnoticed while the yard is being recovered" {
     expect is_held(cross(scale, 12_000, "depart A").stdout)
   })
 }
+
+test "a standing truck isn't weighed again after the indicator starts with six seconds of zeros" {
+  in_yard(() => {
+    var scale = start_recorder()
+    _ = cross(scale, 30_000, "arrive A both")
+    _ = stand(scale, 12_000, "reweigh A")
+    power_loss()
+    wait(5m)
+    scale = start_recorder()
+    show(scale, 0, 6s)
+    expect cross(scale, 12_020, "reweigh A")
+      == printed("Already recorded. Visit 1: A weighed again at 12,000 kg.")
+    expect cross(scale, 28_000, "depart A").stdout
+      .ends_with("Ticket 1: 18,000 kg of rubble and 16,000 kg of stone.\n")
+  })
+}
+
+test "a standing truck doesn't depart twice after the indicator restarts quickly" {
+  in_yard(() => {
+    scale = start_recorder()
+    _ = cross(scale, 30_000, "arrive A dump")
+    _ = stand(scale, 12_000, "depart A")
+    wait(1.5s)
+    show(scale, 0, 1.5s)
+    expect stand(scale, 12_000, "depart A") == printed(
+      "Already recorded. Visit 1: A departed at 12,000 kg. Ticket 1: 18,000 kg of rubble."
+    )
+    expect run_command("-f yard list").stdout.contains("Visits for the attendant: 0")
+  })
+}
+
+test "a truck that follows closely is recorded, even at the same weight" {
+  in_yard(() => {
+    scale = start_recorder()
+    _ = cross(scale, 30_000, "arrive A dump")
+    expect not run_command("-f yard list").stdout.contains("Last seen on the scale")
+    expect stand(scale, 30_000, "arrive B dump")
+      == printed("Visit 2: B arrived to dump at 30,000 kg.")
+  })
+}
+
+test "a second arrival is a repeat within 400 kg, 30 seconds of zeros and the round trip" {
+  runs: [(Duration, Duration?, Int, Str)] = [
+    (25s, none, 30_400, "Already recorded. Visit 1: A arrived to dump at 30,000 kg."),
+    (25s, none, 30_401, "Visit 2: A arrived to dump at 30,401 kg."),
+    (35s, 0s, 30_000, "Visit 2: A arrived to dump at 30,000 kg."),
+    (0s, 31m, 30_000, "Visit 2: A arrived to dump at 30,000 kg."),
+  ]
+
+  (zeros, cut, kg, answer) = each(runs)
+  in_yard(() => {
+    var scale = start_recorder()
+    _ = stand(scale, 30_000, "arrive A dump")
+    show(scale, 0, zeros)
+    if cut is some(length) {
+      power_loss()
+      move_clock(length)
+      scale = start_recorder()
+      if length > 0s { show(scale, 0, 6s) }
+    }
+
+    expect stand(scale, kg, "arrive A dump") == printed(answer)
+  })
+}
