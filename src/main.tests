@@ -1145,3 +1145,132 @@ test "a second arrival is a repeat within 400 kg, 30 seconds of zeros and the ro
     expect stand(scale, kg, "arrive A dump") == printed(answer)
   })
 }
+
+// The weighings of one visit, each with a request that differs only in its command or its job.
+table Leg   | kg: Int | command: Str    | other_command: Str {
+  arrival   | 30_000  | "arrive A both" | "arrive A dump"
+  middle    | 12_000  | "reweigh A"     | "depart A"
+  departure | 28_000  | "depart A"      | "reweigh A"
+}
+
+// Weighs A as far as that leg, leaves it on the scale, and returns what its driver is told.
+fn weigh_up_to(recorder: HostProcess, leg: Leg) -> Text {
+  for earlier in Leg.all[..Int(leg)] { _ = cross(recorder, earlier.kg, earlier.command) }
+  stand(recorder, leg.kg, leg.command).stdout
+}
+
+// What the recorder gets between one request and the next.
+type Spell = zeros(Zeros) | flicker | bad_line | stall | out(Outage, Length) | set_back(Length)
+type Spells = List<Spell> where it.size <= 5
+
+// They come a second apart.
+table Zeros  | lines: Int {
+  few        | 3
+  half       | 16
+  just_short | 30
+  enough     | 31
+}
+
+table Offset | kg: Int {
+  same       | 0
+  most       | 400
+  least      | -400
+  over       | 401
+  under      | -401
+}
+
+type Asked = again | for_another_plate | for_another_stage
+
+// Returns whether the scale read zero for 30 seconds without a break.
+fn Shift.play(edit self, spells: [Spell]) -> Bool {
+  var zeros = 0, was_cleared = false
+  for spell in spells {
+    match spell {
+      :zeros(run) => for _ in 0..run.lines { send_until(@recorder, "0", Clock.now() + 1s) }
+      :flicker => send_until(@recorder, "400", Clock.now() + 1s)
+      :bad_line => send_until(@recorder, "?", Clock.now() + 1s)
+      :stall => {
+        @recorder.signal(:stop)
+        wait(500ms)
+        @recorder.signal(:cont)
+      }
+      :out(outage, length) => _ = @go_out(outage, length)
+      :set_back(length) => {
+        move_clock(-length.time)
+        @began -= length.time
+      }
+    }
+
+    zeros = match spell {
+      :zeros(run) => zeros + run.lines
+      :set_back(_) => zeros
+      else => 0
+    }
+
+    was_cleared = was_cleared or zeros > 30
+  }
+
+  was_cleared
+}
+
+fn check_second_request(leg: Leg, spells: [Spell], asked: Asked, offset: Offset) {
+  in_yard(() => {
+    var shift = Shift("--round-trip 3m")
+    first = weigh_up_to(shift.recorder, leg)
+    weighed_at = Clock.now()
+    wait(250ms)  // So the clock is never just at the round trip.
+
+    // The last two find the scale empty, whatever came before.
+    was_cleared = shift.play(spells + [Spell.bad_line, :zeros(:half)])
+    listed = run_command("-f yard list").stdout
+    expect not listed.contains("Last seen on the scale")
+
+    command = match asked {
+      :again => "{leg.command}"
+      :for_another_plate => leg.command.replace("A", "B")
+      :for_another_stage => "{leg.other_command}"
+    }
+
+    (kg, asked_at) = (leg.kg + offset.kg, Clock.now())
+    answer = stand(shift.recorder, kg, command)
+    expect Clock.now() - asked_at < 2.5s
+
+    is_recent = (Clock.now() - weighed_at).abs() <= 3m
+    if asked is :again and offset.kg.abs() <= 400 and is_recent and not was_cleared {
+      expect answer == CommandResult { stdout: "Already recorded. {first}" }
+      expect run_command("-f yard list").stdout == listed
+      expect read_file("yard/tickets/000002.txt") is none
+    } else {
+      expect answer.stdout.starts_with("Visit ") and answer.stdout.contains("{kg.with_commas()} kg")
+    }
+  })
+}
+
+test "whatever the indicator and the clock do, a repeat is recorded only past either time" (
+  leg: Leg,
+  spells: Spells,
+) {
+  check_second_request(leg, spells, :again, :same)
+}
+
+test "once the scale is empty, anything but a repeat is recorded as soon as it's steady" (
+  leg: Leg,
+  spells: Spells,
+  asked: Asked,
+  offset: Offset,
+) {
+  check_second_request(leg, spells, asked, offset)
+}
+
+test "whatever fails as zeros make the scale seem empty, a repeat isn't recorded" {
+  in_yard(() => {
+    leg = each(Leg.all)
+    var scale = start_recorder()
+    first = weigh_up_to(scale, leg)
+    simulate(() => hold(scale, 0, 2))
+    power_loss()
+    scale = start_recorder()
+    hold(scale, 0, 6)
+    expect stand(scale, leg.kg, leg.command).stdout == "Already recorded. {first}"
+  })
+}
