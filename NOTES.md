@@ -2,18 +2,18 @@
 
 ## Open questions
 - **Should a visit saved by a release that kept no record of outages get the benefit of the doubt?** This assumes not, and takes it to have had an outage just after its last weighing. So it needs approval if the upgrade's restart, or a later outage before its next weighing, ends more than `--round-trip` after that weighing. Upgrading with the yard empty avoids it.
-- **What does the indicator send as it starts with a truck on it?** This assumes a silence of over two seconds, and then under five of zeros. If it's back sooner, sends zeros for longer or zeroes itself, the scale is taken to be empty, and asking again records that truck twice. Waiting longer would turn away trucks that follow closely.
 - **Should a visit be approvable if a power cut keeps its truck in past `--max-stay`?** This assumes not. Its arrival and departure become two visits, which can only be settled. The alternative is to hold them as one, as after a shorter cut.
 - **Should "Already recorded" still be the answer after a long outage, or once the visit has been approved or settled?** This assumes so, and repeats the first answer until the scale is seen empty. So it may say "No ticket" after an approval. And a truck that makes another whole trip in one outage, and is back on the scale at the same weight, is told of its old ticket. The alternative is to send those drivers to the attendant.
 
 ## What must always hold
-1. A truck that stays on the scale is recorded once, even through a restart.
+1. A truck that stays on the scale is recorded once, even through a restart. Even if zeros make the scale seem empty, a repeat within README.md's bounds adds no weighing, visit or ticket, whenever the power goes.
 2. Only a steady weight is recorded.
 3. Every load is the exact difference between two consecutive weighings of one visit.
 4. A visit that's missing a weighing goes to the attendant, and gets no ticket.
 5. A weighing that was confirmed is never lost, whenever the power goes.
 6. Every complete visit gets one ticket, and no two tickets share a number.
 7. A truck that could have left during one outage and come back during the same or a later one gets no automatic ticket. Nor does a visit that's open when the recorder starts with its clock a second or more behind the saved yard's. Any other complete visit is ticketed without approval.
+8. Once the scale has been found empty, a weighing for another plate, command or job is recorded as soon as it's steady.
 
 ## Other rules
 - A reading under 400 kg isn't a truck. The scale is empty after a second of those, or five seconds after a restart or a silence, since an indicator may send zeros as it starts.

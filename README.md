@@ -18,6 +18,13 @@ Every command takes `-f FOLDER`, where the yard is kept.
 
 If a weighing gets no answer, repeat the command before the truck moves. The exit code is 0 if it's recorded, even for a visit that goes to the attendant, 1 for a refusal or a failure, and 2 for a wrong command line. It's 101 or 141 if the answer can't be printed, even though the weighing was recorded.
 
+An indicator may send zeros with a truck on it. So even after the scale has been found empty, and through restarts, a request gets "Already recorded", exits with 0 and records nothing if all of these hold:
+- It has the plate, command and job of the yard's latest weighing, and its steady weight is within 400 kg of that one.
+- The clock is no more than `--round-trip` from that weighing, either way.
+- Since that weighing, the scale hasn't read under 400 kg for 30 seconds without a break. Any other line, a silence, a stall or a restart is a break.
+
+**A standing truck can still be recorded twice** after zeros, once either of those times has passed.
+
 Every restart of the recorder and every silence of the scale is an outage, however short, and may be taken to start up to a minute early. Take the outages between two consecutive weighings of a visit. If more than `--round-trip` (30 minutes by default) passes from the start of the first to the end of the last, the truck could have left and come back unweighed, so its ticket waits for `approve`.
 
 If the recorder starts with its clock a second or more behind the saved yard's, that outage can't be timed. Every open visit then waits for `approve` in the same way, even if the clock is put right. That outage doesn't count against later arrivals.

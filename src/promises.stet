@@ -15,6 +15,7 @@ pub fn stand_through_restart(
   edit state: Yard,
   kg: Int,
   tolerance: Tolerance,
+  round_trip: Duration,
   started: MonotonicTime,
   zeros: [MonotonicTime],
   lines: [Line],
@@ -41,7 +42,9 @@ pub fn stand_through_restart(
   for line in lines {
     sight = deck.observe(line.reading, line.heard)
     state.watch(sight)
-    if sight is :steady(steady) { _ = state.weigh(line.truck, line.stage, steady, line.at) }
+    if sight is :steady(steady) {
+      _ = state.weigh(line.truck, line.stage, steady, line.at, round_trip)
+    }
   }
 }
 
@@ -56,7 +59,7 @@ fn play(edit state: Yard, event: Event, round_trip: Duration) {
   match event {
     :sight(sight) => state.watch(sight)
     :good_reading(at, ends_outage) => _ = state.note_watched(at, ends_outage, round_trip)
-    :weighing(truck, stage, steady, at) => _ = state.weigh(truck, stage, steady, at)
+    :weighing(truck, stage, steady, at) => _ = state.weigh(truck, stage, steady, at, round_trip)
     :approval(visit) => _ = state.approve(visit)
     :settlement(visit, note, at) => _ = state.settle(visit, note, at)
   }
@@ -110,5 +113,5 @@ pub fn depart_after_absence(
     play(edit state, event, round_trip)
   }
 
-  state.weigh(absence.truck, :departure, steady, now)
+  state.weigh(absence.truck, :departure, steady, now, round_trip)
 }

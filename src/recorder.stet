@@ -116,7 +116,7 @@ fn Recorder.take_turn(edit self) {
   proved require @is_saved()
 
   // No weight is kept from an earlier turn.
-  claim before Yard.weigh(_, _, _, steady, _) { Scale.observe returned :steady(steady) }
+  claim before Yard.weigh(_, _, _, steady, _, _) { Scale.observe returned :steady(steady) }
 
   @indicator.connect_if_due()
   (_, received) =
@@ -176,11 +176,11 @@ fn Recorder.take_reading(edit self, reading: Reading?, now: Instant) {
   // The scale gets each line once, and a standing truck is judged by what that shows.
   claim if succeeds { Scale.observe.calls.size == 1 }
   claim before Scale.observe(_, line, at) { line == reading and at == now.monotonic }
-  claim if succeeds and old @yard.on_scale is not none { Yard.watch called }
+  claim if succeeds { Yard.watch called }
   claim before Yard.watch(_, sight) { Scale.observe returned sight }
 
   // Only this reading's steady weight is recorded, and only once any outage has been counted.
-  claim before Yard.weigh(_, _, _, steady, at) {
+  claim before Yard.weigh(_, _, _, steady, at, _) {
     Scale.observe returned :steady(steady) and Yard.note_watched called and at == now.wall
   }
 
@@ -192,7 +192,7 @@ fn Recorder.take_reading(edit self, reading: Reading?, now: Instant) {
   }
 
   sight = @scale.observe(reading, now.monotonic)
-  if sight is :light | :empty { @stale_before = now.monotonic }
+  if sight is :light | :empty | :long_empty { @stale_before = now.monotonic }
   @watch(sight)
   @answer_waiting(sight, now)
 }
@@ -274,7 +274,7 @@ fn Recorder.answer_for(edit self, request: Waiting, sight: Sight, now: Instant) 
 
   match sight {
     // If these waited, they would give the next truck's weight to this one.
-    :light | :empty => :refused("there's no truck on the scale")
+    :light | :empty | :long_empty => :refused("there's no truck on the scale")
     _ if request.asked_at < @stale_before =>
       :refused("the truck may have moved since you asked, so ask again")
     :steady(steady) => @weigh(request.truck, request.stage, steady, now.wall)
@@ -285,15 +285,15 @@ fn Recorder.answer_for(edit self, request: Waiting, sight: Sight, now: Instant) 
 fn Recorder.weigh(edit self, truck: Plate, stage: Stage, steady: Steady, now: Moment) -> Answer {
   // A weighing is saved before the driver is told.
   claim if succeeds {
-    after Yard.weigh(_, _, _, _, _) returned :recorded(_) { Store.commit returned _ }
+    after Yard.weigh(_, _, _, _, _, _) returned :recorded(_) { Store.commit returned _ }
   }
 
   claim if succeeds {
-    last Yard.weigh(_, truck, stage, _, _) returned weighed
+    last Yard.weigh(_, truck, stage, _, _, old @round_trip) returned weighed
       and (result is :done(_)) == (weighed is :recorded(_) | :already_recorded(_))
   }
 
-  match @yard.weigh(truck, stage, steady, now) {
+  match @yard.weigh(truck, stage, steady, now, @round_trip) {
     :recorded(receipt) => {
       @save()
       text = wording.receipt_text(receipt)
@@ -312,11 +312,12 @@ fn Recorder.note_watched(edit self, now: Moment, ends_outage: Bool) {
 }
 
 fn Recorder.watch(edit self, sight: Sight) {
-  before = @yard.on_scale else return
-  truck = system.unquoted_line(before.receipt.truck)
+  (on_scale, just_left) = (@yard.on_scale, @yard.just_left)
   @yard.watch(sight)
-  if @yard.on_scale != before { @save() }
+  if @yard.on_scale != on_scale or @yard.just_left != just_left { @save() }
 
+  before = on_scale else return
+  truck = system.unquoted_line(before.receipt.truck)
   standing = @yard.on_scale else return Log.line("{truck} has left the scale")
   if sight is :steady(steady) and steady.follows_gap {
     if standing.may_have_left {

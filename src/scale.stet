@@ -15,6 +15,10 @@ pub const max_silence = 2s
 const empty_time = 1s
 const empty_time_after_gap = 5s
 
+// Some indicators send zeros for longer, so until this long an empty scale may still have its
+// truck.
+const long_empty_time = 30s
+
 pub type Weight = Kilograms where it >= lightest_truck
 pub type Wobble = Int where 0 <= it <= 200
 
@@ -25,8 +29,9 @@ pub data Tolerance { wobble: Wobble = 40, settle_time: Duration = 2s }
 // since the last gap in the readings, so this may be a different truck from the one before.
 pub type Steady { pub readonly kg: Weight, pub readonly follows_gap: Bool }
 
-// :light is a reading with no truck in it, which hasn't yet lasted long enough to be :empty.
-pub type Sight = light | empty | unsettled | steady(Steady)
+// :light is a reading with no truck in it, which hasn't yet lasted long enough to be :empty. That
+// in turn becomes :long_empty.
+pub type Sight = light | empty | long_empty | unsettled | steady(Steady)
 
 data Sample { kg: Weight, at: MonotonicTime }
 
@@ -129,7 +134,7 @@ pub fn Scale.observe(edit self, reading: Reading?, now: MonotonicTime) -> Sight 
   }
 
   // Light readings are timed from the first, and any other line or a silence starts that again.
-  claim (result is :light | :empty) == is_light(reading)
+  claim (result is :light | :empty | :long_empty) == is_light(reading)
   claim if not is_light(reading) {
     @light_since is none
   } else if old @light_since is some(since) and not (old self).is_silent(now) {
@@ -139,9 +144,10 @@ pub fn Scale.observe(edit self, reading: Reading?, now: MonotonicTime) -> Sight 
   }
 
   // The scale is empty once they've lasted a second, or five after a gap.
-  claim (result is :empty)
+  claim (result is :empty | :long_empty)
     == (@light_since is some(since)
       and now - since >= if (old self).is_after_gap(now) { 5s } else { 1s })
+  claim (result is :long_empty) == (@light_since is some(since) and now - since >= 30s)
 
   // A gap is remembered until the scale is steady or empty, and that steady weight follows it.
   claim @is_after_gap(now) == ((old self).is_after_gap(now) and result is :light | :unsettled)
@@ -181,7 +187,7 @@ fn Scale.observe_light(edit self, now: MonotonicTime) -> Sight {
   if now - since < (if @follows_gap { empty_time_after_gap } else { empty_time }) { return :light }
 
   @follows_gap = false
-  :empty
+  if now - since < long_empty_time { :empty } else { :long_empty }
 }
 
 fn Scale.observe_truck(edit self, sample: Sample) -> Sight {

@@ -58,6 +58,12 @@ test "the scale is empty after five seconds at first, and then after one" {
   expect rig.repeat(1, [80]) is :empty
 }
 
+test "the scale is long empty after 30 seconds, counted from its first light reading" {
+  var rig = Rig()
+  expect rig.repeat(300, [0]) is :empty
+  expect rig.repeat(1, [0]) is :long_empty
+}
+
 test "a scale that reads far below zero isn't empty" {
   var rig = Rig()
   expect rig.repeat(100, [-12_000]) is :unsettled

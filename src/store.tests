@@ -8,12 +8,12 @@ fn open() -> Store { Store.open("yard", Zone.new_utc()) }
 // Saves a truck's first two weighings, and makes its last without saving it.
 fn almost_ticketed(store: Store) -> Yard {
   var state = store.recover(4h)
-  _ = state.weigh("AB12", :arrival(:both), steady(30_000), Moment.epoch())
+  _ = state.weigh("AB12", :arrival(:both), steady(30_000), Moment.epoch(), 30m)
   state.watch(:empty)
-  _ = state.weigh("AB12", :between, steady(12_000), Moment.epoch() + 10m)
+  _ = state.weigh("AB12", :between, steady(12_000), Moment.epoch() + 10m, 30m)
   state.watch(:empty)
   store.commit(edit state)
-  _ = state.weigh("AB12", :departure, steady(21_500), Moment.epoch() + 25m)
+  _ = state.weigh("AB12", :departure, steady(21_500), Moment.epoch() + 25m, 30m)
   state
 }
 
@@ -70,7 +70,7 @@ test "a saved ticket whose loads don't match its weighings is refused" {
 
 test "a saved visit that waits for approval with a weighing missing is refused" {
   var state = open().recover(4h)
-  _ = state.weigh("AB12", :departure, steady(12_000), Moment.epoch())
+  _ = state.weigh("AB12", :departure, steady(12_000), Moment.epoch(), 30m)
   io.save("yard/yard.json", json.encode(state).replace("no_arrival", "long_outage"))
   expect load("yard") fails e and "{e}".contains("damaged")
 }
@@ -115,20 +115,20 @@ test "an old yard is refused exactly when the folder has a paper that it doesn't
   var state = store.recover(4h), backup: List<u8>? = none, known = papers()
   for chore in chores {
     if chore is :arrive | :ticket {
-      _ = state.weigh("AB12", :arrival(:dump), steady(30_000), now)
+      _ = state.weigh("AB12", :arrival(:dump), steady(30_000), now, 30m)
       state.watch(:empty)
     }
 
     match chore {
       :arrive => {}
-      :ticket => _ = state.weigh("AB12", :departure, steady(12_000), now)
+      :ticket => _ = state.weigh("AB12", :departure, steady(12_000), now, 30m)
       :settle =>
         _ = state.settle(state.for_attendant(now + 5h).first()?.visit.number else 0, "paid", now)
       :archive_first => if papers().min() is some((name, _)) { io.remove(system.any_path(name)) }
       :back_up => (backup, known) = (io.read("yard/yard.json"), papers())
     }
 
-    state.watch(:empty)
+    state.watch(:long_empty)
     store.commit(edit state)
   }
 

@@ -46,6 +46,8 @@ pub type Yard {
   pub readonly inside: Map<Plate, Visit> = Map(),
   pub readonly held: List<Held> = [],
   pub readonly on_scale: Standing? = none,
+  // The latest weighing, from when the scale is found empty until it has long been empty
+  pub readonly just_left: Receipt? = none,
   last_watched: Moment = Moment.epoch(),
   // These are final, but their files may not have been written yet.
   pub readonly pending_tickets: List<Ticket> = [],
@@ -72,7 +74,9 @@ pub type Yard {
   }
 
   // No other method, now or later, can forget a standing truck or move the start of an outage.
-  claim every method except [watch, weigh] { @on_scale == old @on_scale }
+  claim every method except [watch, weigh] {
+    @on_scale == old @on_scale and @just_left == old @just_left
+  }
   claim every method except [note_watched, note_setback, note_start, weigh] {
     @last_watched == old @last_watched
   }
@@ -99,16 +103,24 @@ spec fn Yard.with_nothing_pending(self) -> Yard {
   Yard { ..self, pending_tickets: [], pending_settlements: [] }
 }
 
-fn Standing.could_weigh(self, kg: Weight) -> Bool {
-  (kg - @receipt.weighing.kg).abs() <= same_truck_margin
+fn Receipt.could_weigh(self, kg: Weight) -> Bool { (kg - @weighing.kg).abs() <= same_truck_margin }
+
+fn Receipt.is_for(self, truck: Plate, stage: Stage) -> Bool {
+  @truck == truck and @weighing.stage == stage
 }
 
 // Keeps track of whether the last truck that was weighed is still on the scale.
 pub fn Yard.watch(edit self, sight: Sight) {
-  claim identical(self, Yard { ..old self, on_scale: @on_scale })
+  claim identical(self, Yard { ..old self, on_scale: @on_scale, just_left: @just_left })
 
-  // Only an empty scale makes the yard forget that truck.
-  claim @on_scale?.receipt == if sight is :empty { none } else { (old @on_scale)?.receipt }
+  // Only an empty scale shows that the truck has left, and its weighing is kept until much later.
+  claim @on_scale?.receipt
+    == if sight is :empty | :long_empty { none } else { (old @on_scale)?.receipt }
+  claim @just_left == match sight {
+    :long_empty => none
+    :empty => (old @on_scale)?.receipt else old @just_left
+    else => old @just_left
+  }
 
   // It may have left unseen only if another weight follows a gap in the readings.
   claim if @on_scale is some(standing) and standing.may_have_left and @on_scale != old @on_scale {
@@ -117,9 +129,10 @@ pub fn Yard.watch(edit self, sight: Sight) {
       and (steady.kg - standing.receipt.weighing.kg).abs() > 400
   }
 
-  if sight is :empty { @on_scale = none }
+  if sight is :empty and @on_scale.take() is some(standing) { @just_left = standing.receipt }
+  if sight is :long_empty { (@on_scale, @just_left) = (none, none) }
   if sight is :steady(steady) and steady.follows_gap and edit @on_scale is some(standing) {
-    standing.may_have_left = not standing.could_weigh(steady.kg)
+    standing.may_have_left = not standing.receipt.could_weigh(steady.kg)
   }
 }
 
@@ -230,10 +243,35 @@ spec fn Yard.gives_visit(self, receipt: Receipt, visit: Visit) -> Bool {
   is_right and visit.number == receipt.visit and visit.truck == receipt.truck
 }
 
+// Whether the request is a repeat from a truck that may only have seemed to leave the scale.
+spec fn Yard.is_late_repeat(
+  self,
+  truck: Plate,
+  stage: Stage,
+  kg: Weight,
+  now: Moment,
+  round_trip: Duration,
+) -> Bool {
+  @on_scale is none
+    and @just_left is some(latest)
+    and truck == latest.truck
+    and stage == latest.weighing.stage
+    and (kg - latest.weighing.kg).abs() <= 400
+    and (now.micros() - latest.weighing.at.micros()).abs() <= round_trip.micros()
+}
+
 // Records the weighing, unless the truck that was weighed last could still be on the scale.
-pub fn Yard.weigh(edit self, truck: Plate, stage: Stage, steady: Steady, now: Moment) -> Weighed {
+pub fn Yard.weigh(
+  edit self,
+  truck: Plate,
+  stage: Stage,
+  steady: Steady,
+  now: Moment,
+  round_trip: Duration,
+) -> Weighed {
   claim if result is :recorded(receipt) {
     @on_scale == Standing { receipt }
+      and @just_left is none
       and receipt.truck == truck
       and receipt.weighing == Weighing { stage, kg: steady.kg, at: now }
   } else {
@@ -248,7 +286,10 @@ pub fn Yard.weigh(edit self, truck: Plate, stage: Stage, steady: Steady, now: Mo
   }
 
   // Any other truck is.
-  claim if old @on_scale is none { result is :recorded(_) }
+  claim if old @on_scale is none {
+    (result is :recorded(_)) != (old self).is_late_repeat(truck, stage, steady.kg, now, round_trip)
+  }
+
   claim if old @on_scale is some(standing)
       and standing.may_have_left
       and (steady.kg - standing.receipt.weighing.kg).abs() > 400
@@ -262,6 +303,8 @@ pub fn Yard.weigh(edit self, truck: Plate, stage: Stage, steady: Steady, now: Mo
       and truck == standing.receipt.truck
       and stage == standing.receipt.weighing.stage {
     result == :already_recorded(standing.receipt)
+  } else if (old self).is_late_repeat(truck, stage, steady.kg, now, round_trip) {
+    result is :already_recorded(receipt) and old @just_left == receipt
   } else {
     result is not :already_recorded(_)
   }
@@ -339,14 +382,18 @@ pub fn Yard.weigh(edit self, truck: Plate, stage: Stage, steady: Steady, now: Mo
 
   if @on_scale is some(standing) {
     last = standing.receipt
-    is_repeat = last.truck == truck and last.weighing.stage == stage
-    is_same_weight = standing.could_weigh(steady.kg)
+    is_repeat = last.is_for(truck, stage)
+    is_same_weight = last.could_weigh(steady.kg)
     if is_repeat and is_same_weight { return :already_recorded(last) }
     if is_repeat or is_same_weight or not standing.may_have_left { return :scale_not_cleared(last) }
+  } else if @just_left is some(last) and (now - last.weighing.at).abs() <= round_trip {
+    // The zeros may have come from an indicator that was starting with the truck still on it.
+    if last.is_for(truck, stage) and last.could_weigh(steady.kg) { return :already_recorded(last) }
   }
 
   receipt = @record(truck, stage, steady, now)
   @on_scale = Standing { receipt }
+  @just_left = none
   @last_watched = now
   :recorded(receipt)
 }

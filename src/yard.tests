@@ -3,7 +3,7 @@ import ./visits { Job }
 
 // A truck drives on, is weighed, and drives off.
 fn Yard.cross(edit self, truck: Plate, stage: Stage, kg: Weight, after: Duration = 0s) -> Outcome {
-  :recorded(receipt) = @weigh(truck, stage, steady(kg), Moment.epoch() + after) else {
+  :recorded(receipt) = @weigh(truck, stage, steady(kg), Moment.epoch() + after, 30m) else {
     panic("the scale was clear")
   }
 
@@ -14,7 +14,7 @@ fn Yard.cross(edit self, truck: Plate, stage: Stage, kg: Weight, after: Duration
 // A driver asks to be weighed, and stays on the scale.
 fn Yard.stand(edit self, truck: Plate, stage: Stage, weight: Steady) -> Weighed {
   @watch(:steady(weight))
-  @weigh(truck, stage, weight, Moment.epoch())
+  @weigh(truck, stage, weight, Moment.epoch(), 30m)
 }
 
 fn Yard.ticketed(self) -> List<(Int, Text, List<Int>)> {
@@ -69,6 +69,23 @@ test "a truck that stays on the scale is recorded once, with or without a restar
   expect yard.stand("A", :departure, without_driver) is :scale_not_cleared(_)
   expect yard.stand("B", :arrival(:dump), without_driver) is :scale_not_cleared(_)
   expect yard == before
+}
+
+test "after an empty scale, a repeat is known for just the round trip, either way" {
+  var yard = Yard(4h)
+  _ = yard.cross("A", :arrival(:dump), 30_000)
+  distance = each(30m, 30m + 1ms)
+  now = Moment.epoch() + distance * each(1, -1)
+  weighed = yard.weigh("A", :arrival(:dump), steady(30_000), now, 30m)
+  expect if distance > 30m { weighed is :recorded(_) } else { weighed is :already_recorded(_) }
+}
+
+test "a repeat after an empty scale holds nobody up, and only the latest weighing has one" {
+  var yard = Yard(4h)
+  _ = yard.cross("A", :arrival(:dump), 30_000)
+  expect yard.stand("A", :arrival(:dump), steady(30_000)) is :already_recorded(_)
+  _ = yard.cross("B", :arrival(:dump), 30_000)
+  expect yard.stand("A", :arrival(:dump), steady(30_000)) is :recorded(_)
 }
 
 test "a second truck that noses on behind the first isn't recorded" {
