@@ -1274,3 +1274,35 @@ test "whatever fails as zeros make the scale seem empty, a repeat isn't recorded
     expect stand(scale, leg.kg, leg.command).stdout == "Already recorded. {first}"
   })
 }
+
+test "a repeated departure doesn't say that there's no ticket once it has been approved" {
+  in_yard(() => {
+    _ = cross(start_recorder(), 30_000, "arrive A dump")
+    power_loss()
+    move_clock(40m)
+    scale = start_recorder()
+    expect is_held(stand(scale, 12_000, "depart A").stdout)
+    expect run_command("-f yard approve 1").exit_code == 0
+
+    closed = printed(
+      "Already recorded. Visit 1: A departed at 12,000 kg. The attendant has closed this visit."
+    )
+    expect stand(scale, 12_000, "depart A") == closed
+    power_loss()
+    expect stand(start_recorder(), 12_000, "depart A") == closed
+    expect ticket_names() == ["000001.txt"]
+  })
+}
+
+test "a repeated arrival says that its visit has been settled" {
+  in_yard(() => {
+    scale = start_recorder()
+    _ = stand(scale, 30_000, "arrive A dump")
+    expect run_command(`-f yard settle 1 "turned away"`).exit_code == 0
+    expect stand(scale, 30_000, "arrive A dump") == printed(
+      "Already recorded. Visit 1: A arrived to dump at 30,000 kg. "
+        + "The attendant has closed this visit."
+    )
+    expect run_command("-f yard list").stdout.starts_with("Trucks still in the yard: 0\n")
+  })
+}
