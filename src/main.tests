@@ -1306,3 +1306,48 @@ test "a repeated arrival says that its visit has been settled" {
     expect run_command("-f yard list").stdout.starts_with("Trucks still in the yard: 0\n")
   })
 }
+
+// The attendant picks the visit of the latest weighing, or the one before it.
+type Act =
+  | weigh(Leg, follows_long_outage: Bool)
+  | approve(is_latest: Bool)
+  | settle(is_latest: Bool)
+  | zeros
+  | power_cut
+
+type Acts = List<Act> where it.size <= 8
+
+test "a repeat says that its visit is closed exactly when the attendant has closed that one" (
+  first: Leg,
+  acts: Acts,
+) {
+  in_yard(() => {
+    var scale = start_recorder(), leg = first, is_closed = false
+    var answer = weigh_up_to(scale, leg)
+    for act in acts {
+      visit = answer.trim_prefix("Visit ").cut(':').0.to_int() else panic("not a receipt")
+      match act {
+        :weigh(next, follows_long_outage) => {
+          if follows_long_outage { move_clock(31m) }
+          send_until(scale, "0", Clock.now() + 31s)
+          answer = stand(scale, next.kg, next.command).stdout
+          (leg, is_closed) = (next, false)
+        }
+        :approve(is_latest) | :settle(is_latest) => {
+          number = if is_latest { visit } else { visit - 1 }
+          command = if act is :approve(_) { "approve {number}" } else { "settle {number} paid" }
+          if run_command("-f yard {command}").exit_code == 0 and is_latest { is_closed = true }
+        }
+        :zeros => hold(scale, 0, 2)
+        :power_cut => {
+          power_loss()
+          scale = start_recorder()
+        }
+      }
+
+      closed = "{answer.cut('.').0}. The attendant has closed this visit.\n"
+      expect stand(scale, leg.kg, leg.command)
+        == CommandResult { stdout: "Already recorded. {if is_closed { closed } else { answer }}" }
+    }
+  })
+}
