@@ -23,6 +23,8 @@ An indicator may send zeros with a truck on it. So even after the scale has been
 - The clock is no more than `--round-trip` from that weighing, either way.
 - Since that weighing, the scale hasn't read under 400 kg for 30 seconds without a break. Any other line, a silence, a stall or a restart is a break.
 
+Once the visit has been approved or settled, a repeated answer gives the weighing and then only "The attendant has closed this visit."
+
 **A standing truck can still be recorded twice** after zeros, once either of those times has passed.
 
 Every restart of the recorder and every silence of the scale is an outage, however short, and may be taken to start up to a minute early. Take the outages between two consecutive weighings of a visit. If more than `--round-trip` (30 minutes by default) passes from the start of the first to the end of the last, the truck could have left and come back unweighed, so its ticket waits for `approve`.

@@ -1351,3 +1351,25 @@ test "a repeat says that its visit is closed exactly when the attendant has clos
     }
   })
 }
+
+test "a yard from the release that forgot a weighing at the first empty scale opens whole" {
+  in_yard(() => {
+    saved = `{"max_stay":14400,"inside":{"B":{"number":1,"truck":"B","weighings":[{"stage":`
+      + `{"arrival":"collect"},"kg":10000,"at":"NOW"}],"spans_outage":false,"first_outage":`
+      + `"not_yet"}},"held":[],"on_scale":{"receipt":{"visit":2,"truck":"A","weighing":{"stage":`
+      + `{"arrival":"dump"},"kg":30000,"at":"NOW"},"outcome":"in_yard"},"may_have_left":false},`
+      + `"last_watched":"NOW","pending_tickets":[],"pending_settlements":[],"next_visit":3,`
+      + `"next_ticket":1}`
+    write_file("yard/yard.json", saved.replace("NOW", "{Clock.now()}"))
+
+    // That release settled A's visit while it stood on the scale.
+    scale = start_recorder()
+    hold(scale, 0, each(0, 6))
+    expect cross(scale, 30_000, "arrive A dump") == printed(
+      "Already recorded. Visit 2: A arrived to dump at 30,000 kg. "
+        + "The attendant has closed this visit."
+    )
+    expect cross(scale, 25_000, "depart B")
+      == printed("Visit 1: B departed at 25,000 kg. Ticket 1: 15,000 kg of stone.")
+  })
+}

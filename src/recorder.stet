@@ -300,7 +300,8 @@ fn Recorder.weigh(edit self, truck: Plate, stage: Stage, steady: Steady, now: Mo
       Log.line(system.unquoted_line(text))
       :done(text)
     }
-    :already_recorded(receipt) => :done("Already recorded. {wording.receipt_text(receipt)}")
+    :already_recorded(receipt) =>
+      :done(wording.repeat_text(receipt, @yard.was_closed_by_hand(receipt)))
     :scale_not_cleared(last) => :refused(
       "the scale hasn't been empty since {last.truck} was weighed, so drive off and on again"
     )

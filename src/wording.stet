@@ -30,6 +30,12 @@ pub fn ticket_summary(ticket: Ticket) -> Text {
   "Ticket {ticket.number}: {loads.join(" and ")}."
 }
 
+fn weighing_text(receipt: Receipt) -> Text {
+  weighing = receipt.weighing
+  event = "{receipt.truck} {stage_words(weighing.stage)} at {kilograms(weighing.kg)}"
+  "Visit {receipt.visit}: {event}."
+}
+
 pub fn receipt_text(receipt: Receipt) -> Text {
   ending = match receipt.outcome {
     :in_yard => ""
@@ -37,9 +43,12 @@ pub fn receipt_text(receipt: Receipt) -> Text {
     :held(problem) => " No ticket, see the attendant: {problem_words(problem)}."
   }
 
-  weighing = receipt.weighing
-  event = "{receipt.truck} {stage_words(weighing.stage)} at {kilograms(weighing.kg)}"
-  "Visit {receipt.visit}: {event}.{ending}"
+  weighing_text(receipt) + ending
+}
+
+pub fn repeat_text(receipt: Receipt, is_closed: Bool) -> Text {
+  if not is_closed { return "Already recorded. {receipt_text(receipt)}" }
+  "Already recorded. {weighing_text(receipt)} The attendant has closed this visit."
 }
 
 fn weighings_table(visit: Visit, local: Zone) -> Text {

@@ -570,3 +570,13 @@ pub fn Yard.forget_settlement(edit self, written: Settlement) {
 
   @pending_settlements.retain(settlement => settlement != written)
 }
+
+// Whether the attendant has approved or settled the visit of the latest weighing. Until the next
+// weighing, nothing else takes a visit off the lists.
+pub fn Yard.was_closed_by_hand(self, latest: Receipt) -> Bool {
+  match latest.outcome {
+    :in_yard => not @inside.has(latest.truck)
+    :held(_) => not @held.any(held => held.visit.number == latest.visit)
+    :ticketed(_) => false
+  }
+}
