@@ -51,13 +51,15 @@ kill $recorder
 ```
 
 ## What's proved
-src/promises.stet has the two proofs below that begin with "So". The others are claims beside the code.
+src/promises.stet has the four proofs below that begin with "So". The others are claims beside the code.
 
 **The scale.** These start from readings that have been parsed and timed. A stall of the recorder counts as an unreadable line.
 - A steady weight is within `--wobble` of every one of at least five consecutive readings, which lasted `--steady-for`. A weighing records the steady weight of the reading in hand.
 - The scale is empty exactly when it has read under 400 kg, with no other line or silence between, for a second. That's five seconds after a restart or a silence, until it's next steady or empty.
 - After a weighing, no other is recorded until the scale is found empty. The one exception needs a gap in the readings, a first steady weight after it that's over 400 kg different, and another truck or stage.
 - So a truck that stands through a restart isn't recorded again, whoever asks, if the indicator starts with under five seconds of zeros and then stays within 400 kg, less `--wobble`, of the recorded weight.
+- Once the scale is found empty, the yard records every steady weighing that it's given, except a repeat within the three bounds above.
+- So such a repeat is told of the first weighing and changes nothing, whatever outages, clock changes, approvals and settlements come between.
 
 **Visits and tickets.** These are about the recorder's own records, and stop short of the printed words.
 - Every ticket has all the weighings that its job needs, and each load is the exact difference between one and the next.
@@ -70,9 +72,11 @@ src/promises.stet has the two proofs below that begin with "So". The others are 
 - The first good reading after a restart or a silence counts as an outage against every open visit, before that reading can weigh a truck. The outage is taken to start at the last weighing, or no earlier than a minute before the last good reading.
 - It puts a visit in doubt exactly when it ends more than `--round-trip` after the first since that truck's last weighing began. A visit in doubt gets no ticket until it's approved, and neither a middle weighing nor another truck's clears the doubt. An outage changes no held visit and no ticket.
 - So a truck that leaves unweighed in one outage, and is back unweighed more than `--round-trip` later in that or another, gets no automatic ticket, whatever other trucks and the attendant do. That proof doesn't cover a clock that's set back.
+- The recorder compares its clock with the saved yard's before it looks at any reading or request. That puts every open visit in doubt if it's a second or more behind, and otherwise none.
+- So a visit that's open at such a start gets no automatic ticket, whatever then happens to the clock or in the yard.
 
 **Saving.** These stop at the call that saves a file, and trust it to be atomic and durable.
-- No request is answered while the yard has an unsaved change, whether from a weighing, an approval, a settlement, an outage or a truck leaving the scale. Each is also saved before the next reading is looked at. Only the time of the last reading in an empty yard is left unsaved.
+- No request is answered while the yard has an unsaved change, whether from a weighing, an approval, a settlement, an outage, a slow clock or a truck leaving the scale. Each is also saved before the next reading is looked at. Only the time of the last reading in an empty yard is left unsaved.
 - A ticket or a settlement is in the saved yard before its own file is written, and stops being pending only after that.
 - A restart carries on from the yard that it read, and finishes what was pending.
 
@@ -84,8 +88,9 @@ When yard.json is read, its tickets have to match their weighings, and a visit t
 - Timing those lines, and so that a stall takes at most 0.35 s off the wait for a steady or an empty scale.
 - Passing the options, each line and each request to the recorder, and each answer to the right caller.
 - That a request is refused if its truck may have driven off since it was made.
-- Reading the clocks, and so timing an outage across a stalled save, a suspend or a clock that's set back.
+- Reading the clocks, and so noticing a slow one before it catches up, and timing an outage across a stalled save, a suspend or a clock that's set back.
+- That a repeated answer says that the attendant has closed the visit exactly when that's so.
 - The wording of answers, tickets and lists, and the names of their files.
-- That yard.json reads back as it was written, and so that a restart loses no confirmed weighing and no outage, records no truck twice and repeats no ticket number.
+- That yard.json reads back as it was written, and so that a restart loses no confirmed weighing, outage or doubt, records no truck twice and repeats no ticket number.
 
 The tests in src/ use simulated kills, power cuts and disk faults, with trucks that stand on the scale through an outage or pass it unweighed. Those in test/ use a real pseudo-terminal, socket and signals. It hasn't met a physical indicator.

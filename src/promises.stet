@@ -3,7 +3,7 @@
 import ./readings { Reading }
 import ./scale { Scale, Sight, Steady, Tolerance }
 import ./visits { Plate, Stage }
-import ./yard { Weighed, Yard }
+import ./yard { Receipt, Weighed, Yard }
 
 // A line from the indicator, and a request that's waiting as it arrives.
 pub data Line { reading: Reading?, heard: MonotonicTime, truck: Plate, stage: Stage, at: Moment }
@@ -54,6 +54,8 @@ pub type Event =
   | weighing(Plate, Stage, Steady, at: Moment)
   | approval(visit: Int)
   | settlement(visit: Int, note: Text, at: Moment)
+  | start(at: Moment)
+  | setback(Duration)
 
 fn play(edit state: Yard, event: Event, round_trip: Duration) {
   match event {
@@ -62,6 +64,8 @@ fn play(edit state: Yard, event: Event, round_trip: Duration) {
     :weighing(truck, stage, steady, at) => _ = state.weigh(truck, stage, steady, at, round_trip)
     :approval(visit) => _ = state.approve(visit)
     :settlement(visit, note, at) => _ = state.settle(visit, note, at)
+    :start(at) => state.note_start(at)
+    :setback(setback) => state.note_setback(setback)
   }
 }
 
@@ -89,6 +93,7 @@ pub fn depart_after_absence(
     if event is :weighing(truck, _, _, _) { truck != absence.truck }
   }
 
+  proved require every event in absence.meanwhile { event is not :start(_) | :setback(_) }
   proved require every event in absence.afterward {
     if event is :weighing(truck, :arrival(_), _, _) { truck != absence.truck }
   }
@@ -114,4 +119,75 @@ pub fn depart_after_absence(
   }
 
   state.weigh(absence.truck, :departure, steady, now, round_trip)
+}
+
+// The recorder starts with its clock a second or more behind. Whatever then happens to the clock or
+// in the yard, a truck gets no automatic ticket unless it has arrived since.
+pub fn depart_after_slow_start(
+  edit state: Yard,
+  started: Moment,
+  afterward: [Event],
+  truck: Plate,
+  round_trip: Duration,
+  steady: Steady,
+  now: Moment,
+) -> Weighed {
+  proved require state.outage_start() - started >= 1s
+  proved require every event in afterward {
+    if event is :weighing(arriving, :arrival(_), _, _) { arriving != truck }
+  }
+
+  claim if result is :recorded(receipt) { receipt.outcome is :held(_) }
+
+  state.note_start(started)
+  for event in afterward {
+    invariant if state.inside.get(truck) is some(visit) {
+      visit.spans_outage or visit.weighings[0].stage is not :arrival(_)
+    }
+
+    play(edit state, event, round_trip)
+  }
+
+  state.weigh(truck, :departure, steady, now, round_trip)
+}
+
+// A request, with the steady weight and the time at which it's answered.
+pub data Request { truck: Plate, stage: Stage, steady: Steady, at: Moment }
+
+spec fn Request.repeats(self, first: Request, round_trip: Duration) -> Bool {
+  @truck == first.truck
+    and @stage == first.stage
+    and (@steady.kg - first.steady.kg).abs() <= 400
+    and @at - first.at <= round_trip
+    and first.at - @at <= round_trip
+}
+
+// A truck is weighed. Whatever follows, short of another weighing or 30 seconds of zeros, a repeat
+// is told of that weighing. Returns none if the first request isn't recorded.
+pub fn repeat_after_zeros(
+  edit state: Yard,
+  first: Request,
+  meanwhile: [Event],
+  again: Request,
+  round_trip: Duration,
+) -> (Receipt, Weighed)? {
+  proved require again.repeats(first, round_trip)
+  proved require every event in meanwhile {
+    event is not :sight(:long_empty)
+      and if event is :weighing(truck, stage, steady, at) {
+        Request { truck, stage, steady, at }.repeats(first, round_trip)
+      }
+  }
+
+  claim if result is some((receipt, answer)) { answer == :already_recorded(receipt) }
+
+  weighed = state.weigh(first.truck, first.stage, first.steady, first.at, round_trip)
+  :recorded(receipt) = weighed else return none
+  for event in meanwhile {
+    invariant (state.on_scale?.receipt else state.just_left) == receipt
+
+    play(edit state, event, round_trip)
+  }
+
+  (receipt, state.weigh(again.truck, again.stage, again.steady, again.at, round_trip))
 }

@@ -75,9 +75,11 @@ pub fn run(
   claim never uses Yard.watch except [Recorder.take_reading]
   claim never uses Yard.note_watched except [Recorder.take_reading]
 
-  // The recorder starts with the yard that was recovered.
+  // The recorder starts with the yard that was recovered, and the time from before that.
   claim before Recorder.check_clock(started) {
-    last Store.recover returned recovered and identical(started.yard, recovered)
+    last Store.recover returned recovered
+      and identical(started.yard, recovered)
+      and started.last_turn == start
   }
 
   // It looks at no reading and no request until it has checked the clock against that yard.
