@@ -1,10 +1,5 @@
 # Notes
 
-## Open questions
-- **Should a visit saved by a release that kept no record of outages get the benefit of the doubt?** This assumes not, and takes it to have had an outage just after its last weighing. So it needs approval if the upgrade's restart, or a later outage before its next weighing, ends more than `--round-trip` after that weighing. Upgrading with the yard empty avoids it.
-- **Should a visit be approvable if a power cut keeps its truck in past `--max-stay`?** This assumes not. Its arrival and departure become two visits, which can only be settled. The alternative is to hold them as one, as after a shorter cut.
-- **Should "Already recorded" still be the answer after a long outage, or once the visit has been approved or settled?** This assumes so, and repeats the first answer until the scale is seen empty. So it may say "No ticket" after an approval. And a truck that makes another whole trip in one outage, and is back on the scale at the same weight, is told of its old ticket. The alternative is to send those drivers to the attendant.
-
 ## What must always hold
 1. A truck that stays on the scale is recorded once, even through a restart. Even if zeros make the scale seem empty, a repeat within README.md's bounds adds no weighing, visit or ticket, whenever the power goes.
 2. Only a steady weight is recorded.
@@ -20,8 +15,10 @@
 - A silence is over two seconds with no good reading. A reading of -400 kg or less isn't a good one.
 - If the recorder stalls for over 0.35 s, as in a slow save, the wait for a steady or an empty scale starts again. The lines that came meanwhile count as heard when the stall ends, so a silence that began during it seems shorter.
 - After a restart or a silence, a weight within 400 kg of the last weighing is taken for the same truck.
+- Until the scale is found empty, a repeat gets "Already recorded" however long the outage was.
 - A visit also goes to the attendant if it has more weighings than its job needs, or if a load is zero or goes the wrong way.
 - A visit is overdue if the clock is more than `--max-stay` (four hours by default) after its first weighing, or that far before it.
+- A visit that's kept in past `--max-stay`, even by a power cut, splits in two. `approve` refuses both halves, so they can only be settled.
 - A truck that weighs again with no arrival stays on the yard list, and goes to the attendant when it departs or is overdue.
 - A request waits up to 20 seconds for a steady weight. It's refused at once if a reading shows no truck, or after two seconds if the scale is silent or the recorder stalls. All of that counts from when the command was given, however late the recorder reads it. Stopping the command withdraws it.
 - A plate is 1 to 32 ASCII letters, digits or hyphens. Case doesn't matter, but hyphens do.
@@ -30,3 +27,5 @@
 - Setting the clock back by a second or more while the recorder runs doesn't change how long an outage is taken to be. Weighings keep the times that they were given.
 - If the recorder starts with its clock behind the saved yard's, later outages still count in full. Putting the clock right is a jump forward like any other, so it counts against the trucks that are inside then.
 - A stall of over two seconds is a silence, and so an outage. If the clock jumps forward by a second or more, as after a suspend, that's a stall of the same length.
+- A visit saved by the first release, which kept no record of outages, gets no benefit of the doubt. It's taken to have had an outage just after its last weighing.
+- If a yard was saved by a release that forgot a weighing as soon as the scale was found empty, a repeat of that forgotten weighing is recorded as a new one.

@@ -27,6 +27,8 @@ Once the visit has been approved or settled, a repeated answer gives the weighin
 
 **A standing truck can still be recorded twice** after zeros, once either of those times has passed.
 
+**"Already recorded" can hide a second trip.** Until the scale is found empty, it's the answer however long the outage was. So a truck that makes another whole trip in one outage, and is back on the scale at the same weight, is told of its first.
+
 Every restart of the recorder and every silence of the scale is an outage, however short, and may be taken to start up to a minute early. Take the outages between two consecutive weighings of a visit. If more than `--round-trip` (30 minutes by default) passes from the start of the first to the end of the last, the truck could have left and come back unweighed, so its ticket waits for `approve`.
 
 If the recorder starts with its clock a second or more behind the saved yard's, that outage can't be timed. Every open visit then waits for `approve` in the same way, even if the clock is put right. That outage doesn't count against later arrivals.

@@ -1373,3 +1373,26 @@ test "a yard from the release that forgot a weighing at the first empty scale op
       == printed("Visit 1: B departed at 25,000 kg. Ticket 1: 15,000 kg of stone.")
   })
 }
+
+test "a power cut past the longest stay splits a visit, and neither half can be approved" {
+  in_yard(() => {
+    _ = cross(start_recorder(), 30_000, "arrive A dump")
+    power_loss()
+    move_clock(5h)
+    expect cross(start_recorder(), 12_000, "depart A").stdout.starts_with("Visit 2: A departed")
+    for visit in 1..=2 {
+      expect run_command("-f yard approve {visit}")
+        == refusal("visit {visit} isn't waiting for approval")
+    }
+  })
+}
+
+test "until the scale is found empty, a repeat is already recorded however long the outage was" {
+  in_yard(() => {
+    first = stand(start_recorder(), 30_000, "arrive A dump")
+    power_loss()
+    move_clock(each(31m, 24h, -24h))
+    expect stand(start_recorder(), 30_000, "arrive A dump").stdout
+      == "Already recorded. {first.stdout}"
+  })
+}
