@@ -1069,6 +1069,20 @@ test "whatever fails as the recorder starts with a slow clock, the open visit is
   })
 }
 
+test "a start with a slow clock that saves anything has saved its doubt" {
+  in_yard(() => {
+    _ = cross(start_recorder(), 30_000, "arrive A dump")
+    cut_power_and_fall_behind(20m)
+    before = read_file("yard/yard.json")
+    _ = simulate(() => start_recorder("--max-stay 5h"))  // Any save shows the new option.
+    power_loss()
+    has_saved = read_file("yard/yard.json") != before
+
+    move_clock(21m)
+    expect is_held(cross(start_recorder(), 12_000, "depart A").stdout) == has_saved
+  })
+}
+
 test "a slow clock can't catch up unnoticed while the yard is being recovered" {
   in_yard(() => {
     _ = cross(start_recorder(), 30_000, "arrive A dump")
