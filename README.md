@@ -74,7 +74,7 @@ src/promises.stet has the four proofs below that begin with "So". The others are
 - The first good reading after a restart or a silence counts as an outage against every open visit, before that reading can weigh a truck. The outage is taken to start at the last weighing, or no earlier than a minute before the last good reading.
 - It puts a visit in doubt exactly when it ends more than `--round-trip` after the first since that truck's last weighing began. A visit in doubt gets no ticket until it's approved, and neither a middle weighing nor another truck's clears the doubt. An outage changes no held visit and no ticket.
 - So a truck that leaves unweighed in one outage, and is back unweighed more than `--round-trip` later in that or another, gets no automatic ticket, whatever other trucks and the attendant do. That proof doesn't cover a clock that's set back.
-- The recorder compares its clock with the saved yard's before it looks at any reading or request. That puts every open visit in doubt if it's a second or more behind, and otherwise none.
+- The recorder compares its clock with the saved yard's before it saves anything, or looks at any reading or request. That puts every open visit in doubt if it's a second or more behind, and otherwise none.
 - So a visit that's open at such a start gets no automatic ticket, whatever then happens to the clock or in the yard.
 
 **Saving.** These stop at the call that saves a file, and trust it to be atomic and durable.

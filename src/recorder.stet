@@ -75,17 +75,14 @@ pub fn run(
   claim never uses Yard.watch except [Recorder.take_reading]
   claim never uses Yard.note_watched except [Recorder.take_reading]
 
-  // The recorder starts with the yard that was recovered, and the time from before that.
-  claim before Recorder.check_clock(started) {
-    last Store.recover returned recovered
-      and identical(started.yard, recovered)
-      and started.last_turn == start
+  // The recorder starts with the yard that was recovered for the time at which it started.
+  claim before Recorder.take_turn(running) {
+    (Recorder.take_turn returned _)
+      or (last Store.recover(_, _, start.wall) returned recovered
+        and identical(running.yard, recovered))
   }
 
-  // It looks at no reading and no request until it has checked the clock against that yard.
-  claim before Recorder.take_turn(_) { Recorder.check_clock returned _ }
-
-  yard = store.recover(settings.max_stay)
+  yard = store.recover(settings.max_stay, start.wall)
   Log.line("trucks still in the yard: {yard.inside.size}")
 
   var recorder = Recorder {
@@ -99,19 +96,7 @@ pub fn run(
     last_turn: start,
   }
 
-  recorder.check_clock()
   while not tasks.is_canceled() { recorder.take_turn() }
-}
-
-fn Recorder.check_clock(edit self) {
-  claim Yard.note_start(_, old @last_turn.wall) called
-
-  lag = @yard.outage_start() - @last_turn.wall
-  @yard.note_start(@last_turn.wall)
-  if lag > 0s {
-    @save()
-    Log.line("the clock is {lag} behind the saved yard, so this outage can't be timed")
-  }
 }
 
 fn Recorder.take_turn(edit self) {

@@ -34,21 +34,28 @@ pub fn Store.open(folder: Path, local: Zone) -> Store {
 }
 
 // Rebuilds the yard, and finishes its pending tickets.
-pub fn Store.recover(self, max_stay: Duration) -> Yard {
+pub fn Store.recover(self, max_stay: Duration, started: Moment) -> Yard {
   claim if succeeds { was_last_saved(result) and result.max_stay == max_stay }
   claim if succeeds {
     result.pending_tickets.is_empty() and result.pending_settlements.is_empty()
   }
 
-  // It carries on from the yard that was saved, if there is one.
+  // It carries on from the yard that was saved, if there is one. Any doubt is in its first save.
   claim before Store.commit(_, state) {
     last load(@folder) returned loaded
-      and if loaded is some(saved) { state.differs_only_in_max_stay(saved) }
+      and if loaded is some(saved) { state.carries_on_from(saved, started) }
   }
 
   var recovered = load(@folder) else Yard(max_stay)
   @check_is_latest(recovered)
   recovered.max_stay = max_stay
+
+  lag = recovered.outage_start() - started
+  if lag > 0s {
+    Log.line("the clock is {lag} behind the saved yard, so this outage can't be timed")
+  }
+
+  recovered.note_start(started)
 
   // This is needed even if nothing is pending, since the last run may have died before its sync.
   @commit(edit recovered)

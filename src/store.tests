@@ -7,7 +7,7 @@ fn open() -> Store { Store.open("yard", Zone.new_utc()) }
 
 // Saves a truck's first two weighings, and makes its last without saving it.
 fn almost_ticketed(store: Store) -> Yard {
-  var state = store.recover(4h)
+  var state = store.recover(4h, Clock.now())
   _ = state.weigh("AB12", :arrival(:both), steady(30_000), Moment.epoch(), 30m)
   state.watch(:empty)
   _ = state.weigh("AB12", :between, steady(12_000), Moment.epoch() + 10m, 30m)
@@ -46,7 +46,7 @@ test "whenever the power fails, the truck is either still inside or has one tick
   if changes == 30 { expect is_confirmed }  // So no step was left out.
 
   Disk.restart(each(0..4))
-  recovered = store.recover(4h)
+  recovered = store.recover(4h, Clock.now())
   has_ticket = io.exists("yard/tickets/000001.txt")
   expect has_ticket != recovered.inside.has("AB12") and not io.exists("yard/tickets/000002.txt")
   expect has_ticket or not is_confirmed
@@ -57,7 +57,7 @@ test "whenever the power fails, the truck is either still inside or has one tick
 
 test "a damaged yard is left as it is" {
   Fs.files["yard/yard.json"] = copy "\{".bytes
-  expect open().recover(4h) fails e and "{e}".contains("damaged")
+  expect open().recover(4h, Clock.now()) fails e and "{e}".contains("damaged")
   expect io.read_text("yard/yard.json") == "\{"
 }
 
@@ -69,7 +69,7 @@ test "a saved ticket whose loads don't match its weighings is refused" {
 }
 
 test "a saved visit that waits for approval with a weighing missing is refused" {
-  var state = open().recover(4h)
+  var state = open().recover(4h, Clock.now())
   _ = state.weigh("AB12", :departure, steady(12_000), Moment.epoch(), 30m)
   io.save("yard/yard.json", json.encode(state).replace("no_arrival", "long_outage"))
   expect load("yard") fails e and "{e}".contains("damaged")
@@ -77,22 +77,23 @@ test "a saved visit that waits for approval with a weighing missing is refused" 
 
 test "ticket numbers don't start again if the yard is lost" {
   Fs.files["yard/tickets/000001.txt"] = []
-  expect open().recover(4h) fails e and "{e}".contains("older than ticket 1")
+  expect open().recover(4h, Clock.now()) fails e and "{e}".contains("older than ticket 1")
 }
 
 test "a lost yard is noticed even if its first tickets have been filed elsewhere" {
   Fs.files["yard/tickets/000002.txt"] = []
-  expect open().recover(4h) fails e and "{e}".contains("older than ticket 2")
+  expect open().recover(4h, Clock.now()) fails e and "{e}".contains("older than ticket 2")
 }
 
 test "a lost yard is noticed even if it only has settlements" {
   Fs.files["yard/settled/visit-000003.txt"] = []
-  expect open().recover(4h) fails e and "{e}".contains("older than the settlement of visit 3")
+  expect open().recover(4h, Clock.now()) fails e
+    and "{e}".contains("older than the settlement of visit 3")
 }
 
 test "other files among the tickets don't stop the recorder" {
   Fs.files["yard/tickets/{each("2027.txt", "000001.txt.bak", "notes.txt")}"] = []
-  expect open().recover(4h).next_ticket == 1
+  expect open().recover(4h, Clock.now()).next_ticket == 1
 }
 
 test "only one recorder can use a folder" {
@@ -112,7 +113,7 @@ test "an old yard is refused exactly when the folder has a paper that it doesn't
 ) {
   store = open()
   now = Moment.epoch()
-  var state = store.recover(4h), backup: List<u8>? = none, known = papers()
+  var state = store.recover(4h, Clock.now()), backup: List<u8>? = none, known = papers()
   for chore in chores {
     if chore is :arrive | :ticket {
       _ = state.weigh("AB12", :arrival(:dump), steady(30_000), now, 30m)
@@ -132,14 +133,14 @@ test "an old yard is refused exactly when the folder has a paper that it doesn't
     store.commit(edit state)
   }
 
-  expect store.recover(4h) == state
+  expect store.recover(4h, Clock.now()) == state
 
   if backup is some(saved) { io.save("yard/yard.json", saved) } else { io.remove("yard/yard.json") }
   before = papers()
   if before.all(paper => known.has(paper)) {
-    _ = store.recover(4h)
+    _ = store.recover(4h, Clock.now())
   } else {
-    expect store.recover(4h) fails e and "{e}".contains("missing or older")
+    expect store.recover(4h, Clock.now()) fails e and "{e}".contains("missing or older")
   }
 
   expect papers() == before

@@ -91,10 +91,6 @@ pub spec fn Yard.can_restart_from(self, saved: Yard) -> Bool {
     and (@last_watched == saved.last_watched or @inside.is_empty())
 }
 
-pub spec fn Yard.differs_only_in_max_stay(self, other: Yard) -> Bool {
-  identical(self, Yard { ..other, max_stay: @max_stay })
-}
-
 pub spec fn Yard.differs_only_in_pending(self, other: Yard) -> Bool {
   identical(@with_nothing_pending(), other.with_nothing_pending())
 }
@@ -197,27 +193,32 @@ pub fn Yard.note_setback(edit self, setback: Duration) {
   for _, edit visit in @inside { visit = visit.after_setback(setback) }
 }
 
-// Call this with the time at which the recorder started. A clock that's behind the yard has been
-// set back by at least that much, and maybe by enough more to hide a round trip.
-pub fn Yard.note_start(edit self, now: Moment) {
-  // A second or more behind puts every open visit in doubt, and less puts none.
-  claim every truck: Plate {
-    if (old @inside).get(truck) is some(before) {
-      @inside.get(truck) is some(visit)
-        and visit.number == before.number
-        and visit.weighings == before.weighings
-        and visit.spans_outage == (before.spans_outage or old @last_watched - now >= 1s)
+// Whether this is the saved yard as a recorder that started then should have it, apart from its
+// `max_stay`. A second or more behind puts every open visit in doubt, and less puts none. Either
+// way, later outages are timed by the clock as it now is.
+pub spec fn Yard.carries_on_from(self, saved: Yard, started: Moment) -> Bool {
+  lag = saved.last_watched - started
+  has_right_visits = every truck: Plate {
+    if saved.inside.get(truck) is some(open) {
+      moved = if lag > 0s { open.after_setback(lag) } else { open }
+      @inside.get(truck) == Visit { ..moved, spans_outage: open.spans_outage or lag >= 1s }
     } else {
       not @inside.has(truck)
     }
   }
 
-  // Later outages are timed by the clock as it is now.
-  claim identical(self, Yard {
-    ..old self,
+  has_right_visits and identical(self, Yard {
+    ..saved,
+    max_stay: @max_stay,
     inside: @inside,
-    last_watched: min(old @last_watched, now),
+    last_watched: min(saved.last_watched, started),
   })
+}
+
+// Call this with the time at which the recorder started. A clock that's behind the yard has been
+// set back by at least that much, and maybe by enough more to hide a round trip.
+pub fn Yard.note_start(edit self, now: Moment) {
+  claim @carries_on_from(old self, now) and @max_stay == old @max_stay
 
   lag = @last_watched - now
   if lag > 0s { @note_setback(lag) }
