@@ -993,11 +993,13 @@ test "doubt from a slow clock outlasts putting it right, a restart and a middle 
   })
 }
 
-// The power fails, and the clock comes back this far behind the time in the saved yard.
-fn cut_power_and_fall_behind(behind: Duration) {
+// The power fails, and the clock comes back this far behind the time in the saved yard. Returns how
+// far behind it really is, since `move_clock` may be a millisecond out.
+fn cut_power_and_fall_behind(behind: Duration) -> Duration {
   power_loss()
   saved = json.decode_saved<yard.Yard>(read_file("yard/yard.json") else panic("there's no yard"))
   move_clock(saved.outage_start() - behind - Clock.now())
+  saved.outage_start() - Clock.now()
 }
 
 table Lag   | time: Duration {
@@ -1024,7 +1026,7 @@ test "whatever follows, a start a second or more behind holds the open visits an
     send_until(scale, "0", Clock.now() + watched.time)
 
     right_time = Clock.now()
-    cut_power_and_fall_behind(lag.time)
+    is_in_doubt = cut_power_and_fall_behind(lag.time) >= 1s
     var loss = right_time - Clock.now(), is_reweighed = false
     scale = start_recorder()
 
@@ -1052,8 +1054,8 @@ test "whatever follows, a start a second or more behind holds the open visits an
     }
 
     for visit, answer in [cross(scale, 28_000, "depart A"), cross(scale, 9000, "depart B")] {
-      expect is_held(answer.stdout) == (lag.time >= 1s)
-      ticket = if lag.time >= 1s { run_command("-f yard approve {visit + 1}") } else { answer }
+      expect is_held(answer.stdout) == is_in_doubt
+      ticket = if is_in_doubt { run_command("-f yard approve {visit + 1}") } else { answer }
       expect ticket.stdout.contains("Ticket ")
     }
   })
@@ -1062,7 +1064,7 @@ test "whatever follows, a start a second or more behind holds the open visits an
 test "whatever fails as the recorder starts with a slow clock, the open visit is held" {
   in_yard(() => {
     _ = cross(start_recorder(), 30_000, "arrive A dump")
-    cut_power_and_fall_behind(20m)
+    _ = cut_power_and_fall_behind(20m)
     _ = simulate(() => start_recorder())
     power_loss()
     expect is_held(cross(start_recorder(), 12_000, "depart A").stdout)
@@ -1072,7 +1074,7 @@ test "whatever fails as the recorder starts with a slow clock, the open visit is
 test "a start with a slow clock that saves anything has saved its doubt" {
   in_yard(() => {
     _ = cross(start_recorder(), 30_000, "arrive A dump")
-    cut_power_and_fall_behind(20m)
+    _ = cut_power_and_fall_behind(20m)
     before = read_file("yard/yard.json")
     _ = simulate(() => start_recorder("--max-stay 5h"))  // Any save shows the new option.
     power_loss()
@@ -1086,7 +1088,7 @@ test "a start with a slow clock that saves anything has saved its doubt" {
 test "a slow clock can't catch up unnoticed while the yard is being recovered" {
   in_yard(() => {
     _ = cross(start_recorder(), 30_000, "arrive A dump")
-    cut_power_and_fall_behind(2s)
+    _ = cut_power_and_fall_behind(2s)
     set_disk_fault(:slow(3s))
     scale = start_recorder()
     wait(30s)
@@ -1210,14 +1212,18 @@ fn Shift.play(edit self, spells: [Spell]) -> Bool {
       }
       :out(outage, length) => _ = @go_out(outage, length)
       :set_back(length) => {
+        // It comes just after one more zero, and is saved before the next spell.
+        @recorder.type_text("0\r\n")
+        _ = tasks.sleep(500ms)
         move_clock(-length.time)
         @began -= length.time
+        _ = tasks.sleep(500ms)
       }
     }
 
     zeros = match spell {
       :zeros(run) => zeros + run.lines
-      :set_back(_) => zeros
+      :set_back(_) => zeros + 1
       else => 0
     }
 
