@@ -60,7 +60,7 @@ src/promises.stet has the four proofs below that begin with "So". The others are
 - The scale is empty exactly when it has read under 400 kg, with no other line or silence between, for a second. That's five seconds after a restart or a silence, until it's next steady or empty.
 - After a weighing, no other is recorded until the scale is found empty. The one exception needs a gap in the readings, a first steady weight after it that's over 400 kg different, and another truck or stage.
 - So a truck that stands through a restart isn't recorded again, whoever asks, if the indicator starts with under five seconds of zeros and then stays within 400 kg, less `--wobble`, of the recorded weight.
-- Once the scale is found empty, the yard records every steady weighing that it's given, except a repeat within the three bounds above.
+- Once the scale is found empty, the yard records every steady weighing that it's given, except a repeat within the three bounds under "Running it".
 - So such a repeat is told of the first weighing and changes nothing, whatever outages, clock changes, approvals and settlements come between.
 
 **Visits and tickets.** These are about the recorder's own records, and stop short of the printed words.

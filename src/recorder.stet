@@ -163,7 +163,10 @@ fn Recorder.take_reading(edit self, reading: Reading?, now: Instant) {
   // The scale gets each line once, and a standing truck is judged by what that shows.
   claim if succeeds { Scale.observe.calls.size == 1 }
   claim before Scale.observe(_, line, at) { line == reading and at == now.monotonic }
-  claim if succeeds { Yard.watch called }
+  claim if succeeds and (old @yard.on_scale is not none or old @yard.just_left is not none) {
+    Yard.watch called
+  }
+
   claim before Yard.watch(_, sight) { Scale.observe returned sight }
 
   // Only this reading's steady weight is recorded, and only once any outage has been counted.
@@ -300,6 +303,8 @@ fn Recorder.note_watched(edit self, now: Moment, ends_outage: Bool) {
 }
 
 fn Recorder.watch(edit self, sight: Sight) {
+  if @yard.on_scale is none and @yard.just_left is none { return }
+
   (on_scale, just_left) = (@yard.on_scale, @yard.just_left)
   @yard.watch(sight)
   if @yard.on_scale != on_scale or @yard.just_left != just_left { @save() }
