@@ -1,5 +1,9 @@
 # Notes
 
+## Open questions
+- Should `correct` refuse a visit that lies wholly inside another under the same plate, once that other one has ended? It isn't still open, and has no weighing between the first and last, so today the correction goes ahead.
+- Should a correction ticket a single visit from the first release, which kept no record of outages? The ticket only holds an earlier release's visits when they're joined, but rule 11 comes first. So today it's held as `may be two trips` if two consecutive weighings are more than `--round-trip` apart.
+
 ## What must always hold
 1. A truck that stays on the scale is recorded once, even through a restart. Even if zeros make the scale seem empty, a repeat within README.md's bounds adds no weighing, visit or ticket, whenever the power goes.
 2. Only a steady weight is recorded.
@@ -7,8 +11,12 @@
 4. A visit that's missing a weighing goes to the attendant, and gets no ticket.
 5. A weighing that was confirmed is never lost, whenever the power goes.
 6. Every complete visit gets one ticket, and no two tickets share a number.
-7. A truck that could have left during one outage and come back during the same or a later one gets no automatic ticket. Nor does a visit that's open when the recorder starts with its clock a second or more behind the saved yard's. Any other complete visit is ticketed without approval.
-8. Once the scale has been found empty, a weighing for another plate, command or job is recorded as soon as it's steady.
+7. A truck that could have left during one outage and come back during the same or a later one gets no automatic ticket. Nor does a visit that's open when the recorder starts with its clock a second or more behind the saved yard's. Any other complete visit is ticketed without approval, unless a correction holds it.
+8. Once the scale has been found empty, a weighing for another plate, command or job is recorded as soon as it's steady. The plate that the latest weighing has been corrected to isn't another plate.
+9. A correction never invents, alters or loses a weighing, and no weighing is ever in two tickets or settlements.
+10. Whenever the power goes, a correction has happened wholly or not at all, and one that was confirmed is kept.
+11. A correction never tickets a truck that could have left and come back during outages, or a visit that's waiting for approval. Only `approve` does.
+12. A yard whose lists are kept clear is no slower after a year's trucks.
 
 ## Other rules
 - A reading under 400 kg isn't a truck. The scale is empty after a second of those, or five seconds after a restart or a silence, since an indicator may send zeros as it starts.
@@ -18,7 +26,12 @@
 - Until the scale is found empty, a repeat gets "Already recorded" however long the outage was.
 - A visit also goes to the attendant if it has more weighings than its job needs, or if a load is zero or goes the wrong way.
 - A visit is overdue if the clock is more than `--max-stay` (four hours by default) after its first weighing, or that far before it.
-- A visit that's kept in past `--max-stay`, even by a power cut, splits in two. `approve` refuses both halves, so they can only be settled.
+- A visit that's kept in past `--max-stay`, even by a power cut, splits in two. `approve` refuses both halves, so they have to be corrected or settled.
+- An overdue visit is still open until its truck is weighed again, though it's on the attendant's list. So it stops a correction of later weighings to its plate, until it's settled or corrected.
+- A visit that's cut short by an arrival, or split by `--max-stay`, ends just before the weighing that begins the next one.
+- A correction goes by the `--max-stay` that the recorder has now. A visit that's held as `may be two trips` keeps that reason when it's corrected again.
+- An earlier release's weighings come before all of this one's, whatever their times. A single visit keeps its own order. A correction can't see the visits that an earlier release ticketed or settled.
+- After several corrections, a repeat is known under the typed plate and the latest one, and not those in between. "Last seen on the scale" gives the typed plate.
 - A truck that weighs again with no arrival stays on the yard list, and goes to the attendant when it departs or is overdue.
 - A request waits up to 20 seconds for a steady weight. It's refused at once if a reading shows no truck, or after two seconds if the scale is silent or the recorder stalls. All of that counts from when the command was given, however late the recorder reads it. Stopping the command withdraws it.
 - A plate is 1 to 32 ASCII letters, digits or hyphens. Case doesn't matter, but hyphens do.
