@@ -11,7 +11,14 @@ pub type Job = dump | collect | both
 // A truck is weighed :between dumping and loading.
 pub type Stage = arrival(Job) | between | departure
 
-pub data Weighing { stage: Stage, kg: Weight, at: Moment }
+// The yard numbers its weighings from 1, since the clock may go back. Earlier releases didn't.
+pub data Weighing { stage: Stage, kg: Weight, at: Moment, number: Int? = none }
+
+// Where a weighing comes in the order of recording.
+pub type Place = (Int, Moment)
+
+// An earlier release's weighings come first, and only their times tell their order.
+pub fn Weighing.place(self) -> Place { (@number else 0, @at) }
 
 // When the first outage after a visit's last weighing began. It's :unknown for a visit that was
 // saved by a release that didn't keep this.

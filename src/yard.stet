@@ -24,8 +24,9 @@ pub type Ticket {
 
 pub Ticket is Json
 
-// A visit that ended without a ticket, and is waiting for the attendant.
-pub data Held { visit: Visit, problem: Problem }
+// A visit that ended without a ticket, and is waiting for the attendant. `cut_short_by` is the
+// number of the weighing that ended it by beginning another visit.
+pub data Held { visit: Visit, problem: Problem, cut_short_by: Int? = none }
 
 // A visit that the attendant has closed by hand.
 pub data Settlement { visit: Visit, note: Text, at: Moment }
@@ -54,6 +55,7 @@ pub type Yard {
   pub readonly pending_settlements: List<Settlement> = [],
   pub readonly next_visit: Int = 1,
   pub readonly next_ticket: Int = 1,
+  pub readonly next_weighing: Int = 1,
 }
   claim every truck, visit in @inside { visit.truck == truck }
   claim every ticket in @pending_tickets { ticket.number < @next_ticket }
@@ -65,7 +67,9 @@ pub type Yard {
 
   // No number is given twice.
   claim every method {
-    @next_visit >= old @next_visit and @next_ticket >= old @next_ticket
+    @next_visit >= old @next_visit
+      and @next_ticket >= old @next_ticket
+      and @next_weighing >= old @next_weighing
   }
   claim every method {
     every ticket in @pending_tickets {
@@ -274,7 +278,8 @@ pub fn Yard.weigh(
     @on_scale == Standing { receipt }
       and @just_left is none
       and receipt.truck == truck
-      and receipt.weighing == Weighing { stage, kg: steady.kg, at: now }
+      and receipt.weighing == Weighing { stage, kg: steady.kg, at: now, number: old @next_weighing }
+      and @next_weighing == old @next_weighing + 1
   } else {
     identical(self, old self)
   }
@@ -357,7 +362,8 @@ pub fn Yard.weigh(
   claim if result is :recorded(_)
       and (old @inside).get(truck) is some(open)
       and (old self).visit_to_continue(truck, stage, now) is none {
-    @held.get(old @held.size) == Held { visit: open, problem: :no_departure }
+    @held.get(old @held.size)
+        == Held { visit: open, problem: :no_departure, cut_short_by: old @next_weighing }
       and @held.size == old @held.size + if stage is :departure { 2 } else { 1 }
   } else {
     @held.size <= old @held.size + if stage is :departure { 1 } else { 0 }
@@ -401,7 +407,8 @@ pub fn Yard.weigh(
 
 // Adds a weighing to the truck's visit, and ends the visit if it's a departure.
 fn Yard.record(edit self, truck: Plate, stage: Stage, steady: Steady, now: Moment) -> Receipt {
-  weighing = Weighing { stage, kg: steady.kg, at: now }
+  weighing = Weighing { stage, kg: steady.kg, at: now, number: @next_weighing }
+  @next_weighing += 1
   visit = @take_visit(truck, weighing)
   number = visit.number
   if stage is :departure {
@@ -419,7 +426,7 @@ fn Yard.take_visit(edit self, truck: Plate, weighing: Weighing) -> Visit {
       return Visit { ..open, weighings: open.weighings + [weighing], first_outage: :not_yet }
     }
 
-    @held.push(Held { visit: open, problem: :no_departure })
+    @held.push(Held { visit: open, problem: :no_departure, cut_short_by: weighing.number })
   }
 
   @next_visit += 1

@@ -174,3 +174,14 @@ test "a short outage asks for a save only if it changes a visit" {
   expect yard.note_watched(Moment.epoch() + 3s, ends_outage: true, round_trip: 30m)
   expect not yard.note_watched(Moment.epoch() + 6s, ends_outage: true, round_trip: 30m)
 }
+
+test "weighings keep their order whatever the clock says, and a visit knows which one cut it short" {
+  var yard = Yard(4h)
+  _ = yard.cross("A", :arrival(:dump), 30_000, after: 20m)
+  _ = yard.cross("B", :departure, 12_000, after: 10m)
+  _ = yard.cross("A", :arrival(:dump), 25_000)
+  expect yard.held is [departed, cut_short]
+    and cut_short.visit.weighings[0].place() < departed.visit.weighings[0].place()
+    and cut_short.cut_short_by == 3
+    and departed.cut_short_by is none
+}
