@@ -1,8 +1,9 @@
 // All that the recorder has to remember, and the rules for changing it.
 import json { Json }
 import time
+import ./history { Trace }
 import ./scale { Sight, Steady, Weight }
-import ./visits { Load, Plate, Problem, Stage, Visit, Weighing }
+import ./visits { Load, Place, Plate, Problem, Stage, Visit, Weighing }
 
 // A standing truck's weight can change by this many kilograms, as people climb in and out.
 const same_truck_margin = 400
@@ -46,6 +47,7 @@ pub type Yard {
   pub max_stay: time.Seconds,
   pub readonly inside: Map<Plate, Visit> = Map(),
   pub readonly held: List<Held> = [],
+  traces: List<Trace> = [],
   pub readonly on_scale: Standing? = none,
   // The latest weighing, from when the scale is found empty until it has long been empty
   pub readonly just_left: Receipt? = none,
@@ -437,10 +439,25 @@ fn Yard.end(edit self, take visit: Visit) -> Outcome {
   loads = visit.loads() catch problem { return @hold(visit, problem) }
   if visit.spans_outage { return @hold(visit, :long_outage) }
 
+  @leave_traces(visit)
   ticket = Ticket { number: @next_ticket, visit, loads }
   @next_ticket += 1
   @pending_tickets.push(ticket)
   :ticketed(ticket)
+}
+
+// Call this as a visit is ticketed or settled, once it's off the lists.
+fn Yard.leave_traces(edit self, closed: Visit) {
+  claim identical(self, Yard { ..old self, traces: @traces })
+
+  var listed = List<Place>()
+  for _, open in @inside { listed += open.weighings.map(weighing => weighing.place()) }
+  for held in @held {
+    listed += held.visit.weighings.map(weighing => weighing.place())
+  }
+
+  @traces += history.traces_of(closed)
+  history.prune(edit @traces, listed)
 }
 
 fn Yard.hold(edit self, take visit: Visit, problem: Problem) -> Outcome {
@@ -474,6 +491,7 @@ pub fn Yard.approve(edit self, number: Int) -> Ticket? {
       and identical(self, Yard {
         ..old self,
         held: @held,
+        traces: @traces,
         pending_tickets: @pending_tickets,
         next_ticket: @next_ticket,
       })
@@ -550,6 +568,7 @@ pub fn Yard.settle(edit self, number: Int, note: Str, now: Moment) -> Bool {
         ..old self,
         inside: @inside,
         held: @held,
+        traces: @traces,
         pending_settlements: @pending_settlements,
       })
   } else {
@@ -557,6 +576,7 @@ pub fn Yard.settle(edit self, number: Int, note: Str, now: Moment) -> Bool {
   }
 
   visit = @remove_visit(number) else return false
+  @leave_traces(visit)
   @pending_settlements.push(Settlement { visit, note, at: now })
   true
 }

@@ -185,3 +185,30 @@ test "weighings keep their order whatever the clock says, and a visit knows whic
     and cut_short.cut_short_by == 3
     and departed.cut_short_by is none
 }
+
+test "a yard that's never empty keeps traces only from its oldest listed visit on" {
+  var yard = Yard(4h)
+  _ = yard.cross("T0", :arrival(:dump), 30_000)
+  for number in 1..=100 {
+    _ = yard.cross("T{number}", :arrival(:dump), 30_000)
+    if number % 2 == 0 {
+      expect yard.cross("T{number - 1}", :departure, 12_000) is :ticketed(_)
+      expect yard.traces.map(trace => trace.truck) == ["T{number - 1}"]
+    } else {
+      expect yard.settle(number, "left unweighed", Moment.epoch())
+      expect yard.traces.is_empty()
+    }
+  }
+}
+
+test "a visit that's left on the list keeps one trace of each later truck" {
+  var yard = Yard(4h)
+  _ = yard.cross("A", :arrival(:dump), 30_000)
+  for _ in 0..100 {
+    _ = yard.cross("B", :arrival(:dump), 30_000)
+    _ = yard.cross("B", :departure, 12_000)
+  }
+
+  expect yard.traces.size == 1
+  expect yard.settle(1, "left unweighed", Moment.epoch()) and yard.traces.is_empty()
+}
