@@ -24,6 +24,13 @@ pub fn Weighing.place(self) -> Place { (@number else 0, @at) }
 // saved by a release that didn't keep this.
 pub type FirstOutage = not_yet | began(Moment) | unknown
 
+// What a visit was first recorded as. It has no job if it had no arrival.
+pub data Original { number: Int, truck: Plate, job: Job? }
+pub data Correction { at: Moment, note: Text }
+
+// The visits that a corrected one was made of, and the attendant's corrections in order.
+pub data Audit { originals: List<Original>, corrections: List<Correction> }
+
 // `spans_outage` means that the truck had time to leave during one outage, and come back during the
 // same or a later one.
 pub data Visit {
@@ -32,6 +39,7 @@ pub data Visit {
   weighings: List<Weighing>,
   spans_outage: Bool = false,
   first_outage: FirstOutage = :unknown,
+  audit: Audit? = none,
 } where weighings.size > 0
 
 pub type Cargo = rubble | stone
@@ -93,6 +101,10 @@ pub spec fn Visit.continues(self, open: Visit, weighing: Weighing) -> Bool {
     and @weighings == open.weighings + [weighing]
     and @spans_outage == open.spans_outage
     and @first_outage is :not_yet
+}
+
+pub fn Visit.job(self) -> Job? {
+  if @weighings[0].stage is :arrival(job) { job } else { none }
 }
 
 fn Job.cargoes(self) -> List<Cargo> {
