@@ -1,12 +1,21 @@
 // How the attendant's correction makes one finished visit out of one or more others.
-import ./visits { Audit, Correction, Job, Original, Plate, Problem, Visit, Weighing }
+import ./visits { Audit, Correction, Job, Load, Original, Plate, Problem, Visit, Weighing }
+import ./yard { Held }
 
 pub type VisitNumbers = List<Int> where it.size > 0
 
 // What the attendant asks for.
 pub data Change { visits: VisitNumbers, note: Text, truck: Plate? = none, job: Job? = none }
 
-pub type Refusal = plates_differ | changes_nothing | out_of_order | no_ticket(Problem)
+pub type Refusal =
+  | not_listed(visit: Int)
+  | named_twice(visit: Int)
+  | plates_differ
+  | changes_nothing
+  | out_of_order
+  | no_ticket(Problem)
+  | still_open(Plate, visit: Int)
+  | weighed_between(Plate)
 
 fn in_recorded_order(parts: [Visit]) -> List<Weighing> {
   // One visit's order is known, even if an earlier release recorded it as the clock went back.
@@ -27,8 +36,8 @@ fn audit_after(parts: [Visit], latest: Correction) -> Audit {
   }
 }
 
-// Returns the corrected visit, or fails with a Refusal.
-pub fn join(parts: [Visit], change: Change, now: Moment) -> Visit {
+// Returns the corrected visit and its loads, or fails with a Refusal.
+pub fn join(parts: [Visit], change: Change, now: Moment) -> (Visit, List<Load>) {
   lowest = parts.min_by(part => part.number) else panic("a change names at least one visit")
   if change.truck is none and parts.any(part => part.truck != lowest.truck) {
     fail Refusal.plates_differ
@@ -55,6 +64,48 @@ pub fn join(parts: [Visit], change: Change, now: Moment) -> Visit {
     audit: audit_after(parts, Correction { at: now, note: change.note }),
   }
 
-  _ = joined.loads() catch problem { fail Refusal.no_ticket(problem) }
-  joined
+  loads = joined.loads() catch problem { fail Refusal.no_ticket(problem) }
+  (joined, loads)
+}
+
+// The first release kept no record of outages, so any time between two weighings may have been one.
+fn may_hide_round_trip(visit: Visit, round_trip: Duration) -> Bool {
+  weighings = visit.weighings
+  visit.first_outage is :unknown
+    and any i in 1..weighings.size { (weighings[i].at - weighings[i - 1].at).abs() > round_trip }
+}
+
+// Outages only count against an open visit. So they show that a truck stayed only if the visit that
+// it arrived on was still open at its last weighing.
+fn had_ended_before(part: Held, weighing: Weighing) -> Bool {
+  part.cut_short_by is some(ended) and weighing.number is some(number) and ended <= number
+}
+
+// Returns none if the visit that was joined from these parts can be ticketed at once.
+pub fn reason_to_hold(
+  parts: [Held],
+  joined: Visit,
+  max_stay: Duration,
+  round_trip: Duration,
+) -> Problem? {
+  last = joined.weighings[joined.weighings.size - 1]
+  if joined.is_overdue(last.at, max_stay) { return :may_be_two_trips }
+
+  for part in parts {
+    if part.visit.spans_outage
+        or part.problem is :long_outage | :may_be_two_trips
+        or had_ended_before(part, last)
+        or (parts.size > 1 and part.visit.weighings[0].number is none)
+        or may_hide_round_trip(part.visit, round_trip) {
+      return :may_be_two_trips
+    }
+  }
+
+  for part in parts {
+    if part.problem is :may_lack_middle or (part.visit.job() == :both and joined.job() != :both) {
+      return :may_lack_middle
+    }
+  }
+
+  none
 }

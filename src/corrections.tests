@@ -19,7 +19,7 @@ fn Visit.from_earlier_release(take self) -> Visit {
 
 fn corrected(parts: [Visit], truck: Plate? = none, job: Job? = none) -> Visit {
   change = Change { visits: parts.map(part => part.number), note: "checked", truck, job }
-  join(parts, change, Moment.epoch())
+  join(parts, change, Moment.epoch()).0
 }
 
 test "a joined visit has the lowest number, and its weighings as they were recorded" {

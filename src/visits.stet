@@ -53,6 +53,13 @@ pub type Problem =
   | extra_weighing
   | no_load(Cargo)
   | long_outage
+  | may_be_two_trips
+  | may_lack_middle
+
+// Whether the visit is complete, and only needs the attendant to vouch for it.
+pub fn Problem.awaits_approval(self) -> Bool {
+  self is :long_outage | :may_be_two_trips | :may_lack_middle
+}
 
 pub spec fn is_complete(weighings: [Weighing]) -> Bool {
   match weighings {

@@ -23,6 +23,8 @@ table problem_words(problem: Problem) -> Str {
   :no_load(:rubble)   => "no lighter after dumping"
   :no_load(:stone)    => "no heavier after loading"
   :long_outage        => "may have left and come back during an outage"
+  :may_be_two_trips   => "may be two trips"
+  :may_lack_middle    => "may have missed its middle weighing"
 }
 
 pub fn ticket_summary(ticket: Ticket) -> Text {

@@ -1,6 +1,7 @@
 // All that the recorder has to remember, and the rules for changing it.
 import json { Json }
 import time
+import ./corrections { Change, Refusal }
 import ./history { Trace }
 import ./scale { Sight, Steady, Weight }
 import ./visits { Load, Place, Plate, Problem, Stage, Visit, Weighing }
@@ -43,6 +44,9 @@ pub data Standing { receipt: Receipt, may_have_left: Bool = false }
 
 pub type Weighed = recorded(Receipt) | already_recorded(Receipt) | scale_not_cleared(Receipt)
 
+// A corrected visit either has its ticket, or awaits approval.
+pub type Corrected = ticketed(Ticket) | held(Held, List<Load>)
+
 pub type Yard {
   pub max_stay: time.Seconds,
   pub readonly inside: Map<Plate, Visit> = Map(),
@@ -64,7 +68,7 @@ pub type Yard {
 
   // So approval can't make up for a missing weighing.
   claim every held in @held {
-    if held.problem is :long_outage { visits.can_be_ticketed(held.visit.weighings) }
+    if held.problem.awaits_approval() { visits.can_be_ticketed(held.visit.weighings) }
   }
 
   // No number is given twice.
@@ -439,11 +443,18 @@ fn Yard.end(edit self, take visit: Visit) -> Outcome {
   loads = visit.loads() catch problem { return @hold(visit, problem) }
   if visit.spans_outage { return @hold(visit, :long_outage) }
 
+  :ticketed(@issue_ticket(visit, loads))
+}
+
+fn Yard.issue_ticket(edit self, take visit: Visit, take loads: List<Load>) -> Ticket {
+  proved require visits.is_complete(visit.weighings)
+  proved require visits.are_differences(loads, visit.weighings)
+
   @leave_traces(visit)
   ticket = Ticket { number: @next_ticket, visit, loads }
   @next_ticket += 1
   @pending_tickets.push(ticket)
-  :ticketed(ticket)
+  ticket
 }
 
 // Call this as a visit is ticketed or settled, once it's off the lists.
@@ -461,23 +472,24 @@ fn Yard.leave_traces(edit self, closed: Visit) {
 }
 
 fn Yard.hold(edit self, take visit: Visit, problem: Problem) -> Outcome {
-  proved require if problem is :long_outage { visits.can_be_ticketed(visit.weighings) }
+  proved require if problem.awaits_approval() { visits.can_be_ticketed(visit.weighings) }
 
   @held.push(Held { visit, problem })
   :held(problem)
 }
 
-// The attendant vouches that a truck stayed through the outages. Returns none unless that's all
-// that kept its visit from a ticket.
+// The attendant vouches that a visit was one trip, and fully weighed. Returns none unless that's
+// all that kept it from a ticket.
 pub fn Yard.approve(edit self, number: Int) -> Ticket? {
-  claim (result is not none)
-    == any held in old @held { held.visit.number == number and held.problem is :long_outage }
+  claim (result is not none) == any held in old @held {
+    held.visit.number == number and held.problem.awaits_approval()
+  }
 
   // The ticket is for the visit that leaves the attendant's list, and no other leaves it.
   claim if result is some(ticket) {
     any at, held in old @held {
       held.visit.number == number
-        and held.problem is :long_outage
+        and held.problem.awaits_approval()
         and ticket.visit == Visit { ..held.visit, spans_outage: false }
         and @held == (old @held).without(at)
     }
@@ -499,11 +511,11 @@ pub fn Yard.approve(edit self, number: Int) -> Ticket? {
     identical(self, old self)
   }
 
-  at = try @held.find_where(held => held.visit.number == number and held.problem is :long_outage)
+  at = try @held.find_where(held => held.visit.number == number and held.problem.awaits_approval())
   approved = Visit { ..@held.remove(at).visit, spans_outage: false }
   outcome = @end(approved)
   prove outcome is :ticketed(_)  // The claims above say nothing of a call that panics.
-  :ticketed(ticket) = outcome else panic("only a complete visit is held for an outage")
+  :ticketed(ticket) = outcome else panic("only a complete visit awaits approval")
   ticket
 }
 
@@ -597,6 +609,56 @@ pub fn Yard.forget_settlement(edit self, written: Settlement) {
   claim identical(self, Yard { ..old self, pending_settlements: @pending_settlements })
 
   @pending_settlements.retain(settlement => settlement != written)
+}
+
+// Every visit that's open or held, with an open one as it would be held if it ended now.
+fn Yard.listed(self) -> List<Held> {
+  @held + @inside.values().map(visit => Held { visit, problem: :no_departure })
+}
+
+// Returns the visits with those numbers, or fails with a Refusal.
+fn Yard.named(self, numbers: [Int]) -> List<Held> {
+  listed = @listed()
+  known = Set.of(listed.map(held => held.visit.number))
+  var wanted = Set<Int>()
+  for number in numbers {
+    if not known.has(number) { fail Refusal.not_listed(number) }
+    if not wanted.add(number) { fail Refusal.named_twice(number) }
+  }
+
+  listed.filter(held => wanted.has(held.visit.number))
+}
+
+// Fails with a Refusal if a visit that isn't named has the truck somewhere else at the time.
+fn Yard.check_no_overlap(self, joined: Visit, named: [Int]) {
+  truck = joined.truck
+  first = joined.weighings[0].place()
+  last = joined.weighings[joined.weighings.size - 1].place()
+  if @inside.get(truck) is some(open)
+      and not named.has(open.number)
+      and open.weighings[0].place() < first {
+    fail Refusal.still_open(truck, open.number)
+  }
+
+  others = @listed().filter(held => not named.has(held.visit.number))
+  traces = @traces + others.flat_map(held => history.traces_of(held.visit))
+  if history.has_between(traces, truck, first, last) { fail Refusal.weighed_between(truck) }
+}
+
+// Makes one finished visit out of those that the change names, or fails with a Refusal.
+pub fn Yard.correct(edit self, change: Change, now: Moment, round_trip: Duration) -> Corrected {
+  parts = @named(change.visits)
+  (visit, loads) = corrections.join(parts.map(part => part.visit), change, now)
+  @check_no_overlap(visit, change.visits)
+
+  @inside.retain((_, open) => not change.visits.has(open.number))
+  @held.retain(held => not change.visits.has(held.visit.number))
+  if corrections.reason_to_hold(parts, visit, @max_stay, round_trip) is some(problem) {
+    _ = @hold(visit, problem)
+    return :held(Held { visit, problem }, loads)
+  }
+
+  :ticketed(@issue_ticket(visit, loads))
 }
 
 // Whether the attendant has approved or settled the visit of the latest weighing. Until the next

@@ -212,3 +212,111 @@ test "a visit that's left on the list keeps one trace of each later truck" {
   expect yard.traces.size == 1
   expect yard.settle(1, "left unweighed", Moment.epoch()) and yard.traces.is_empty()
 }
+
+fn Yard.fix(
+  edit self,
+  take visits: List<Int>,
+  truck: Plate? = none,
+  job: Job? = none,
+) -> Corrected {
+  @correct(Change { visits, note: "checked", truck, job }, Moment.epoch(), 30m)
+}
+
+fn Corrected.problem(self) -> Problem? {
+  if self is :held(held, _) { held.problem } else { none }
+}
+
+test "a correction takes just its own visits off the lists, and a refusal takes none" {
+  var yard = Yard(4h)
+  _ = yard.cross("A", :arrival(:dump), 30_000)
+  _ = yard.cross("B", :arrival(:dump), 28_000)
+  _ = yard.cross("C", :departure, 12_000)
+  _ = yard.cross("D", :departure, 12_000)
+  before = yard
+  expect yard.fix([1, 3, 3], "A") fails :named_twice(3)
+  expect yard.fix([1, 5], "A") fails :not_listed(5)
+  expect yard.fix([1, 3], "B") fails :weighed_between("B")
+  expect yard.fix([2, 3], "A") fails :still_open("A", 1)
+  expect yard == before
+
+  expect yard.fix([3, 1], "A") is :ticketed(_)
+  expect yard.ticketed() == [(1, "A", [18_000])]
+  expect yard.listed().map(held => held.visit.number) == [4, 2]
+}
+
+test "a corrected visit stands in another's way under its new plate, listed or closed" {
+  var yard = Yard(4h)
+  _ = yard.cross("A", :arrival(:dump), 30_000)
+  _ = yard.cross("B", :arrival(:both), 28_000)
+  _ = yard.cross("B", :departure, 11_000)
+  _ = yard.cross("C", :departure, 12_000)
+  expect yard.fix([2], "D", :dump).problem() == :may_lack_middle
+  match each(0..3) {
+    0 => expect yard.approve(2) is not none
+    1 => expect yard.settle(2, "paid", Moment.epoch())
+    else => {}
+  }
+
+  expect yard.fix([1, 3], "D") fails :weighed_between("D")
+  expect yard.fix([1, 3], "B") is :ticketed(_)
+}
+
+test "an open visit from before stops a correction until it's settled" {
+  var yard = Yard(4h)
+  _ = yard.cross("A", :arrival(:dump), 30_000)
+  _ = yard.cross("B", :arrival(:dump), 28_000, after: 5h)
+  _ = yard.cross("C", :departure, 12_000, after: 5h)
+  expect yard.fix([2, 3], "A") fails :still_open("A", 1)
+  expect yard.settle(1, "left unweighed", Moment.epoch())
+  expect yard.fix([2, 3], "A") is :ticketed(_)
+}
+
+test "a truck that has since come back keeps its new visit, and the old one is ticketed" {
+  var yard = Yard(4h)
+  _ = yard.cross("A", :arrival(:dump), 30_000)
+  _ = yard.cross("B", :departure, 12_000)
+  _ = yard.cross("A", :arrival(:dump), 25_000)
+  expect yard.fix([1, 2], "A") is :ticketed(_)
+  _ = yard.cross("A", :departure, 12_000)
+  expect yard.ticketed() == [(1, "A", [18_000]), (2, "A", [13_000])]
+}
+
+test "a correction holds a visit that's longer than the longest stay, either way" {
+  var yard = Yard(4h)
+  stay = each(4h, 4h + 1ms)
+  _ = yard.cross("A", :arrival(:dump), 30_000)
+  _ = yard.cross("B", :departure, 12_000, after: stay * each(1, -1))
+  expect yard.fix([1, 2], "A").problem() == if stay > 4h { :may_be_two_trips } else { none }
+}
+
+test "raising the longest stay doesn't get a visit that it split ticketed" {
+  var yard = Yard(1h)
+  _ = yard.cross("A", :arrival(:dump), 30_000)
+  _ = yard.cross("A", :departure, 12_000, after: 2h)
+  yard.max_stay = 4h
+  expect yard.fix([1, 2]).problem() == :may_be_two_trips
+  expect yard.fix([1], "B").problem() == :may_be_two_trips
+  expect yard.approve(1) is not none and yard.ticketed() == [(1, "B", [18_000])]
+}
+
+test "a doubt from after the truck left holds its correction, and outranks a changed job" {
+  var yard = Yard(4h)
+  _ = yard.cross("A", :arrival(each(Job.dump, Job.both)), 30_000)
+  _ = yard.cross("B", :departure, 12_000)
+  if each(true, false) {
+    _ = yard.note_watched(Moment.epoch() + 31m, ends_outage: true, round_trip: 30m)
+  } else {
+    yard.note_start(Moment.epoch() - 1s)
+  }
+
+  expect yard.fix([1, 2], "A", :dump).problem() == :may_be_two_trips
+}
+
+test "a second correction doesn't ticket a visit whose job was changed from both" {
+  var yard = Yard(4h)
+  _ = yard.cross("A", :arrival(:both), 30_000)
+  _ = yard.cross("A", :departure, 12_000)
+  expect yard.fix([1], job: :dump).problem() == :may_lack_middle
+  expect yard.fix([1], "B").problem() == :may_lack_middle
+  expect yard.approve(1) is not none and yard.ticketed() == [(1, "B", [18_000])]
+}
