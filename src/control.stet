@@ -6,6 +6,7 @@ import json { Json }
 import net
 import streams { LineReader }
 import tasks
+import ./corrections { Change }
 import ./visits { Plate, Stage }
 
 const max_message_bytes = 1 << 20
@@ -18,6 +19,7 @@ pub type Request =
   | weigh(Plate, Stage, asked_at: Moment)
   | settle(visit: Int, note: Text)
   | approve(visit: Int)
+  | correct(Change, is_preview: Bool)
 
 pub type Answer = done(Text) | refused(Text)
 

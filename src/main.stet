@@ -5,6 +5,7 @@ import sockets
 import system
 import zone
 import ./control
+import ./corrections { Change, VisitNumbers }
 import ./indicator { Baud, Indicator }
 import ./recorder
 import ./scale { Tolerance, Wobble }
@@ -20,13 +21,14 @@ data Options {
 }
 
 type Command =
-  | run(Run)                             // read the scale, and record until stopped
+  | run(Run)  // read the scale, and record until stopped
   | arrive(truck: TypedPlate, job: Job)  // weigh a truck in, to dump, collect or both
-  | reweigh(truck: TypedPlate)           // weigh a truck between dumping and loading
-  | depart(truck: TypedPlate)            // weigh a truck out, and issue its ticket
-  | list                                 // show the trucks inside, and the visits for the attendant
-  | settle(visit: Int, note: Note)       // close a visit by hand, with no ticket
-  | approve(visit: Int)                  // ticket a visit whose truck stayed through an outage
+  | reweigh(truck: TypedPlate)  // weigh a truck between dumping and loading
+  | depart(truck: TypedPlate)  // weigh a truck out, and issue its ticket
+  | list  // show the trucks inside, and the visits for the attendant
+  | settle(visit: Int, note: Note)  // close a visit by hand, with no ticket
+  | approve(visit: Int)  // ticket a complete visit that was held in doubt
+  | correct(visit: VisitNumbers, Correct)  // make one finished visit out of one or more
 
 data Run {
   scale: cli.File,              // the indicator's serial port, or a named pipe
@@ -35,6 +37,13 @@ data Run {
   steady_for: SettleTime = 2s,  // how long they have to stay that close
   max_stay: Stay = 4h,          // a longer visit goes to the attendant
   round_trip: RoundTrip = 30m,  // the quickest that a truck can leave and come back
+}
+
+data Correct {
+  note: Note,          // why, for the ticket
+  truck: TypedPlate?,  // the right plate
+  job: Job?,           // the right job
+  preview: Bool,       // give the answer, but change nothing
 }
 
 type SettleTime = Duration where 1s <= it <= control.patience / 2, "must be from 1s to 10s"
@@ -48,6 +57,10 @@ type TypedPlate = Text
 
 Options is cli.Cli { folder as "-f --folder FOLDER", command as "COMMAND" }
 Run is cli.Cli { scale as "--scale DEVICE", wobble as "--wobble KG" }
+
+Correct is cli.Cli {
+  note as "--note NOTE", truck as "--truck PLATE", job as "--job JOB"
+}
 
 fn record(folder: Path, options: Run) -> u8 {
   // This comes first, since a slow clock could catch up or be put right during a wait for the disk.
@@ -83,6 +96,12 @@ fn weigh(folder: Path, truck: TypedPlate, stage: Stage) -> u8 {
   ask(folder, :weigh(truck.upper_ascii(), stage, Clock.now()))
 }
 
+fn correct(folder: Path, visits: VisitNumbers, options: Correct) -> u8 {
+  truck: Plate? = if options.truck is some(typed) { typed.upper_ascii() } else { none }
+  change = Change { visits, note: options.note, truck, job: options.job }
+  ask(folder, :correct(change, options.preview))
+}
+
 // This reads the folder, so it works while the recorder is down.
 fn list(folder: Path) -> u8 {
   state = store.load(folder) else return report("there's no yard in {folder.display()}")
@@ -101,6 +120,7 @@ fn obey(folder: Path, command: Command) -> u8 {
     :list => list(folder)
     :settle(visit, note) => ask(folder, :settle(visit, note))
     :approve(visit) => ask(folder, :approve(visit))
+    :correct(visits, options) => correct(folder, visits, options)
   }
 }
 

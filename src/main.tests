@@ -1416,3 +1416,196 @@ test "until the scale is found empty, a repeat is already recorded however long 
       == "Already recorded. {first.stdout}"
   })
 }
+
+fn correct_with_note(words: Str) -> CommandResult {
+  run_command(`-f yard correct --note "checked with the driver" ` + words)
+}
+
+fn lists() -> Text { run_command("-f yard list").stdout }
+
+const empty_lists = "Trucks still in the yard: 0\nVisits for the attendant: 0\n"
+
+test "a mistyped plate is previewed, corrected and ticketed once" {
+  in_yard(() => {
+    scale = start_recorder()
+    _ = cross(scale, 30_000, "arrive AB12 dump")
+    _ = cross(scale, 12_000, "depart AB21")
+    before = read_file("yard/yard.json")
+    expect correct_with_note(each("2 1", "2 1 --preview"))
+      == refusal("the plates differ, so give the right one with --truck")
+
+    answer = "Visit 1: AB12 corrected. Ticket 1: 18,000 kg of rubble."
+    expect correct_with_note("2 1 --truck ab12 --preview") == printed("Preview. {answer}")
+    expect read_file("yard/yard.json") == before and read_file("yard/tickets/000001.txt") is none
+
+    hold(scale, 0, 60)
+    expect correct_with_note("2 1 --truck ab12") == printed(answer)
+    expect lists() == empty_lists
+    expect read_file("yard/tickets/000001.txt") == """
+      Ticket 1
+      Truck AB12, visit 1
+
+      2027-03-01 09:00 UTC  arrived to dump  30,000 kg
+      2027-03-01 09:00 UTC  departed         12,000 kg
+
+      Rubble dumped  18,000 kg
+
+      Visit 1 was recorded as AB12, and arrived to dump.
+      Visit 2 was recorded as AB21.
+      Corrected by the attendant, 2027-03-01 09:01 UTC: checked with the driver
+
+      """
+
+    expect correct_with_note("2 1 --truck ab12") == refusal("visit 2 isn't on the yard list")
+    expect ticket_names() == ["000001.txt"]
+    expect cross(scale, 25_000, "arrive C dump").stdout.starts_with("Visit 3: C ")
+  })
+}
+
+fn paper_has(file: Str, text: Str) -> Bool { read_file("yard/{file}.txt")?.contains(text) == true }
+
+test "a truck that came to dump and also took stone gets its job corrected" {
+  in_yard(() => {
+    scale = start_recorder()
+    _ = cross(scale, 30_000, "arrive A dump")
+    _ = cross(scale, 12_000, "reweigh A")
+    _ = cross(scale, 28_000, "depart A")
+    expect correct_with_note("1 --job collect")
+      == refusal("the result couldn't be ticketed: weighed more often than its job needs")
+    expect correct_with_note("1 --job both")
+      == printed("Visit 1: A corrected. Ticket 1: 18,000 kg of rubble and 16,000 kg of stone.")
+    expect paper_has("tickets/000001", "Visit 1 was recorded as A, and arrived to dump.\n")
+  })
+}
+
+test "a mistyped middle weighing goes in its place, though the clock was set back" {
+  in_yard(() => {
+    scale = start_recorder()
+    _ = cross(scale, 30_000, "arrive AB12 both")
+    _ = cross(scale, 12_000, "reweigh AB21")
+    move_clock(-10m)
+    hold(scale, 0, 1)
+    expect cross(scale, 28_000, "depart AB12").stdout.contains("No ticket, see the attendant")
+    expect correct_with_note("1 2 --truck AB12")
+      == printed("Visit 1: AB12 corrected. Ticket 1: 18,000 kg of rubble and 16,000 kg of stone.")
+    expect lists() == empty_lists
+  })
+}
+
+fn needs_approval(truck: Str, kg: Str, reason: Str = "may be two trips") -> CommandResult {
+  printed("Visit 1: {truck} corrected to {kg} kg of rubble. Needs approval: {reason}.")
+}
+
+test "a visit that a long cut split is joined, but only approval tickets it" {
+  in_yard(() => {
+    _ = cross(start_recorder(), 30_000, "arrive A dump")
+    power_loss()
+    move_clock(5h)
+    expect cross(start_recorder(), 12_000, "depart A").stdout.starts_with("Visit 2: A departed")
+    expect correct_with_note("1 2") == needs_approval("A", "18,000")
+
+    power_loss()
+    _ = start_recorder()
+    expect lists() == """
+      Trucks still in the yard: 0
+      Visits for the attendant: 1
+        Visit 1: A, may be two trips
+          2027-03-01 09:00 UTC  arrived to dump  30,000 kg
+          2027-03-01 14:00 UTC  departed         12,000 kg
+
+      """
+
+    expect correct_with_note("1") == refusal("that would change nothing")
+    expect run_command(`-f yard correct 1 --truck B --note "wrong plate too"`)
+      == needs_approval("B", "18,000")
+    expect run_command("-f yard approve 1") == printed("Ticket 1: 18,000 kg of rubble.")
+    expect paper_has(
+      "tickets/000001",
+      """
+        Visit 1 was recorded as A, and arrived to dump.
+        Visit 2 was recorded as A.
+        Corrected by the attendant, 2027-03-01 14:00 UTC: checked with the driver
+        Corrected by the attendant, 2027-03-01 14:00 UTC: wrong plate too
+        """,
+    )
+  })
+}
+
+test "a correction can't reach across another of the truck's visits, even one that's archived" {
+  in_yard(() => {
+    scale = start_recorder()
+    _ = cross(scale, 30_000, "arrive A dump")
+    _ = cross(scale, 31_000, "arrive A dump")
+    expect cross(scale, 12_000, "depart A").stdout.contains("Ticket 1")
+    expect cross(scale, 12_500, "depart B").stdout.starts_with("Visit 3: B ")
+    power_loss()
+    if each(false, true) {
+      main_host().run_function(() => io.remove_tree("yard/tickets") catch e { panic("{e}") })
+    }
+
+    _ = start_recorder()
+    expect correct_with_note("1 3 --truck A")
+      == refusal("A was weighed in between, on another visit")
+    expect correct_with_note("1 3 --truck B") == needs_approval("B", "17,500")
+  })
+}
+
+test "a job that's changed from both needs approval, and its settlement shows the correction" {
+  in_yard(() => {
+    scale = start_recorder()
+    _ = cross(scale, 30_000, "arrive A both")
+    _ = cross(scale, 12_000, "depart A")
+    expect correct_with_note("1 --job dump")
+      == needs_approval("A", "18,000", "may have missed its middle weighing")
+    expect lists().contains("Visit 1: A, may have missed its middle weighing\n")
+    expect run_command(`-f yard settle 1 "took stone after all"`).exit_code == 0
+    expect read_file("yard/tickets/000001.txt") is none
+    expect read_file("yard/settled/visit-000001.txt") == """
+      Settled by the attendant, 2027-03-01 09:00 UTC
+      Truck A, visit 1
+
+      2027-03-01 09:00 UTC  arrived to dump  30,000 kg
+      2027-03-01 09:00 UTC  departed         12,000 kg
+
+      took stone after all
+
+      Visit 1 was recorded as A, and arrived to dump and collect.
+      Corrected by the attendant, 2027-03-01 09:00 UTC: checked with the driver
+
+      """
+  })
+}
+
+test "a correction that's refused says why, and changes nothing" {
+  refusals: [(Str, Str)] = [
+    ("1 --truck D", "the result couldn't be ticketed: not weighed on departure"),
+    ("1 2 3 --truck A", "the result would have a weighing before an arrival or after a departure"),
+    ("2 3 --truck B", "the result couldn't be ticketed: no lighter after dumping"),
+    ("1 3 3 --truck A", "visit 3 is named twice"),
+    ("1 4 --truck A", "visit 4 isn't on the yard list"),
+    ("1 3 --truck B", "B was weighed in between, on another visit"),
+  ]
+
+  wrong_lines: [Str] = [
+    `1 3 --truck A --note " "`,
+    "1 3 --truck A",
+    "1 3 --truck A/B --note typo",
+    "1 3 --truck A --job tip --note typo",
+    "--truck A --note typo",
+  ]
+
+  in_yard(() => {
+    scale = start_recorder()
+    _ = cross(scale, 30_000, "arrive A dump")
+    _ = cross(scale, 28_000, "arrive B dump")
+    _ = cross(scale, 29_000, "depart C")
+    before = lists()
+    for (words, reason) in refusals { expect correct_with_note(words) == refusal(reason) }
+    for words in wrong_lines { expect run_command("-f yard correct {words}").exit_code == 2 }
+    expect lists() == before
+
+    expect correct_with_note("1 3 --truck A")
+      == printed("Visit 1: A corrected. Ticket 1: 1,000 kg of rubble.")
+    expect lists().starts_with("Trucks still in the yard: 1\n  Visit 2: B\n")
+  })
+}

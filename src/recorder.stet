@@ -2,6 +2,7 @@
 import system
 import tasks
 import ./control { Answer, CallerId, Callers, Request }
+import ./corrections { Change }
 import ./indicator { Indicator }
 import ./readings { Reading }
 import ./scale { Scale, Sight, Steady, Tolerance }
@@ -198,6 +199,11 @@ fn Recorder.handle(edit self, caller: CallerId, request: Request, now: Instant) 
     }
     :settle(visit, note) => @settle(visit, note)
     :approve(visit) => @approve(visit)
+    :correct(change, is_preview) => if is_preview {
+      @preview(change, now.wall)
+    } else {
+      @correct(change, now.wall)
+    }
   }
 
   @answer(caller, answer)
@@ -238,6 +244,30 @@ fn Recorder.approve(edit self, visit: Int) -> Answer {
   ticket = @yard.approve(visit) else return :refused("visit {visit} isn't waiting for approval")
   @save()
   :done(wording.ticket_summary(ticket))
+}
+
+fn Recorder.correct(edit self, change: Change, now: Moment) -> Answer {
+  claim if succeeds {
+    (result is :done(_)) == (Yard.correct(_, change, now, old @round_trip) returned _)
+  }
+
+  corrected = @yard.correct(change, now, @round_trip) catch refusal {
+    return :refused(wording.refusal_text(refusal))
+  }
+
+  @save()
+  text = wording.corrected_text(corrected)
+  Log.line(system.unquoted_line(text))
+  :done(text)
+}
+
+fn Recorder.preview(self, change: Change, now: Moment) -> Answer {
+  var draft = copy @yard
+  corrected = draft.correct(change, now, @round_trip) catch refusal {
+    return :refused(wording.refusal_text(refusal))
+  }
+
+  :done("Preview. {wording.corrected_text(corrected)}")
 }
 
 fn Recorder.answer_waiting(edit self, sight: Sight, now: Instant) {

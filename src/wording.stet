@@ -1,8 +1,9 @@
 // What drivers and the attendant read.
 import unicode
 import zone { Zone }
-import ./visits { Problem, Stage, Visit }
-import ./yard { Receipt, Settlement, Ticket, Yard }
+import ./corrections { Refusal }
+import ./visits { Load, Problem, Stage, Visit }
+import ./yard { Corrected, Receipt, Settlement, Ticket, Yard }
 
 fn kilograms(kg: Int) -> Text { "{kg.with_commas()} kg" }
 fn local_time(at: Moment, local: Zone) -> Text { local.format("%Y-%m-%d %H:%M %Z", at) }
@@ -27,9 +28,35 @@ table problem_words(problem: Problem) -> Str {
   :may_lack_middle    => "may have missed its middle weighing"
 }
 
+fn loads_text(loads: [Load]) -> Text {
+  loads.map(load => "{kilograms(load.kg)} of {load.cargo.name}").join(" and ")
+}
+
 pub fn ticket_summary(ticket: Ticket) -> Text {
-  loads = ticket.loads.map(load => "{kilograms(load.kg)} of {load.cargo.name}")
-  "Ticket {ticket.number}: {loads.join(" and ")}."
+  "Ticket {ticket.number}: {loads_text(ticket.loads)}."
+}
+
+pub fn corrected_text(corrected: Corrected) -> Text {
+  match corrected {
+    :ticketed(ticket) =>
+      "Visit {ticket.visit.number}: {ticket.visit.truck} corrected. {ticket_summary(ticket)}"
+    :held(held, loads) =>
+      "Visit {held.visit.number}: {held.visit.truck} corrected to {loads_text(loads)}. "
+        + "Needs approval: {problem_words(held.problem)}."
+  }
+}
+
+pub fn refusal_text(refusal: Refusal) -> Text {
+  match refusal {
+    :not_listed(visit) => "visit {visit} isn't on the yard list"
+    :named_twice(visit) => "visit {visit} is named twice"
+    :plates_differ => "the plates differ, so give the right one with --truck"
+    :changes_nothing => "that would change nothing"
+    :out_of_order => "the result would have a weighing before an arrival or after a departure"
+    :no_ticket(problem) => "the result couldn't be ticketed: {problem_words(problem)}"
+    :still_open(truck, visit) => "{truck}'s visit {visit} is still open from before these weighings"
+    :weighed_between(truck) => "{truck} was weighed in between, on another visit"
+  }
 }
 
 fn weighing_text(receipt: Receipt) -> Text {
@@ -62,6 +89,22 @@ fn weighings_table(visit: Visit, local: Zone) -> Text {
   unicode.format_table(rows, [:left, :left, :right])
 }
 
+// This ends a corrected visit's ticket or settlement.
+fn audit_text(visit: Visit, local: Zone) -> Text {
+  audit = visit.audit else return ""
+  var text = "\n"
+  for original in audit.originals {
+    arrival = if original.job is some(job) { ", and {stage_words(:arrival(job))}" } else { "" }
+    text += "Visit {original.number} was recorded as {original.truck}{arrival}.\n"
+  }
+
+  for correction in audit.corrections {
+    text += "Corrected by the attendant, {local_time(correction.at, local)}: {correction.note}\n"
+  }
+
+  text
+}
+
 pub fn ticket_text(ticket: Ticket, local: Zone) -> Text {
   var loads = List<List<Text>>()
   for load in ticket.loads {
@@ -75,6 +118,7 @@ pub fn ticket_text(ticket: Ticket, local: Zone) -> Text {
 
   "Ticket {ticket.number}\nTruck {ticket.visit.truck}, visit {ticket.visit.number}\n\n"
     + "{weighings_table(ticket.visit, local)}\n{unicode.format_table(loads, [:left, :right])}"
+    + audit_text(ticket.visit, local)
 }
 
 pub fn settlement_text(settlement: Settlement, local: Zone) -> Text {
@@ -82,6 +126,7 @@ pub fn settlement_text(settlement: Settlement, local: Zone) -> Text {
   "Settled by the attendant, {local_time(settlement.at, local)}\n"
     + "Truck {visit.truck}, visit {visit.number}\n\n"
     + "{weighings_table(visit, local)}\n{settlement.note}\n"
+    + audit_text(visit, local)
 }
 
 fn list_entry(visit: Visit, remark: Str, local: Zone) -> Text {
