@@ -1609,3 +1609,69 @@ test "a correction that's refused says why, and changes nothing" {
     expect lists().starts_with("Trucks still in the yard: 1\n  Visit 2: B\n")
   })
 }
+
+const corrected_repeat =
+  "Already recorded. Visit 2: AB21 departed at 12,000 kg. The attendant has corrected this visit."
+
+test "a corrected departure is already recorded under either plate, even after a restart" {
+  in_yard(() => {
+    var scale = start_recorder()
+    _ = cross(scale, 30_000, "arrive AB12 dump")
+    _ = stand(scale, 12_000, "depart AB21")
+    expect correct_with_note("1 2 --truck AB12").exit_code == 0
+    for _ in 0..2 {
+      expect stand(scale, 12_000, "depart AB21") == printed(corrected_repeat)
+      expect stand(scale, 12_000, "depart AB12") == printed(corrected_repeat)
+      power_loss()
+      scale = start_recorder()
+      hold(scale, 0, 6)
+    }
+
+    expect ticket_names() == ["000001.txt"] and lists() == empty_lists
+  })
+}
+
+test "a repeat says only that its visit was corrected, whatever the attendant does next" {
+  runs: [(Str, Str)] = [
+    ("approve 1", "AB12"),
+    ("settle 1 paid", "AB12"),
+    ("correct 1 --truck AB13 --note again", "AB13"),
+  ]
+
+  (command, truck) = each(runs)
+  in_yard(() => {
+    scale = start_recorder()
+    _ = cross(scale, 30_000, "arrive AB12 both")
+    _ = stand(scale, 12_000, "depart AB21")
+    hold(scale, 0, each(0, 2))
+    expect correct_with_note("1 2 --truck AB12 --job dump").exit_code == 0
+    expect run_command("-f yard {command}").exit_code == 0
+    expect stand(scale, 12_000, "depart AB21") == printed(corrected_repeat)
+    expect stand(scale, 12_000, "depart {truck}") == printed(corrected_repeat)
+  })
+}
+
+test "the corrected plate is recorded as any other once a repeat's bounds have passed" {
+  in_yard(() => {
+    scale = start_recorder()
+    _ = cross(scale, 30_000, "arrive AB12 dump")
+    _ = cross(scale, 12_000, "depart AB21")
+    expect correct_with_note("1 2 --truck AB12").exit_code == 0
+    (zeros, kg, command) =
+      each((31, 12_000, "depart AB12"), (0, 12_401, "depart AB12"), (0, 12_000, "reweigh AB12"))
+    hold(scale, 0, zeros)
+    expect stand(scale, kg, command).stdout.starts_with("Visit 3: AB12 ")
+  })
+}
+
+test "a preview, or a correction of other visits, doesn't change a repeat's answer" {
+  in_yard(() => {
+    scale = start_recorder()
+    _ = cross(scale, 30_000, "arrive A dump")
+    _ = cross(scale, 12_000, "depart B")
+    first = stand(scale, 12_000, "depart C").stdout
+    expect correct_with_note(each("1 3 --truck A --preview", "1 2 --truck A")).exit_code == 0
+    expect stand(scale, 12_000, "depart C").stdout == "Already recorded. {first}"
+    expect stand(scale, 12_000, "depart A").stderr.contains("hasn't been empty")
+  })
+}

@@ -76,6 +76,10 @@ pub fn receipt_text(receipt: Receipt) -> Text {
 }
 
 pub fn repeat_text(receipt: Receipt, is_closed: Bool) -> Text {
+  if receipt.corrected_to is not none {
+    return "Already recorded. {weighing_text(receipt)} The attendant has corrected this visit."
+  }
+
   if not is_closed { return "Already recorded. {receipt_text(receipt)}" }
   "Already recorded. {weighing_text(receipt)} The attendant has closed this visit."
 }

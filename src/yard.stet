@@ -35,8 +35,15 @@ pub data Settlement { visit: Visit, note: Text, at: Moment }
 
 pub type Outcome = in_yard | ticketed(Ticket) | held(Problem)
 
-// What the driver is told about a weighing.
-pub data Receipt { visit: Int, truck: Plate, weighing: Weighing, outcome: Outcome }
+// What the driver is told about a weighing. If the attendant then corrects its visit, only
+// `corrected_to` changes.
+pub data Receipt {
+  visit: Int,
+  truck: Plate,
+  weighing: Weighing,
+  outcome: Outcome,
+  corrected_to: Plate? = none,
+}
 
 // The last truck that was weighed, until the scale is seen empty. `may_have_left` means that there
 // was a gap in the readings, and a clearly different weight after it.
@@ -84,7 +91,7 @@ pub type Yard {
   }
 
   // No other method, now or later, can forget a standing truck or move the start of an outage.
-  claim every method except [watch, weigh] {
+  claim every method except [watch, weigh, correct] {
     @on_scale == old @on_scale and @just_left == old @just_left
   }
   claim every method except [note_watched, note_setback, note_start, weigh] {
@@ -112,7 +119,16 @@ spec fn Yard.with_nothing_pending(self) -> Yard {
 fn Receipt.could_weigh(self, kg: Weight) -> Bool { (kg - @weighing.kg).abs() <= same_truck_margin }
 
 fn Receipt.is_for(self, truck: Plate, stage: Stage) -> Bool {
-  @truck == truck and @weighing.stage == stage
+  (@truck == truck or @corrected_to == truck) and @weighing.stage == stage
+}
+
+// Whether this is the plate that was typed, or the one that it has been corrected to.
+spec fn Receipt.names(self, truck: Plate) -> Bool { truck == @truck or @corrected_to == truck }
+
+fn Receipt.note_correction(edit self, corrected: Visit) {
+  if corrected.audit is some(audit) and audit.originals.any(original => original.number == @visit) {
+    @corrected_to = corrected.truck
+  }
 }
 
 // Keeps track of whether the last truck that was weighed is still on the scale.
@@ -265,7 +281,7 @@ spec fn Yard.is_late_repeat(
 ) -> Bool {
   @on_scale is none
     and @just_left is some(latest)
-    and truck == latest.truck
+    and latest.names(truck)
     and stage == latest.weighing.stage
     and (kg - latest.weighing.kg).abs() <= 400
     and (now.micros() - latest.weighing.at.micros()).abs() <= round_trip.micros()
@@ -284,6 +300,7 @@ pub fn Yard.weigh(
     @on_scale == Standing { receipt }
       and @just_left is none
       and receipt.truck == truck
+      and receipt.corrected_to is none
       and receipt.weighing == Weighing { stage, kg: steady.kg, at: now, number: old @next_weighing }
       and @next_weighing == old @next_weighing + 1
   } else {
@@ -294,7 +311,7 @@ pub fn Yard.weigh(
   claim if old @on_scale is some(standing) and result is :recorded(_) {
     standing.may_have_left
       and (steady.kg - standing.receipt.weighing.kg).abs() > 400
-      and (truck != standing.receipt.truck or stage != standing.receipt.weighing.stage)
+      and (not standing.receipt.names(truck) or stage != standing.receipt.weighing.stage)
   }
 
   // Any other truck is.
@@ -305,14 +322,14 @@ pub fn Yard.weigh(
   claim if old @on_scale is some(standing)
       and standing.may_have_left
       and (steady.kg - standing.receipt.weighing.kg).abs() > 400
-      and (truck != standing.receipt.truck or stage != standing.receipt.weighing.stage) {
+      and (not standing.receipt.names(truck) or stage != standing.receipt.weighing.stage) {
     result is :recorded(_)
   }
 
   // Only the same request, at about the same weight, is told that it was recorded before.
   claim if old @on_scale is some(standing)
       and (steady.kg - standing.receipt.weighing.kg).abs() <= 400
-      and truck == standing.receipt.truck
+      and standing.receipt.names(truck)
       and stage == standing.receipt.weighing.stage {
     result == :already_recorded(standing.receipt)
   } else if (old self).is_late_repeat(truck, stage, steady.kg, now, round_trip) {
@@ -653,6 +670,9 @@ pub fn Yard.correct(edit self, change: Change, now: Moment, round_trip: Duration
 
   @inside.retain((_, open) => not change.visits.has(open.number))
   @held.retain(held => not change.visits.has(held.visit.number))
+  if edit @on_scale is some(standing) { standing.receipt.note_correction(visit) }
+  if edit @just_left is some(latest) { latest.note_correction(visit) }
+
   if corrections.reason_to_hold(parts, visit, @max_stay, round_trip) is some(problem) {
     _ = @hold(visit, problem)
     return :held(Held { visit, problem }, loads)
@@ -662,7 +682,7 @@ pub fn Yard.correct(edit self, change: Change, now: Moment, round_trip: Duration
 }
 
 // Whether the attendant has approved or settled the visit of the latest weighing. Until the next
-// weighing, nothing else takes a visit off the lists.
+// weighing, only a correction can also take it off the lists, and the receipt tells of that.
 pub fn Yard.was_closed_by_hand(self, latest: Receipt) -> Bool {
   match latest.outcome {
     :in_yard => not @inside.has(latest.truck)
