@@ -29,7 +29,7 @@
 - A visit that's kept in past `--max-stay`, even by a power cut, splits in two. `approve` refuses both halves, so they have to be corrected or settled.
 - An overdue visit is still open until its truck is weighed again, though it's on the attendant's list. So it stops a correction of later weighings to its plate, until it's settled or corrected.
 - A visit that's cut short by an arrival, or split by `--max-stay`, ends just before the weighing that begins the next one.
-- A correction goes by the `--max-stay` that the recorder has now. A visit that's held as `may be two trips` keeps that reason when it's corrected again.
+- A correction goes by the `--max-stay` that the recorder has now. A visit that it holds keeps its reason when it's corrected again, even if it's given a middle weighing, unless it now `may be two trips`.
 - An earlier release's weighings come before all of this one's, whatever their times. A single visit keeps its own order. A correction can't see the visits that an earlier release ticketed or settled.
 - After several corrections, a repeat is known under the typed plate and the latest one, and not those in between. "Last seen on the scale" gives the typed plate.
 - A truck that weighs again with no arrival stays on the yard list, and goes to the attendant when it departs or is overdue.

@@ -320,3 +320,16 @@ test "a second correction doesn't ticket a visit whose job was changed from both
   expect yard.fix([1], "B").problem() == :may_lack_middle
   expect yard.approve(1) is not none and yard.ticketed() == [(1, "B", [18_000])]
 }
+
+test "a held correction that's then given its middle weighing still waits for approval" {
+  var yard = Yard(4h)
+  _ = yard.cross("A", :arrival(:both), 30_000)
+  _ = yard.cross("B", :between, 10_000)
+  _ = yard.cross("C", :departure, 12_000)
+  expect yard.fix([1, 3], "A", :dump).problem() == :may_lack_middle
+  expect yard.fix([1, 2], "A", :both).problem() == :may_lack_middle
+  expect yard.approve(1)?.visit.audit is some(audit)
+    and audit.originals.map(original => original.number) == [1, 2, 3]
+    and audit.corrections.size == 2
+  expect yard.ticketed() == [(1, "A", [20_000, 2000])]
+}
