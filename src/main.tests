@@ -1,5 +1,6 @@
 // These tests run the real main on a simulated machine, where a terminal plays the serial port.
 import json
+import sim
 import tasks
 import server/scenarios {
   CommandResult, HostProcess, main_host, move_clock, power_loss, read_file, run_command,
@@ -1673,5 +1674,148 @@ test "a preview, or a correction of other visits, doesn't change a repeat's answ
     expect correct_with_note(each("1 3 --truck A --preview", "1 2 --truck A")).exit_code == 0
     expect stand(scale, 12_000, "depart C").stdout == "Already recorded. {first}"
     expect stand(scale, 12_000, "depart A").stderr.contains("hasn't been empty")
+  })
+}
+
+// Correcting visits 1 and 2 to AB12 gives a ticket for one job, and is held for the other.
+fn mistype_departure(job: Str) {
+  scale = start_recorder()
+  _ = cross(scale, 30_000, "arrive AB12 {job}")
+  _ = stand(scale, 12_000, "depart AB21")
+}
+
+test "whatever fails during a correction, it has happened wholly or not at all" {
+  in_yard(() => {
+    job = each("dump", "both")
+    mistype_departure(job)
+    before = lists()
+    answer = simulate(() => correct_with_note("1 2 --truck AB12 --job dump"))
+    power_loss()
+    scale = start_recorder()
+
+    is_corrected = lists() != before
+    expect is_corrected or answer.exit_code != 0
+    expect (read_file("yard/tickets/000001.txt") is not none) == (is_corrected and job == "dump")
+    expect (stand(scale, 12_000, "depart AB21") == printed(corrected_repeat)) == is_corrected
+
+    expect (correct_with_note("1 2 --truck AB12 --job dump").exit_code == 1) == is_corrected
+    expect (run_command("-f yard approve 1").exit_code == 0) == (job == "both")
+    expect ticket_names() == ["000001.txt"] and lists().starts_with(empty_lists)
+    expect read_file("yard/tickets/000001.txt")?.count("checked with the driver") == 1
+  })
+}
+
+test "of several attendants who correct or settle one visit at once, one does" {
+  in_yard(() => {
+    mistype_departure("dump")
+    commands: [Str] = [
+      "correct 1 2 --truck AB12 --note x",
+      "settle 2 paid",
+      "correct 2 1 --truck AB21 --note y",
+    ]
+    answers =
+      simulate(only: [], () => tasks.map(commands, command => run_command("-f yard {command}")))
+    expect answers.map(answer => answer.exit_code).sorted() == [0, 1, 1]
+
+    is_settled = answers[1].exit_code == 0
+    expect paper_has("settled/visit-000002", "12,000 kg") == is_settled
+    expect paper_has("tickets/000001", "12,000 kg") != is_settled
+    expect lists().contains("Visit 1") == is_settled
+  })
+}
+
+test "a correction that races the truck's own departure leaves its arrival in one ticket" {
+  in_yard(() => {
+    scale = start_recorder()
+    _ = cross(scale, 30_000, "arrive A dump")
+    _ = cross(scale, 12_000, "depart B")
+    hold(scale, 11_000, 3)
+    delay = each(0s, 500ms, 1s)
+
+    // Longer delays can add up to a stall of two seconds, which rightly refuses the departure.
+    sim.set_max_delay(1ms)
+    (departure, correction) = simulate(
+      only: [],
+      () => tasks.all(
+        () => stand(scale, 11_000, "depart A"),
+        () => {
+          _ = tasks.sleep(delay)
+          correct_with_note("1 2 --truck A")
+        },
+      ),
+    )
+
+    expect departure.exit_code == 0
+    expect departure.stdout.contains("Ticket 1") != correction.stdout.contains("Ticket 1")
+    expect ticket_names() == ["000001.txt"]
+  })
+}
+
+test "whatever the outage, a correction holds a truck that had time for a round trip" {
+  in_yard(() => {
+    outage = each(Outage.all)
+    second_ends = each(100s, 165s)
+    var shift = Shift("--round-trip 2m")
+    _ = shift.cross_at(0s, 30_000, "arrive AB12 dump")
+    shift.interrupt(outage, 5s, 35s)
+    shift.interrupt(outage, second_ends - 10s, second_ends)
+    _ = shift.cross_at(second_ends, 12_000, "depart AB21")
+    expect correct_with_note("1 2 --truck AB12")
+      == if second_ends > 2m {
+        needs_approval("AB12", "18,000")
+      } else {
+        printed("Visit 1: AB12 corrected. Ticket 1: 18,000 kg of rubble.")
+      }
+  })
+}
+
+// The last release wrote this. A is inside, C came for the wrong job, and B has no arrival.
+const unnumbered_yard = `{"max_stay":14400,"inside":{"A":{"number":1,"truck":"A","weighings":[`
+  + `{"stage":{"arrival":"dump"},"kg":30000,"at":"2027-03-01T08:10:00Z"}],"spans_outage":false,`
+  + `"first_outage":"not_yet"}},"held":[{"visit":{"number":2,"truck":"C","weighings":[{"stage":`
+  + `{"arrival":"dump"},"kg":10000,"at":"2027-03-01T08:15:00Z"},{"stage":"departure","kg":25000,`
+  + `"at":"2027-03-01T08:50:00Z"}],"spans_outage":false,"first_outage":"not_yet"},"problem":`
+  + `{"no_load":"rubble"}},{"visit":{"number":3,"truck":"B","weighings":[{"stage":"departure",`
+  + `"kg":12000,"at":"2027-03-01T08:59:00Z"}],"spans_outage":false,"first_outage":"not_yet"},`
+  + `"problem":"no_arrival"}],"just_left":{"visit":3,"truck":"B","weighing":{"stage":"departure",`
+  + `"kg":12000,"at":"2027-03-01T08:59:00Z"},"outcome":{"held":"no_arrival"}},"last_watched":`
+  + `"2027-03-01T08:59:00Z","pending_tickets":[],"pending_settlements":[],"next_visit":4,`
+  + `"next_ticket":1}`
+
+test "an earlier release's visit is corrected and ticketed, but joining two needs approval" {
+  in_yard(() => {
+    write_file("yard/yard.json", unnumbered_yard)
+    scale = start_recorder()
+    expect correct_with_note("2 --job collect")
+      == printed("Visit 2: C corrected. Ticket 1: 15,000 kg of stone.")
+    expect correct_with_note("1 3 --truck C")
+      == refusal("C was weighed in between, on another visit")
+    expect correct_with_note("3 1 --truck A") == needs_approval("A", "18,000")
+    expect stand(scale, 12_000, "depart A") == printed(
+      "Already recorded. Visit 3: B departed at 12,000 kg. The attendant has corrected this visit."
+    )
+  })
+}
+
+test "an earlier release's arrival comes before a new departure, whatever the clock says" {
+  in_yard(() => {
+    write_file("yard/yard.json", unnumbered_yard)
+    scale = start_recorder()
+    move_clock(each(0s, -2h))
+    hold(scale, 0, 1)
+    _ = cross(scale, 11_000, "depart D")
+    expect correct_with_note("1 4 --truck A") == needs_approval("A", "19,000")
+  })
+}
+
+test "a correction holds a first release's visit that had time for a round trip" {
+  in_yard(() => {
+    departed = each("08:45", "08:46")
+    saved = unnumbered_yard.replace(`,"first_outage":"not_yet"`, "").replace("08:50", departed)
+    write_file("yard/yard.json", saved)
+    _ = start_recorder()
+    expect correct_with_note("2 --job collect").stdout.ends_with(
+      if departed == "08:46" { "may be two trips.\n" } else { "Ticket 1: 15,000 kg of stone.\n" }
+    )
   })
 }
