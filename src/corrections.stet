@@ -17,7 +17,26 @@ pub type Refusal =
   | still_open(Plate, visit: Int)
   | weighed_between(Plate)
 
+// All that a correction has to keep of a weighing.
+spec fn without_job(weighing: Weighing) -> Weighing {
+  if weighing.stage is :arrival(_) {
+    Weighing { ..weighing, stage: :arrival(:dump) }
+  } else {
+    weighing
+  }
+}
+
+// Whether the visit has each of the parts' weighings once, and no others.
+pub spec fn has_weighings_of(joined: Visit, parts: [Visit]) -> Bool {
+  is_permutation(
+    joined.weighings.map(weighing => without_job(weighing)),
+    parts.flat_map(part => part.weighings).map(weighing => without_job(weighing)),
+  )
+}
+
 fn in_recorded_order(parts: [Visit]) -> List<Weighing> {
+  claim is_permutation(result, parts.flat_map(part => part.weighings))
+
   // One visit's order is known, even if an earlier release recorded it as the clock went back.
   if parts is [only] { return only.weighings }
   parts.flat_map(part => part.weighings).sorted_by(weighing => weighing.place())
@@ -38,6 +57,29 @@ fn audit_after(parts: [Visit], latest: Correction) -> Audit {
 
 // Returns the corrected visit and its loads, or fails with a Refusal.
 pub fn join(parts: [Visit], change: Change, now: Moment) -> (Visit, List<Load>) {
+  claim if succeeds { has_weighings_of(result.0, parts) }
+  claim if succeeds and parts.size > 1 {
+    every i in 1..result.0.weighings.size {
+      result.0.weighings[i - 1].place() <= result.0.weighings[i].place()
+    }
+  }
+
+  claim if succeeds {
+    (any part in parts { part.number == result.0.number }) and every part in parts {
+      result.0.number <= part.number and result.0.truck == (change.truck else part.truck)
+    }
+  }
+
+  claim if succeeds and change.job is some(job) { result.0.weighings[0].stage == :arrival(job) }
+  claim if succeeds {
+    result.0.spans_outage == any part in parts { part.spans_outage }
+  }
+
+  claim if succeeds {
+    visits.can_be_ticketed(result.0.weighings)
+      and visits.are_differences(result.1, result.0.weighings)
+  }
+
   lowest = parts.min_by(part => part.number) else panic("a change names at least one visit")
   if change.truck is none and parts.any(part => part.truck != lowest.truck) {
     fail Refusal.plates_differ
@@ -81,6 +123,29 @@ fn had_ended_before(part: Held, weighing: Weighing) -> Bool {
   part.cut_short_by is some(ended) and weighing.number is some(number) and ended <= number
 }
 
+// Whether the part gives no sign of a second trip before that weighing, and awaits no approval.
+pub spec fn is_beyond_doubt(part: Held, last: Weighing) -> Bool {
+  not part.visit.spans_outage
+    and not part.problem.awaits_approval()
+    and if part.cut_short_by is some(ended) and last.number is some(number) { ended > number }
+}
+
+pub spec fn can_skip_approval(
+  parts: [Held],
+  joined: Visit,
+  max_stay: Duration,
+  round_trip: Duration,
+) -> Bool {
+  (first, last) = (joined.weighings[0], joined.last_weighing())
+  (last.at.micros() - first.at.micros()).abs() <= max_stay.micros() and every part in parts {
+    began = part.visit.weighings[0]
+    is_beyond_doubt(part, last)
+      and (parts.size == 1 or began.number is not none)
+      and not may_hide_round_trip(part.visit, round_trip)
+      and if began.stage is :arrival(:both) { first.stage is :arrival(:both) }
+  }
+}
+
 // Returns none if the visit that was joined from these parts can be ticketed at once.
 pub fn reason_to_hold(
   parts: [Held],
@@ -88,7 +153,10 @@ pub fn reason_to_hold(
   max_stay: Duration,
   round_trip: Duration,
 ) -> Problem? {
-  last = joined.weighings[joined.weighings.size - 1]
+  claim result is none or result == :may_be_two_trips or result == :may_lack_middle
+  claim (result is none) == can_skip_approval(parts, joined, max_stay, round_trip)
+
+  last = joined.last_weighing()
   if joined.is_overdue(last.at, max_stay) { return :may_be_two_trips }
 
   for part in parts {

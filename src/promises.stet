@@ -1,5 +1,6 @@
 // Proofs that the harms which the recorder exists to prevent can't happen, however long the story.
 // Nothing calls these functions. Each plays a story on the real scale and yard, for any inputs.
+import ./corrections { Change }
 import ./readings { Reading }
 import ./scale { Scale, Sight, Steady, Tolerance }
 import ./visits { Plate, Stage }
@@ -54,6 +55,7 @@ pub type Event =
   | weighing(Plate, Stage, Steady, at: Moment)
   | approval(visit: Int)
   | settlement(visit: Int, note: Text, at: Moment)
+  | correction(Change, at: Moment)
   | start(at: Moment)
   | setback(Duration)
 
@@ -64,6 +66,7 @@ fn play(edit state: Yard, event: Event, round_trip: Duration) {
     :weighing(truck, stage, steady, at) => _ = state.weigh(truck, stage, steady, at, round_trip)
     :approval(visit) => _ = state.approve(visit)
     :settlement(visit, note, at) => _ = state.settle(visit, note, at)
+    :correction(change, at) => _ = state.correct(change, at, round_trip) catch _ { return }
     :start(at) => state.note_start(at)
     :setback(setback) => state.note_setback(setback)
   }
@@ -179,12 +182,14 @@ pub fn repeat_after_zeros(
       }
   }
 
-  claim if result is some((receipt, answer)) { answer == :already_recorded(receipt) }
+  claim if result is some((receipt, answer)) {
+    answer is :already_recorded(told) and told.as_first_told() == receipt
+  }
 
   weighed = state.weigh(first.truck, first.stage, first.steady, first.at, round_trip)
   :recorded(receipt) = weighed else return none
   for event in meanwhile {
-    invariant (state.on_scale?.receipt else state.just_left) == receipt
+    invariant (state.on_scale?.receipt else state.just_left)?.as_first_told() == receipt
 
     play(edit state, event, round_trip)
   }

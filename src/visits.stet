@@ -110,6 +110,8 @@ pub spec fn Visit.continues(self, open: Visit, weighing: Weighing) -> Bool {
     and @first_outage is :not_yet
 }
 
+pub fn Visit.last_weighing(self) -> Weighing { @weighings[@weighings.size - 1] }
+
 pub fn Visit.job(self) -> Job? {
   if @weighings[0].stage is :arrival(job) { job } else { none }
 }

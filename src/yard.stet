@@ -125,6 +125,8 @@ fn Receipt.is_for(self, truck: Plate, stage: Stage) -> Bool {
 // Whether this is the plate that was typed, or the one that it has been corrected to.
 spec fn Receipt.names(self, truck: Plate) -> Bool { truck == @truck or @corrected_to == truck }
 
+pub spec fn Receipt.as_first_told(self) -> Receipt { Receipt { ..self, corrected_to: none } }
+
 fn Receipt.note_correction(edit self, corrected: Visit) {
   if corrected.audit is some(audit) and audit.originals.any(original => original.number == @visit) {
     @corrected_to = corrected.truck
@@ -633,12 +635,25 @@ fn Yard.listed(self) -> List<Held> {
   @held + @inside.values().map(visit => Held { visit, problem: :no_departure })
 }
 
+spec fn Yard.listed_as(self, numbers: [Int]) -> [Held] {
+  @listed().filter(held => numbers.has(held.visit.number))
+}
+
 // Returns the visits with those numbers, or fails with a Refusal.
 fn Yard.named(self, numbers: [Int]) -> List<Held> {
+  claim if succeeds {
+    result == @listed_as(numbers) and every number in numbers {
+      any held in result { held.visit.number == number }
+    }
+  }
+
   listed = @listed()
   known = Set.of(listed.map(held => held.visit.number))
   var wanted = Set<Int>()
-  for number in numbers {
+  for at, number in numbers {
+    invariant every other: Int { wanted.has(other) == numbers[..at].has(other) }
+    invariant every earlier in numbers[..at] { known.has(earlier) }
+
     if not known.has(number) { fail Refusal.not_listed(number) }
     if not wanted.add(number) { fail Refusal.named_twice(number) }
   }
@@ -650,7 +665,7 @@ fn Yard.named(self, numbers: [Int]) -> List<Held> {
 fn Yard.check_no_overlap(self, joined: Visit, named: [Int]) {
   truck = joined.truck
   first = joined.weighings[0].place()
-  last = joined.weighings[joined.weighings.size - 1].place()
+  last = joined.last_weighing().place()
   if @inside.get(truck) is some(open)
       and not named.has(open.number)
       and open.weighings[0].place() < first {
@@ -662,8 +677,84 @@ fn Yard.check_no_overlap(self, joined: Visit, named: [Int]) {
   if history.has_between(traces, truck, first, last) { fail Refusal.weighed_between(truck) }
 }
 
+spec fn Corrected.visit(self) -> Visit {
+  match self {
+    :ticketed(ticket) => ticket.visit
+    :held(held, _) => held.visit
+  }
+}
+
 // Makes one finished visit out of those that the change names, or fails with a Refusal.
 pub fn Yard.correct(edit self, change: Change, now: Moment, round_trip: Duration) -> Corrected {
+  claim if fails { identical(self, old self) }
+
+  // It has the weighings of the visits that were named, each of which was open or held.
+  claim if succeeds {
+    named = (old self).listed_as(change.visits)
+    corrections.has_weighings_of(result.visit(), named.map(held => held.visit))
+      and every number in change.visits {
+        any held in named { held.visit.number == number }
+      }
+  }
+
+  // Those leave the lists, and every other stays where it was.
+  claim if succeeds {
+    every truck: Plate {
+      open = (old @inside).get(truck)
+      @inside.get(truck)
+        == if open is some(visit) and change.visits.has(visit.number) { none } else { open }
+    }
+  }
+
+  // The corrected visit either gets the next ticket, or awaits approval.
+  claim if succeeds {
+    others = (old @held).filter(held => not change.visits.has(held.visit.number))
+    match result {
+      :ticketed(ticket) => @held == others
+        and @pending_tickets == old @pending_tickets + [ticket]
+        and ticket.number == old @next_ticket
+        and @next_ticket == ticket.number + 1
+      :held(held, _) => @held == others + [held]
+        and held.problem.awaits_approval()
+        and @pending_tickets == old @pending_tickets
+        and @next_ticket == old @next_ticket
+    }
+  }
+
+  claim if succeeds {
+    (result is :ticketed(_)) == corrections.can_skip_approval(
+      (old self).listed_as(change.visits),
+      result.visit(),
+      @max_stay,
+      round_trip,
+    )
+  }
+
+  // Fixing a typo doesn't wave a doubtful visit through.
+  claim if succeeds and result is :ticketed(ticket) {
+    last = ticket.visit.last_weighing()
+    not ticket.visit.is_overdue(last.at, @max_stay)
+      and every part in (old self).listed_as(change.visits) {
+        corrections.is_beyond_doubt(part, last)
+      }
+  }
+
+  // The latest weighing is remembered as it was first told.
+  claim @on_scale?.receipt.as_first_told() == (old @on_scale)?.receipt.as_first_told()
+    and @on_scale?.may_have_left == (old @on_scale)?.may_have_left
+    and @just_left?.as_first_told() == (old @just_left)?.as_first_told()
+
+  claim identical(self, Yard {
+    ..old self,
+    inside: @inside,
+    held: @held,
+    traces: @traces,
+    on_scale: @on_scale,
+    just_left: @just_left,
+    pending_tickets: @pending_tickets,
+    next_ticket: @next_ticket,
+  })
+
   parts = @named(change.visits)
   (visit, loads) = corrections.join(parts.map(part => part.visit), change, now)
   @check_no_overlap(visit, change.visits)
