@@ -36,6 +36,9 @@ pub spec fn has_weighings_of(joined: Visit, parts: [Visit]) -> Bool {
 
 fn in_recorded_order(parts: [Visit]) -> List<Weighing> {
   claim is_permutation(result, parts.flat_map(part => part.weighings))
+  claim every weighing in result {
+    any part in parts { part.weighings.has(weighing) }
+  }
 
   // One visit's order is known, even if an earlier release recorded it as the clock went back.
   if parts is [only] { return only.weighings }
@@ -58,6 +61,14 @@ fn audit_after(parts: [Visit], latest: Correction) -> Audit {
 // Returns the corrected visit and its loads, or fails with a Refusal.
 pub fn join(parts: [Visit], change: Change, now: Moment) -> (Visit, List<Load>) {
   claim if succeeds { has_weighings_of(result.0, parts) }
+  claim if succeeds {
+    every number: Int {
+      if result.0.has_weighing(number) {
+        any part in parts { part.has_weighing(number) }
+      }
+    }
+  }
+
   claim if succeeds and parts.size > 1 {
     every i in 1..result.0.weighings.size {
       result.0.weighings[i - 1].place() <= result.0.weighings[i].place()
@@ -87,9 +98,12 @@ pub fn join(parts: [Visit], change: Change, now: Moment) -> (Visit, List<Load>) 
 
   truck = change.truck else lowest.truck
   var weighings = in_recorded_order(parts)
+  spec recorded = weighings
   if change.job is some(job) and weighings[0].stage is :arrival(_) {
     weighings[0].stage = :arrival(job)
   }
+
+  prove every i, weighing in weighings { weighing.number == recorded[i].number }
 
   if truck == lowest.truck and weighings == lowest.weighings { fail Refusal.changes_nothing }
   if weighings[1..].any(weighing => weighing.stage is :arrival(_))

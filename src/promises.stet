@@ -4,7 +4,7 @@ import ./corrections { Change }
 import ./readings { Reading }
 import ./scale { Scale, Sight, Steady, Tolerance }
 import ./visits { Plate, Stage }
-import ./yard { Receipt, Weighed, Yard }
+import ./yard { Corrected, Receipt, Weighed, Yard }
 
 // A line from the indicator, and a request that's waiting as it arrives.
 pub data Line { reading: Reading?, heard: MonotonicTime, truck: Plate, stage: Stage, at: Moment }
@@ -152,6 +152,29 @@ pub fn depart_after_slow_start(
   }
 
   state.weigh(truck, :departure, steady, now, round_trip)
+}
+
+// A weighing's visit is in doubt. However it's then continued, ended, joined or corrected, no
+// correction puts that weighing on a ticket.
+pub fn correct_after_doubt(
+  edit state: Yard,
+  weighing: Int,
+  afterward: [Event],
+  change: Change,
+  now: Moment,
+  round_trip: Duration,
+) -> Corrected {
+  proved require weighing < state.next_weighing and state.doubts(weighing)
+
+  claim if succeeds and result is :ticketed(ticket) { not ticket.visit.has_weighing(weighing) }
+
+  for event in afterward {
+    invariant weighing < state.next_weighing and state.doubts(weighing)
+
+    play(edit state, event, round_trip)
+  }
+
+  state.correct(change, now, round_trip)
 }
 
 // A request, with the steady weight and the time at which it's answered.

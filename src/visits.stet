@@ -110,6 +110,10 @@ pub spec fn Visit.continues(self, open: Visit, weighing: Weighing) -> Bool {
     and @first_outage is :not_yet
 }
 
+pub spec fn Visit.has_weighing(self, number: Int) -> Bool {
+  any weighing in @weighings { weighing.number == number }
+}
+
 pub fn Visit.last_weighing(self) -> Weighing { @weighings[@weighings.size - 1] }
 
 pub fn Visit.job(self) -> Job? {

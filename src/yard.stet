@@ -677,6 +677,16 @@ fn Yard.check_no_overlap(self, joined: Visit, named: [Int]) {
   if history.has_between(traces, truck, first, last) { fail Refusal.weighed_between(truck) }
 }
 
+// Whether any open or held visit that has that weighing is in doubt after outages or a slow clock.
+pub spec fn Yard.doubts(self, weighing: Int) -> Bool {
+  (every _, open in @inside {
+    if open.has_weighing(weighing) { open.spans_outage }
+  })
+    and every held in @held {
+      if held.visit.has_weighing(weighing) { held.visit.spans_outage }
+    }
+}
+
 spec fn Corrected.visit(self) -> Visit {
   match self {
     :ticketed(ticket) => ticket.visit
@@ -695,6 +705,14 @@ pub fn Yard.correct(edit self, change: Change, now: Moment, round_trip: Duration
       and every number in change.visits {
         any held in named { held.visit.number == number }
       }
+  }
+
+  // A weighing that was in doubt still is, and isn't on the ticket.
+  claim every number: Int {
+    if (old self).doubts(number) {
+      @doubts(number)
+        and if succeeds and result is :ticketed(ticket) { not ticket.visit.has_weighing(number) }
+    }
   }
 
   // Those leave the lists, and every other stays where it was.
@@ -758,6 +776,9 @@ pub fn Yard.correct(edit self, change: Change, now: Moment, round_trip: Duration
   parts = @named(change.visits)
   (visit, loads) = corrections.join(parts.map(part => part.visit), change, now)
   @check_no_overlap(visit, change.visits)
+  prove every number: Int {
+    if @doubts(number) and visit.has_weighing(number) { visit.spans_outage }
+  }
 
   @inside.retain((_, open) => not change.visits.has(open.number))
   @held.retain(held => not change.visits.has(held.visit.number))
