@@ -14,16 +14,17 @@ Every command takes `-f FOLDER`, where the yard is kept.
 | `depart TRUCK` | Weighs it out, and writes its ticket in FOLDER/tickets |
 | `list` | Shows the trucks inside and the visits for the attendant, even with the recorder down |
 | `settle VISIT NOTE` | Closes a visit with no ticket, and files its weighings and the note in FOLDER/settled |
-| `approve VISIT` | Tickets a complete visit that was held because its truck could have left and come back during outages |
+| `approve VISIT` | Tickets a complete visit that was held because its truck could have left and come back during outages, or that a correction held |
+| `correct VISIT... --note NOTE` | Makes one finished visit out of one or more that are open or held. It takes `--truck PLATE`, `--job JOB` and `--preview` |
 
 If a weighing gets no answer, repeat the command before the truck moves. The exit code is 0 if it's recorded, even for a visit that goes to the attendant, 1 for a refusal or a failure, and 2 for a wrong command line. It's 101 or 141 if the answer can't be printed, even though the weighing was recorded.
 
 An indicator may send zeros with a truck on it. So even after the scale has been found empty, and through restarts, a request gets "Already recorded", exits with 0 and records nothing if all of these hold:
-- It has the plate, command and job of the yard's latest weighing, and its steady weight is within 400 kg of that one.
+- It has the plate, command and job of the yard's latest weighing, and its steady weight is within 400 kg of that one. The plate may be the one that was typed, or the one that it has been corrected to.
 - The clock is no more than `--round-trip` from that weighing, either way.
 - Since that weighing, the scale hasn't read under 400 kg for 30 seconds without a break. Any other line, a silence, a stall or a restart is a break.
 
-Once the visit has been approved or settled, a repeated answer gives the weighing and then only "The attendant has closed this visit."
+Once the visit has been approved or settled, a repeated answer gives the weighing and then only "The attendant has closed this visit." Once it has been corrected, that's "The attendant has corrected this visit.", whatever the attendant does next.
 
 **A standing truck can still be recorded twice** after zeros, once either of those times has passed.
 
@@ -52,8 +53,34 @@ cat demo/tickets/000001.txt
 kill $recorder
 ```
 
+## Correcting a visit
+If AB12 arrived as visit 1, and its departure was typed as AB21 and became visit 2:
+
+```sh
+yard -f demo correct 1 2 --truck AB12 --note "checked with the driver"
+```
+
+That needs the recorder, but no truck on the scale. The corrected visit takes the lowest of the numbers, and has all their weighings in the order in which they were recorded, whatever the clock said. `--truck` sets its plate, and `--job` its arrival's job. Its ticket or settlement also shows each correction's time and note, and the number, plate and job that each visit was first recorded with. `--preview` gives the same refusal, or the same answer after "Preview. ", and changes nothing.
+
+It's refused, and changes nothing, if:
+- A visit isn't open or held, or is named twice.
+- The plates differ and there's no `--truck`, or it would change nothing.
+- The result lacks a weighing, has one too many or out of order, or has a load that's zero or goes the wrong way.
+- Another visit under the resulting plate is still open from before these weighings, or has a weighing between the first and last of them. That one may since have been ticketed or settled, and archived.
+
+It gets the next ticket at once, unless it's held as `may be two trips` because:
+- One of the visits is in doubt after outages or a slow clock, even from after the truck really left.
+- One had ended before the last of the weighings.
+- The first and last weighings are more than `--max-stay` apart, either way.
+- It joins visits, and one began under a release from before `correct`.
+- It's from the first release, which kept no record of outages, and has consecutive weighings more than `--round-trip` apart.
+
+Otherwise, a job changed from `both` is held as `may have missed its middle weighing`. A held correction can be approved, settled or corrected again, but only `approve` tickets it.
+
+For corrections, yard.json remembers which plates were weighed since the oldest visit on the lists began. So it stays small while the lists are kept clear, and grows by a little for each plate while an old visit is left on them. Earlier releases can't read a yard.json that this one has saved.
+
 ## What's proved
-src/promises.stet has the four proofs below that begin with "So". The others are claims beside the code.
+src/promises.stet has the five proofs below that begin with "So". The others are claims beside the code.
 
 **The scale.** These start from readings that have been parsed and timed. A stall of the recorder counts as an unreadable line.
 - A steady weight is within `--wobble` of every one of at least five consecutive readings, which lasted `--steady-for`. A weighing records the steady weight of the reading in hand.
@@ -61,14 +88,20 @@ src/promises.stet has the four proofs below that begin with "So". The others are
 - After a weighing, no other is recorded until the scale is found empty. The one exception needs a gap in the readings, a first steady weight after it that's over 400 kg different, and another truck or stage.
 - So a truck that stands through a restart isn't recorded again, whoever asks, if the indicator starts with under five seconds of zeros and then stays within 400 kg, less `--wobble`, of the recorded weight.
 - Once the scale is found empty, the yard records every steady weighing that it's given, except a repeat within the three bounds under "Running it".
-- So such a repeat is told of the first weighing and changes nothing, whatever outages, clock changes, approvals and settlements come between.
+- So such a repeat is told of the first weighing and changes nothing, whatever outages, clock changes, approvals, settlements and corrections come between. That proof is for the plate that was typed.
 
 **Visits and tickets.** These are about the recorder's own records, and stop short of the printed words.
 - Every ticket has all the weighings that its job needs, and each load is the exact difference between one and the next.
 - A departure's ticket has the weighings of that truck's open visit and the departure, and no others. Any departure with no ticket goes on the attendant's list with its weighings, and so does a visit that's overdue or that a new arrival cuts short.
-- A complete visit gets the next ticket number, unless it's overdue, is in doubt after outages, or has a load that's zero or goes the wrong way. Ticket and visit numbers only go up.
-- `approve` works exactly when the visit is held for outages, and such a visit has nothing else wrong with it. That visit leaves the list, and gets the next ticket.
+- A departure that completes a visit gets the next ticket number, unless it's overdue, is in doubt after outages, or has a load that's zero or goes the wrong way. Ticket and visit numbers only go up.
+- `approve` works exactly when the visit is held for outages or by a correction, and such a visit has all its weighings, with loads that go the right way. That visit leaves the list, and gets the next ticket.
 - `settle` works exactly when the visit is open or held, and files that visit with its note. Neither command changes any other visit, and a weighing changes no other truck's.
+
+**Corrections.** These too are about the recorder's own records.
+- A corrected visit has each weighing of the named visits once, and no others, with nothing changed but the arrival's job. Joined weighings are in the order of their numbers, after any from earlier releases, which go by their times. It has the lowest visit number, and the plate and job that were asked for.
+- The named visits leave the lists, and no other visit changes. A refusal changes nothing.
+- It either gets the next ticket or waits for approval. It waits exactly when one of the reasons under "Correcting a visit" applies, or a named visit was already waiting.
+- So once a weighing's visit is in doubt after outages or a slow clock, no correction puts that weighing on a ticket, however the visit is then continued, ended, joined or corrected.
 
 **Outages.** These go by the times that the machine's clocks give.
 - The first good reading after a restart or a silence counts as an outage against every open visit, before that reading can weigh a truck. The outage is taken to start at the last weighing, or no earlier than a minute before the last good reading.
@@ -78,7 +111,7 @@ src/promises.stet has the four proofs below that begin with "So". The others are
 - So a visit that's open at such a start gets no automatic ticket, whatever then happens to the clock or in the yard.
 
 **Saving.** These stop at the call that saves a file, and trust it to be atomic and durable.
-- No request is answered while the yard has an unsaved change, whether from a weighing, an approval, a settlement, an outage, a slow clock or a truck leaving the scale. Each is also saved before the next reading is looked at. Only the time of the last reading in an empty yard is left unsaved.
+- No request is answered while the yard has an unsaved change, whether from a weighing, an approval, a settlement, a correction, an outage, a slow clock or a truck leaving the scale. Each is also saved before the next reading is looked at. Only the time of the last reading in an empty yard is left unsaved.
 - A ticket or a settlement is in the saved yard before its own file is written, and stops being pending only after that.
 - A restart carries on from the yard that it read, and finishes what was pending.
 
@@ -91,8 +124,10 @@ When yard.json is read, its tickets have to match their weighings, and a visit t
 - Passing the options, each line and each request to the recorder, and each answer to the right caller.
 - That a request is refused if its truck may have driven off since it was made.
 - Reading the clocks, and so noticing a slow one before it catches up, and timing an outage across a stalled save, a suspend or a clock that's set back.
-- That a repeated answer says that the attendant has closed the visit exactly when that's so.
+- That a repeated answer says that the attendant has closed or corrected the visit exactly when that's so, and knows the corrected plate.
+- That a correction is refused exactly when it should be, including the search for another visit under its plate, and which reason a held one is given. Drawn yards are compared with a model that forgets no visit, which also checks that no weighing is in two tickets or settlements.
+- That a preview gives the real answer, that a corrected visit's notes and first plates are kept, and that a yard whose lists are kept clear stays small.
 - The wording of answers, tickets and lists, and the names of their files.
-- That yard.json reads back as it was written, and so that a restart loses no confirmed weighing, outage or doubt, records no truck twice and repeats no ticket number.
+- That yard.json reads back as it was written, and so that a restart loses no confirmed weighing, correction, outage or doubt, records no truck twice and repeats no ticket number.
 
 The tests in src/ use simulated kills, power cuts and disk faults, with trucks that stand on the scale through an outage or pass it unweighed. Those in test/ use a real pseudo-terminal, socket and signals. It hasn't met a physical indicator.
