@@ -1,8 +1,7 @@
 # Notes
 
 ## Open questions
-- Should `correct` refuse a visit that lies wholly inside another under the same plate, once that other one has ended? It isn't still open, and has no weighing between the first and last, so today the correction goes ahead.
-- Should a correction ticket a single visit from the first release, which kept no record of outages? The ticket only holds an earlier release's visits when they're joined, but rule 11 comes first. So today it's held as `may be two trips` if two consecutive weighings are more than `--round-trip` apart.
+- May a truck that's still in the yard be given a plate that has been weighed on another visit, now ended, since this one began? The ticket doesn't say. Today it's refused: that truck has left or arrived again, so this visit is missing its departure (rule 4), and its next one would put two trips on an automatic ticket. The same correction is already refused once the visit is finished.
 
 ## What must always hold
 1. A truck that stays on the scale is recorded once, even through a restart. Even if zeros make the scale seem empty, a repeat within README.md's bounds adds no weighing, visit or ticket, whenever the power goes.
@@ -14,9 +13,10 @@
 7. A truck that could have left during one outage and come back during the same or a later one gets no automatic ticket. Nor does a visit that's open when the recorder starts with its clock a second or more behind the saved yard's. Any other complete visit is ticketed without approval, unless a correction holds it.
 8. Once the scale has been found empty, a weighing for another plate, command or job is recorded as soon as it's steady. The plate that the latest weighing has been corrected to isn't another plate.
 9. A correction never invents, alters or loses a weighing, and no weighing is ever in two tickets or settlements.
-10. Whenever the power goes, a correction has happened wholly or not at all, and one that was confirmed is kept.
+10. Whenever the power goes, a correction has happened wholly or not at all, and one that was confirmed is kept. That includes a new plate for a truck that's still in the yard.
 11. A correction never tickets a truck that could have left and come back during outages, or a visit that's waiting for approval. Only `approve` does.
 12. A yard whose lists are kept clear is no slower after a year's trucks.
+13. A corrected visit's ticket or settlement always shows the plate that was first typed, and every correction's note.
 
 ## Other rules
 - A reading under 400 kg isn't a truck. The scale is empty after a second of those, or five seconds after a restart or a silence, since an indicator may send zeros as it starts.
@@ -27,7 +27,11 @@
 - A visit also goes to the attendant if it has more weighings than its job needs, or if a load is zero or goes the wrong way.
 - A visit is overdue if the clock is more than `--max-stay` (four hours by default) after its first weighing, or that far before it.
 - A visit that's kept in past `--max-stay`, even by a power cut, splits in two. `approve` refuses both halves, so they have to be corrected or settled.
-- An overdue visit is still open until its truck is weighed again, though it's on the attendant's list. So it stops a correction of later weighings to its plate, until it's settled or corrected.
+- An overdue visit is still open until its truck is weighed again, though it's on the attendant's list. So it stops a correction of later weighings, or of any open visit, to its plate, until it's settled or corrected.
+- A truck that's still in the yard can't be given a plate that has another open visit, whichever began first, since one of them would be lost (rule 5). Two swapped plates are put right by way of a spare one.
+- A new plate changes nothing else about an open visit. Its outages, any doubt and its time in the yard still count, and a visit that its mistyped arrival cut short stays with the attendant.
+- A visit that lies wholly inside an ended one under the same plate can be corrected, since the outer one may have the wrong plate.
+- A joined visit shows its parts' earlier corrections visit by visit, from the lowest number.
 - A visit that's cut short by an arrival, or split by `--max-stay`, ends just before the weighing that begins the next one.
 - A correction goes by the `--max-stay` that the recorder has now. A visit that it holds keeps its reason when it's corrected again, even if it's given a middle weighing, unless it now `may be two trips`.
 - An earlier release's weighings come before all of this one's, whatever their times. A single visit keeps its own order. A correction can't see the visits that an earlier release ticketed or settled.
