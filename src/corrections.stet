@@ -1,4 +1,5 @@
-// How the attendant's correction makes one finished visit out of one or more others.
+// How the attendant's correction makes one finished visit out of one or more others, or gives an
+// open visit another plate.
 import ./visits { Audit, Correction, Job, Load, Original, Plate, Problem, Visit, Weighing }
 import ./yard { Held }
 
@@ -16,6 +17,8 @@ pub type Refusal =
   | no_ticket(Problem)
   | still_open(Plate, visit: Int)
   | weighed_between(Plate)
+  | plate_in_use(Plate, visit: Int)
+  | weighed_since(Plate)
 
 // All that a correction has to keep of a weighing.
 spec fn without_job(weighing: Weighing) -> Weighing {
@@ -56,6 +59,11 @@ fn audit_after(parts: [Visit], latest: Correction) -> Audit {
     originals: audits.flat_map(audit => audit.originals).sorted_by(original => original.number),
     corrections: audits.flat_map(audit => audit.corrections) + [latest],
   }
+}
+
+// The visit goes on, so it keeps its outages as well as its weighings.
+pub fn with_plate(open: Visit, truck: Plate, correction: Correction) -> Visit {
+  Visit { ..open, truck, audit: audit_after([open], correction) }
 }
 
 // Returns the corrected visit and its loads, or fails with a Refusal.

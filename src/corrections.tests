@@ -138,7 +138,18 @@ fn Model.is_whole(self, weighings: [Int], job: Job?) -> Bool {
 }
 
 // Returns none for a refusal.
-fn Model.corrected(self, change: Change) -> ModelVisit? {
+fn Model.with_plate(self, open: ModelVisit, truck: Plate, now: Moment) -> ModelVisit? {
+  first = open.weighings[0]
+  if (now - @log[first].at).abs() > 4h { return none }
+  for other in @visits.filter(visit => visit.truck == truck) {
+    if other.state is :open or other.weighings.any(at => at > first) { return none }
+  }
+
+  ModelVisit { ..open, truck }
+}
+
+// Returns none for a refusal.
+fn Model.corrected(self, change: Change, now: Moment) -> ModelVisit? {
   named = @visits.filter(visit => change.visits.has(visit.number))
   truck = change.truck else named[0].truck
   if change.truck is none and named.any(visit => visit.truck != truck) { return none }
@@ -148,6 +159,10 @@ fn Model.corrected(self, change: Change) -> ModelVisit? {
   old_job = named.first_where(visit => visit.weighings.has(first))?.job
   job = change.job else old_job
   if named.size == 1 and truck == named[0].truck and job == old_job { return none }
+  if named is [only] and only.state is :open and change.job is none {
+    return @with_plate(only, truck, now)
+  }
+
   if not @is_whole(weighings, job) { return none }
 
   for other in @visits {
@@ -217,15 +232,16 @@ fn Twins.correct(edit self, choice: u8) {
   var possible = List<(Change, ModelVisit)>()
   for change in changes_to(@model.listed().last_items(5)) {
     var draft = copy @yard
-    expected = @model.corrected(change) else {
+    expected = @model.corrected(change, @now) else {
       expect draft.correct(change, @now, 30m) fails _
       expect draft == @yard
       continue
     }
 
     match draft.correct(change, @now, 30m) {
-      :ticketed(_) => expect expected.awaits is none
+      :ticketed(_) => expect expected.awaits is none and expected.state is :closed
       :held(held, _) => expect expected.awaits == held.problem
+      :in_yard(_, _) => expect expected.state is :open
     }
 
     possible.push((change, expected))

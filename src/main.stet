@@ -28,7 +28,7 @@ type Command =
   | list  // show the trucks inside, and the visits for the attendant
   | settle(visit: Int, note: Note)  // close a visit by hand, with no ticket
   | approve(visit: Int)  // ticket a complete visit that was held in doubt
-  | correct(visit: VisitNumbers, Correct)  // make one finished visit out of one or more
+  | correct(visit: VisitNumbers, Correct)  // fix a plate, or make one finished visit of several
 
 data Run {
   scale: cli.File,              // the indicator's serial port, or a named pipe

@@ -1579,7 +1579,7 @@ test "a job that's changed from both needs approval, and its settlement shows th
 
 test "a correction that's refused says why, and changes nothing" {
   refusals: [(Str, Str)] = [
-    ("1 --truck D", "the result couldn't be ticketed: not weighed on departure"),
+    ("1 --truck D --job dump", "the result couldn't be ticketed: not weighed on departure"),
     ("1 2 3 --truck A", "the result would have a weighing before an arrival or after a departure"),
     ("2 3 --truck B", "the result couldn't be ticketed: no lighter after dumping"),
     ("1 3 3 --truck A", "visit 3 is named twice"),
@@ -1817,5 +1817,47 @@ test "a correction holds a first release's visit that had time for a round trip"
     expect correct_with_note("2 --job collect").stdout.ends_with(
       if departed == "08:46" { "may be two trips.\n" } else { "Ticket 1: 15,000 kg of stone.\n" }
     )
+  })
+}
+
+fn fix_plate(words: Str) -> CommandResult {
+  run_command(`-f yard correct --note "misread the plate" ` + words)
+}
+
+const plate_fixed = "Visit 1: AB21 corrected to AB12. Still in the yard."
+
+test "a plate is fixed while the truck is in the yard, and its driver gets the ticket" {
+  in_yard(() => {
+    scale = start_recorder()
+    _ = cross(scale, 30_000, "arrive AB21 dump")
+    before = read_file("yard/yard.json")
+    expect fix_plate("1 --truck ab12 --preview") == printed("Preview. {plate_fixed}")
+    expect read_file("yard/yard.json") == before
+
+    expect fix_plate("1 --truck ab12") == printed(plate_fixed)
+    expect lists() == """
+      Trucks still in the yard: 1
+        Visit 1: AB12
+          2027-03-01 09:00 UTC  arrived to dump  30,000 kg
+      Visits for the attendant: 0
+
+      """
+    expect read_file("yard/tickets/000001.txt") is none
+
+    expect cross(scale, 12_000, "depart AB12")
+      == printed("Visit 1: AB12 departed at 12,000 kg. Ticket 1: 18,000 kg of rubble.")
+    expect read_file("yard/tickets/000001.txt") == """
+      Ticket 1
+      Truck AB12, visit 1
+
+      2027-03-01 09:00 UTC  arrived to dump  30,000 kg
+      2027-03-01 09:00 UTC  departed         12,000 kg
+
+      Rubble dumped  18,000 kg
+
+      Visit 1 was recorded as AB21, and arrived to dump.
+      Corrected by the attendant, 2027-03-01 09:00 UTC: misread the plate
+
+      """
   })
 }

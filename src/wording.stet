@@ -43,6 +43,8 @@ pub fn corrected_text(corrected: Corrected) -> Text {
     :held(held, loads) =>
       "Visit {held.visit.number}: {held.visit.truck} corrected to {loads_text(loads)}. "
         + "Needs approval: {problem_words(held.problem)}."
+    :in_yard(visit, old_plate) =>
+      "Visit {visit.number}: {old_plate} corrected to {visit.truck}. Still in the yard."
   }
 }
 
@@ -56,6 +58,8 @@ pub fn refusal_text(refusal: Refusal) -> Text {
     :no_ticket(problem) => "the result couldn't be ticketed: {problem_words(problem)}"
     :still_open(truck, visit) => "{truck}'s visit {visit} is still open from before these weighings"
     :weighed_between(truck) => "{truck} was weighed in between, on another visit"
+    :plate_in_use(truck, visit) => "{truck}'s visit {visit} is still open"
+    :weighed_since(truck) => "{truck} has been weighed on another visit since this one began"
   }
 }
 

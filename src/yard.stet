@@ -4,7 +4,7 @@ import time
 import ./corrections { Change, Refusal }
 import ./history { Trace }
 import ./scale { Sight, Steady, Weight }
-import ./visits { Load, Place, Plate, Problem, Stage, Visit, Weighing }
+import ./visits { Correction, Load, Place, Plate, Problem, Stage, Visit, Weighing }
 
 // A standing truck's weight can change by this many kilograms, as people climb in and out.
 const same_truck_margin = 400
@@ -51,8 +51,8 @@ pub data Standing { receipt: Receipt, may_have_left: Bool = false }
 
 pub type Weighed = recorded(Receipt) | already_recorded(Receipt) | scale_not_cleared(Receipt)
 
-// A corrected visit either has its ticket, or awaits approval.
-pub type Corrected = ticketed(Ticket) | held(Held, List<Load>)
+// A corrected visit has its ticket, awaits approval, or is still open under a new plate.
+pub type Corrected = ticketed(Ticket) | held(Held, List<Load>) | in_yard(Visit, old_plate: Plate)
 
 pub type Yard {
   pub max_stay: time.Seconds,
@@ -672,9 +672,15 @@ fn Yard.check_no_overlap(self, joined: Visit, named: [Int]) {
     fail Refusal.still_open(truck, open.number)
   }
 
+  if history.has_between(@traces_except(named), truck, first, last) {
+    fail Refusal.weighed_between(truck)
+  }
+}
+
+// When each truck was weighed on the visits that aren't named, whether they're listed or closed.
+fn Yard.traces_except(self, named: [Int]) -> List<Trace> {
   others = @listed().filter(held => not named.has(held.visit.number))
-  traces = @traces + others.flat_map(held => history.traces_of(held.visit))
-  if history.has_between(traces, truck, first, last) { fail Refusal.weighed_between(truck) }
+  @traces + others.flat_map(held => history.traces_of(held.visit))
 }
 
 // Whether any open or held visit that has that weighing is in doubt after outages or a slow clock.
@@ -691,10 +697,12 @@ spec fn Corrected.visit(self) -> Visit {
   match self {
     :ticketed(ticket) => ticket.visit
     :held(held, _) => held.visit
+    :in_yard(visit, _) => visit
   }
 }
 
-// Makes one finished visit out of those that the change names, or fails with a Refusal.
+// Makes one finished visit out of those that the change names, or changes just the plate of a truck
+// that's still in the yard. Otherwise it fails with a Refusal.
 pub fn Yard.correct(edit self, change: Change, now: Moment, round_trip: Duration) -> Corrected {
   claim if fails { identical(self, old self) }
 
@@ -715,8 +723,27 @@ pub fn Yard.correct(edit self, change: Change, now: Moment, round_trip: Duration
     }
   }
 
-  // Those leave the lists, and every other stays where it was.
-  claim if succeeds {
+  // A visit stays open only if it was named alone, with no job, and its truck is still in the yard.
+  // It moves to a plate that had no open visit, and only its record of corrections changes with it.
+  claim if succeeds and result is :in_yard(visit, old_plate) {
+    (old @inside).get(old_plate) is some(open)
+      and (every number in change.visits { number == open.number })
+      and change.truck == visit.truck
+      and change.job is none
+      and not open.is_overdue(now, @max_stay)
+      and not (old @inside).has(visit.truck)
+      and visit == Visit { ..open, truck: visit.truck, audit: visit.audit }
+      and @inside.get(visit.truck) == visit
+      and not @inside.has(old_plate)
+      and every other: Plate {
+        if other != old_plate and other != visit.truck {
+          @inside.get(other) == (old @inside).get(other)
+        }
+      }
+  }
+
+  // Otherwise the named visits leave the lists, and every other stays where it was.
+  claim if succeeds and result is not :in_yard(_, _) {
     every truck: Plate {
       open = (old @inside).get(truck)
       @inside.get(truck)
@@ -724,7 +751,7 @@ pub fn Yard.correct(edit self, change: Change, now: Moment, round_trip: Duration
     }
   }
 
-  // The corrected visit either gets the next ticket, or awaits approval.
+  // The corrected visit gets the next ticket, awaits approval, or stays open.
   claim if succeeds {
     others = (old @held).filter(held => not change.visits.has(held.visit.number))
     match result {
@@ -736,10 +763,13 @@ pub fn Yard.correct(edit self, change: Change, now: Moment, round_trip: Duration
         and held.problem.awaits_approval()
         and @pending_tickets == old @pending_tickets
         and @next_ticket == old @next_ticket
+      :in_yard(_, _) => @held == old @held
+        and @pending_tickets == old @pending_tickets
+        and @next_ticket == old @next_ticket
     }
   }
 
-  claim if succeeds {
+  claim if succeeds and result is not :in_yard(_, _) {
     (result is :ticketed(_)) == corrections.can_skip_approval(
       (old self).listed_as(change.visits),
       result.visit(),
@@ -774,6 +804,13 @@ pub fn Yard.correct(edit self, change: Change, now: Moment, round_trip: Duration
   })
 
   parts = @named(change.visits)
+  if parts is [only]
+      and change.truck is some(truck)
+      and change.job is none
+      and @is_still_inside(only.visit, now) {
+    return @correct_plate(only.visit, truck, Correction { at: now, note: change.note })
+  }
+
   (visit, loads) = corrections.join(parts.map(part => part.visit), change, now)
   @check_no_overlap(visit, change.visits)
   prove every number: Int {
@@ -782,8 +819,7 @@ pub fn Yard.correct(edit self, change: Change, now: Moment, round_trip: Duration
 
   @inside.retain((_, open) => not change.visits.has(open.number))
   @held.retain(held => not change.visits.has(held.visit.number))
-  if edit @on_scale is some(standing) { standing.receipt.note_correction(visit) }
-  if edit @just_left is some(latest) { latest.note_correction(visit) }
+  @note_correction(visit)
 
   if corrections.reason_to_hold(parts, visit, @max_stay, round_trip) is some(problem) {
     _ = @hold(visit, problem)
@@ -791,6 +827,34 @@ pub fn Yard.correct(edit self, change: Change, now: Moment, round_trip: Duration
   }
 
   :ticketed(@issue_ticket(visit, loads))
+}
+
+fn Yard.is_still_inside(self, visit: Visit, now: Moment) -> Bool {
+  @inside.get(visit.truck) == visit and not visit.is_overdue(now, @max_stay)
+}
+
+// Moves an open visit to another plate, or fails with a Refusal.
+fn Yard.correct_plate(edit self, open: Visit, truck: Plate, correction: Correction) -> Corrected {
+  if truck == open.truck { fail Refusal.changes_nothing }
+  if @inside.get(truck) is some(other) { fail Refusal.plate_in_use(truck, other.number) }
+
+  // Its last weighing is yet to come, so any since its first would be in between.
+  first = open.weighings[0].place()
+  next: Place = (@next_weighing, correction.at)
+  if history.has_between(@traces_except([open.number]), truck, first, next) {
+    fail Refusal.weighed_since(truck)
+  }
+
+  visit = corrections.with_plate(open, truck, correction)
+  _ = @inside.swap_remove(open.truck)
+  @inside[truck] = visit
+  @note_correction(visit)
+  :in_yard(visit, open.truck)
+}
+
+fn Yard.note_correction(edit self, corrected: Visit) {
+  if edit @on_scale is some(standing) { standing.receipt.note_correction(corrected) }
+  if edit @just_left is some(latest) { latest.note_correction(corrected) }
 }
 
 // Whether the attendant has approved or settled the visit of the latest weighing. Until the next

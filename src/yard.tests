@@ -333,3 +333,41 @@ test "a held correction that's then given its middle weighing still waits for ap
     and audit.corrections.size == 2
   expect yard.ticketed() == [(1, "A", [20_000, 2000])]
 }
+
+test "an open visit can't take the plate of another, whether that's older, newer or overdue" {
+  var yard = Yard(4h)
+  _ = yard.cross("A", :arrival(:dump), 30_000, after: -5h)
+  _ = yard.cross("B", :arrival(:dump), 28_000)
+  _ = yard.cross("C", :between, 12_000)
+  before = yard
+  expect yard.fix([2], "A") fails :plate_in_use("A", 1)
+  expect yard.fix([3], "B") fails :plate_in_use("B", 2)
+  expect yard.fix([2], "C") fails :plate_in_use("C", 3)
+  expect yard == before
+}
+
+test "an open visit can't take a plate that has been weighed since it began, but can one from before" {
+  var yard = Yard(4h)
+  _ = yard.cross("A", :arrival(:both), 30_000)
+  ending = each("held", "settled", "ticketed")
+  if ending == "ticketed" { _ = yard.cross("B", :arrival(:dump), 28_000) }
+  _ = yard.cross("B", :departure, 12_000)
+  if ending == "settled" { expect yard.settle(2, "paid", Moment.epoch()) }
+  if each(false, true) { _ = yard.cross("A", :between, 11_000) }
+  expect yard.fix([1], "B") fails :weighed_since("B")
+
+  _ = yard.cross("C", :arrival(:dump), 25_000)
+  expect yard.fix([3], "B") is :in_yard(_, "C")
+}
+
+test "two swapped plates are put right by way of a spare one" {
+  var yard = Yard(4h)
+  _ = yard.cross("B", :arrival(:dump), 30_000)
+  _ = yard.cross("A", :arrival(:dump), 25_000)
+  _ = yard.fix([1], "SPARE")
+  _ = yard.fix([2], "B")
+  _ = yard.fix([1], "A")
+  _ = yard.cross("A", :departure, 12_000)
+  _ = yard.cross("B", :departure, 10_000)
+  expect yard.ticketed() == [(1, "A", [18_000]), (2, "B", [15_000])]
+}
