@@ -54,7 +54,7 @@ fn audit_so_far(visit: Visit) -> Audit {
 }
 
 fn audit_after(parts: [Visit], latest: Correction) -> Audit {
-  audits = parts.map(part => audit_so_far(part))
+  audits = parts.sorted_by(part => part.number).map(part => audit_so_far(part))
   Audit {
     originals: audits.flat_map(audit => audit.originals).sorted_by(original => original.number),
     corrections: audits.flat_map(audit => audit.corrections) + [latest],

@@ -50,6 +50,21 @@ test "each correction is kept, and what each visit was first recorded as" {
   }
 }
 
+test "joining visits keeps the corrections of each, however they're named" {
+  arrived = visit(1, "A", [(1, :arrival(:both), 30_000)])
+  reweighed = visit(2, "B", [(2, :between, 12_000)])
+  parts = [
+    with_plate(arrived, "D", Correction { at: Moment.epoch(), note: "first" }),
+    with_plate(reweighed, "E", Correction { at: Moment.epoch(), note: "second" }),
+    visit(3, "C", [(3, :departure, 28_000)]),
+  ]
+
+  joined = if each(true, false) { corrected(parts, "D") } else { corrected(parts.reversed(), "D") }
+  expect joined.audit is some(audit)
+    and audit.originals.map(original => original.truck) == ["A", "B", "C"]
+    and audit.corrections.map(correction => correction.note) == ["first", "second", "checked"]
+}
+
 test "a correction has to change something" {
   whole = visit(1, "A", [(1, :arrival(:dump), 30_000), (2, :departure, 12_000)])
   expect corrected([whole], each(none, "A"), each(none, Job.dump)) fails :changes_nothing
@@ -101,6 +116,8 @@ type ModelVisit {
   ended: Int? = none,
   is_in_doubt: Bool = false,
   awaits: Problem? = none,
+  typed: List<(Int, Plate)>,
+  notes: List<Text> = [],
 }
 
 type Model { log: List<Weighing> = [], visits: List<ModelVisit> = [] }
@@ -118,7 +135,7 @@ fn Model.weigh(edit self, truck: Plate, weighing: Weighing, number: Int) {
 
   if not @visits.any(visit => visit.number == number) {
     job: Job? = if weighing.stage is :arrival(job) { job } else { none }
-    @visits.push(ModelVisit { number, truck, job, weighings: [] })
+    @visits.push(ModelVisit { number, truck, job, weighings: [], typed: [(number, truck)] })
   }
 
   edit visit = @visits.first_where(visit => visit.number == number) else panic("it was just added")
@@ -138,14 +155,14 @@ fn Model.is_whole(self, weighings: [Int], job: Job?) -> Bool {
 }
 
 // Returns none for a refusal.
-fn Model.with_plate(self, open: ModelVisit, truck: Plate, now: Moment) -> ModelVisit? {
+fn Model.with_plate(self, open: ModelVisit, truck: Plate, note: Str, now: Moment) -> ModelVisit? {
   first = open.weighings[0]
   if (now - @log[first].at).abs() > 4h { return none }
   for other in @visits.filter(visit => visit.truck == truck) {
     if other.state is :open or other.weighings.any(at => at > first) { return none }
   }
 
-  ModelVisit { ..open, truck }
+  ModelVisit { ..open, truck, notes: open.notes + [note] }
 }
 
 // Returns none for a refusal.
@@ -160,7 +177,7 @@ fn Model.corrected(self, change: Change, now: Moment) -> ModelVisit? {
   job = change.job else old_job
   if named.size == 1 and truck == named[0].truck and job == old_job { return none }
   if named is [only] and only.state is :open and change.job is none {
-    return @with_plate(only, truck, now)
+    return @with_plate(only, truck, change.note, now)
   }
 
   if not @is_whole(weighings, job) { return none }
@@ -184,7 +201,9 @@ fn Model.corrected(self, change: Change, now: Moment) -> ModelVisit? {
 
   number = try change.visits.min()
   state: State = if awaits is none { :closed } else { :held }
-  ModelVisit { number, truck, job, weighings, state, ended: last + 1, awaits }
+  typed = named.flat_map(visit => visit.typed)
+  notes = named.flat_map(visit => visit.notes) + [change.note]
+  ModelVisit { number, truck, job, weighings, state, ended: last + 1, awaits, typed, notes }
 }
 
 fn Model.close(edit self, number: Int) {
@@ -200,7 +219,7 @@ fn Model.doubt_open_visits(edit self) {
 }
 
 // Every way to correct up to three of those visits.
-fn changes_to(numbers: [Int]) -> List<Change> {
+fn changes_to(numbers: [Int], note: Str) -> List<Change> {
   var groups: List<List<Int>> = [[]], changes = List<Change>()
   for number in numbers {
     groups += groups.filter(group => group.size < 3).map(group => [number] + group)
@@ -210,7 +229,7 @@ fn changes_to(numbers: [Int]) -> List<Change> {
   jobs: [Job?] = [none, :dump, :collect, :both]
   for visits in groups[1..] {
     for truck in trucks {
-      for job in jobs { changes.push(Change { visits, note: "checked", truck, job }) }
+      for job in jobs { changes.push(Change { visits, note, truck, job }) }
     }
   }
 
@@ -230,7 +249,7 @@ fn Twins.weigh(edit self, truck: Plate, stage: Stage, kg: Weight) {
 // Tries every correction on a copy of the yard, and then makes one of those that work.
 fn Twins.correct(edit self, choice: u8) {
   var possible = List<(Change, ModelVisit)>()
-  for change in changes_to(@model.listed().last_items(5)) {
+  for change in changes_to(@model.listed().last_items(5), "note {choice}") {
     var draft = copy @yard
     expected = @model.corrected(change, @now) else {
       expect draft.correct(change, @now, 30m) fails _
@@ -254,14 +273,19 @@ fn Twins.correct(edit self, choice: u8) {
   @model.visits.push(expected)
 }
 
+fn Twins.all_visits(self) -> List<Visit> {
+  @yard.inside.values()
+    + @yard.held.map(held => held.visit)
+    + @yard.pending_tickets.map(ticket => ticket.visit)
+    + @yard.pending_settlements.map(settlement => settlement.visit)
+}
+
 // Each weighing is in just the visit that the model has it in, whether that's listed or filed.
 fn Twins.compare(self) {
   listed = @yard.inside.values() + @yard.held.map(held => held.visit)
   expect listed.map(visit => visit.number).sorted() == @model.listed()
 
-  all = listed
-    + @yard.pending_tickets.map(ticket => ticket.visit)
-    + @yard.pending_settlements.map(settlement => settlement.visit)
+  all = @all_visits()
   expect all.size == @model.visits.size
   for expected in @model.visits {
     expect all.first_where(visit => visit.number == expected.number) is some(visit)
@@ -274,6 +298,17 @@ fn Twins.compare(self) {
           weighing
         }
       })
+  }
+}
+
+// Each visit that was corrected has all its notes, and the plates that were first typed.
+fn Twins.compare_audits(self) {
+  for visit in @all_visits() {
+    expected = @model.visits.first_where(other => other.number == visit.number) else panic("lost")
+    expect (visit.audit is none) == expected.notes.is_empty()
+    audit = visit.audit else continue
+    expect audit.originals.map(first => (first.number, first.truck)) == expected.typed.sorted()
+    expect audit.corrections.map(correction => correction.note).sorted() == expected.notes.sorted()
   }
 }
 
@@ -340,6 +375,7 @@ test "every correction agrees with a model that forgets nothing" (steps: Steps) 
   for step in steps + [Step.correct(0)] {
     twins.play(step)
     twins.compare()
+    twins.compare_audits()
   }
 
   expect json.decode_saved<Yard>(json.encode(twins.yard)) == twins.yard

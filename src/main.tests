@@ -1861,3 +1861,104 @@ test "a plate is fixed while the truck is in the yard, and its driver gets the t
       """
   })
 }
+
+test "the old plate is free for another truck, whose ticket shows no correction" {
+  in_yard(() => {
+    scale = start_recorder()
+    _ = cross(scale, 30_000, "arrive AB21 dump")
+    expect fix_plate("1 --truck AB12") == printed(plate_fixed)
+    expect cross(scale, 9000, "arrive AB21 collect").stdout.starts_with("Visit 2: AB21 ")
+    expect cross(scale, 21_000, "depart AB21").stdout.ends_with("Ticket 1: 12,000 kg of stone.\n")
+    expect read_file("yard/tickets/000001.txt")?.ends_with("collected  12,000 kg\n") == true
+    expect cross(scale, 12_000, "depart AB12").stdout.ends_with("Ticket 2: 18,000 kg of rubble.\n")
+    expect lists() == empty_lists
+  })
+}
+
+test "a plate is fixed twice, and the settlement shows the first plate and every note" {
+  in_yard(() => {
+    _ = cross(start_recorder(), 30_000, "arrive A dump")
+    expect fix_plate("1 --truck B").exit_code == 0
+    expect run_command(`-f yard correct 1 --truck C --note "mud on the plate"`)
+      == printed("Visit 1: B corrected to C. Still in the yard.")
+    expect run_command(`-f yard settle 1 "turned away"`).exit_code == 0
+    expect read_file("yard/settled/visit-000001.txt") == """
+      Settled by the attendant, 2027-03-01 09:00 UTC
+      Truck C, visit 1
+
+      2027-03-01 09:00 UTC  arrived to dump  30,000 kg
+
+      turned away
+
+      Visit 1 was recorded as A, and arrived to dump.
+      Corrected by the attendant, 2027-03-01 09:00 UTC: misread the plate
+      Corrected by the attendant, 2027-03-01 09:00 UTC: mud on the plate
+
+      """
+  })
+}
+
+test "a visit whose plate was fixed is joined to its mistyped departure, and shows both" {
+  in_yard(() => {
+    scale = start_recorder()
+    _ = cross(scale, 30_000, "arrive AB21 dump")
+    expect fix_plate("1 --truck AB12") == printed(plate_fixed)
+    expect cross(scale, 12_000, "depart AB13").stdout.starts_with("Visit 2: AB13 ")
+    expect run_command(`-f yard correct 1 2 --truck AB12 --note "mistyped again"`)
+      == printed("Visit 1: AB12 corrected. Ticket 1: 18,000 kg of rubble.")
+    expect paper_has(
+      "tickets/000001",
+      """
+        Visit 1 was recorded as AB21, and arrived to dump.
+        Visit 2 was recorded as AB13.
+        Corrected by the attendant, 2027-03-01 09:00 UTC: misread the plate
+        Corrected by the attendant, 2027-03-01 09:00 UTC: mistyped again
+        """,
+    )
+  })
+}
+
+const unfinished = "the result couldn't be ticketed: not weighed on departure"
+
+test "only a new plate for one truck in the yard may leave a visit unfinished" {
+  refusals: [(Str, Str)] = [
+    ("1 --truck a", "that would change nothing"),
+    ("1", "that would change nothing"),
+    ("1 --job dump", unfinished),
+    ("1 --truck D --job dump", unfinished),
+    ("1 --truck D --job both", unfinished),
+    ("1 2 --truck A", unfinished),
+    ("1 1 --truck D", "visit 1 is named twice"),
+    ("3 --truck D", "the result couldn't be ticketed: not weighed on arrival"),
+    ("1 --truck B", "B's visit 2 is still open"),
+    ("1 --truck C", "C has been weighed on another visit since this one began"),
+  ]
+
+  in_yard(() => {
+    scale = start_recorder()
+    _ = cross(scale, 30_000, "arrive A both")
+    _ = cross(scale, 12_000, "reweigh B")
+    _ = cross(scale, 28_000, "depart C")
+    before = lists()
+    for (words, reason) in refusals {
+      expect fix_plate(words) == refusal(reason)
+      expect fix_plate("{words} --preview") == refusal(reason)
+    }
+
+    expect lists() == before
+    expect fix_plate("1 --truck D") == printed("Visit 1: A corrected to D. Still in the yard.")
+    expect fix_plate("2 --truck E") == printed("Visit 2: B corrected to E. Still in the yard.")
+    expect cross(scale, 20_000, "depart E").stdout.ends_with("not weighed on arrival.\n")
+  })
+}
+
+test "a plate can be fixed though other trucks have been weighed since" {
+  in_yard(() => {
+    scale = start_recorder()
+    _ = cross(scale, 30_000, "arrive A dump")
+    _ = cross(scale, 28_000, "arrive B dump")
+    _ = cross(scale, 29_000, "depart C")
+    expect correct_with_note("1 --truck D")
+      == printed("Visit 1: A corrected to D. Still in the yard.")
+  })
+}

@@ -28,7 +28,8 @@ pub type FirstOutage = not_yet | began(Moment) | unknown
 pub data Original { number: Int, truck: Plate, job: Job? }
 pub data Correction { at: Moment, note: Text }
 
-// The visits that a corrected one was made of, and the attendant's corrections in order.
+// The visits that a corrected one was made of, and the attendant's corrections. Those are in order,
+// except that the ones from before visits were joined go visit by visit.
 pub data Audit { originals: List<Original>, corrections: List<Correction> }
 
 // `spans_outage` means that the truck had time to leave during one outage, and come back during the

@@ -371,3 +371,20 @@ test "two swapped plates are put right by way of a spare one" {
   _ = yard.cross("B", :departure, 10_000)
   expect yard.ticketed() == [(1, "A", [18_000]), (2, "B", [15_000])]
 }
+
+test "a new plate doesn't reopen a visit that's overdue, either way, or was cut short" {
+  var yard = Yard(4h)
+  stay = each(4h, 4h + 1ms)
+  _ = yard.cross("A", :arrival(:dump), 30_000, after: stay * each(1, -1))
+  if stay > 4h {
+    expect yard.fix([1], "C") fails :no_ticket(:no_departure)
+  } else {
+    expect yard.fix([1], "C") is :in_yard(_, "A")
+  }
+
+  _ = yard.cross("B", :arrival(:dump), 30_000)
+  _ = yard.cross("B", :arrival(:dump), 25_000)
+  expect yard.fix([2], "D") fails :no_ticket(:no_departure)
+  expect yard.fix([3], "D") is :in_yard(_, "B")
+  expect yard.held.map(held => held.visit.number) == [2]
+}
