@@ -1373,15 +1373,17 @@ test "a repeat says that its visit is closed exactly when the attendant has clos
   })
 }
 
+const forgetful_yard =
+  `{"max_stay":14400,"inside":{"B":{"number":1,"truck":"B","weighings":[{"stage":`
+    + `{"arrival":"collect"},"kg":10000,"at":"NOW"}],"spans_outage":false,"first_outage":`
+    + `"not_yet"}},"held":[],"on_scale":{"receipt":{"visit":2,"truck":"A","weighing":{"stage":`
+    + `{"arrival":"dump"},"kg":30000,"at":"NOW"},"outcome":"in_yard"},"may_have_left":false},`
+    + `"last_watched":"NOW","pending_tickets":[],"pending_settlements":[],"next_visit":3,`
+    + `"next_ticket":1}`
+
 test "a yard from the release that forgot a weighing at the first empty scale opens whole" {
   in_yard(() => {
-    saved = `{"max_stay":14400,"inside":{"B":{"number":1,"truck":"B","weighings":[{"stage":`
-      + `{"arrival":"collect"},"kg":10000,"at":"NOW"}],"spans_outage":false,"first_outage":`
-      + `"not_yet"}},"held":[],"on_scale":{"receipt":{"visit":2,"truck":"A","weighing":{"stage":`
-      + `{"arrival":"dump"},"kg":30000,"at":"NOW"},"outcome":"in_yard"},"may_have_left":false},`
-      + `"last_watched":"NOW","pending_tickets":[],"pending_settlements":[],"next_visit":3,`
-      + `"next_ticket":1}`
-    write_file("yard/yard.json", saved.replace("NOW", "{Clock.now()}"))
+    write_file("yard/yard.json", forgetful_yard.replace("NOW", "{Clock.now()}"))
 
     // That release settled A's visit while it stood on the scale.
     scale = start_recorder()
@@ -1960,5 +1962,55 @@ test "a plate can be fixed though other trucks have been weighed since" {
     _ = cross(scale, 29_000, "depart C")
     expect correct_with_note("1 --truck D")
       == printed("Visit 1: A corrected to D. Still in the yard.")
+  })
+}
+
+test "a weighing from before a new plate repeats as corrected, and one from after it as usual" {
+  in_yard(() => {
+    var scale = start_recorder()
+    _ = stand(scale, 30_000, "arrive AB21 both")
+    expect fix_plate("1 --truck AB12") == printed(plate_fixed)
+    if each(false, true) {
+      power_loss()
+      scale = start_recorder()
+      hold(scale, 0, 6)
+    }
+
+    for truck in ["AB21", "AB12"] {
+      expect stand(scale, 30_000, "arrive {truck} both") == printed(
+        "Already recorded. Visit 1: AB21 arrived to dump and collect at 30,000 kg. "
+          + "The attendant has corrected this visit."
+      )
+    }
+
+    hold(scale, 0, 2)
+    answer = "Visit 1: AB12 weighed again at 12,000 kg."
+    expect stand(scale, 12_000, "reweigh AB12") == printed(answer)
+    expect stand(scale, 12_000, "reweigh AB12") == printed("Already recorded. {answer}")
+  })
+}
+
+test "fixing one truck's plate doesn't change another's repeat" {
+  in_yard(() => {
+    scale = start_recorder()
+    _ = cross(scale, 30_000, "arrive AB21 dump")
+    first = stand(scale, 25_000, "arrive C dump").stdout
+    expect fix_plate("1 --truck AB12") == printed(plate_fixed)
+    expect stand(scale, 25_000, "arrive C dump").stdout == "Already recorded. {first}"
+  })
+}
+
+// An earlier release settled A's visit and left no trace of it, so its plate isn't refused.
+test "a settled visit's repeat says that it's closed, even once another visit has its plate" {
+  in_yard(() => {
+    write_file("yard/yard.json", forgetful_yard.replace("NOW", "{Clock.now()}"))
+    scale = start_recorder()
+    expect fix_plate("1 --truck A") == printed("Visit 1: B corrected to A. Still in the yard.")
+    expect cross(scale, 30_000, "arrive A dump") == printed(
+      "Already recorded. Visit 2: A arrived to dump at 30,000 kg. "
+        + "The attendant has closed this visit."
+    )
+    expect cross(scale, 25_000, "depart A")
+      == printed("Visit 1: A departed at 25,000 kg. Ticket 1: 15,000 kg of stone.")
   })
 }

@@ -858,10 +858,10 @@ fn Yard.note_correction(edit self, corrected: Visit) {
 }
 
 // Whether the attendant has approved or settled the visit of the latest weighing. Until the next
-// weighing, only a correction can also take it off the lists, and the receipt tells of that.
+// weighing, only a correction can also move it, and the receipt tells of that.
 pub fn Yard.was_closed_by_hand(self, latest: Receipt) -> Bool {
   match latest.outcome {
-    :in_yard => not @inside.has(latest.truck)
+    :in_yard => @inside.get(latest.truck)?.number != latest.visit
     :held(_) => not @held.any(held => held.visit.number == latest.visit)
     :ticketed(_) => false
   }
