@@ -2014,3 +2014,74 @@ test "a settled visit's repeat says that it's closed, even once another visit ha
       == printed("Visit 1: A departed at 25,000 kg. Ticket 1: 15,000 kg of stone.")
   })
 }
+
+test "a new plate outlasts a kill, and so do both weighings" {
+  in_yard(() => {
+    scale = start_recorder()
+    _ = cross(scale, 30_000, "arrive AB21 both")
+    _ = cross(scale, 12_000, "reweigh AB21")
+    expect fix_plate("1 --truck AB12") == printed(plate_fixed)
+    scale.signal(:kill)
+    expect cross(start_recorder(), 28_000, "depart AB12") == printed(
+      "Visit 1: AB12 departed at 28,000 kg. Ticket 1: 18,000 kg of rubble and 16,000 kg of stone."
+    )
+    expect paper_has("tickets/000001", "Visit 1 was recorded as AB21")
+  })
+}
+
+test "whatever fails as a plate is fixed, it has happened wholly or not at all" {
+  in_yard(() => {
+    _ = cross(start_recorder(), 30_000, "arrive AB21 dump")
+    before = lists()
+    answer = simulate(() => fix_plate("1 --truck AB12"))
+    power_loss()
+    scale = start_recorder()
+
+    if lists() == before {
+      expect answer.exit_code != 0
+      expect fix_plate("1 --truck AB12") == printed(plate_fixed)
+    }
+
+    expect lists() == before.replace("AB21", "AB12")
+    expect fix_plate("1 --truck AB12") == refusal("that would change nothing")
+    expect cross(scale, 12_000, "depart AB12").stdout.ends_with("Ticket 1: 18,000 kg of rubble.\n")
+    expect paper_has("tickets/000001", "Visit 1 was recorded as AB21")
+    expect read_file("yard/tickets/000001.txt")?.count("misread the plate") == 1
+  })
+}
+
+test "of two trucks that are given one plate at once, one gets it and neither is lost" {
+  in_yard(() => {
+    scale = start_recorder()
+    _ = cross(scale, 30_000, "arrive A dump")
+    _ = cross(scale, 25_000, "arrive B dump")
+    before = lists()
+    answers = simulate(only: [], () => tasks.map([1, 2], visit => fix_plate("{visit} --truck C")))
+    expect answers.map(answer => answer.exit_code).sorted() == [0, 1]
+    expect lists() == before.replace(if answers[0].exit_code == 0 { ": A" } else { ": B" }, ": C")
+  })
+}
+
+test "whatever the outages, they count whether a plate is fixed before, between or after them" {
+  in_yard(() => {
+    outage = each(Outage.all)
+    second_ends = each(100s, 165s)
+    fixed = each("before", "between", "after")
+    var shift = Shift("--round-trip 2m")
+    _ = shift.cross_at(0s, 30_000, "arrive AB21 dump")
+    if fixed == "before" { _ = fix_plate("1 --truck AB12") }
+    shift.interrupt(outage, 5s, 35s)
+    shift.idle_until(80s)
+    if fixed == "between" { _ = fix_plate("1 --truck AB12") }
+    shift.interrupt(outage, second_ends - 10s, second_ends)
+    shift.idle_until(second_ends + 2s)
+    if fixed == "after" { _ = fix_plate("1 --truck AB12") }
+
+    answer = cross(shift.recorder, 12_000, "depart AB12").stdout
+    expect is_held(answer) == (second_ends > 2m)
+    ticket = if is_held(answer) { run_command("-f yard approve 1").stdout } else { answer }
+    expect ticket.ends_with("Ticket 1: 18,000 kg of rubble.\n")
+    expect paper_has("tickets/000001", "Visit 1 was recorded as AB21")
+    expect paper_has("tickets/000001", "misread the plate")
+  })
+}

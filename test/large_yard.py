@@ -21,8 +21,8 @@ def held(number):
     return {"visit": visit, "problem": problem}
 
 
-def correct(visits, *options):
-    words = ["correct", *map(str, visits), "--truck", "AB12", "--note", "n" * 100_000, *options]
+def correct(visits, *options, truck="AB12"):
+    words = ["correct", *map(str, visits), "--truck", truck, "--note", "n" * 100_000, *options]
     began = time.monotonic()
     answer = subprocess.run(YARD + words, text=True, capture_output=True, timeout=60)
     print(f"{len(visits)} visits {' '.join(options)}: {time.monotonic() - began:.2f} s")
@@ -31,7 +31,9 @@ def correct(visits, *options):
 
 os.mkdir("yard")
 state = {"max_stay": 14400, "held": [held(number) for number in range(1, VISITS + 1)]}
-state |= {"next_visit": VISITS + 1, "next_weighing": VISITS + 1}
+inside = held(VISITS + 1)["visit"] | {"truck": "CD43"}
+inside["weighings"][0]["at"] = time.strftime("%Y-%m-%dT%H:%M:%SZ", time.gmtime())
+state |= {"inside": {"CD43": inside}, "next_visit": VISITS + 2, "next_weighing": VISITS + 2}
 Path("yard/yard.json").write_text(json.dumps(state))
 
 with open("log", "w") as log:
@@ -47,5 +49,9 @@ try:
     assert correct([3, 4], "--preview") == "Preview. " + ticket
     assert correct([3, 4]) == ticket
     assert "AB12 was weighed in between" in correct([1, VISITS])
+
+    fixed = f"Visit {VISITS + 1}: CD43 corrected to CD34. Still in the yard.\n"
+    assert correct([VISITS + 1], "--preview", truck="CD34") == "Preview. " + fixed
+    assert correct([VISITS + 1], truck="CD34") == fixed
 finally:
     recorder.kill()
