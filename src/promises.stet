@@ -72,9 +72,15 @@ fn play(edit state: Yard, event: Event, round_trip: Duration) {
   }
 }
 
+// A correction can give a plate to another truck's visit. So the stories that follow a plate let
+// off a corrected visit, and those that follow a visit don't.
+spec fn is_held_unless_corrected(receipt: Receipt) -> Bool {
+  receipt.outcome is :held(_)
+    or (receipt.outcome is :ticketed(ticket) and ticket.visit.audit is not none)
+}
+
 // A truck leaves unweighed in one outage, and comes back unweighed in the same or a later one.
 pub data Absence {
-  truck: Plate,
   left: Moment,
   first_outage_ended: Moment,
   meanwhile: List<Event>,
@@ -85,6 +91,7 @@ pub data Absence {
 // Whatever else happens in the yard, that truck's departure gets no automatic ticket.
 pub fn depart_after_absence(
   edit state: Yard,
+  plate: Plate,
   absence: Absence,
   round_trip: Duration,
   steady: Steady,
@@ -93,20 +100,20 @@ pub fn depart_after_absence(
   proved require state.outage_start() <= absence.left
   proved require absence.last_outage_ended - absence.left > round_trip
   proved require every event in absence.meanwhile {
-    if event is :weighing(truck, _, _, _) { truck != absence.truck }
+    if event is :weighing(truck, _, _, _) { truck != plate }
   }
 
   proved require every event in absence.meanwhile { event is not :start(_) | :setback(_) }
   proved require every event in absence.afterward {
-    if event is :weighing(truck, :arrival(_), _, _) { truck != absence.truck }
+    if event is :weighing(truck, :arrival(_), _, _) { truck != plate }
   }
 
-  claim if result is :recorded(receipt) { receipt.outcome is :held(_) }
+  claim if result is :recorded(receipt) { is_held_unless_corrected(receipt) }
 
   _ = state.note_watched(absence.first_outage_ended, true, round_trip)
   for event in absence.meanwhile {
-    invariant if state.inside.get(absence.truck) is some(visit) {
-      visit.could_have_left_by(absence.left)
+    invariant if state.inside.get(plate) is some(visit) {
+      visit.could_have_left_by(absence.left) or visit.audit is not none
     }
 
     play(edit state, event, round_trip)
@@ -114,14 +121,14 @@ pub fn depart_after_absence(
 
   _ = state.note_watched(absence.last_outage_ended, true, round_trip)
   for event in absence.afterward {
-    invariant if state.inside.get(absence.truck) is some(visit) {
-      visit.spans_outage or visit.weighings[0].stage is not :arrival(_)
+    invariant if state.inside.get(plate) is some(visit) {
+      visit.spans_outage or visit.weighings[0].stage is not :arrival(_) or visit.audit is not none
     }
 
     play(edit state, event, round_trip)
   }
 
-  state.weigh(absence.truck, :departure, steady, now, round_trip)
+  state.weigh(plate, :departure, steady, now, round_trip)
 }
 
 // The recorder starts with its clock a second or more behind. Whatever then happens to the clock or
@@ -140,18 +147,99 @@ pub fn depart_after_slow_start(
     if event is :weighing(arriving, :arrival(_), _, _) { arriving != truck }
   }
 
-  claim if result is :recorded(receipt) { receipt.outcome is :held(_) }
+  claim if result is :recorded(receipt) { is_held_unless_corrected(receipt) }
 
   state.note_start(started)
   for event in afterward {
     invariant if state.inside.get(truck) is some(visit) {
-      visit.spans_outage or visit.weighings[0].stage is not :arrival(_)
+      visit.spans_outage or visit.weighings[0].stage is not :arrival(_) or visit.audit is not none
     }
 
     play(edit state, event, round_trip)
   }
 
   state.weigh(truck, :departure, steady, now, round_trip)
+}
+
+// That visit gets no automatic ticket after its truck's absence, whichever plates it's given.
+pub fn end_visit_after_absence(
+  edit state: Yard,
+  visit: Int,
+  absence: Absence,
+  request: Request,
+  round_trip: Duration,
+) -> Weighed {
+  proved require visit < state.next_visit
+  proved require state.outage_start() <= absence.left
+  proved require absence.last_outage_ended - absence.left > round_trip
+  proved require every event in absence.meanwhile { event is not :start(_) | :setback(_) }
+
+  claim not tickets(result, visit)
+
+  _ = state.note_watched(absence.first_outage_ended, true, round_trip)
+  for event in absence.meanwhile {
+    invariant visit < state.next_visit
+    invariant every _, open in state.inside {
+      if open.number == visit { open.could_have_left_by(absence.left) }
+    }
+
+    // Any truck may be weighed but this one, which is away.
+    if event is :weighing(truck, _, _, _) and state.inside.get(truck)?.number == visit { continue }
+    play(edit state, event, round_trip)
+  }
+
+  _ = state.note_watched(absence.last_outage_ended, true, round_trip)
+  end_visit_in_doubt(edit state, visit, absence.afterward, request, round_trip)
+}
+
+// Nor does any visit from before a start with a slow clock.
+pub fn end_visit_after_slow_start(
+  edit state: Yard,
+  visit: Int,
+  started: Moment,
+  afterward: [Event],
+  request: Request,
+  round_trip: Duration,
+) -> Weighed {
+  proved require visit < state.next_visit
+  proved require state.outage_start() - started >= 1s
+
+  claim not tickets(result, visit)
+
+  state.note_start(started)
+  end_visit_in_doubt(edit state, visit, afterward, request, round_trip)
+}
+
+spec fn tickets(weighed: Weighed, visit: Int) -> Bool {
+  weighed is :recorded(receipt)
+    and receipt.outcome is :ticketed(ticket)
+    and ticket.visit.number == visit
+}
+
+spec fn is_in_doubt_if_open(state: Yard, visit: Int) -> Bool {
+  visit < state.next_visit and every _, open in state.inside {
+    if open.number == visit { open.spans_outage }
+  }
+}
+
+fn end_visit_in_doubt(
+  edit state: Yard,
+  visit: Int,
+  events: [Event],
+  request: Request,
+  round_trip: Duration,
+) -> Weighed {
+  proved require is_in_doubt_if_open(state, visit)
+
+  claim not tickets(result, visit)
+
+  for event in events {
+    invariant is_in_doubt_if_open(state, visit)
+
+    play(edit state, event, round_trip)
+  }
+
+  state.weigh(request.truck, request.stage, request.steady, request.at, round_trip)
 }
 
 // A weighing's visit is in doubt. However it's then continued, ended, joined or corrected, no

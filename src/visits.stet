@@ -98,7 +98,7 @@ pub spec fn can_be_ticketed(weighings: [Weighing]) -> Bool {
 }
 
 pub spec fn Visit.has_just_begun(self, weighing: Weighing) -> Bool {
-  @weighings == [weighing] and not @spans_outage and @first_outage is :not_yet
+  @weighings == [weighing] and not @spans_outage and @first_outage is :not_yet and @audit is none
 }
 
 // Whether this is the open visit with one more weighing. That keeps any doubt, but parts the
@@ -109,6 +109,7 @@ pub spec fn Visit.continues(self, open: Visit, weighing: Weighing) -> Bool {
     and @weighings == open.weighings + [weighing]
     and @spans_outage == open.spans_outage
     and @first_outage is :not_yet
+    and @audit == open.audit
 }
 
 pub spec fn Visit.has_weighing(self, number: Int) -> Bool {
@@ -172,6 +173,7 @@ pub spec fn Visit.could_have_left_by(self, at: Moment) -> Bool {
 // Returns the visit as it stands after an outage from `start` to `end`.
 pub fn Visit.after_outage(take self, start: Moment, end: Moment, round_trip: Duration) -> Visit {
   claim result.number == @number and result.truck == @truck and result.weighings == @weighings
+  claim result.audit == @audit
 
   // No chance to leave is forgotten, and none is made up.
   claim every at: Moment {

@@ -133,6 +133,11 @@ fn Receipt.note_correction(edit self, corrected: Visit) {
   }
 }
 
+fn mark_latest(edit on_scale: Standing?, edit just_left: Receipt?, corrected: Visit) {
+  if edit on_scale is some(standing) { standing.receipt.note_correction(corrected) }
+  if edit just_left is some(latest) { latest.note_correction(corrected) }
+}
+
 // Keeps track of whether the last truck that was weighed is still on the scale.
 pub fn Yard.watch(edit self, sight: Sight) {
   claim identical(self, Yard { ..old self, on_scale: @on_scale, just_left: @just_left })
@@ -555,6 +560,10 @@ pub fn Yard.still_inside(self, now: Moment) -> List<Visit> {
     .sorted_by(visit => visit.number)
 }
 
+fn Yard.is_still_inside(self, visit: Visit, now: Moment) -> Bool {
+  @inside.get(visit.truck) == visit and not visit.is_overdue(now, @max_stay)
+}
+
 // An overdue visit stays open until its truck is weighed again, so that a clock that's wrong for a
 // while after a power cut doesn't end them all.
 pub fn Yard.for_attendant(self, now: Moment) -> List<Held> {
@@ -674,6 +683,19 @@ fn Yard.check_no_overlap(self, joined: Visit, named: [Int]) {
 
   if history.has_between(@traces_except(named), truck, first, last) {
     fail Refusal.weighed_between(truck)
+  }
+}
+
+// Fails with a Refusal unless the open visit can go on under that plate.
+fn Yard.check_plate_is_free(self, open: Visit, truck: Plate, now: Moment) {
+  if truck == open.truck { fail Refusal.changes_nothing }
+  if @inside.get(truck) is some(other) { fail Refusal.plate_in_use(truck, other.number) }
+
+  // Its last weighing is yet to come, so any since its first would be in between.
+  first = open.weighings[0].place()
+  next: Place = (@next_weighing, now)
+  if history.has_between(@traces_except([open.number]), truck, first, next) {
+    fail Refusal.weighed_since(truck)
   }
 }
 
@@ -808,7 +830,12 @@ pub fn Yard.correct(edit self, change: Change, now: Moment, round_trip: Duration
       and change.truck is some(truck)
       and change.job is none
       and @is_still_inside(only.visit, now) {
-    return @correct_plate(only.visit, truck, Correction { at: now, note: change.note })
+    @check_plate_is_free(only.visit, truck, now)
+    visit = corrections.with_plate(only.visit, truck, Correction { at: now, note: change.note })
+    _ = @inside.swap_remove(only.visit.truck)
+    @inside[truck] = visit
+    mark_latest(edit @on_scale, edit @just_left, visit)
+    return :in_yard(visit, only.visit.truck)
   }
 
   (visit, loads) = corrections.join(parts.map(part => part.visit), change, now)
@@ -819,7 +846,7 @@ pub fn Yard.correct(edit self, change: Change, now: Moment, round_trip: Duration
 
   @inside.retain((_, open) => not change.visits.has(open.number))
   @held.retain(held => not change.visits.has(held.visit.number))
-  @note_correction(visit)
+  mark_latest(edit @on_scale, edit @just_left, visit)
 
   if corrections.reason_to_hold(parts, visit, @max_stay, round_trip) is some(problem) {
     _ = @hold(visit, problem)
@@ -827,34 +854,6 @@ pub fn Yard.correct(edit self, change: Change, now: Moment, round_trip: Duration
   }
 
   :ticketed(@issue_ticket(visit, loads))
-}
-
-fn Yard.is_still_inside(self, visit: Visit, now: Moment) -> Bool {
-  @inside.get(visit.truck) == visit and not visit.is_overdue(now, @max_stay)
-}
-
-// Moves an open visit to another plate, or fails with a Refusal.
-fn Yard.correct_plate(edit self, open: Visit, truck: Plate, correction: Correction) -> Corrected {
-  if truck == open.truck { fail Refusal.changes_nothing }
-  if @inside.get(truck) is some(other) { fail Refusal.plate_in_use(truck, other.number) }
-
-  // Its last weighing is yet to come, so any since its first would be in between.
-  first = open.weighings[0].place()
-  next: Place = (@next_weighing, correction.at)
-  if history.has_between(@traces_except([open.number]), truck, first, next) {
-    fail Refusal.weighed_since(truck)
-  }
-
-  visit = corrections.with_plate(open, truck, correction)
-  _ = @inside.swap_remove(open.truck)
-  @inside[truck] = visit
-  @note_correction(visit)
-  :in_yard(visit, open.truck)
-}
-
-fn Yard.note_correction(edit self, corrected: Visit) {
-  if edit @on_scale is some(standing) { standing.receipt.note_correction(corrected) }
-  if edit @just_left is some(latest) { latest.note_correction(corrected) }
 }
 
 // Whether the attendant has approved or settled the visit of the latest weighing. Until the next
