@@ -1,6 +1,6 @@
 // How the attendant's correction makes one finished visit out of one or more others, or gives an
 // open visit another plate.
-import ./visits { Audit, Correction, Job, Load, Original, Plate, Problem, Visit, Weighing }
+import ./visits { Audit, Correction, Job, Load, Mention, Original, Plate, Problem, Visit, Weighing }
 import ./yard { Held }
 
 pub type VisitNumbers = List<Int> where it.size > 0
@@ -54,15 +54,31 @@ fn audit_so_far(visit: Visit) -> Audit {
 }
 
 fn audit_after(parts: [Visit], latest: Correction) -> Audit {
+  claim every part in parts { result.covers(part, latest) }
+
   audits = parts.sorted_by(part => part.number).map(part => audit_so_far(part))
-  Audit {
-    originals: audits.flat_map(audit => audit.originals).sorted_by(original => original.number),
-    corrections: audits.flat_map(audit => audit.corrections) + [latest],
+  originals = audits.flat_map(audit => audit.originals).sorted_by(original => original.number)
+  corrections = audits.flat_map(audit => audit.corrections) + [latest]
+  prove every part in parts { audits.has(audit_so_far(part)) }
+  prove every audit in audits {
+    every original in audit.originals { originals.has(original) }
   }
+
+  prove every audit in audits {
+    every earlier in audit.corrections { corrections.has(earlier) }
+  }
+
+  Audit { originals, corrections }
 }
 
 // The visit goes on, so it keeps its outages as well as its weighings.
 pub fn with_plate(open: Visit, truck: Plate, correction: Correction) -> Visit {
+  claim result == Visit { ..open, truck, audit: result.audit }
+  claim result.has_record_of(open, correction)
+  claim every mention: Mention {
+    if open.keeps(mention) { result.keeps(mention) }
+  }
+
   Visit { ..open, truck, audit: audit_after([open], correction) }
 }
 
@@ -86,6 +102,18 @@ pub fn join(parts: [Visit], change: Change, now: Moment) -> (Visit, List<Load>) 
   claim if succeeds {
     (any part in parts { part.number == result.0.number }) and every part in parts {
       result.0.number <= part.number and result.0.truck == (change.truck else part.truck)
+    }
+  }
+
+  claim if succeeds {
+    every part in parts {
+      result.0.has_record_of(part, Correction { at: now, note: change.note })
+    }
+  }
+
+  claim if succeeds {
+    every mention: Mention {
+      if every part in parts { part.keeps(mention) } { result.0.keeps(mention) }
     }
   }
 

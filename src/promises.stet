@@ -3,7 +3,7 @@
 import ./corrections { Change }
 import ./readings { Reading }
 import ./scale { Scale, Sight, Steady, Tolerance }
-import ./visits { Plate, Stage }
+import ./visits { Mention, Plate, Stage }
 import ./yard { Corrected, Receipt, Weighed, Yard }
 
 // A line from the indicator, and a request that's waiting as it arrives.
@@ -263,6 +263,25 @@ pub fn correct_after_doubt(
   }
 
   state.correct(change, now, round_trip)
+}
+
+// A weighing's visit has been corrected. Whatever follows, a ticket or a settlement with that
+// weighing still has what the visit was first recorded as, and the correction's note.
+pub fn close_after_correction(
+  edit state: Yard,
+  mention: Mention,
+  afterward: [Event],
+  round_trip: Duration,
+) {
+  proved require mention.weighing < state.next_weighing and state.keeps(mention)
+
+  claim state.keeps(mention)
+
+  for event in afterward {
+    invariant mention.weighing < state.next_weighing and state.keeps(mention)
+
+    play(edit state, event, round_trip)
+  }
 }
 
 // A request, with the steady weight and the time at which it's answered.

@@ -116,6 +116,31 @@ pub spec fn Visit.has_weighing(self, number: Int) -> Bool {
   any weighing in @weighings { weighing.number == number }
 }
 
+// What has to stay on the record of whichever visit has that weighing. Only proofs use this.
+pub data Mention { weighing: Int, original: Original, correction: Correction }
+
+pub spec fn Visit.keeps(self, mention: Mention) -> Bool {
+  if @has_weighing(mention.weighing) {
+    @audit is some(audit)
+      and audit.originals.has(mention.original)
+      and audit.corrections.has(mention.correction)
+  }
+}
+
+// Whether this has all of the part's record, from what it was first recorded as to that correction.
+pub spec fn Audit.covers(self, part: Visit, latest: Correction) -> Bool {
+  opaque
+  @corrections.has(latest) and match part.audit {
+    some(earlier) => (every original in earlier.originals { @originals.has(original) })
+      and every correction in earlier.corrections { @corrections.has(correction) }
+    none => @originals.has(Original { number: part.number, truck: part.truck, job: part.job() })
+  }
+}
+
+pub spec fn Visit.has_record_of(self, part: Visit, latest: Correction) -> Bool {
+  @audit is some(audit) and audit.covers(part, latest)
+}
+
 pub fn Visit.last_weighing(self) -> Weighing { @weighings[@weighings.size - 1] }
 
 pub fn Visit.job(self) -> Job? {

@@ -4,7 +4,7 @@ import time
 import ./corrections { Change, Refusal }
 import ./history { Trace }
 import ./scale { Sight, Steady, Weight }
-import ./visits { Correction, Load, Place, Plate, Problem, Stage, Visit, Weighing }
+import ./visits { Correction, Load, Mention, Place, Plate, Problem, Stage, Visit, Weighing }
 
 // A standing truck's weight can change by this many kilograms, as people climb in and out.
 const same_truck_margin = 400
@@ -715,6 +715,14 @@ pub spec fn Yard.doubts(self, weighing: Int) -> Bool {
     }
 }
 
+// Whether every visit keeps it, on the lists or as it's filed.
+pub spec fn Yard.keeps(self, mention: Mention) -> Bool {
+  (every _, open in @inside { open.keeps(mention) })
+    and (every held in @held { held.visit.keeps(mention) })
+    and (every ticket in @pending_tickets { ticket.visit.keeps(mention) })
+    and every settled in @pending_settlements { settled.visit.keeps(mention) }
+}
+
 spec fn Corrected.visit(self) -> Visit {
   match self {
     :ticketed(ticket) => ticket.visit
@@ -735,6 +743,17 @@ pub fn Yard.correct(edit self, change: Change, now: Moment, round_trip: Duration
       and every number in change.visits {
         any held in named { held.visit.number == number }
       }
+  }
+
+  // It shows what each of those was first recorded as, their earlier notes and this one.
+  claim if succeeds {
+    every part in (old self).listed_as(change.visits) {
+      result.visit().has_record_of(part.visit, Correction { at: now, note: change.note })
+    }
+  }
+
+  claim every mention: Mention {
+    if (old self).keeps(mention) { @keeps(mention) }
   }
 
   // A weighing that was in doubt still is, and isn't on the ticket.
@@ -842,6 +861,10 @@ pub fn Yard.correct(edit self, change: Change, now: Moment, round_trip: Duration
   @check_no_overlap(visit, change.visits)
   prove every number: Int {
     if @doubts(number) and visit.has_weighing(number) { visit.spans_outage }
+  }
+
+  prove every mention: Mention {
+    if @keeps(mention) { visit.keeps(mention) }
   }
 
   @inside.retain((_, open) => not change.visits.has(open.number))
