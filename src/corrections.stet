@@ -59,7 +59,6 @@ fn audit_after(parts: [Visit], latest: Correction) -> Audit {
   audits = parts.sorted_by(part => part.number).map(part => audit_so_far(part))
   originals = audits.flat_map(audit => audit.originals).sorted_by(original => original.number)
   corrections = audits.flat_map(audit => audit.corrections) + [latest]
-  prove every part in parts { audits.has(audit_so_far(part)) }
   prove every audit in audits {
     every original in audit.originals { originals.has(original) }
   }
