@@ -15,7 +15,7 @@ Every command takes `-f FOLDER`, where the yard is kept.
 | `list` | Shows the trucks inside and the visits for the attendant, even with the recorder down |
 | `settle VISIT NOTE` | Closes a visit with no ticket, and files its weighings and the note in FOLDER/settled |
 | `approve VISIT` | Tickets a complete visit that was held because its truck could have left and come back during outages, or that a correction held |
-| `correct VISIT... --note NOTE` | Makes one finished visit out of one or more that are open or held. It takes `--truck PLATE`, `--job JOB` and `--preview` |
+| `correct VISIT... --note NOTE` | Makes one finished visit out of one or more that are open or held, or fixes the plate of a truck that's still in the yard. It takes `--truck PLATE`, `--job JOB` and `--preview` |
 
 If a weighing gets no answer, repeat the command before the truck moves. The exit code is 0 if it's recorded, even for a visit that goes to the attendant, 1 for a refusal or a failure, and 2 for a wrong command line. It's 101 or 141 if the answer can't be printed, even though the weighing was recorded.
 
@@ -24,7 +24,7 @@ An indicator may send zeros with a truck on it. So even after the scale has been
 - The clock is no more than `--round-trip` from that weighing, either way.
 - Since that weighing, the scale hasn't read under 400 kg for 30 seconds without a break. Any other line, a silence, a stall or a restart is a break.
 
-Once the visit has been approved or settled, a repeated answer gives the weighing and then only "The attendant has closed this visit." Once it has been corrected, that's "The attendant has corrected this visit.", whatever the attendant does next.
+Once the visit has been approved or settled, a repeated answer gives the weighing and then only "The attendant has closed this visit." If it has been corrected since that weighing, that's "The attendant has corrected this visit.", whatever the attendant does next.
 
 **A standing truck can still be recorded twice** after zeros, once either of those times has passed.
 
@@ -65,7 +65,7 @@ That needs the recorder, but no truck on the scale. The corrected visit takes th
 It's refused, and changes nothing, if:
 - A visit isn't open or held, or is named twice.
 - The plates differ and there's no `--truck`, or it would change nothing.
-- The result lacks a weighing, has one too many or out of order, or has a load that's zero or goes the wrong way.
+- The result lacks a weighing, has one too many or out of order, or has a load that's zero or goes the wrong way. The next section has the one exception.
 - Another visit under the resulting plate is still open from before these weighings, or has a weighing between the first and last of them. That one may since have been ticketed or settled, and archived.
 
 It gets the next ticket at once, unless it's held as `may be two trips` because:
@@ -79,8 +79,23 @@ Otherwise, a job changed from `both` is held as `may have missed its middle weig
 
 For corrections, yard.json remembers which plates were weighed since the oldest visit on the lists began. So it stays small while the lists are kept clear, and grows by a little for each plate while an old visit is left on them. Earlier releases can't read a yard.json that this one has saved.
 
+## Fixing a plate in the yard
+If AB12's arrival was typed as AB21, and `list` still shows it under "Trucks still in the yard":
+
+```sh
+yard -f demo correct 1 --truck AB12 --note "misread the plate"
+```
+
+That says "Visit 1: AB21 corrected to AB12. Still in the yard." The visit stays open under its number, the next `reweigh` or `depart` for AB12 continues it, and AB21 is free for another truck. The driver gets the ticket on the way out, just as if the plate had been typed right, so outages from before the correction still count. `--preview`, the record on the ticket or settlement, and the answer to a repeat are as for any correction. A later weighing and its repeat get the usual words.
+
+It's refused, and changes nothing, if:
+- The visit already has that plate.
+- It has `--job`, names several visits or names one on the attendant's list, even an overdue one, and the result is unfinished.
+- The new plate has another open visit. Correct or settle that one first.
+- The new plate has been weighed on another visit since this one began. If that was this truck's own weighing, name both visits to join them once it has departed.
+
 ## What's proved
-src/promises.stet has the five proofs below that begin with "So". The others are claims beside the code.
+src/promises.stet has the six proofs below that begin with "So". The others are claims beside the code.
 
 **The scale.** These start from readings that have been parsed and timed. A stall of the recorder counts as an unreadable line.
 - A steady weight is within `--wobble` of every one of at least five consecutive readings, which lasted `--steady-for`. A weighing records the steady weight of the reading in hand.
@@ -99,16 +114,19 @@ src/promises.stet has the five proofs below that begin with "So". The others are
 
 **Corrections.** These too are about the recorder's own records.
 - A corrected visit has each weighing of the named visits once, and no others, with nothing changed but the arrival's job. Joined weighings are in the order of their numbers, after any from earlier releases, which go by their times. It has the lowest visit number, and the plate and job that were asked for.
-- The named visits leave the lists, and no other visit changes. A refusal changes nothing.
-- It either gets the next ticket or waits for approval. It waits exactly when one of the reasons under "Correcting a visit" applies, or a named visit was already waiting.
+- A visit stays open only if it was named alone, with no `--job`, and was open and not overdue. It moves to a plate that had no open visit, frees its old one, and keeps its outages and any doubt.
+- Otherwise the named visits leave the lists. Either way no other visit changes, and a refusal changes nothing.
+- A finished visit either gets the next ticket or waits for approval. It waits exactly when one of the reasons under "Correcting a visit" applies, or a named visit was already waiting.
 - So once a weighing's visit is in doubt after outages or a slow clock, no correction puts that weighing on a ticket, however the visit is then continued, ended, joined or corrected.
+- A corrected visit's record has the number, plate and job that each named visit was first recorded with, and the time and note of this correction and all their earlier ones.
+- So whatever follows, a ticket or a settlement with one of that visit's weighings still has them. That proof starts from a yard in which no other visit has that weighing.
 
 **Outages.** These go by the times that the machine's clocks give.
 - The first good reading after a restart or a silence counts as an outage against every open visit, before that reading can weigh a truck. The outage is taken to start at the last weighing, or no earlier than a minute before the last good reading.
 - It puts a visit in doubt exactly when it ends more than `--round-trip` after the first since that truck's last weighing began. A visit in doubt gets no ticket until it's approved, and neither a middle weighing nor another truck's clears the doubt. An outage changes no held visit and no ticket.
-- So a truck that leaves unweighed in one outage, and is back unweighed more than `--round-trip` later in that or another, gets no automatic ticket, whatever other trucks and the attendant do. That proof doesn't cover a clock that's set back.
+- So a truck that leaves unweighed in one outage, and is back unweighed more than `--round-trip` later in that or another, gets no automatic ticket, whatever other trucks and the attendant do, and whichever plates its visit is given. That proof doesn't cover a clock that's set back.
 - The recorder compares its clock with the saved yard's before it saves anything, or looks at any reading or request. That puts every open visit in doubt if it's a second or more behind, and otherwise none.
-- So a visit that's open at such a start gets no automatic ticket, whatever then happens to the clock or in the yard.
+- So a visit that's open at such a start gets no automatic ticket, whatever then happens to the clock, to its plate or in the yard.
 
 **Saving.** These stop at the call that saves a file, and trust it to be atomic and durable.
 - No request is answered while the yard has an unsaved change, whether from a weighing, an approval, a settlement, a correction, an outage, a slow clock or a truck leaving the scale. Each is also saved before the next reading is looked at. Only the time of the last reading in an empty yard is left unsaved.
@@ -126,7 +144,7 @@ When yard.json is read, its tickets have to match their weighings, and a visit t
 - Reading the clocks, and so noticing a slow one before it catches up, and timing an outage across a stalled save, a suspend or a clock that's set back.
 - That a repeated answer says that the attendant has closed or corrected the visit exactly when that's so, and knows the corrected plate.
 - That a correction is refused exactly when it should be, including the search for another visit under its plate, and which reason a held one is given. Drawn yards are compared with a model that forgets no visit, which also checks that no weighing is in two tickets or settlements.
-- That a preview gives the real answer, that a corrected visit's notes and first plates are kept, and that a yard whose lists are kept clear stays small.
+- That a preview gives the real answer, that a corrected visit's record has nothing extra and is in order, and that a yard whose lists are kept clear stays small.
 - The wording of answers, tickets and lists, and the names of their files.
 - That yard.json reads back as it was written, and so that a restart loses no confirmed weighing, correction, outage or doubt, records no truck twice and repeats no ticket number.
 
