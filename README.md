@@ -91,19 +91,21 @@ That says "Visit 1: AB21 corrected to AB12. Still in the yard." The visit stays 
 It's refused, and changes nothing, if:
 - The visit already has that plate.
 - It has `--job`, names several visits or names one on the attendant's list, even an overdue one, and the result is unfinished.
-- The new plate has another open visit. Correct or settle that one first.
-- The new plate has been weighed on another visit since this one began. If that was this truck's own weighing, name both visits to join them once it has departed.
+- The new plate has another open visit. If that's another truck's or an earlier trip's, correct or settle it first.
+- The new plate has been weighed on another visit since this one began.
+
+If the other visit has a weighing from this same trip, don't settle it, or the trip can never be ticketed. Name both visits to join them once the truck has departed.
 
 ## What's proved
-src/promises.stet has the six proofs below that begin with "So". The others are claims beside the code.
+src/promises.stet has the six proofs below that begin with "So". The others are claims beside the code. They all know a truck only by its plate, so a weighing that's typed under another truck's plate counts as that truck's.
 
 **The scale.** These start from readings that have been parsed and timed. A stall of the recorder counts as an unreadable line.
-- A steady weight is within `--wobble` of every one of at least five consecutive readings, which lasted `--steady-for`. A weighing records the steady weight of the reading in hand.
+- A steady weight is within `--wobble` of every one of at least five consecutive readings, which lasted `--steady-for`. A weighing records the weight that's steady at that moment, and never an earlier one.
 - The scale is empty exactly when it has read under 400 kg, with no other line or silence between, for a second. That's five seconds after a restart or a silence, until it's next steady or empty.
-- After a weighing, no other is recorded until the scale is found empty. The one exception needs a gap in the readings, a first steady weight after it that's over 400 kg different, and another truck or stage.
+- After a weighing, no other is recorded until the scale is found empty. The one exception is after a restart or a silence. The first steady weight and the one to be recorded must then both be over 400 kg from the last weighing, and the request must have another plate, command or job.
 - So a truck that stands through a restart isn't recorded again, whoever asks, if the indicator starts with under five seconds of zeros and then stays within 400 kg, less `--wobble`, of the recorded weight.
 - Once the scale is found empty, the yard records every steady weighing that it's given, except a repeat within the three bounds under "Running it".
-- So such a repeat is told of the first weighing and changes nothing, whatever outages, clock changes, approvals, settlements and corrections come between. That proof is for the plate that was typed.
+- So such a repeat is told of the first weighing and changes nothing, whatever outages, clock changes, approvals, settlements and corrections come between. A repeat under a corrected plate is only tested.
 
 **Visits and tickets.** These are about the recorder's own records, and stop short of the printed words.
 - Every ticket has all the weighings that its job needs, and each load is the exact difference between one and the next.
@@ -112,23 +114,23 @@ src/promises.stet has the six proofs below that begin with "So". The others are 
 - `approve` works exactly when the visit is held for outages or by a correction, and such a visit has all its weighings, with loads that go the right way. That visit leaves the list, and gets the next ticket.
 - `settle` works exactly when the visit is open or held, and files that visit with its note. Neither command changes any other visit, and a weighing changes no other truck's.
 
-**Corrections.** These too are about the recorder's own records.
-- A corrected visit has each weighing of the named visits once, and no others, with nothing changed but the arrival's job. Joined weighings are in the order of their numbers, after any from earlier releases, which go by their times. It has the lowest visit number, and the plate and job that were asked for.
-- A visit stays open only if it was named alone, with no `--job`, and was open and not overdue. It moves to a plate that had no open visit, frees its old one, and keeps its outages and any doubt.
+**Corrections.** These too are about the recorder's own records. Looking up the named visits is only tested.
+- A corrected visit has each weighing of the named visits once, and no others, with nothing changed but the arrival's job. A finished visit also has them in the order of recording, with the lowest visit number and the plate and job that were asked for. That's proved of the joining step alone, and only tested for the whole command.
+- A visit stays open only if it was named alone, with no `--job`, and was open and not overdue. It moves to the plate that was asked for, which had no open visit. It frees its old one, and keeps its outages and any doubt.
 - Otherwise the named visits leave the lists. Either way no other visit changes, and a refusal changes nothing.
-- A finished visit either gets the next ticket or waits for approval. It waits exactly when one of the reasons under "Correcting a visit" applies, or a named visit was already waiting.
+- A finished visit either gets the next ticket or waits for approval. It waits exactly when one of the reasons under "Correcting a visit" applies, or a named visit was already waiting. The reason about the first release is only tested, and misses a visit that's weighed again after the upgrade (REVIEWS.md).
 - So once a weighing's visit is in doubt after outages or a slow clock, no correction puts that weighing on a ticket, however the visit is then continued, ended, joined or corrected.
 - A corrected visit's record has the number, plate and job that each named visit was first recorded with, and the time and note of this correction and all their earlier ones.
-- So whatever follows, a ticket or a settlement with one of that visit's weighings still has them. That proof starts from a yard in which no other visit has that weighing.
+- So whatever follows, a ticket or a settlement with one of that visit's weighings still has that record. That proof assumes that no other visit has the same weighing.
 
 **Outages.** These go by the times that the machine's clocks give.
 - The first good reading after a restart or a silence counts as an outage against every open visit, before that reading can weigh a truck. The outage is taken to start at the last weighing, or no earlier than a minute before the last good reading.
-- It puts a visit in doubt exactly when it ends more than `--round-trip` after the first since that truck's last weighing began. A visit in doubt gets no ticket until it's approved, and neither a middle weighing nor another truck's clears the doubt. An outage changes no held visit and no ticket.
-- So a truck that leaves unweighed in one outage, and is back unweighed more than `--round-trip` later in that or another, gets no automatic ticket, whatever other trucks and the attendant do, and whichever plates its visit is given. That proof doesn't cover a clock that's set back.
+- An outage puts a visit in doubt exactly when it ends more than `--round-trip` after the start of the first outage since that truck was last weighed. A visit in doubt gets no ticket until it's approved, and neither a middle weighing nor another truck's clears the doubt. An outage changes no held visit and no ticket.
+- So if a truck leaves unweighed in one outage, and is back unweighed more than `--round-trip` later in that or another, its visit gets no automatic ticket, whichever plates the attendant gives it. That proof assumes that while the truck is away, nothing is weighed under its visit's plate and the clock isn't set back.
 - The recorder compares its clock with the saved yard's before it saves anything, or looks at any reading or request. That puts every open visit in doubt if it's a second or more behind, and otherwise none.
 - So a visit that's open at such a start gets no automatic ticket, whatever then happens to the clock, to its plate or in the yard.
 
-**Saving.** These stop at the call that saves a file, and trust it to be atomic and durable.
+**Saving.** These trust that a saved file is written wholly or not at all, and outlasts a power cut. They also assume that nothing else writes to the folder, so stop the recorder before you move or replace it (REVIEWS.md).
 - No request is answered while the yard has an unsaved change, whether from a weighing, an approval, a settlement, a correction, an outage, a slow clock or a truck leaving the scale. Each is also saved before the next reading is looked at. Only the time of the last reading in an empty yard is left unsaved.
 - A ticket or a settlement is in the saved yard before its own file is written, and stops being pending only after that.
 - A restart carries on from the yard that it read, and finishes what was pending.
