@@ -36,3 +36,33 @@ Real power cuts, changes to the clock and a physical indicator weren't tried.
 
 ### What's called proved
 Two slips were made together in a scratch copy, and all 206 claims were still proved. One gave every finished correction the plate ZZ and ignored `--job`. The other reversed the rule that holds a first release's visit. README.md called both of those rules proved, and now says which part is only tested.
+
+## 2027-01-08, a second review, at c926890
+One bug, which only touches a visit that's open during an upgrade from the first release. This review looked where the first didn't: at the clock, failing and slow disks, upgrades, the options and the socket. The setup is the same. The clock was changed by shifting the time that the built program reads, and disk faults were injected with strace. The first review's bugs weren't tried again, and the code hasn't changed since.
+
+### Bugs
+**1. A first release's visit gets an automatic ticket, though it had time for a round trip before its middle weighing.** This is akin to the first review's bug 2, but there's no correction in it, and no attendant sees the visit.
+- Input: Use `--round-trip 2m` throughout. On the first release (ef77526), `arrive A both` at 30,000 kg. Restart it, wait 125 seconds, restart it again, and `reweigh A` at 12,000 kg. Start this release in its place, and `depart A` at 28,000 kg.
+- Right answer: "No ticket, see the attendant: may have left and come back during an outage." The truck could have left in one outage and come back in the next (NOTES.md, rule 7), and such a visit "gets no benefit of the doubt". That is the answer if the upgrade comes just before the `reweigh`. NOTES.md goes on to speak only of an outage after the last weighing, but rule 7 makes no exception.
+- What it did: "Visit 1: A departed at 28,000 kg. Ticket 1: 18,000 kg of rubble and 16,000 kg of stone."
+
+### For the owner to decide
+These could hurt a user, though they may be as intended. The worst is first.
+1. **A missing folder silently becomes a new yard,** as it would if its disk weren't mounted after a power cut. With ticket 1 issued and B inside, the recorder was killed, the folder moved away, and the recorder started again. It logged only "trucks still in the yard: 0". B was told "not weighed on arrival", and the next truck got a second ticket 1. Should a new yard have to be asked for?
+2. **A steady but wrong weight can't be taken back.** A arrives to dump at 30,000 kg, and `depart A` is given with half of it on the scale, at 6,000 kg. It's ticketed for 24,000 kg. Pulled forward to 12,000 kg, it's told to "drive off and on again", which makes a second visit, and `correct` and `settle` both refuse the first. Following that advice after a `reweigh` leaves a visit with an extra weighing, which can never be ticketed.
+3. **A clock that stops while the power is off hides the whole outage.** With `--round-trip 2m`, the recorder was down for 130 seconds, and its clock went on from where it had stopped. The open visit got an automatic ticket, with no warning. README.md asks for a clock with a battery, but a machine without one may restore its last saved time in just this way.
+4. **A truck that stands on the scale unweighed leaves no trace.** A arrives to dump at 30,000 kg. The scale then holds a steady 12,000 kg and a steady 25,000 kg, as it leaves and comes back with no command given. `depart A` at 12,000 kg is ticketed for 18,000 kg, for a trip that carried 13,000. README.md names this gap. Should a steady weight that nobody asked for be logged or listed?
+5. **Wobble can be ticketed as a load.** A truck that arrived to dump at 30,020 kg and left undumped at 30,000 kg got a ticket for 20 kg of rubble. One that came for both and loaded nothing got 20 kg of stone, where the attendant should have seen it. That's within `--wobble`. Should there be a smallest load?
+6. **The gap in archiving is real.** With every ticket archived and an older yard.json restored, the recorder started without a warning. A's arrival, already on ticket 1 for 18,000 kg, went on a second ticket 1 for 21,000 kg.
+7. **Setting the clock back lengthens `--max-stay`.** An overdue visit left the attendant's list when the running recorder's clock was set back, and then got an automatic ticket.
+8. **The recorder can stay up while it can't weigh,** so a service manager won't restart it. That happened when its socket was deleted, and when its named pipe was deleted and made again. Commands failed, and nothing was logged.
+
+### Also tried, with no bug found
+- The clock: starts in 1970 and 2166, putting it right with trucks inside, eight swings of 57 years in one run, setting it back before a new yard's first reading, and jumps either way while a request waits.
+- The disk: 40 runs with a kill or an error at a chosen sync or rename, from a restart to the end of a corrected truck's departure. Asking again always gave one ticket, with its note. Syncs of 0.25 and 1.2 seconds, and a file or an outward link in place of tickets/, gave refusals at worst.
+- Upgrades from each of the six earlier releases, with trucks inside, held and on the scale, and then a repeat, a new plate and a join. README.md says that earlier releases can't read this one's yard.json, but the last one (bdd69eb) can.
+- The command line: the largest and fractional durations through a restart, options with their values left out, notes that begin with a dash, and odd folder names. A folder named `@y` is refused, and so is a link to the scale that's kept inside the folder. Both are logged.
+- The scale: overloads, pounds, tonnes, lines that are too long, parity bits, a weight that's always marked as moving, and a plain file in its place.
+- The socket: malformed and deeply nested requests, and times in the years 1 and 9999. A truck was weighed as fast as ever amid 590,000 other requests, after which the recorder held 3 MB and 11 open files.
+
+Real power cuts, another user's access to the socket and a physical indicator weren't tried. What's called proved wasn't checked again.
