@@ -2085,3 +2085,78 @@ test "whatever the outages, they count whether a plate is fixed before, between 
     expect paper_has("tickets/000001", "misread the plate")
   })
 }
+
+fn zero_refusal() -> CommandResult {
+  refusal("the scale has lost its zero, so zero it with nothing on it")
+}
+
+test "a scale that has lost its zero weighs nothing until it's empty, even after a restart" {
+  in_yard(() => {
+    _ = cross(start_recorder(), 30_000, "arrive A dump")
+    power_loss()
+    var scale = start_recorder()
+    show(scale, 0, 6s)
+    show(scale, -9000, 10s)
+    expect scale.stderr().count("the scale has lost its zero\n") == 1
+
+    before = lists()
+    for _ in 0..2 {
+      show(scale, 3000, 3s)
+      expect stand(scale, 3000, "depart A") == zero_refusal()
+      power_loss()
+      scale = start_recorder()
+    }
+
+    expect lists() == before and before.starts_with("Trucks still in the yard: 1\n")
+    expect read_file("yard/tickets/000001.txt") is none
+
+    show(scale, 0, 6s)
+    expect scale.stderr().count("the scale has its zero again\n") == 1
+    expect stand(scale, 12_000, "depart A")
+      == printed("Visit 1: A departed at 12,000 kg. Ticket 1: 18,000 kg of rubble.")
+  })
+}
+
+test "the zero is lost by a second at -400 kg or less, and by nothing short of that" {
+  (kg, time, is_lost) = each((-400, 1.5s, true), (-399, 10s, false), (-9000, 500ms, false))
+  in_yard(() => {
+    scale = start_recorder()
+    show(scale, kg, time)
+    expect stand(scale, 30_000, "arrive A dump")
+      == if is_lost { zero_refusal() } else { printed("Visit 1: A arrived to dump at 30,000 kg.") }
+    expect (lists() == empty_lists) == is_lost
+  })
+}
+
+test "a lost zero refuses the requests that are waiting, but doesn't stop the attendant" {
+  in_yard(() => {
+    scale = start_recorder()
+    _ = cross(scale, 30_000, "arrive A dump")
+    commands: [Str] = ["arrive B dump", "reweigh A", "depart A"]
+    drivers = commands.map(command => start_command("-f yard {command}"))
+    for second in 0..3 { hold(scale, 25_000 + second % 2 * 100, 1) }
+    show(scale, -9000, 1.5s)
+    show(scale, 16_000, 3s)
+    for driver in drivers {
+      expect driver.exit_code() == 1 and driver.stderr() == zero_refusal().stderr
+    }
+
+    expect run_command("-f yard correct 1 --truck C --note n")
+      == printed("Visit 1: A corrected to C. Still in the yard.")
+    expect run_command("-f yard settle 1 paid") == printed("Visit 1 is settled.")
+    expect lists() == empty_lists
+  })
+}
+
+test "a lost zero refuses a repeat too, whatever is on the scale" {
+  in_yard(() => {
+    scale = start_recorder()
+    _ = stand(scale, 30_000, "arrive A dump")
+    show(scale, -9000, 1.5s)
+    kg = each(30_000, 0, -9000)
+    expect stand(scale, kg, "arrive A dump") == zero_refusal()
+
+    wait(5s)
+    expect run_command("-f yard arrive A dump") == zero_refusal()
+  })
+}
