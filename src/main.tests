@@ -2160,3 +2160,98 @@ test "a lost zero refuses a repeat too, whatever is on the scale" {
     expect run_command("-f yard arrive A dump") == zero_refusal()
   })
 }
+
+// What the recorder gets from an indicator that may lose its zero. Lines are half a second apart.
+type Drift =
+  | below(BelowZero, lines: FewLines)
+  | zeros_and_a_truck
+  | emptied
+  | bad_line
+  | pause
+  | stall
+  | power_cut
+  | killed
+  | request
+
+type Drifts = List<Drift> where 4 <= it.size <= 16
+type FewLines = Int where 1 <= it <= 3
+
+table BelowZero | line: Str {
+  just          | "-400"
+  far           | "ST,GS,-0009000kg"
+  moving        | "US,GS,-0009000kg"
+}
+
+fn send_lines(recorder: HostProcess, lines: [Str]) {
+  for line in lines {
+    recorder.type_text("{line}\r\n")
+    _ = tasks.sleep(500ms)
+  }
+}
+
+test "whatever the indicator and the power do, a truck is weighed exactly when the zero isn't lost" (
+  drifts: Drifts,
+) {
+  in_yard(() => {
+    var scale = start_recorder(), is_lost = false, visits = 0
+    var unbroken = List<Moment>()  // When each of the latest readings below zero was sent
+    for drift in drifts + [Drift.request] {
+      match drift {
+        :below(reading, lines) => for _ in 0..lines {
+          if unbroken.last() is some(last) and Clock.now() - last > 2s { unbroken = [] }
+          unbroken.push(Clock.now())
+          if Clock.now() - unbroken[0] >= 1s { is_lost = true }
+          send_lines(scale, [reading.line])
+        }
+        :zeros_and_a_truck => send_lines(scale, ["0", "-399", "400"])
+        :emptied => {
+          hold(scale, 0, 6)
+          is_lost = false
+        }
+        :bad_line => send_lines(scale, ["OL,GS,-------kg"])
+        :pause => _ = tasks.sleep(1s)
+        :stall => {
+          scale.signal(:stop)
+          wait(500ms)
+          scale.signal(:cont)
+        }
+        :power_cut | :killed => {
+          if drift is :killed { scale.signal(:kill) } else { power_loss() }
+          scale = start_recorder()
+        }
+        :request => {
+          hold(scale, 30_000, 3)
+          answer = stand(scale, 30_000, "arrive T{visits + 1} dump")
+          if is_lost {
+            expect answer == zero_refusal()
+          } else {
+            visits += 1
+            expect answer == printed("Visit {visits}: T{visits} arrived to dump at 30,000 kg.")
+            hold(scale, 0, 2)
+          }
+
+          expect lists().starts_with("Trucks still in the yard: {visits}\n")
+        }
+      }
+
+      if drift is not :below(_, _) | :pause { unbroken = [] }
+    }
+  })
+}
+
+test "whatever fails as the zero is lost, once anyone is told it outlasts a power cut" {
+  in_yard(() => {
+    scale = start_recorder()
+    hold(scale, -9000, 1)
+    is_told = simulate(() => {
+      driver = start_command("-f yard arrive A dump")
+      hold(scale, -9000, 2)
+      driver.stderr().contains("lost its zero") or scale.stderr().contains("lost its zero")
+    })
+
+    power_loss()
+    answer = stand(start_recorder(), 21_000, "arrive A dump")
+    if is_told { expect answer == zero_refusal() }
+    expect (lists() == empty_lists) == (answer == zero_refusal())
+  })
+}
