@@ -11,16 +11,18 @@
 5. A weighing that was confirmed is never lost, whenever the power goes.
 6. Every complete visit gets one ticket, and no two tickets share a number.
 7. A truck that could have left during one outage and come back during the same or a later one gets no automatic ticket. Nor does a visit that's open when the recorder starts with its clock a second or more behind the saved yard's. Any other complete visit is ticketed without approval, unless a correction holds it.
-8. Once the scale has been found empty, a weighing for another plate, command or job is recorded as soon as it's steady. The plate that the latest weighing has been corrected to isn't another plate.
+8. Once the scale has been found empty, a weighing for another plate, command or job is recorded as soon as it's steady, unless the scale has since lost its zero. The plate that the latest weighing has been corrected to isn't another plate.
 9. A correction never invents, alters or loses a weighing, and no weighing is ever in two tickets or settlements.
 10. Whenever the power goes, a correction has happened wholly or not at all, and one that was confirmed is kept. That includes a new plate for a truck that's still in the yard.
 11. A correction never tickets a truck that could have left and come back during outages, or a visit that's waiting for approval. Only `approve` does.
 12. A yard whose lists are kept clear is no slower after a year's trucks.
 13. A corrected visit's ticket or settlement always shows the plate that was first typed, and every correction's note.
+14. No weighing is recorded while the scale has lost its zero, whenever the power goes.
 
 ## Other rules
 - A reading under 400 kg isn't a truck. The scale is empty after a second of those, or five seconds after a restart or a silence, since an indicator may send zeros as it starts.
 - A silence is over two seconds with no good reading. A reading of -400 kg or less isn't a good one.
+- A lost zero is the reason that's given for a refusal, even if the scale is also silent or has no truck on it.
 - If the recorder stalls for over 0.35 s, as in a slow save, the wait for a steady or an empty scale starts again. The lines that came meanwhile count as heard when the stall ends, so a silence that began during it seems shorter.
 - After a restart or a silence, a weight within 400 kg of the last weighing is taken for the same truck.
 - Until the scale is found empty, a repeat gets "Already recorded" however long the outage was.

@@ -30,6 +30,10 @@ Once the visit has been approved or settled, a repeated answer gives the weighin
 
 **"Already recorded" can hide a second trip.** Until the scale is found empty, it's the answer however long the outage was. So a truck that makes another whole trip in one outage, and is back on the scale at the same weight, is told of its first.
 
+Once the scale has read -400 kg or less for a second without a break, it has lost its zero until it's next found empty, even through restarts. Any other line, over two seconds with no line, a stall or a restart is a break. Meanwhile every `arrive`, `reweigh` and `depart`, even a repeat or one that's waiting, records nothing, exits with 1 and says "the scale has lost its zero, so zero it with nothing on it". The log says when that begins and ends, and the other commands work as usual.
+
+**A wrong zero that doesn't show in this way isn't caught.** It may be out by under 400 kg or the other way, or the next truck may drive on before that second is up, or the power may go before it's saved. An indicator that sends five seconds of zeros as it starts is found empty, even if its zero is still wrong.
+
 Every restart of the recorder and every silence of the scale is an outage, however short, and may be taken to start up to a minute early. Take the outages between two consecutive weighings of a visit. If more than `--round-trip` (30 minutes by default) passes from the start of the first to the end of the last, the truck could have left and come back unweighed, so its ticket waits for `approve`.
 
 If the recorder starts with its clock a second or more behind the saved yard's, that outage can't be timed. Every open visit then waits for `approve` in the same way, even if the clock is put right. That outage doesn't count against later arrivals.

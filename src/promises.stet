@@ -296,7 +296,8 @@ spec fn Request.repeats(self, first: Request, round_trip: Duration) -> Bool {
 }
 
 // A truck is weighed. Whatever follows, short of another weighing or 30 seconds of zeros, a repeat
-// is told of that weighing. Returns none if the first request isn't recorded.
+// is told of that weighing, or that the zero is lost. Returns none if the first request isn't
+// recorded.
 pub fn repeat_after_zeros(
   edit state: Yard,
   first: Request,
@@ -313,7 +314,11 @@ pub fn repeat_after_zeros(
   }
 
   claim if result is some((receipt, answer)) {
-    answer is :already_recorded(told) and told.as_first_told() == receipt
+    if state.has_lost_zero {
+      answer is :lost_zero
+    } else {
+      answer is :already_recorded(told) and told.as_first_told() == receipt
+    }
   }
 
   weighed = state.weigh(first.truck, first.stage, first.steady, first.at, round_trip)

@@ -20,6 +20,8 @@ const longest_turn = tick + 100ms
 // The two clocks aren't read at quite the same time, so a smaller jump is ignored.
 const smallest_jump = 1s
 
+const lost_zero_refusal = "the scale has lost its zero, so zero it with nothing on it"
+
 pub data Settings { tolerance: Tolerance, max_stay: Duration, round_trip: Duration }
 
 // What both clocks said as a turn began. The whole turn goes by this. If a weighing read the clock
@@ -170,6 +172,13 @@ fn Recorder.take_reading(edit self, reading: Reading?, now: Instant) {
 
   claim before Yard.watch(_, sight) { Scale.observe returned sight }
 
+  // So is the zero, before anyone is answered.
+  claim before Recorder.answer_waiting(running, sight, _) {
+    Scale.observe returned sight
+      and running.yard.has_lost_zero
+        == (sight is :lost_zero or (old @yard.has_lost_zero and sight is not :empty | :long_empty))
+  }
+
   // Only this reading's steady weight is recorded, and only once any outage has been counted.
   claim before Yard.weigh(_, _, _, steady, at, _) {
     Scale.observe returned :steady(steady) and Yard.note_watched called and at == now.wall
@@ -286,6 +295,10 @@ fn Recorder.answer_waiting(edit self, sight: Sight, now: Instant) {
 
 // Returns none if the request should go on waiting.
 fn Recorder.answer_for(edit self, request: Waiting, sight: Sight, now: Instant) -> Answer? {
+  claim if old @yard.has_lost_zero { succeeds and result == :refused(lost_zero_refusal) }
+
+  if @yard.has_lost_zero { return :refused(lost_zero_refusal) }
+
   waited = now.monotonic - request.asked_at
   if waited > control.patience { return :refused("the weight didn't settle") }
   if waited > scale.max_silence and @scale.is_silent(now.monotonic) {
@@ -298,7 +311,7 @@ fn Recorder.answer_for(edit self, request: Waiting, sight: Sight, now: Instant) 
     _ if request.asked_at < @stale_before =>
       :refused("the truck may have moved since you asked, so ask again")
     :steady(steady) => @weigh(request.truck, request.stage, steady, now.wall)
-    :unsettled => none
+    :unsettled | :lost_zero => none
   }
 }
 
@@ -325,6 +338,7 @@ fn Recorder.weigh(edit self, truck: Plate, stage: Stage, steady: Steady, now: Mo
     :scale_not_cleared(last) => :refused(
       "the scale hasn't been empty since {last.truck} was weighed, so drive off and on again"
     )
+    :lost_zero => :refused(lost_zero_refusal)
   }
 }
 
@@ -333,11 +347,20 @@ fn Recorder.note_watched(edit self, now: Moment, ends_outage: Bool) {
 }
 
 fn Recorder.watch(edit self, sight: Sight) {
-  if @yard.on_scale is none and @yard.just_left is none { return }
+  had_lost_zero = @yard.has_lost_zero
+  is_about_zero = had_lost_zero or sight is :lost_zero
+  if @yard.on_scale is none and @yard.just_left is none and not is_about_zero { return }
 
   (on_scale, just_left) = (@yard.on_scale, @yard.just_left)
   @yard.watch(sight)
-  if @yard.on_scale != on_scale or @yard.just_left != just_left { @save() }
+  has_zero_changed = @yard.has_lost_zero != had_lost_zero
+  if @yard.on_scale != on_scale or @yard.just_left != just_left or has_zero_changed { @save() }
+
+  if has_zero_changed {
+    Log.line(
+      if had_lost_zero { "the scale has its zero again" } else { "the scale has lost its zero" }
+    )
+  }
 
   before = on_scale else return
   truck = system.unquoted_line(before.receipt.truck)

@@ -19,6 +19,9 @@ const empty_time_after_gap = 5s
 // truck.
 const long_empty_time = 30s
 
+// A deck may bounce below zero as a truck drives off, but not for this long.
+const lost_zero_time = 1s
+
 pub type Weight = Kilograms where it >= lightest_truck
 pub type Wobble = Int where 0 <= it <= 200
 
@@ -30,8 +33,9 @@ pub data Tolerance { wobble: Wobble = 40, settle_time: Duration = 2s }
 pub type Steady { pub readonly kg: Weight, pub readonly follows_gap: Bool }
 
 // :light is a reading with no truck in it, which hasn't yet lasted long enough to be :empty. That
-// in turn becomes :long_empty.
-pub type Sight = light | empty | long_empty | unsettled | steady(Steady)
+// in turn becomes :long_empty. A reading far below zero is :unsettled until it has lasted long
+// enough to be :lost_zero.
+pub type Sight = light | empty | long_empty | lost_zero | unsettled | steady(Steady)
 
 data Sample { kg: Weight, at: MonotonicTime }
 
@@ -77,10 +81,14 @@ fn Run.steady_weight(self, now: MonotonicTime, settle_time: Duration) -> Weight?
   @latest.sorted()[sample_size / 2]
 }
 
+// Consecutive readings that are far below zero.
+data Dip { since: MonotonicTime, latest: MonotonicTime }
+
 pub type Scale {
   tolerance: Tolerance,
   run: Run? = none,
   pub readonly light_since: MonotonicTime? = none,
+  dip: Dip? = none,
   last_heard: MonotonicTime? = none,
   pub readonly follows_gap: Bool = true,
 }
@@ -103,7 +111,7 @@ spec fn Scale.is_after_gap(self, now: MonotonicTime) -> Bool { @follows_gap or @
 
 spec fn is_light(reading: Reading?) -> Bool { reading is some(read) and -400 < read.kg < 400 }
 
-// A weight far below zero means that the indicator has lost its zero.
+// A weight far below zero means that the indicator may have lost its zero.
 pub fn is_good(reading: Reading) -> Bool {
   claim result == (reading.kg > -400)
 
@@ -149,18 +157,39 @@ pub fn Scale.observe(edit self, reading: Reading?, now: MonotonicTime) -> Sight 
       and now - since >= if (old self).is_after_gap(now) { 5s } else { 1s })
   claim (result is :long_empty) == (@light_since is some(since) and now - since >= 30s)
 
+  // Readings far below zero are timed in the same way, and the zero is lost after a second.
+  claim if reading is some(read) and read.kg <= -400 {
+    @dip
+      == if old @dip is some(before) and now - before.latest <= 2s {
+        Dip { since: before.since, latest: now }
+      } else {
+        Dip { since: now, latest: now }
+      }
+  } else {
+    @dip is none
+  }
+
+  claim (result is :lost_zero) == (@dip is some(dip) and now - dip.since >= 1s)
+
   // A gap is remembered until the scale is steady or empty, and that steady weight follows it.
-  claim @is_after_gap(now) == ((old self).is_after_gap(now) and result is :light | :unsettled)
+  claim @is_after_gap(now)
+    == ((old self).is_after_gap(now) and result is :light | :lost_zero | :unsettled)
   claim if result is :steady(steady) { steady.follows_gap == (old self).is_after_gap(now) }
 
   // Only a good reading breaks a silence.
   claim @last_heard == if reading is some(read) and read.kg > -400 { now } else { old @last_heard }
   claim @tolerance == old @tolerance
 
+  earlier = @dip.take()
   if reading is some(valid) and is_good(valid) { return @observe_valid(valid, now) }
 
   @start_over()
-  :unsettled
+  if reading is none { return :unsettled }
+
+  // These readings count towards a silence, so only a wait between two of them breaks a dip.
+  since = if earlier is some(dip) and now - dip.latest <= max_silence { dip.since } else { now }
+  @dip = Dip { since, latest: now }
+  if now - since < lost_zero_time { :unsettled } else { :lost_zero }
 }
 
 fn Scale.start_over(edit self) { (@run, @light_since) = (none, none) }

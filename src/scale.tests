@@ -64,9 +64,19 @@ test "the scale is long empty after 30 seconds, counted from its first light rea
   expect rig.repeat(1, [0]) is :long_empty
 }
 
-test "a scale that reads far below zero isn't empty" {
+test "a scale that reads far below zero isn't empty, and has lost its zero after a second" {
   var rig = Rig()
-  expect rig.repeat(100, [-12_000]) is :unsettled
+  expect rig.repeat(10, [-12_000]) is :unsettled
+  expect rig.repeat(1, [-400]) is :lost_zero
+  expect rig.repeat(100, [-12_000]) is :lost_zero
+}
+
+test "readings far below zero count towards a silence" {
+  var rig = Rig()
+  expect rig.repeat(51, [0]) is :empty
+  expect rig.repeat(21, [-12_000]) is :lost_zero and rig.scale.is_silent(rig.now)
+  expect rig.repeat(50, [0]) is :light
+  expect rig.repeat(1, [0]) is :empty
 }
 
 type Offset = Int where 0 <= it <= 60

@@ -49,7 +49,11 @@ pub data Receipt {
 // was a gap in the readings, and a clearly different weight after it.
 pub data Standing { receipt: Receipt, may_have_left: Bool = false }
 
-pub type Weighed = recorded(Receipt) | already_recorded(Receipt) | scale_not_cleared(Receipt)
+pub type Weighed =
+  | recorded(Receipt)
+  | already_recorded(Receipt)
+  | scale_not_cleared(Receipt)
+  | lost_zero
 
 // A corrected visit has its ticket, awaits approval, or is still open under a new plate.
 pub type Corrected = ticketed(Ticket) | held(Held, List<Load>) | in_yard(Visit, old_plate: Plate)
@@ -62,6 +66,7 @@ pub type Yard {
   pub readonly on_scale: Standing? = none,
   // The latest weighing, from when the scale is found empty until it has long been empty
   pub readonly just_left: Receipt? = none,
+  pub readonly has_lost_zero: Bool = false,
   last_watched: Moment = Moment.epoch(),
   // These are final, but their files may not have been written yet.
   pub readonly pending_tickets: List<Ticket> = [],
@@ -97,6 +102,12 @@ pub type Yard {
   claim every method except [note_watched, note_setback, note_start, weigh] {
     @last_watched == old @last_watched
   }
+
+  // Nor can one add a weighing while the zero is lost, or end that without a sight of the scale.
+  claim every method {
+    if old @has_lost_zero { @next_weighing == old @next_weighing }
+  }
+  claim every method except [watch] { @has_lost_zero == old @has_lost_zero }
 
 pub Yard is Json { is_saved = true }
 
@@ -138,9 +149,17 @@ fn mark_latest(edit on_scale: Standing?, edit just_left: Receipt?, corrected: Vi
   if edit just_left is some(latest) { latest.note_correction(corrected) }
 }
 
-// Keeps track of whether the last truck that was weighed is still on the scale.
+// Keeps track of the scale's zero, and of whether the last truck that was weighed is still on it.
 pub fn Yard.watch(edit self, sight: Sight) {
-  claim identical(self, Yard { ..old self, on_scale: @on_scale, just_left: @just_left })
+  claim identical(self, Yard {
+    ..old self,
+    on_scale: @on_scale,
+    just_left: @just_left,
+    has_lost_zero: @has_lost_zero,
+  })
+
+  claim @has_lost_zero
+    == (sight is :lost_zero or (old @has_lost_zero and sight is not :empty | :long_empty))
 
   // Only an empty scale shows that the truck has left, and its weighing is kept until much later.
   claim @on_scale?.receipt
@@ -158,6 +177,8 @@ pub fn Yard.watch(edit self, sight: Sight) {
       and (steady.kg - standing.receipt.weighing.kg).abs() > 400
   }
 
+  if sight is :lost_zero { @has_lost_zero = true }
+  if sight is :empty | :long_empty { @has_lost_zero = false }
   if sight is :empty and @on_scale.take() is some(standing) { @just_left = standing.receipt }
   if sight is :long_empty { (@on_scale, @just_left) = (none, none) }
   if sight is :steady(steady) and steady.follows_gap and edit @on_scale is some(standing) {
@@ -294,7 +315,7 @@ spec fn Yard.is_late_repeat(
     and (now.micros() - latest.weighing.at.micros()).abs() <= round_trip.micros()
 }
 
-// Records the weighing, unless the truck that was weighed last could still be on the scale.
+// Records the weighing, unless the zero is lost or the last truck could still be on the scale.
 pub fn Yard.weigh(
   edit self,
   truck: Plate,
@@ -314,6 +335,8 @@ pub fn Yard.weigh(
     identical(self, old self)
   }
 
+  claim (result is :lost_zero) == old @has_lost_zero
+
   // A truck that has stayed on the scale isn't recorded again, under any name.
   claim if old @on_scale is some(standing) and result is :recorded(_) {
     standing.may_have_left
@@ -321,12 +344,13 @@ pub fn Yard.weigh(
       and (not standing.receipt.names(truck) or stage != standing.receipt.weighing.stage)
   }
 
-  // Any other truck is.
-  claim if old @on_scale is none {
+  // Any other truck is, while the scale has its zero.
+  claim if not old @has_lost_zero and old @on_scale is none {
     (result is :recorded(_)) != (old self).is_late_repeat(truck, stage, steady.kg, now, round_trip)
   }
 
-  claim if old @on_scale is some(standing)
+  claim if not old @has_lost_zero
+      and old @on_scale is some(standing)
       and standing.may_have_left
       and (steady.kg - standing.receipt.weighing.kg).abs() > 400
       and (not standing.receipt.names(truck) or stage != standing.receipt.weighing.stage) {
@@ -334,7 +358,9 @@ pub fn Yard.weigh(
   }
 
   // Only the same request, at about the same weight, is told that it was recorded before.
-  claim if old @on_scale is some(standing)
+  claim if old @has_lost_zero {
+    result is not :already_recorded(_)
+  } else if old @on_scale is some(standing)
       and (steady.kg - standing.receipt.weighing.kg).abs() <= 400
       and standing.receipt.names(truck)
       and stage == standing.receipt.weighing.stage {
@@ -416,6 +442,8 @@ pub fn Yard.weigh(
   // The next outage can't be taken to start before this weighing, or in the future.
   claim if result is :recorded(_) { @last_watched == now }
   claim @max_stay == old @max_stay and @pending_settlements == old @pending_settlements
+
+  if @has_lost_zero { return :lost_zero }
 
   if @on_scale is some(standing) {
     last = standing.receipt
