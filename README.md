@@ -8,6 +8,7 @@ Every command takes `-f FOLDER`, where the yard is kept.
 
 | Command | What it does |
 |-|-|
+| `init` | Makes an empty yard, and the folder if needed. It refuses a folder that has a yard.json, a ticket or a settlement |
 | `run --scale DEVICE` | Is the recorder. `run --help` has the line's speed and the tolerances |
 | `arrive TRUCK JOB` | Weighs a truck in. The job is `dump`, `collect` or `both` |
 | `reweigh TRUCK` | Weighs it between dumping and loading |

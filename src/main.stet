@@ -21,6 +21,7 @@ data Options {
 }
 
 type Command =
+  | init  // make an empty yard, and its folder if needed
   | run(Run)  // read the scale, and record until stopped
   | arrive(truck: TypedPlate, job: Job)  // weigh a truck in, to dump, collect or both
   | reweigh(truck: TypedPlate)  // weigh a truck between dumping and loading
@@ -30,12 +31,14 @@ type Command =
   | approve(visit: Int)  // ticket a complete visit that was held in doubt
   | correct(visit: VisitNumbers, Correct)  // fix a plate, or make one finished visit of several
 
+const usual_stay = 4h
+
 data Run {
   scale: cli.File,              // the indicator's serial port, or a named pipe
   baud: Baud = 9600,            // the serial port's speed
   wobble: Wobble = 40,          // how far apart a steady weight's readings may be
   steady_for: SettleTime = 2s,  // how long they have to stay that close
-  max_stay: Stay = 4h,          // a longer visit goes to the attendant
+  max_stay: Stay = usual_stay,  // a longer visit goes to the attendant
   round_trip: RoundTrip = 30m,  // the quickest that a truck can leave and come back
 }
 
@@ -60,6 +63,12 @@ Run is cli.Cli { scale as "--scale DEVICE", wobble as "--wobble KG" }
 
 Correct is cli.Cli {
   note as "--note NOTE", truck as "--truck PLATE", job as "--job JOB"
+}
+
+fn init(folder: Path) -> u8 {
+  store.init(folder, usual_stay)
+  Console.print("Made a new yard in {folder.display()}.")
+  0
 }
 
 fn record(folder: Path, options: Run) -> u8 {
@@ -113,6 +122,7 @@ fn report(message: Str) -> u8 { io.report(1, "yard: {system.unquoted_line(messag
 
 fn obey(folder: Path, command: Command) -> u8 {
   match command {
+    :init => init(folder)
     :run(options) => record(folder, options)
     :arrive(truck, job) => weigh(folder, truck, :arrival(job))
     :reweigh(truck) => weigh(folder, truck, :between)

@@ -9,7 +9,14 @@ import server/scenarios {
 
 with scenarios
 
-fn in_yard(scene: fn()) { scenarios.run(main, autostart: false, scene) }
+fn on_new_machine(scene: fn()) { scenarios.run(main, autostart: false, scene) }
+
+fn in_yard(scene: fn()) {
+  on_new_machine(() => {
+    expect run_command("-f yard init").exit_code == 0
+    scene()
+  })
+}
 
 fn start_recorder(options: Str = "") -> HostProcess {
   process = start_command("-f yard run --scale /dev/tty {options}", has_terminal: true)
@@ -193,9 +200,10 @@ test "whatever fails during a departure, asking again gives one ticket" {
 }
 
 test "the yard list outlasts a power cut, and shows who needs the attendant" {
-  in_yard(() => {
+  on_new_machine(() => {
     expect run_command("-f yard list") == refusal("there's no yard in yard")
 
+    _ = run_command("-f yard init")
     scale = start_recorder()
     _ = cross(scale, 30_000, "arrive A both")
     expect cross(scale, 28_000, "depart A").stdout.contains("No ticket, see the attendant")
@@ -2253,5 +2261,77 @@ test "whatever fails as the zero is lost, once anyone is told it outlasts a powe
     answer = stand(start_recorder(), 21_000, "arrive A dump")
     if is_told { expect answer == zero_refusal() }
     expect (lists() == empty_lists) == (answer == zero_refusal())
+  })
+}
+
+fn on_disk(work: fn() fails io.Error) {
+  main_host().run_function(() => work() catch e { panic("{e}") })
+}
+
+// Each name below the folder, with its identity and any contents. It's none if there's no folder.
+fn snapshot(folder: Path) -> List<(Text, Int, Text?)>? {
+  entries = try main_host().run_function(() => {
+    (if io.exists(folder) { io.walk(folder, _ => true) } else { none }) catch e { panic("{e}") }
+  })
+
+  entries.map(entry => (entry.name, entry.stat.inode, read_file("{folder.display()}/{entry.name}")))
+}
+
+test "init makes an empty yard once, in a folder that's missing or empty" {
+  on_new_machine(() => {
+    if each(false, true) { on_disk(() => io.make_folders("yard")) }
+    expect run_command("-f yard init") == printed("Made a new yard in yard.")
+    power_loss()
+    expect lists() == empty_lists
+    expect run_command("-f yard init") == refusal("there's already a yard in yard")
+
+    scale = start_recorder()
+    expect cross(scale, 30_000, "arrive A dump").stdout.starts_with("Visit 1: A ")
+    expect run_command("-f yard init") == refusal("there's already a yard in yard")
+    expect cross(scale, 12_000, "depart A").stdout.ends_with("Ticket 1: 18,000 kg of rubble.\n")
+  })
+}
+
+test "init leaves a folder as it is if it has a yard.json, a ticket or a settlement" {
+  (file, reason) = each(
+    ("yard.json", "there's already a yard in yard"),
+    ("tickets/000002.txt", "there are already tickets or settlements in yard"),
+    ("settled/visit-000003.txt", "there are already tickets or settlements in yard"),
+  )
+
+  on_new_machine(() => {
+    write_file("yard/{file}", "")
+    before = snapshot("yard")
+    expect run_command("-f yard init") == refusal(reason)
+    expect snapshot("yard") == before
+  })
+}
+
+test "init makes no yard under a running recorder whose yard.json has been deleted" {
+  in_yard(() => {
+    _ = start_recorder()
+    on_disk(() => io.remove("yard/yard.json"))
+    expect run_command("-f yard init") == refusal("another recorder is using yard")
+    expect read_file("yard/yard.json") is none
+  })
+}
+
+test "of several inits at once, one makes the yard" {
+  on_new_machine(() => {
+    answers = simulate(only: [], () => tasks.map([1, 2, 3], _ => run_command("-f yard init")))
+    expect answers.map(answer => answer.exit_code).sorted() == [0, 1, 1]
+    expect lists() == empty_lists
+  })
+}
+
+test "whatever fails during init, there's a whole yard or it can be given again" {
+  on_new_machine(() => {
+    answer = simulate(() => run_command("-f yard init"))
+    power_loss()
+    if lists() != empty_lists {
+      expect answer.exit_code != 0 and run_command("-f yard init").exit_code == 0
+    }
+
+    expect lists() == empty_lists
   })
 }

@@ -21,16 +21,34 @@ pub fn load(folder: Path) -> Yard? {
   json.decode_saved<Yard>(saved) catch e { fail error.other("yard.json is damaged: {e}") }
 }
 
-// The right to change a folder. The system releases the lock however the process ends.
+// The system releases the lock however the process ends.
+fn lock(folder: Path) -> io.Lock {
+  io.lock("{folder}/", 0s) catch io.Error { reason: :busy, .. } {
+    fail error.other("another recorder is using {folder.display()}")
+  }
+}
+
+// Saves an empty yard, unless the folder has any sign of another.
+pub fn init(folder: Path, max_stay: Duration) {
+  if io.exists(yard_file(folder)) {
+    fail error.other("there's already a yard in {folder.display()}")
+  }
+
+  if not (ticket_numbers(folder) + settled_visits(folder)).is_empty() {
+    fail error.other("there are already tickets or settlements in {folder.display()}")
+  }
+
+  io.make_folders(folder)
+  _lock = lock(folder)
+  io.save_new(yard_file(folder), json.encode(Yard(max_stay)) + "\n")
+}
+
+// The right to change a folder.
 pub unique type Store { folder: Path, local: Zone, lock: io.Lock }
 
 pub fn Store.open(folder: Path, local: Zone) -> Store {
   io.make_folders(folder)
-  lock = io.lock("{folder}/", 0s) catch io.Error { reason: :busy, .. } {
-    fail error.other("another recorder is using {folder.display()}")
-  }
-
-  Store { folder, local, lock }
+  Store { folder, local, lock: lock(folder) }
 }
 
 // Rebuilds the yard, and finishes its pending tickets.
@@ -64,7 +82,7 @@ pub fn Store.recover(self, max_stay: Duration, started: Moment) -> Yard {
 
 // A yard from before one of the folder's tickets or settlements would write over it.
 fn Store.check_is_latest(self, state: Yard) {
-  for number in file_numbers("{@folder}/tickets", "") {
+  for number in ticket_numbers(@folder) {
     if number >= state.next_ticket {
       fail error.other("yard.json is missing or older than ticket {number}")
     }
@@ -72,12 +90,15 @@ fn Store.check_is_latest(self, state: Yard) {
 
   listed = state.inside.values() + state.held.map(held => held.visit)
   unsettled = Set.of(listed.map(visit => visit.number))
-  for number in file_numbers("{@folder}/settled", "visit-") {
+  for number in settled_visits(@folder) {
     if number >= state.next_visit or unsettled.has(number) {
       fail error.other("yard.json is missing or older than the settlement of visit {number}")
     }
   }
 }
+
+fn ticket_numbers(folder: Path) -> List<Int> { file_numbers("{folder}/tickets", "") }
+fn settled_visits(folder: Path) -> List<Int> { file_numbers("{folder}/settled", "visit-") }
 
 // Returns the number of each file that's named as `ticket_file` or `settlement_file` would name it.
 fn file_numbers(folder: Path, prefix: Str) -> List<Int> {
