@@ -2335,3 +2335,44 @@ test "whatever fails during init, there's a whole yard or it can be given again"
     expect lists() == empty_lists
   })
 }
+
+fn run_recorder_briefly() -> CommandResult {
+  recorder = start_recorder()
+  exit_code = recorder.exit_code() else 0
+  CommandResult { exit_code, stdout: recorder.stdout(), stderr: recorder.stderr() }
+}
+
+test "a recorder whose folder is missing or empty doesn't start, and carries on once it's back" {
+  in_yard(() => {
+    scale = start_recorder()
+    _ = cross(scale, 30_000, "arrive A dump")
+    _ = cross(scale, 12_000, "depart A")
+    _ = cross(scale, 20_000, "arrive B dump")
+    scale.signal(:kill)
+    on_disk(() => io.rename("yard", "away"))
+    expect run_recorder_briefly() == refusal("there's no yard in yard")
+    expect snapshot("yard") is none
+
+    on_disk(() => io.make_folders("yard"))
+    expect run_recorder_briefly() == refusal("there's no yard in yard")
+    expect snapshot("yard")?.is_empty() == true
+
+    on_disk(() => io.rename("away", "yard"))
+    expect cross(start_recorder(), 9000, "depart B")
+      == printed("Visit 2: B departed at 9,000 kg. Ticket 2: 11,000 kg of rubble.")
+  })
+}
+
+test "neither init nor run touches a folder that has lost its yard.json" {
+  in_yard(() => {
+    scale = start_recorder()
+    _ = cross(scale, 30_000, "arrive A dump")
+    _ = cross(scale, 12_000, "depart A")
+    scale.signal(:kill)
+    on_disk(() => io.remove("yard/yard.json"))
+    before = snapshot("yard")
+    expect run_command("-f yard init").exit_code == 1
+    expect run_recorder_briefly() == refusal("yard.json is missing or older than ticket 1")
+    expect snapshot("yard") == before
+  })
+}
