@@ -58,10 +58,11 @@ pub fn Store.recover(self, max_stay: Duration, started: Moment) -> Yard {
     result.pending_tickets.is_empty() and result.pending_settlements.is_empty()
   }
 
-  // It carries on from the yard that was saved, if there is one. Any doubt is in its first save.
+  // It only ever carries on from a yard that was saved. Any doubt is in its first save.
   claim before Store.commit(_, state) {
     last load(@folder) returned loaded
-      and if loaded is some(saved) { state.carries_on_from(saved, started) }
+      and loaded is some(saved)
+      and state.carries_on_from(saved, started)
   }
 
   var recovered = load(@folder) else Yard(max_stay)
