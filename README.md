@@ -2,14 +2,14 @@
 A truck scale recorder for a rubble yard with unreliable power. It picks steady weights from the scale's serial line, keeps each open visit on disk, and writes a ticket when the truck leaves. After a power cut it rebuilds the yard list, finishes pending tickets, and checks whether the last truck is still on the scale.
 
 ## Running it
-Build it with `stet build`, and install tmp/main as `yard`. Have a service manager start the recorder at boot, and again whenever it exits. The machine needs a clock with a battery, and a journaling file system such as ext4.
+Build it with `stet build`, and install tmp/main as `yard`. Make a new yard with `init`, once and by hand. An existing yard needs none. Have a service manager start the recorder at boot, and again whenever it exits. The machine needs a clock with a battery, and a journaling file system such as ext4.
 
 Every command takes `-f FOLDER`, where the yard is kept.
 
 | Command | What it does |
 |-|-|
 | `init` | Makes an empty yard, and the folder if needed. It refuses a folder that has a yard.json, a ticket or a settlement |
-| `run --scale DEVICE` | Is the recorder. `run --help` has the line's speed and the tolerances |
+| `run --scale DEVICE` | Is the recorder. Where there's no yard, it creates nothing and exits with 1. `run --help` has the line's speed and the tolerances |
 | `arrive TRUCK JOB` | Weighs a truck in. The job is `dump`, `collect` or `both` |
 | `reweigh TRUCK` | Weighs it between dumping and loading |
 | `depart TRUCK` | Weighs it out, and writes its ticket in FOLDER/tickets |
@@ -45,6 +45,7 @@ The indicator has to send gross kilograms continuously, as lines like `ST,GS,+00
 
 ```sh
 mkfifo scale
+yard -f demo init
 yard -f demo run --scale scale 2> recorder.log &
 recorder=$!
 sleep 1

@@ -113,7 +113,7 @@ fn correct(folder: Path, visits: VisitNumbers, options: Correct) -> u8 {
 
 // This reads the folder, so it works while the recorder is down.
 fn list(folder: Path) -> u8 {
-  state = store.load(folder) else return report("there's no yard in {folder.display()}")
+  state = store.load(folder)
   Console.print(wording.yard_list(state, Clock.now(), zone.local(system.time_zone())).trim_end())
   0
 }
@@ -136,5 +136,8 @@ fn obey(folder: Path, command: Command) -> u8 {
 
 fn main() -> u8 {
   options = cli.read<Options>("yard") catch e { return cli.report(e) }
-  obey(options.folder.path(), options.command) catch e { report("{e}") }
+  folder = options.folder.path()
+  obey(folder, options.command) catch e {
+    report(if e is store.NoYard(_) { "there's no yard in {folder.display()}" } else { "{e}" })
+  }
 }

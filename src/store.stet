@@ -15,9 +15,11 @@ fn settlement_file(folder: Path, settlement: Settlement) -> Path {
   "{folder}/settled/visit-{settlement.visit.number.zero_pad(6)}.txt"
 }
 
-// Returns none if nothing has been saved in the folder. It's safe beside a running recorder.
-pub fn load(folder: Path) -> Yard? {
-  saved = io.read(yard_file(folder)) catch io.Error { reason: :missing, .. } { return none }
+pub data NoYard {}
+
+// This is safe beside a running recorder.
+pub fn load(folder: Path) -> Yard {
+  saved = io.read(yard_file(folder)) catch io.Error { reason: :missing, .. } { fail NoYard {} }
   json.decode_saved<Yard>(saved) catch e { fail error.other("yard.json is damaged: {e}") }
 }
 
@@ -46,8 +48,13 @@ pub fn init(folder: Path, max_stay: Duration) {
 // The right to change a folder.
 pub unique type Store { folder: Path, local: Zone, lock: io.Lock }
 
+// This changes nothing, and fails if there's no yard.
 pub fn Store.open(folder: Path, local: Zone) -> Store {
-  io.make_folders(folder)
+  if io.stat(yard_file(folder)) is none {
+    check_is_latest(folder, Yard(0s))  // Its tickets or settlements would show that it had one.
+    fail NoYard {}
+  }
+
   Store { folder, local, lock: lock(folder) }
 }
 
@@ -60,13 +67,11 @@ pub fn Store.recover(self, max_stay: Duration, started: Moment) -> Yard {
 
   // It only ever carries on from a yard that was saved. Any doubt is in its first save.
   claim before Store.commit(_, state) {
-    last load(@folder) returned loaded
-      and loaded is some(saved)
-      and state.carries_on_from(saved, started)
+    last load(@folder) returned saved and state.carries_on_from(saved, started)
   }
 
-  var recovered = load(@folder) else Yard(max_stay)
-  @check_is_latest(recovered)
+  var recovered = load(@folder)
+  check_is_latest(@folder, recovered)
   recovered.max_stay = max_stay
 
   lag = recovered.outage_start() - started
@@ -82,8 +87,8 @@ pub fn Store.recover(self, max_stay: Duration, started: Moment) -> Yard {
 }
 
 // A yard from before one of the folder's tickets or settlements would write over it.
-fn Store.check_is_latest(self, state: Yard) {
-  for number in ticket_numbers(@folder) {
+fn check_is_latest(folder: Path, state: Yard) {
+  for number in ticket_numbers(folder) {
     if number >= state.next_ticket {
       fail error.other("yard.json is missing or older than ticket {number}")
     }
@@ -91,7 +96,7 @@ fn Store.check_is_latest(self, state: Yard) {
 
   listed = state.inside.values() + state.held.map(held => held.visit)
   unsettled = Set.of(listed.map(visit => visit.number))
-  for number in settled_visits(@folder) {
+  for number in settled_visits(folder) {
     if number >= state.next_visit or unsettled.has(number) {
       fail error.other("yard.json is missing or older than the settlement of visit {number}")
     }

@@ -4,6 +4,12 @@ import ./helpers { steady }
 with Fs, Disk, FileInfo, FileControl = FakeDisk.new(), Log = FakeLog.new()
 
 fn open() -> Store { Store.open("yard", Zone.new_utc()) }
+fn restart() -> Yard { open().recover(4h, Clock.now()) }
+
+fn open_new() -> Store {
+  init("yard", 4h)
+  open()
+}
 
 // Saves a truck's first two weighings, and makes its last without saving it.
 fn almost_ticketed(store: Store) -> Yard {
@@ -18,7 +24,7 @@ fn almost_ticketed(store: Store) -> Yard {
 }
 
 test "a ticket shows its weighings and loads, and the yard reads back" {
-  store = open()
+  store = open_new()
   var state = almost_ticketed(store)
   store.commit(edit state)
   expect load("yard") == state
@@ -37,7 +43,7 @@ test "a ticket shows its weighings and loads, and the yard reads back" {
 }
 
 test "whenever the power fails, the truck is either still inside or has one ticket" {
-  store = open()
+  store = open_new()
   var state = almost_ticketed(store)
   changes = each(0..=30)
   Disk.power_loss_after = changes
@@ -57,19 +63,19 @@ test "whenever the power fails, the truck is either still inside or has one tick
 
 test "a damaged yard is left as it is" {
   Fs.files["yard/yard.json"] = copy "\{".bytes
-  expect open().recover(4h, Clock.now()) fails e and "{e}".contains("damaged")
+  expect restart() fails e and "{e}".contains("damaged")
   expect io.read_text("yard/yard.json") == "\{"
 }
 
 test "a saved ticket whose loads don't match its weighings is refused" {
-  saved = json.encode(almost_ticketed(open()))
+  saved = json.encode(almost_ticketed(open_new()))
   wrong = each(`"kg":9400`, `"kg":9500},{"cargo":"stone","kg":1`)
   io.save("yard/yard.json", saved.replace(`"kg":9500`, wrong))
   expect load("yard") fails e and "{e}".contains("damaged")
 }
 
 test "a saved visit that waits for approval with a weighing missing is refused" {
-  var state = open().recover(4h, Clock.now())
+  var state = open_new().recover(4h, Clock.now())
   _ = state.weigh("AB12", :departure, steady(12_000), Moment.epoch(), 30m)
   io.save("yard/yard.json", json.encode(state).replace("no_arrival", "long_outage"))
   expect load("yard") fails e and "{e}".contains("damaged")
@@ -77,27 +83,26 @@ test "a saved visit that waits for approval with a weighing missing is refused" 
 
 test "ticket numbers don't start again if the yard is lost" {
   Fs.files["yard/tickets/000001.txt"] = []
-  expect open().recover(4h, Clock.now()) fails e and "{e}".contains("older than ticket 1")
+  expect restart() fails e and "{e}".contains("older than ticket 1")
 }
 
 test "a lost yard is noticed even if its first tickets have been filed elsewhere" {
   Fs.files["yard/tickets/000002.txt"] = []
-  expect open().recover(4h, Clock.now()) fails e and "{e}".contains("older than ticket 2")
+  expect restart() fails e and "{e}".contains("older than ticket 2")
 }
 
 test "a lost yard is noticed even if it only has settlements" {
   Fs.files["yard/settled/visit-000003.txt"] = []
-  expect open().recover(4h, Clock.now()) fails e
-    and "{e}".contains("older than the settlement of visit 3")
+  expect restart() fails e and "{e}".contains("older than the settlement of visit 3")
 }
 
 test "other files among the tickets don't stop the recorder" {
   Fs.files["yard/tickets/{each("2027.txt", "000001.txt.bak", "notes.txt")}"] = []
-  expect open().recover(4h, Clock.now()).next_ticket == 1
+  expect open_new().recover(4h, Clock.now()).next_ticket == 1
 }
 
 test "only one recorder can use a folder" {
-  _first = open()
+  _first = open_new()
   expect open() fails e and "{e}".contains("another recorder")
 }
 
@@ -111,7 +116,7 @@ type Chore = arrive | ticket | settle | archive_first | back_up
 test "an old yard is refused exactly when the folder has a paper that it doesn't know of" (
   chores: List<Chore>,
 ) {
-  store = open()
+  store = open_new()
   now = Moment.epoch()
   var state = store.recover(4h, Clock.now()), backup: List<u8>? = none, known = papers()
   for chore in chores {
@@ -137,10 +142,13 @@ test "an old yard is refused exactly when the folder has a paper that it doesn't
 
   if backup is some(saved) { io.save("yard/yard.json", saved) } else { io.remove("yard/yard.json") }
   before = papers()
-  if before.all(paper => known.has(paper)) {
-    _ = store.recover(4h, Clock.now())
+  _ = take store
+  if not before.all(paper => known.has(paper)) {
+    expect restart() fails e and "{e}".contains("missing or older")
+  } else if backup is none {
+    expect restart() fails NoYard {}
   } else {
-    expect store.recover(4h, Clock.now()) fails e and "{e}".contains("missing or older")
+    _ = restart()
   }
 
   expect papers() == before

@@ -3,6 +3,7 @@
 set -e
 
 mkfifo scale
+"$PROGRAM" -f yard init
 timeout 120 "$PROGRAM" -f yard run --scale scale &
 recorder=$!
 trap 'kill $recorder' EXIT

@@ -68,6 +68,7 @@ def yard(*words):
     return subprocess.check_output(YARD + list(words), text=True, timeout=60)
 
 
+yard("init")
 indicator = Indicator(30_000)
 recorder = start()
 try:
