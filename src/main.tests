@@ -2376,3 +2376,30 @@ test "neither init nor run touches a folder that has lost its yard.json" {
     expect snapshot("yard") == before
   })
 }
+
+const folder_is_gone = "yard: the yard's folder has been moved, removed or replaced\n"
+
+test "a recorder whose folder is replaced stops, and the next one's weighings are kept" {
+  in_yard(() => {
+    first = start_recorder()
+    _ = cross(first, 30_000, "arrive A dump")
+    on_disk(() => {
+      io.rename("yard", "old")
+      io.make_folders("yard")
+      io.copy_file("old/yard.json", "yard/yard.json")
+    })
+
+    second = start_recorder()
+    expect cross(second, 20_000, "arrive B dump").stdout.starts_with("Visit 2: B ")
+    expect cross(second, 25_000, "arrive C dump").stdout.starts_with("Visit 3: C ")
+    for _ in 0..70 {
+      _ = tasks.all(() => hold(first, 0, 1), () => hold(second, 0, 1))
+      expect lists().starts_with("Trucks still in the yard: 3\n")
+    }
+
+    expect first.exit_code() == 1 and first.stderr().ends_with(folder_is_gone)
+    second.signal(:kill)
+    expect cross(start_recorder(), 9000, "depart B")
+      == printed("Visit 2: B departed at 9,000 kg. Ticket 1: 11,000 kg of rubble.")
+  })
+}
