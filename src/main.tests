@@ -2403,3 +2403,60 @@ test "a recorder whose folder is replaced stops, and the next one's weighings ar
       == printed("Visit 2: B departed at 9,000 kg. Ticket 1: 11,000 kg of rubble.")
   })
 }
+
+type Fate = moved | removed | replaced_by_backup | replaced_by_empty_folder
+type Instants = Int where 0 <= it <= 39
+
+// Each of these but the first has the recorder save, and some write a ticket or a settlement too.
+table Errand | command: Str                   | kg: Int {
+  idle       | "list"                         | 0
+  arrival    | "arrive B dump"                | 12_000
+  departure  | "depart A"                     | 12_000
+  settlement | "settle 1 paid"                | 12_000
+  correction | "correct 1 --truck B --note n" | 12_000
+  lost_zero  | "list"                         | -9000
+}
+
+// This takes no time, however slow the disk is.
+fn Fate.befall(self) {
+  on_disk(() => {
+    io.rename("yard", "old", durable: false)
+    match self {
+      :moved => {}
+      :removed => io.remove_tree("old", durable: false)
+      :replaced_by_backup => io.rename("backup", "yard", durable: false)
+      :replaced_by_empty_folder => io.make_folders("yard", durable: false)
+    }
+  })
+}
+
+test "whenever its folder goes, a recorder confirms no more, leaves that path alone and stops" (
+  fate: Fate,
+  errand: Errand,
+  instant: Instants,
+) {
+  in_yard(() => {
+    scale = start_recorder()
+    _ = cross(scale, 30_000, "arrive A dump")
+    write_file("backup/yard.json", read_file("yard/yard.json") else panic("there's no yard"))
+    if errand.kg > 0 { hold(scale, errand.kg, 3) }
+
+    // The folder may go during any sync of the errand's saves, or before or after them.
+    set_disk_fault(:slow(200ms), optional: true)
+    caller = start_command("-f yard {errand.command}")
+    tasks.cancel_when(
+      () => {
+        _ = tasks.sleep(25ms + 50ms * instant)
+        told = caller.stdout()
+        fate.befall()
+        before = snapshot("yard")
+
+        _ = tasks.sleep(5s)
+        expect snapshot("yard") == before
+        expect caller.stdout() == told
+        expect scale.exit_code() == 1 and scale.stderr().ends_with(folder_is_gone)
+      },
+      () => hold(scale, errand.kg, 3600),
+    )
+  })
+}
