@@ -18,7 +18,7 @@
 12. A yard whose lists are kept clear is no slower after a year's trucks.
 13. A corrected visit's ticket or settlement always shows the plate that was first typed, and every correction's note.
 14. No weighing is recorded while the scale has lost its zero, whenever the power goes.
-15. A recorder never starts a yard afresh.
+15. A recorder never starts a yard afresh, or writes over one that has taken the place of its own.
 
 ## Other rules
 - A reading under 400 kg isn't a truck. The scale is empty after a second of those, or five seconds after a restart or a silence, since an indicator may send zeros as it starts.
@@ -43,6 +43,7 @@
 - A request waits up to 20 seconds for a steady weight. It's refused at once if a reading shows no truck, or after two seconds if the scale is silent or the recorder stalls. All of that counts from when the command was given, however late the recorder reads it. Stopping the command withdraws it.
 - A plate is 1 to 32 ASCII letters, digits or hyphens. Case doesn't matter, but hyphens do.
 - If a save fails, the recorder exits with 1. It won't start if yard.json is damaged, or is missing or older than a ticket or a settlement in the folder.
+- A folder has been moved if one above it has, or if a link on the way to it now leads elsewhere. Leaving a link to it in its old place makes no difference.
 - `init` is also refused while a recorder is using the folder. It counts only the files that are named as tickets or settlements are, and leaves any others alone.
 - An outage ends at the next good reading. It's measured by the machine's clock, which has to keep time through a power cut.
 - Setting the clock back by a second or more while the recorder runs doesn't change how long an outage is taken to be. Weighings keep the times that they were given.

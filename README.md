@@ -41,6 +41,10 @@ If the recorder starts with its clock a second or more behind the saved yard's, 
 
 **Two trips can still be paired** on one ticket if the truck is quicker than `--round-trip`, or passes the scale unweighed while it's working, or if the clock loses time while the recorder is down, but not enough to start a second behind the saved yard's.
 
+Once its folder has been moved, removed or replaced, a recorder confirms nothing more, and writes nothing to whatever is now at that path. Within five seconds, even if it's idle, it logs why and exits with 1, unless a call to the disk holds it up. A change that was being saved just then may be in the old folder, unconfirmed.
+
+**Stop the recorder before you restore a backup into its folder.** It doesn't notice files that are overwritten or deleted there, and its next save replaces yard.json. A folder that's moved away and straight back may not be noticed either. A folder that's replaced just as the recorder starts may be left with a dead socket, which the next recorder replaces.
+
 The indicator has to send gross kilograms continuously, as lines like `ST,GS,+0012340kg` or just `12340`. To try it with a named pipe in place of a scale:
 
 ```sh

@@ -60,8 +60,8 @@ unique type Recorder {
 
 spec fn Recorder.is_saved(self) -> Bool { @yard.can_restart_from(@saved) }
 
-// Records until the task is canceled. It fails if a change can't be saved, since only a restart can
-// then tell what's on the disk.
+// Records until the task is canceled. It fails if a change can't be saved or the folder has gone,
+// since only a restart can then tell what's on the disk.
 pub fn run(
   start: Instant,
   take store: Store,
@@ -112,6 +112,7 @@ fn Recorder.take_turn(edit self) {
   (_, received) =
     tasks.race(() => @callers.wait(), () => tasks.limit_waits(tick, () => @indicator.receive()))
 
+  @store.check_in_place()
   before = @last_turn
   now = @read_clocks()
 
@@ -222,6 +223,10 @@ fn Recorder.answer(edit self, caller: CallerId, answer: Answer) {
   // Nobody is answered while the yard has a change that isn't saved.
   proved require @is_saved()
 
+  // Nor if the folder that it was saved in is no longer the yard's.
+  claim before Callers.answer(_, _, _) { Store.check_in_place returned _ }
+
+  @store.check_in_place()
   @callers.answer(caller, answer)
 }
 

@@ -2,6 +2,7 @@
 // or the new one. A ticket gets its number there before its own file is written, so writing it
 // again after a restart gives the same ticket.
 import error
+import file_details
 import io
 import json
 import zone { Zone }
@@ -9,10 +10,10 @@ import ./wording
 import ./yard { Settlement, Ticket, Yard }
 
 fn yard_file(folder: Path) -> Path { "{folder}/yard.json" }
-fn ticket_file(folder: Path, number: Int) -> Path { "{folder}/tickets/{number.zero_pad(6)}.txt" }
+fn ticket_file(number: Int) -> Text { "tickets/{number.zero_pad(6)}.txt" }
 
-fn settlement_file(folder: Path, settlement: Settlement) -> Path {
-  "{folder}/settled/visit-{settlement.visit.number.zero_pad(6)}.txt"
+fn settlement_file(settlement: Settlement) -> Text {
+  "settled/visit-{settlement.visit.number.zero_pad(6)}.txt"
 }
 
 pub data NoYard {}
@@ -24,9 +25,9 @@ pub fn load(folder: Path) -> Yard {
 }
 
 // The system releases the lock however the process ends.
-fn lock(folder: Path) -> io.Lock {
-  io.lock("{folder}/", 0s) catch io.Error { reason: :busy, .. } {
-    fail error.other("another recorder is using {folder.display()}")
+fn lock(folder: io.Folder) -> io.Lock {
+  folder.lock(0s) catch io.Error { reason: :busy, .. } {
+    fail error.other("another recorder is using {folder.name}")
   }
 }
 
@@ -41,12 +42,19 @@ pub fn init(folder: Path, max_stay: Duration) {
   }
 
   io.make_folders(folder)
-  _lock = lock(folder)
+  _lock = lock(io.Folder.open_to_edit(folder))
   io.save_new(yard_file(folder), json.encode(Yard(max_stay)) + "\n")
 }
 
-// The right to change a folder.
-pub unique type Store { folder: Path, local: Zone, lock: io.Lock }
+// The right to change a folder. Another folder can take its path at any time, so files are only
+// written through `opened`.
+pub unique type Store {
+  folder: Path,
+  opened: io.Folder,
+  real_path: Text,
+  local: Zone,
+  lock: io.Lock,
+}
 
 // This changes nothing, and fails if there's no yard.
 pub fn Store.open(folder: Path, local: Zone) -> Store {
@@ -55,7 +63,21 @@ pub fn Store.open(folder: Path, local: Zone) -> Store {
     fail NoYard {}
   }
 
-  Store { folder, local, lock: lock(folder) }
+  opened = io.Folder.open_to_edit(folder)
+  Store { folder, real_path: io.real_path(folder), local, lock: lock(opened), opened }
+}
+
+// Fails if the folder has been moved, removed or replaced. A path such as . moves with its folder,
+// so that only shows in the real one.
+pub fn Store.check_in_place(self) {
+  real_path: Text? = io.real_path(@folder) catch io.Error { reason: :missing, .. } { none }
+  is_in_place = real_path == @real_path
+    and io.stat(@folder) is some(found)
+    and @opened.stat() is some(own)
+    and found.is_same_file(own)
+  if not is_in_place {
+    fail error.other("the yard's folder has been moved, removed or replaced")
+  }
 }
 
 // Rebuilds the yard, and finishes its pending tickets.
@@ -166,32 +188,53 @@ pub fn Store.commit(self, edit state: Yard) {
   }
 }
 
-spec fn was_written(file: Path, text: [u8]) -> Bool {
-  any io.save(path, bytes, is_durable) returned _ { path == file and bytes == text and is_durable }
+fn Store.write(self, name: Str, text: Str) {
+  claim if succeeds {
+    last file_details.resolve_inside_text(@folder, name, _) returned file
+      and last io.Folder.save(opened, path, bytes, _, is_durable) returned _
+      and opened.handle == @opened.handle
+      and path == file
+      and bytes == text.bytes
+      and is_durable
+  }
+
+  @check_in_place()
+
+  // An open folder follows no link, and the yard's may have links that stay inside it.
+  file = file_details.resolve_inside_text(@folder, name, :follow)
+  if file.cut_last('/') is (parent, some(_)) { @opened.make_folders(parent) }
+  @opened.save(file, text) catch e {
+    @check_in_place()  // That's the better reason, if the folder was removed during the save.
+    fail e
+  }
 }
 
 fn Store.save(self, state: Yard) {
-  claim if succeeds { was_written(yard_file(@folder), json.encode(state) + "\n") }
+  claim if succeeds {
+    Store.write(_, "yard.json", json.encode(state) + "\n") returned _
+  }
 
-  io.save(yard_file(@folder), json.encode(state) + "\n")
+  @write("yard.json", json.encode(state) + "\n")
 }
 
 fn Store.write_ticket(self, ticket: Ticket) {
   claim if succeeds {
-    was_written(ticket_file(@folder, ticket.number), wording.ticket_text(ticket, @local))
+    Store.write(_, ticket_file(ticket.number), wording.ticket_text(ticket, @local)) returned _
   }
 
-  io.make_folders("{@folder}/tickets")
-  io.save(ticket_file(@folder, ticket.number), wording.ticket_text(ticket, @local))
+  @write(ticket_file(ticket.number), wording.ticket_text(ticket, @local))
   Log.line("wrote ticket {ticket.number}")
 }
 
 fn Store.write_settlement(self, settlement: Settlement) {
   claim if succeeds {
-    was_written(settlement_file(@folder, settlement), wording.settlement_text(settlement, @local))
+    Store.write(
+      _,
+      settlement_file(settlement),
+      wording.settlement_text(settlement, @local),
+    ) returned _
   }
 
-  io.make_folders("{@folder}/settled")
-  io.save(settlement_file(@folder, settlement), wording.settlement_text(settlement, @local))
+  @write(settlement_file(settlement), wording.settlement_text(settlement, @local))
   Log.line("visit {settlement.visit.number} is settled")
 }

@@ -52,7 +52,7 @@ test "whenever the power fails, the truck is either still inside or has one tick
   if changes == 30 { expect is_confirmed }  // So no step was left out.
 
   Disk.restart(each(0..4))
-  recovered = store.recover(4h, Clock.now())
+  recovered = restart()
   has_ticket = io.exists("yard/tickets/000001.txt")
   expect has_ticket != recovered.inside.has("AB12") and not io.exists("yard/tickets/000002.txt")
   expect has_ticket or not is_confirmed
@@ -104,6 +104,29 @@ test "other files among the tickets don't stop the recorder" {
 test "only one recorder can use a folder" {
   _first = open_new()
   expect open() fails e and "{e}".contains("another recorder")
+}
+
+test "links that stay inside the folder are followed, and kept" {
+  init("yard", 4h)
+  io.rename("yard/yard.json", "yard/saved.json")
+  io.make_folders("yard/2027")
+  file_details.make_symlink("saved.json", "yard/yard.json")
+  file_details.make_symlink("2027", "yard/tickets")
+
+  store = open()
+  var state = almost_ticketed(store)
+  store.commit(edit state)
+  expect io.read_text("yard/saved.json") == json.encode(state) + "\n"
+  expect io.exists("yard/2027/000001.txt")
+}
+
+test "a folder that's replaced before it's read is left alone, and so is the old one" {
+  store = open_new()
+  io.rename("yard", "old")
+  init("yard", 1h)
+  before = Fs.files
+  expect store.recover(2h, Clock.now()) fails e and "{e}".contains("moved, removed or replaced")
+  expect Fs.files == before
 }
 
 // The files of the tickets and settlements, and what each says.
