@@ -2460,3 +2460,70 @@ test "whenever its folder goes, a recorder confirms no more, leaves that path al
     )
   })
 }
+
+// As the first release saved it, with A inside. A is weighed at each of those times ago: on arrival
+// at 30,000 kg, and then at 12,000 kg. That release put no visit in doubt for short outages.
+fn write_first_release_yard(job: Str, ages: [Duration]) {
+  var weighings = List<Text>()
+  for i, age in ages {
+    (stage, kg) = if i == 0 {
+      ("\{\"arrival\":\"{job}\"}", 30_000)
+    } else {
+      ("\"between\"", 12_000)
+    }
+
+    weighings.push("\{\"stage\":{stage},\"kg\":{kg},\"at\":\"{Clock.now() - age}\"}")
+  }
+
+  write_file(
+    "yard/yard.json",
+    `{"max_stay":14400,"inside":{"A":{"number":1,"truck":"A","weighings":[`
+      + weighings.join(",")
+      + `],"spans_outage":false}},"held":[],"last_watched":"`
+      + "{Clock.now() - ages[ages.size - 1]}"
+      + `","pending_tickets":[],"pending_settlements":[],"next_visit":2,"next_ticket":1}`,
+  )
+}
+
+const both_loads = "Ticket 1: 18,000 kg of rubble and 16,000 kg of stone."
+
+test "a first release's visit that had time for a round trip gets no automatic ticket" {
+  on_new_machine(() => {
+    write_first_release_yard("both", [130s, 5s])
+    expect cross(start_recorder("--round-trip 2m"), 28_000, "depart A") == printed(
+      "Visit 1: A departed at 28,000 kg. "
+        + "No ticket, see the attendant: may have left and come back during an outage."
+    )
+    expect run_command("-f yard approve 1") == printed(both_loads)
+  })
+}
+
+test "nor does a correction ticket that visit, though it departs after the upgrade" {
+  on_new_machine(() => {
+    write_first_release_yard("dump", [130s, 5s])
+    expect cross(start_recorder("--round-trip 2m"), 28_000, "depart A").stdout
+      .ends_with("weighed more often than its job needs.\n")
+    expect run_command("-f yard correct 1 --job both --note n") == printed(
+      "Visit 1: A corrected to 18,000 kg of rubble and 16,000 kg of stone. "
+        + "Needs approval: may be two trips."
+    )
+    expect run_command("-f yard approve 1") == printed(both_loads)
+  })
+}
+
+test "a first release's visit is ticketed if it was quick, or was watched after the upgrade" {
+  on_new_machine(() => {
+    is_reweighed_before = each(true, false)
+    if is_reweighed_before {
+      write_first_release_yard("both", [15s, 5s])
+    } else {
+      write_first_release_yard("both", [5s])
+    }
+
+    var shift = Shift("--round-trip 2m")
+    if not is_reweighed_before { _ = shift.cross_at(125s, 12_000, "reweigh A") }
+    if each(false, true) { shift.interrupt(:power_cut, 0s, 0s) }
+    expect cross(shift.recorder, 28_000, "depart A")
+      == printed("Visit 1: A departed at 28,000 kg. {both_loads}")
+  })
+}
