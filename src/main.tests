@@ -2527,3 +2527,61 @@ test "a first release's visit is ticketed if it was quick, or was watched after 
       == printed("Visit 1: A departed at 28,000 kg. {both_loads}")
   })
 }
+
+// The time from a first release's arrival to its middle weighing. The clock may have gone back.
+table Apart       | time: Duration {
+  quick           | 10s
+  round_trip      | 2m
+  just_over       | 2m + 1ms
+  hour            | 1h
+  round_trip_back | -2m
+  just_over_back  | -2m - 1ms
+}
+
+// What may come between the upgrade and the departure. Together they're far short of a round trip.
+type Aftermath = idle | power_cut | killed | set_back | new_plate
+type Aftermaths = List<Aftermath> where it.size <= 5
+
+test "whatever follows an upgrade, only approval tickets weighings over a round trip apart" (
+  apart: Apart,
+  is_job_right: Bool,
+  aftermaths: Aftermaths,
+) {
+  on_new_machine(() => {
+    write_first_release_yard(if is_job_right { "both" } else { "dump" }, [5s + apart.time, 5s])
+    var shift = Shift("--round-trip 2m"), truck = "A"
+    for aftermath in aftermaths {
+      match aftermath {
+        :idle => hold(shift.recorder, 0, 6)
+        :power_cut => shift.interrupt(:power_cut, 0s, 0s)
+        :killed => shift.interrupt(:killed, 0s, 0s)
+        :set_back => {
+          move_clock(-10m)
+          shift.began -= 10m
+          wait(1s)
+        }
+        :new_plate => {
+          truck += "A"
+          expect fix_plate("1 --truck {truck}").exit_code == 0
+        }
+      }
+    }
+
+    var answer = cross(shift.recorder, 28_000, "depart {truck}")
+    if not is_job_right { answer = correct_with_note("1 --job both") }
+
+    is_in_doubt = apart.time.abs() > 2m
+    expect (read_file("yard/tickets/000001.txt") is none) == is_in_doubt
+    if is_in_doubt { answer = run_command("-f yard approve 1") }
+    expect answer.stdout.ends_with("{both_loads}\n")
+  })
+}
+
+test "whatever fails as a first release's yard is opened, its doubtful visit is held" {
+  on_new_machine(() => {
+    write_first_release_yard("both", [130s, 5s])
+    simulate(() => hold(start_recorder("--round-trip 2m"), 0, 1))
+    power_loss()
+    expect is_held(cross(start_recorder("--round-trip 2m"), 28_000, "depart A").stdout)
+  })
+}
