@@ -10,7 +10,7 @@
 4. A visit that's missing a weighing goes to the attendant, and gets no ticket.
 5. A weighing that was confirmed is never lost, whenever the power goes.
 6. Every complete visit gets one ticket, and no two tickets share a number.
-7. A truck that could have left during one outage and come back during the same or a later one gets no automatic ticket. Nor does a visit that's open when the recorder starts with its clock a second or more behind the saved yard's. Any other complete visit is ticketed without approval, unless a correction holds it.
+7. A truck that could have left during one outage and come back during the same or a later one gets no automatic ticket. Nor does a visit that's open when the recorder starts with its clock a second or more behind the saved yard's, or one that an upgrade puts in doubt. Any other complete visit is ticketed without approval, unless a correction holds it.
 8. Once the scale has been found empty, a weighing for another plate, command or job is recorded as soon as it's steady, unless the scale has since lost its zero. The plate that the latest weighing has been corrected to isn't another plate.
 9. A correction never invents, alters or loses a weighing, and no weighing is ever in two tickets or settlements.
 10. Whenever the power goes, a correction has happened wholly or not at all, and one that was confirmed is kept. That includes a new plate for a truck that's still in the yard.
@@ -19,6 +19,7 @@
 13. A corrected visit's ticket or settlement always shows the plate that was first typed, and every correction's note.
 14. No weighing is recorded while the scale has lost its zero, whenever the power goes.
 15. A recorder never starts a yard afresh, or writes over one that has taken the place of its own.
+16. A visit in doubt after an upgrade is ticketed only by `approve`.
 
 ## Other rules
 - A reading under 400 kg isn't a truck. The scale is empty after a second of those, or five seconds after a restart or a silence, since an indicator may send zeros as it starts.
@@ -49,5 +50,5 @@
 - Setting the clock back by a second or more while the recorder runs doesn't change how long an outage is taken to be. Weighings keep the times that they were given.
 - If the recorder starts with its clock behind the saved yard's, later outages still count in full. Putting the clock right is a jump forward like any other, so it counts against the trucks that are inside then.
 - A stall of over two seconds is a silence, and so an outage. If the clock jumps forward by a second or more, as after a suspend, that's a stall of the same length.
-- A visit saved by the first release, which kept no record of outages, gets no benefit of the doubt. It's taken to have had an outage just after its last weighing.
+- A visit saved by the first release, which kept no record of outages, gets no benefit of the doubt. It's taken to have had an outage just after its last weighing, as well as from each weighing to the next.
 - If a yard was saved by a release that forgot a weighing as soon as the scale was found empty, a repeat of that forgotten weighing is recorded as a new one.

@@ -39,6 +39,8 @@ Every restart of the recorder and every silence of the scale is an outage, howev
 
 If the recorder starts with its clock a second or more behind the saved yard's, that outage can't be timed. Every open visit then waits for `approve` in the same way, even if the clock is put right. That outage doesn't count against later arrivals.
 
+The first release kept no record of outages. When a yard that it saved is opened, every open visit with two consecutive weighings more than `--round-trip` apart, either way, is in doubt as after a long outage. **That can't be done once a later release has saved the yard,** since its first reading erased the sign of which release a visit came from. Such a visit may get an automatic ticket, so check any that `list` still shows.
+
 **Two trips can still be paired** on one ticket if the truck is quicker than `--round-trip`, or passes the scale unweighed while it's working, or if the clock loses time while the recorder is down, but not enough to start a second behind the saved yard's.
 
 Once its folder has been moved, removed or replaced, a recorder confirms nothing more, and writes nothing to whatever is now at that path. Within five seconds, even if it's idle, it logs why and exits with 1, unless a call to the disk holds it up. A change that was being saved just then may be in the old folder, unconfirmed.
@@ -79,7 +81,7 @@ It's refused, and changes nothing, if:
 - Another visit under the resulting plate is still open from before these weighings, or has a weighing between the first and last of them. That one may since have been ticketed or settled, and archived.
 
 It gets the next ticket at once, unless it's held as `may be two trips` because:
-- One of the visits is in doubt after outages or a slow clock, even from after the truck really left.
+- One of the visits is in doubt after outages, a slow clock or an upgrade, even from after the truck really left.
 - One had ended before the last of the weighings.
 - The first and last weighings are more than `--max-stay` apart, either way.
 - It joins visits, and one began under a release from before `correct`.

@@ -159,13 +159,6 @@ pub fn join(parts: [Visit], change: Change, now: Moment) -> (Visit, List<Load>) 
   (joined, loads)
 }
 
-// The first release kept no record of outages, so any time between two weighings may have been one.
-fn may_hide_round_trip(visit: Visit, round_trip: Duration) -> Bool {
-  weighings = visit.weighings
-  visit.first_outage is :unknown
-    and any i in 1..weighings.size { (weighings[i].at - weighings[i - 1].at).abs() > round_trip }
-}
-
 // Outages only count against an open visit. So they show that a truck stayed only if the visit that
 // it arrived on was still open at its last weighing.
 fn had_ended_before(part: Held, weighing: Weighing) -> Bool {
@@ -190,7 +183,7 @@ pub spec fn can_skip_approval(
     began = part.visit.weighings[0]
     is_beyond_doubt(part, last)
       and (parts.size == 1 or began.number is not none)
-      and not may_hide_round_trip(part.visit, round_trip)
+      and not part.visit.may_hide_round_trip(round_trip)
       and if began.stage is :arrival(:both) { first.stage is :arrival(:both) }
   }
 }
@@ -213,7 +206,7 @@ pub fn reason_to_hold(
         or part.problem is :long_outage | :may_be_two_trips
         or had_ended_before(part, last)
         or (parts.size > 1 and part.visit.weighings[0].number is none)
-        or may_hide_round_trip(part.visit, round_trip) {
+        or part.visit.may_hide_round_trip(round_trip) {
       return :may_be_two_trips
     }
   }

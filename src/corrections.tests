@@ -353,7 +353,7 @@ fn Twins.play(edit self, step: Step) {
     }
     :upset(:slow_start) => {
       @now = @yard.outage_start() - 10m
-      @yard.note_start(@now)
+      @yard.note_start(@now, 30m)
       @model.doubt_open_visits()
     }
     :upset(:set_back) => {

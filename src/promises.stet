@@ -67,7 +67,7 @@ fn play(edit state: Yard, event: Event, round_trip: Duration) {
     :approval(visit) => _ = state.approve(visit)
     :settlement(visit, note, at) => _ = state.settle(visit, note, at)
     :correction(change, at) => _ = state.correct(change, at, round_trip) catch _ { return }
-    :start(at) => state.note_start(at)
+    :start(at) => state.note_start(at, round_trip)
     :setback(setback) => state.note_setback(setback)
   }
 }
@@ -149,7 +149,7 @@ pub fn depart_after_slow_start(
 
   claim if result is :recorded(receipt) { is_held_unless_corrected(receipt) }
 
-  state.note_start(started)
+  state.note_start(started, round_trip)
   for event in afterward {
     invariant if state.inside.get(truck) is some(visit) {
       visit.spans_outage or visit.weighings[0].stage is not :arrival(_) or visit.audit is not none
@@ -206,7 +206,7 @@ pub fn end_visit_after_slow_start(
 
   claim not tickets(result, visit)
 
-  state.note_start(started)
+  state.note_start(started, round_trip)
   end_visit_in_doubt(edit state, visit, afterward, request, round_trip)
 }
 

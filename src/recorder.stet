@@ -81,11 +81,11 @@ pub fn run(
   // The recorder starts with the yard that was recovered for the time at which it started.
   claim before Recorder.take_turn(running) {
     (Recorder.take_turn returned _)
-      or (last Store.recover(_, _, start.wall) returned recovered
+      or (last Store.recover(_, _, start.wall, settings.round_trip) returned recovered
         and identical(running.yard, recovered))
   }
 
-  yard = store.recover(settings.max_stay, start.wall)
+  yard = store.recover(settings.max_stay, start.wall, settings.round_trip)
   Log.line("trucks still in the yard: {yard.inside.size}")
 
   var recorder = Recorder {

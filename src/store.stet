@@ -81,7 +81,7 @@ pub fn Store.check_in_place(self) {
 }
 
 // Rebuilds the yard, and finishes its pending tickets.
-pub fn Store.recover(self, max_stay: Duration, started: Moment) -> Yard {
+pub fn Store.recover(self, max_stay: Duration, started: Moment, round_trip: Duration) -> Yard {
   claim if succeeds { was_last_saved(result) and result.max_stay == max_stay }
   claim if succeeds {
     result.pending_tickets.is_empty() and result.pending_settlements.is_empty()
@@ -89,7 +89,7 @@ pub fn Store.recover(self, max_stay: Duration, started: Moment) -> Yard {
 
   // It only ever carries on from a yard that was saved. Any doubt is in its first save.
   claim before Store.commit(_, state) {
-    last load(@folder) returned saved and state.carries_on_from(saved, started)
+    last load(@folder) returned saved and state.carries_on_from(saved, started, round_trip)
   }
 
   var recovered = load(@folder)
@@ -101,7 +101,7 @@ pub fn Store.recover(self, max_stay: Duration, started: Moment) -> Yard {
     Log.line("the clock is {lag} behind the saved yard, so this outage can't be timed")
   }
 
-  recovered.note_start(started)
+  recovered.note_start(started, round_trip)
 
   // This is needed even if nothing is pending, since the last run may have died before its sync.
   @commit(edit recovered)

@@ -4,7 +4,7 @@ import ./helpers { steady }
 with Fs, Disk, FileInfo, FileControl = FakeDisk.new(), Log = FakeLog.new()
 
 fn open() -> Store { Store.open("yard", Zone.new_utc()) }
-fn restart() -> Yard { open().recover(4h, Clock.now()) }
+fn restart() -> Yard { open().recover(4h, Clock.now(), 30m) }
 
 fn open_new() -> Store {
   init("yard", 4h)
@@ -13,7 +13,7 @@ fn open_new() -> Store {
 
 // Saves a truck's first two weighings, and makes its last without saving it.
 fn almost_ticketed(store: Store) -> Yard {
-  var state = store.recover(4h, Clock.now())
+  var state = store.recover(4h, Clock.now(), 30m)
   _ = state.weigh("AB12", :arrival(:both), steady(30_000), Moment.epoch(), 30m)
   state.watch(:empty)
   _ = state.weigh("AB12", :between, steady(12_000), Moment.epoch() + 10m, 30m)
@@ -75,7 +75,7 @@ test "a saved ticket whose loads don't match its weighings is refused" {
 }
 
 test "a saved visit that waits for approval with a weighing missing is refused" {
-  var state = open_new().recover(4h, Clock.now())
+  var state = open_new().recover(4h, Clock.now(), 30m)
   _ = state.weigh("AB12", :departure, steady(12_000), Moment.epoch(), 30m)
   io.save("yard/yard.json", json.encode(state).replace("no_arrival", "long_outage"))
   expect load("yard") fails e and "{e}".contains("damaged")
@@ -98,7 +98,7 @@ test "a lost yard is noticed even if it only has settlements" {
 
 test "other files among the tickets don't stop the recorder" {
   Fs.files["yard/tickets/{each("2027.txt", "000001.txt.bak", "notes.txt")}"] = []
-  expect open_new().recover(4h, Clock.now()).next_ticket == 1
+  expect open_new().recover(4h, Clock.now(), 30m).next_ticket == 1
 }
 
 test "only one recorder can use a folder" {
@@ -125,7 +125,8 @@ test "a folder that's replaced before it's read is left alone, and so is the old
   io.rename("yard", "old")
   init("yard", 1h)
   before = Fs.files
-  expect store.recover(2h, Clock.now()) fails e and "{e}".contains("moved, removed or replaced")
+  expect store.recover(2h, Clock.now(), 30m) fails e
+    and "{e}".contains("moved, removed or replaced")
   expect Fs.files == before
 }
 
@@ -141,7 +142,7 @@ test "an old yard is refused exactly when the folder has a paper that it doesn't
 ) {
   store = open_new()
   now = Moment.epoch()
-  var state = store.recover(4h, Clock.now()), backup: List<u8>? = none, known = papers()
+  var state = store.recover(4h, Clock.now(), 30m), backup: List<u8>? = none, known = papers()
   for chore in chores {
     if chore is :arrive | :ticket {
       _ = state.weigh("AB12", :arrival(:dump), steady(30_000), now, 30m)
@@ -161,7 +162,7 @@ test "an old yard is refused exactly when the folder has a paper that it doesn't
     store.commit(edit state)
   }
 
-  expect store.recover(4h, Clock.now()) == state
+  expect store.recover(4h, Clock.now(), 30m) == state
 
   if backup is some(saved) { io.save("yard/yard.json", saved) } else { io.remove("yard/yard.json") }
   before = papers()

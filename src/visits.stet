@@ -195,6 +195,17 @@ pub spec fn Visit.could_have_left_by(self, at: Moment) -> Bool {
   }
 }
 
+// The first release kept no record of outages, so any time between two weighings may have been one.
+pub fn Visit.may_hide_round_trip(self, round_trip: Duration) -> Bool {
+  claim result
+    == (@first_outage is :unknown and any i in 1..@weighings.size {
+      (@weighings[i].at.micros() - @weighings[i - 1].at.micros()).abs() > round_trip.micros()
+    })
+
+  @first_outage is :unknown
+    and any i in 1..@weighings.size { (@weighings[i].at - @weighings[i - 1].at).abs() > round_trip }
+}
+
 // Returns the visit as it stands after an outage from `start` to `end`.
 pub fn Visit.after_outage(take self, start: Moment, end: Moment, round_trip: Duration) -> Visit {
   claim result.number == @number and result.truck == @truck and result.weighings == @weighings

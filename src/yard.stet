@@ -248,14 +248,15 @@ pub fn Yard.note_setback(edit self, setback: Duration) {
 }
 
 // Whether this is the saved yard as a recorder that started then should have it, apart from its
-// `max_stay`. A second or more behind puts every open visit in doubt, and less puts none. Either
-// way, later outages are timed by the clock as it now is.
-pub spec fn Yard.carries_on_from(self, saved: Yard, started: Moment) -> Bool {
+// `max_stay`. A second or more behind puts every open visit in doubt, and less puts only those of
+// the first release that may hide a round trip. Later outages are timed by the clock as it now is.
+pub spec fn Yard.carries_on_from(self, saved: Yard, started: Moment, round_trip: Duration) -> Bool {
   lag = saved.last_watched - started
   has_right_visits = every truck: Plate {
     if saved.inside.get(truck) is some(open) {
       moved = if lag > 0s { open.after_setback(lag) } else { open }
-      @inside.get(truck) == Visit { ..moved, spans_outage: open.spans_outage or lag >= 1s }
+      spans_outage = open.spans_outage or lag >= 1s or open.may_hide_round_trip(round_trip)
+      @inside.get(truck) == Visit { ..moved, spans_outage }
     } else {
       not @inside.has(truck)
     }
@@ -271,8 +272,13 @@ pub spec fn Yard.carries_on_from(self, saved: Yard, started: Moment) -> Bool {
 
 // Call this with the time at which the recorder started. A clock that's behind the yard has been
 // set back by at least that much, and maybe by enough more to hide a round trip.
-pub fn Yard.note_start(edit self, now: Moment) {
-  claim @carries_on_from(old self, now) and @max_stay == old @max_stay
+pub fn Yard.note_start(edit self, now: Moment, round_trip: Duration) {
+  claim @carries_on_from(old self, now, round_trip) and @max_stay == old @max_stay
+
+  // This comes first, since a setback or an outage leaves no sign of which release saved a visit.
+  for _, edit visit in @inside {
+    if visit.may_hide_round_trip(round_trip) { visit.spans_outage = true }
+  }
 
   lag = @last_watched - now
   if lag > 0s { @note_setback(lag) }

@@ -306,7 +306,7 @@ test "a doubt from after the truck left holds its correction, and outranks a cha
   if each(true, false) {
     _ = yard.note_watched(Moment.epoch() + 31m, ends_outage: true, round_trip: 30m)
   } else {
-    yard.note_start(Moment.epoch() - 1s)
+    yard.note_start(Moment.epoch() - 1s, 30m)
   }
 
   expect yard.fix([1, 2], "A", :dump).problem() == :may_be_two_trips
