@@ -79,6 +79,16 @@ spec fn is_held_unless_corrected(receipt: Receipt) -> Bool {
     or (receipt.outcome is :ticketed(ticket) and ticket.visit.audit is not none)
 }
 
+// The scale loses its zero. Whatever follows, nothing is weighed until it's found empty.
+pub fn weigh_without_zero(edit state: Yard, afterward: [Event], round_trip: Duration) {
+  proved require every event in afterward { event is not :sight(:empty | :long_empty) }
+
+  claim state.has_lost_zero and state.next_weighing == old state.next_weighing
+
+  state.watch(:lost_zero)
+  for event in afterward { play(edit state, event, round_trip) }
+}
+
 // A truck leaves unweighed in one outage, and comes back unweighed in the same or a later one.
 pub data Absence {
   left: Moment,

@@ -1,4 +1,5 @@
 // The event loop, which is the only owner of the yard.
+import exec { Exec }
 import system
 import tasks
 import ./control { Answer, CallerId, Callers, Request }
@@ -72,6 +73,9 @@ pub fn run(
   // `take_requests` only refuses what isn't a request.
   claim never uses Callers.answer except [Recorder.answer, Callers.take_requests]
   claim never uses Store.commit except [Recorder.save, Store.recover]
+
+  // Only the store changes files, in the folder that it has open. The stream is the scale's line.
+  claim never uses files except [files.read, Exec.open_stream, Store.write]
 
   // Nothing but a reading can clear the scale, or count as watching it.
   claim never uses Scale.observe except [Recorder.take_reading]

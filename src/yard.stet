@@ -471,6 +471,8 @@ pub fn Yard.weigh(
 
 // Adds a weighing to the truck's visit, and ends the visit if it's a departure.
 fn Yard.record(edit self, truck: Plate, stage: Stage, steady: Steady, now: Moment) -> Receipt {
+  proved require not @has_lost_zero
+
   weighing = Weighing { stage, kg: steady.kg, at: now, number: @next_weighing }
   @next_weighing += 1
   visit = @take_visit(truck, weighing)
