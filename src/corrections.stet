@@ -1,6 +1,8 @@
 // How the attendant's correction makes one finished visit out of one or more others, or gives an
 // open visit another plate.
-import ./visits { Audit, Correction, Job, Load, Mention, Original, Plate, Problem, Visit, Weighing }
+import ./visits {
+  Audit, Correction, Job, Load, Mention, Original, Place, Plate, Problem, Visit, Weighing,
+}
 import ./yard { Held }
 
 pub type VisitNumbers = List<Int> where it.size > 0
@@ -85,9 +87,9 @@ pub fn with_plate(open: Visit, truck: Plate, correction: Correction) -> Visit {
 pub fn join(parts: [Visit], change: Change, now: Moment) -> (Visit, List<Load>) {
   claim if succeeds { has_weighings_of(result.0, parts) }
   claim if succeeds {
-    every number: Int {
-      if result.0.has_weighing(number) {
-        any part in parts { part.has_weighing(number) }
+    every place: Place {
+      if result.0.has_weighing(place) {
+        any part in parts { part.has_weighing(place) }
       }
     }
   }
@@ -138,7 +140,7 @@ pub fn join(parts: [Visit], change: Change, now: Moment) -> (Visit, List<Load>) 
     weighings[0].stage = :arrival(job)
   }
 
-  prove every i, weighing in weighings { weighing.number == recorded[i].number }
+  prove every i, weighing in weighings { weighing.place() == recorded[i].place() }
 
   if truck == lowest.truck and weighings == lowest.weighings { fail Refusal.changes_nothing }
   if weighings[1..].any(weighing => weighing.stage is :arrival(_))

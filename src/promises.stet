@@ -3,7 +3,7 @@
 import ./corrections { Change }
 import ./readings { Reading }
 import ./scale { Scale, Sight, Steady, Tolerance }
-import ./visits { Mention, Plate, Stage }
+import ./visits { Mention, Place, Plate, Stage }
 import ./yard { Corrected, Receipt, Weighed, Yard }
 
 // A line from the indicator, and a request that's waiting as it arrives.
@@ -220,6 +220,26 @@ pub fn end_visit_after_slow_start(
   end_visit_in_doubt(edit state, visit, afterward, request, round_trip)
 }
 
+// Nor does a first release's open visit that had time for a round trip, once its yard is opened.
+pub fn end_visit_after_upgrade(
+  edit state: Yard,
+  visit: Int,
+  started: Moment,
+  afterward: [Event],
+  request: Request,
+  round_trip: Duration,
+) -> Weighed {
+  proved require visit < state.next_visit
+  proved require every _, open in state.inside {
+    if open.number == visit { open.may_hide_round_trip(round_trip) }
+  }
+
+  claim not tickets(result, visit)
+
+  state.note_start(started, round_trip)
+  end_visit_in_doubt(edit state, visit, afterward, request, round_trip)
+}
+
 spec fn tickets(weighed: Weighed, visit: Int) -> Bool {
   weighed is :recorded(receipt)
     and receipt.outcome is :ticketed(ticket)
@@ -256,23 +276,45 @@ fn end_visit_in_doubt(
 // correction puts that weighing on a ticket.
 pub fn correct_after_doubt(
   edit state: Yard,
-  weighing: Int,
+  weighing: Place,
   afterward: [Event],
   change: Change,
   now: Moment,
   round_trip: Duration,
 ) -> Corrected {
-  proved require weighing < state.next_weighing and state.doubts(weighing)
+  proved require weighing.0 < state.next_weighing and state.doubts(weighing)
 
   claim if succeeds and result is :ticketed(ticket) { not ticket.visit.has_weighing(weighing) }
 
   for event in afterward {
-    invariant weighing < state.next_weighing and state.doubts(weighing)
+    invariant weighing.0 < state.next_weighing and state.doubts(weighing)
 
     play(edit state, event, round_trip)
   }
 
   state.correct(change, now, round_trip)
+}
+
+// Nor does one ticket a weighing of a first release's open visit that had time for a round trip.
+pub fn correct_after_upgrade(
+  edit state: Yard,
+  weighing: Place,
+  started: Moment,
+  afterward: [Event],
+  change: Change,
+  now: Moment,
+  round_trip: Duration,
+) -> Corrected {
+  proved require weighing.0 < state.next_weighing
+  proved require every held in state.held { not held.visit.has_weighing(weighing) }
+  proved require every _, open in state.inside {
+    if open.has_weighing(weighing) { open.may_hide_round_trip(round_trip) }
+  }
+
+  claim if succeeds and result is :ticketed(ticket) { not ticket.visit.has_weighing(weighing) }
+
+  state.note_start(started, round_trip)
+  correct_after_doubt(edit state, weighing, afterward, change, now, round_trip)
 }
 
 // A weighing's visit has been corrected. Whatever follows, a ticket or a settlement with that
@@ -283,12 +325,12 @@ pub fn close_after_correction(
   afterward: [Event],
   round_trip: Duration,
 ) {
-  proved require mention.weighing < state.next_weighing and state.keeps(mention)
+  proved require mention.weighing.0 < state.next_weighing and state.keeps(mention)
 
   claim state.keeps(mention)
 
   for event in afterward {
-    invariant mention.weighing < state.next_weighing and state.keeps(mention)
+    invariant mention.weighing.0 < state.next_weighing and state.keeps(mention)
 
     play(edit state, event, round_trip)
   }

@@ -112,12 +112,12 @@ pub spec fn Visit.continues(self, open: Visit, weighing: Weighing) -> Bool {
     and @audit == open.audit
 }
 
-pub spec fn Visit.has_weighing(self, number: Int) -> Bool {
-  any weighing in @weighings { weighing.number == number }
+pub spec fn Visit.has_weighing(self, place: Place) -> Bool {
+  any weighing in @weighings { weighing.place() == place }
 }
 
 // What has to stay on the record of whichever visit has that weighing. Only proofs use this.
-pub data Mention { weighing: Int, original: Original, correction: Correction }
+pub data Mention { weighing: Place, original: Original, correction: Correction }
 
 pub spec fn Visit.keeps(self, mention: Mention) -> Bool {
   if @has_weighing(mention.weighing) {

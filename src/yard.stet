@@ -741,8 +741,8 @@ fn Yard.traces_except(self, named: [Int]) -> List<Trace> {
   @traces + others.flat_map(held => history.traces_of(held.visit))
 }
 
-// Whether any open or held visit that has that weighing is in doubt after outages or a slow clock.
-pub spec fn Yard.doubts(self, weighing: Int) -> Bool {
+// Whether any open or held visit that has that weighing is in doubt.
+pub spec fn Yard.doubts(self, weighing: Place) -> Bool {
   (every _, open in @inside {
     if open.has_weighing(weighing) { open.spans_outage }
   })
@@ -793,10 +793,10 @@ pub fn Yard.correct(edit self, change: Change, now: Moment, round_trip: Duration
   }
 
   // A weighing that was in doubt still is, and isn't on the ticket.
-  claim every number: Int {
-    if (old self).doubts(number) {
-      @doubts(number)
-        and if succeeds and result is :ticketed(ticket) { not ticket.visit.has_weighing(number) }
+  claim every place: Place {
+    if (old self).doubts(place) {
+      @doubts(place)
+        and if succeeds and result is :ticketed(ticket) { not ticket.visit.has_weighing(place) }
     }
   }
 
@@ -895,12 +895,20 @@ pub fn Yard.correct(edit self, change: Change, now: Moment, round_trip: Duration
 
   (visit, loads) = corrections.join(parts.map(part => part.visit), change, now)
   @check_no_overlap(visit, change.visits)
-  prove every number: Int {
-    if @doubts(number) and visit.has_weighing(number) { visit.spans_outage }
+  prove every place: Place {
+    if @doubts(place) and visit.has_weighing(place) { visit.spans_outage }
   }
 
   prove every mention: Mention {
     if @keeps(mention) { visit.keeps(mention) }
+  } by {
+    prove if @keeps(mention) {
+      every part in parts { part.visit.keeps(mention) }
+    }
+
+    prove if @keeps(mention) {
+      every named in parts.map(part => part.visit) { named.keeps(mention) }
+    }
   }
 
   @inside.retain((_, open) => not change.visits.has(open.number))
