@@ -1,7 +1,7 @@
 # Notes
 
 ## Open questions
-- May a truck that's still in the yard be given a plate that has been weighed on another visit, now ended, since this one began? The ticket doesn't say. Today it's refused: that truck has left or arrived again, so this visit is missing its departure (rule 4), and its next one would put two trips on an automatic ticket. The same correction is already refused once the visit is finished.
+None.
 
 ## What must always hold
 1. A truck that stays on the scale is recorded once, even through a restart. Even if zeros make the scale seem empty, a repeat within README.md's bounds adds no weighing, visit or ticket, whenever the power goes.
@@ -27,12 +27,13 @@
 - A lost zero is the reason that's given for a refusal, even if the scale is also silent or has no truck on it.
 - If the recorder stalls for over 0.35 s, as in a slow save, the wait for a steady or an empty scale starts again. The lines that came meanwhile count as heard when the stall ends, so a silence that began during it seems shorter.
 - After a restart or a silence, a weight within 400 kg of the last weighing is taken for the same truck.
-- Until the scale is found empty, a repeat gets "Already recorded" however long the outage was.
+- Until the scale is found empty or loses its zero, a repeat gets "Already recorded" however long the outage was.
 - A visit also goes to the attendant if it has more weighings than its job needs, or if a load is zero or goes the wrong way.
 - A visit is overdue if the clock is more than `--max-stay` (four hours by default) after its first weighing, or that far before it.
 - A visit that's kept in past `--max-stay`, even by a power cut, splits in two. `approve` refuses both halves, so they have to be corrected or settled.
 - An overdue visit is still open until its truck is weighed again, though it's on the attendant's list. So it stops a correction of later weighings, or of any open visit, to its plate, until it's settled or corrected.
 - A truck that's still in the yard can't be given a plate that has another open visit, whichever began first, since one of them would be lost (rule 5). Two swapped plates are put right by way of a spare one.
+- Nor can it be given a plate that has been weighed on another visit since its own began. That truck has left or arrived again, so this visit would be missing its departure (rule 4).
 - A new plate changes nothing else about an open visit. Its outages, any doubt and its time in the yard still count, and a visit that its mistyped arrival cut short stays with the attendant.
 - A visit that lies wholly inside an ended one under the same plate can be corrected, since the outer one may have the wrong plate.
 - A joined visit shows its parts' earlier corrections visit by visit, from the lowest number.

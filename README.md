@@ -109,15 +109,17 @@ It's refused, and changes nothing, if:
 If the other visit has a weighing from this same trip, don't settle it, or the trip can never be ticketed. Name both visits to join them once the truck has departed.
 
 ## What's proved
-src/promises.stet has the six proofs below that begin with "So". The others are claims beside the code. They all know a truck only by its plate, so a weighing that's typed under another truck's plate counts as that truck's.
+src/promises.stet has the eight proofs below that begin with "So". The others are claims beside the code. They all know a truck only by its plate, so a weighing that's typed under another truck's plate counts as that truck's.
 
 **The scale.** These start from readings that have been parsed and timed. A stall of the recorder counts as an unreadable line.
 - A steady weight is within `--wobble` of every one of at least five consecutive readings, which lasted `--steady-for`. A weighing records the weight that's steady at that moment, and never an earlier one.
 - The scale is empty exactly when it has read under 400 kg, with no other line or silence between, for a second. That's five seconds after a restart or a silence, until it's next steady or empty.
 - After a weighing, no other is recorded until the scale is found empty. The one exception is after a restart or a silence. The first steady weight and the one to be recorded must then both be over 400 kg from the last weighing, and the request must have another plate, command or job.
 - So a truck that stands through a restart isn't recorded again, whoever asks, if the indicator starts with under five seconds of zeros and then stays within 400 kg, less `--wobble`, of the recorded weight.
-- Once the scale is found empty, the yard records every steady weighing that it's given, except a repeat within the three bounds under "Running it".
-- So such a repeat is told of the first weighing and changes nothing, whatever outages, clock changes, approvals, settlements and corrections come between. A repeat under a corrected plate is only tested.
+- Once the scale is found empty, and until it loses its zero, the yard records every steady weighing that it's given, except a repeat within the three bounds under "Running it".
+- So such a repeat is told of the first weighing, or that the zero is lost, and changes nothing, whatever outages, clock changes, approvals, settlements and corrections come between. A repeat under a corrected plate is only tested.
+- The zero is lost exactly when the scale has read -400 kg or less for a second, with no other line between and no wait of over two seconds. It stays lost until the scale is found empty, and meanwhile a request for a weighing is refused for that reason.
+- So no weighing is recorded in that time, whatever outages, clock changes, approvals, settlements and corrections there are.
 
 **Visits and tickets.** These are about the recorder's own records, and stop short of the printed words.
 - Every ticket has all the weighings that its job needs, and each load is the exact difference between one and the next.
@@ -130,8 +132,8 @@ src/promises.stet has the six proofs below that begin with "So". The others are 
 - A corrected visit has each weighing of the named visits once, and no others, with nothing changed but the arrival's job. A finished visit also has them in the order of recording, with the lowest visit number and the plate and job that were asked for. That's proved of the joining step alone, and only tested for the whole command.
 - A visit stays open only if it was named alone, with no `--job`, and was open and not overdue. It moves to the plate that was asked for, which had no open visit. It frees its old one, and keeps its outages and any doubt.
 - Otherwise the named visits leave the lists. Either way no other visit changes, and a refusal changes nothing.
-- A finished visit either gets the next ticket or waits for approval. It waits exactly when one of the reasons under "Correcting a visit" applies, or a named visit was already waiting. The reason about the first release is only tested, and misses a visit that's weighed again after the upgrade (REVIEWS.md).
-- So once a weighing's visit is in doubt after outages or a slow clock, no correction puts that weighing on a ticket, however the visit is then continued, ended, joined or corrected.
+- A finished visit either gets the next ticket or waits for approval. It waits exactly when one of the reasons under "Correcting a visit" applies, or a named visit was already waiting.
+- So once a weighing's visit is in doubt after outages, a slow clock or an upgrade, no correction puts that weighing on a ticket, however the visit is then continued, ended, joined or corrected.
 - A corrected visit's record has the number, plate and job that each named visit was first recorded with, and the time and note of this correction and all their earlier ones.
 - So whatever follows, a ticket or a settlement with one of that visit's weighings still has that record. That proof assumes that no other visit has the same weighing.
 
@@ -139,13 +141,15 @@ src/promises.stet has the six proofs below that begin with "So". The others are 
 - The first good reading after a restart or a silence counts as an outage against every open visit, before that reading can weigh a truck. The outage is taken to start at the last weighing, or no earlier than a minute before the last good reading.
 - An outage puts a visit in doubt exactly when it ends more than `--round-trip` after the start of the first outage since that truck was last weighed. A visit in doubt gets no ticket until it's approved, and neither a middle weighing nor another truck's clears the doubt. An outage changes no held visit and no ticket.
 - So if a truck leaves unweighed in one outage, and is back unweighed more than `--round-trip` later in that or another, its visit gets no automatic ticket, whichever plates the attendant gives it. That proof assumes that while the truck is away, nothing is weighed under its visit's plate and the clock isn't set back.
-- The recorder compares its clock with the saved yard's before it saves anything, or looks at any reading or request. That puts every open visit in doubt if it's a second or more behind, and otherwise none.
-- So a visit that's open at such a start gets no automatic ticket, whatever then happens to the clock, to its plate or in the yard.
+- The recorder compares its clock with the saved yard's before it saves anything, or looks at any reading or request. That puts every open visit in doubt if it's a second or more behind. Otherwise it puts in doubt just those that still have no record of outages, as the first release saved them, and have consecutive weighings more than `--round-trip` apart.
+- So a visit that's open at a start with a slow clock gets no automatic ticket, whatever then happens to the clock, to its plate or in the yard.
+- So neither a departure nor a correction tickets such a visit of the first release, whatever follows the upgrade. The proof for corrections assumes that no other visit has a weighing from the same instant.
 
-**Saving.** These trust that a saved file is written wholly or not at all, and outlasts a power cut. They also assume that nothing else writes to the folder, so stop the recorder before you move or replace it (REVIEWS.md).
-- No request is answered while the yard has an unsaved change, whether from a weighing, an approval, a settlement, a correction, an outage, a slow clock or a truck leaving the scale. Each is also saved before the next reading is looked at. Only the time of the last reading in an empty yard is left unsaved.
+**Saving.** These trust that a saved file is written wholly or not at all, and outlasts a power cut. They also assume that nothing else writes inside the folder.
+- No request is answered while the yard has an unsaved change, whether from a weighing, an approval, a settlement, a correction, an outage, a slow clock, the scale's zero or a truck leaving the scale. Each is also saved before the next reading is looked at. Only the time of the last reading in an empty yard is left unsaved.
 - A ticket or a settlement is in the saved yard before its own file is written, and stops being pending only after that.
-- A restart carries on from the yard that it read, and finishes what was pending.
+- A recorder only starts from a yard that it has read. It carries on from that, and finishes what was pending.
+- Apart from its socket, it only writes in the folder that it opened, whatever takes that path. No request is answered until a check that the folder is still in place has passed. That check itself is only tested.
 
 ## What's checked as it runs
 When yard.json is read, its tickets have to match their weighings, and a visit that waits for approval has to be complete. The recorder won't start otherwise, or if the folder has a ticket or a settlement that yard.json doesn't know of. That can't see files that have been moved away, so leave the newest of each when you archive them.
@@ -159,7 +163,9 @@ When yard.json is read, its tickets have to match their weighings, and a visit t
 - That a repeated answer says that the attendant has closed or corrected the visit exactly when that's so, and knows the corrected plate.
 - That a correction is refused exactly when it should be, including the search for another visit under its plate, and which reason a held one is given. Drawn yards are compared with a model that forgets no visit, which also checks that no weighing is in two tickets or settlements.
 - That a preview gives the real answer, that a corrected visit's record has nothing extra and is in order, and that a yard whose lists are kept clear stays small.
-- The wording of answers, tickets and lists, and the names of their files.
-- That yard.json reads back as it was written, and so that a restart loses no confirmed weighing, correction, outage or doubt, records no truck twice and repeats no ticket number.
+- The wording of answers, tickets, lists and the log, and the names of their files.
+- What `init` makes and refuses, and that `run` creates nothing where there's no yard.
+- Noticing that the folder has been moved, removed or replaced, and stopping within five seconds.
+- That yard.json reads back as it was written, and so that a restart loses no confirmed weighing, correction, outage or doubt, forgets no lost zero, records no truck twice and repeats no ticket number.
 
-The tests in src/ use simulated kills, power cuts and disk faults, with trucks that stand on the scale through an outage or pass it unweighed. Those in test/ use a real pseudo-terminal, socket and signals. It hasn't met a physical indicator.
+The tests in src/ use simulated kills, power cuts and disk faults, with trucks that stand on the scale through an outage or pass it unweighed. Those in test/ use a real pseudo-terminal, socket, disk and signals. It hasn't met a physical indicator.
