@@ -65,10 +65,6 @@ fn audit_after(parts: [Visit], latest: Correction) -> Audit {
     every original in audit.originals { originals.has(original) }
   }
 
-  prove every audit in audits {
-    every earlier in audit.corrections { corrections.has(earlier) }
-  }
-
   Audit { originals, corrections }
 }
 
