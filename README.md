@@ -33,7 +33,7 @@ Once the visit has been approved or settled, a repeated answer gives the weighin
 
 Once the scale has read -400 kg or less for a second without a break, it has lost its zero until it's next found empty, even through restarts. Any other line, over two seconds with no line, a stall or a restart is a break. Meanwhile every `arrive`, `reweigh` and `depart`, even a repeat or one that's waiting, records nothing, exits with 1 and says "the scale has lost its zero, so zero it with nothing on it". The log says when that begins and ends, and the other commands work as usual.
 
-**A wrong zero that doesn't show in this way isn't caught.** It may be out by under 400 kg or the other way, or the next truck may drive on before that second is up, or the power may go before it's saved. An indicator that sends five seconds of zeros as it starts is found empty, even if its zero is still wrong.
+**A wrong zero that doesn't show in this way isn't caught.** It may be out by under 400 kg or the other way, or the next truck may drive on before the recorder has seen an unbroken second, or the power may go before that's saved. An indicator that sends five seconds of zeros as it starts is found empty, even if its zero is still wrong.
 
 Every restart of the recorder and every silence of the scale is an outage, however short, and may be taken to start up to a minute early. Take the outages between two consecutive weighings of a visit. If more than `--round-trip` (30 minutes by default) passes from the start of the first to the end of the last, the truck could have left and come back unweighed, so its ticket waits for `approve`.
 
@@ -149,7 +149,7 @@ src/promises.stet has the eight proofs below that begin with "So". The others ar
 - No request is answered while the yard has an unsaved change, whether from a weighing, an approval, a settlement, a correction, an outage, a slow clock, the scale's zero or a truck leaving the scale. Each is also saved before the next reading is looked at. Only the time of the last reading in an empty yard is left unsaved.
 - A ticket or a settlement is in the saved yard before its own file is written, and stops being pending only after that.
 - A recorder only starts from a yard that it has read. It carries on from that, and finishes what was pending.
-- Apart from its socket, it only writes in the folder that it opened, whatever takes that path. No request is answered until a check that the folder is still in place has passed. That check itself is only tested.
+- Once it's listening on its socket, it only writes in the folder that it opened, whatever takes that path. No request is answered until a check that the folder is still in place has passed. That check itself is only tested.
 
 ## What's checked as it runs
 When yard.json is read, its tickets have to match their weighings, and a visit that waits for approval has to be complete. The recorder won't start otherwise, or if the folder has a ticket or a settlement that yard.json doesn't know of. That can't see files that have been moved away, so leave the newest of each when you archive them.

@@ -177,7 +177,7 @@ fn Recorder.take_reading(edit self, reading: Reading?, now: Instant) {
 
   claim before Yard.watch(_, sight) { Scale.observe returned sight }
 
-  // So is the zero, before anyone is answered.
+  // The yard knows whether the zero is lost before anyone is answered.
   claim before Recorder.answer_waiting(running, sight, _) {
     Scale.observe returned sight
       and running.yard.has_lost_zero

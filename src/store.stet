@@ -189,10 +189,14 @@ pub fn Store.commit(self, edit state: Yard) {
 }
 
 fn Store.write(self, name: Str, text: Str) {
+  // Nothing is changed by its path.
+  claim never uses files except [files.read, io.Folder.save, io.Folder.make_folders]
+  claim before io.Folder.save(opened, _, _, _, _) { opened.handle == @opened.handle }
+  claim before io.Folder.make_folders(opened, _, _, _) { opened.handle == @opened.handle }
+
   claim if succeeds {
     last file_details.resolve_inside_text(@folder, name, _) returned file
-      and last io.Folder.save(opened, path, bytes, _, is_durable) returned _
-      and opened.handle == @opened.handle
+      and last io.Folder.save(_, path, bytes, _, is_durable) returned _
       and path == file
       and bytes == text.bytes
       and is_durable
