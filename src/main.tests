@@ -156,6 +156,9 @@ test "of several requests at once for one truck's weight, one is recorded" {
   in_yard(() => {
     scale = start_recorder()
     commands: [Str] = ["arrive A dump", "arrive A dump", "arrive B collect"]
+
+    // A check of the folder that's held up for two seconds is a stall, which rightly refuses them.
+    sim.set_max_delay(64ms)
     answers =
       simulate(only: [], () => tasks.map(commands, command => stand(scale, 30_000, command)))
     expect answers.count(answer => answer.stdout.starts_with("Visit")) == 1

@@ -21,6 +21,10 @@ const longest_turn = tick + 100ms
 // The two clocks aren't read at quite the same time, so a smaller jump is ignored.
 const smallest_jump = 1s
 
+// How often the folder is checked, apart from before each file and each answer. A slow disk would
+// stall the readings if that were done at every turn.
+const folder_check_interval = 1s
+
 const lost_zero_refusal = "the scale has lost its zero, so zero it with nothing on it"
 
 pub data Settings { tolerance: Tolerance, max_stay: Duration, round_trip: Duration }
@@ -49,6 +53,7 @@ unique type Recorder {
   callers: Callers,
   round_trip: Duration,
   last_turn: Instant,
+  folder_checked_at: MonotonicTime = MonotonicTime.distant_past(),
   suspended: Duration = 0s,  // How much time the machine's monotonic clock may have missed
   waiting: List<Waiting> = [],
   // A request from before this may be for a truck that has since driven off.
@@ -116,7 +121,7 @@ fn Recorder.take_turn(edit self) {
   (_, received) =
     tasks.race(() => @callers.wait(), () => tasks.limit_waits(tick, () => @indicator.receive()))
 
-  @store.check_in_place()
+  @check_folder_if_due()
   before = @last_turn
   now = @read_clocks()
 
@@ -130,6 +135,13 @@ fn Recorder.take_turn(edit self) {
 
   @answer_waiting(:unsettled, now)  // Requests time out even when the scale is silent.
   for (caller, request) in requests { @handle(caller, request, now) }
+}
+
+fn Recorder.check_folder_if_due(edit self) {
+  if @last_turn.monotonic - @folder_checked_at < folder_check_interval { return }
+
+  @folder_checked_at = @last_turn.monotonic
+  @store.check_in_place()
 }
 
 // The monotonic clock stops while the machine is suspended, so that only shows as a jump forward of
