@@ -5,21 +5,16 @@ None.
 
 ## What must always hold
 1. A truck that stays on the scale is recorded once, even through a restart. Even if zeros make the scale seem empty, a repeat within README.md's bounds adds no weighing, visit or ticket, whenever the power goes.
-2. Only a steady weight is recorded.
-3. Every load is the exact difference between two consecutive weighings of one visit.
-4. A visit that's missing a weighing goes to the attendant, and gets no ticket.
-5. A weighing that was confirmed is never lost, whenever the power goes.
-6. Every complete visit gets one ticket, and no two tickets share a number.
-7. A truck that could have left during one outage and come back during the same or a later one gets no automatic ticket. Nor does a visit that's open when the recorder starts with its clock a second or more behind the saved yard's, or one that an upgrade puts in doubt. Any other complete visit is ticketed without approval, unless a correction holds it.
-8. Once the scale has been found empty, a weighing for another plate, command or job is recorded as soon as it's steady, unless the scale has since lost its zero. The plate that the latest weighing has been corrected to isn't another plate.
-9. A correction never invents, alters or loses a weighing, and no weighing is ever in two tickets or settlements.
-10. Whenever the power goes, a correction has happened wholly or not at all, and one that was confirmed is kept. That includes a new plate for a truck that's still in the yard.
-11. A correction never tickets a truck that could have left and come back during outages, or a visit that's waiting for approval. Only `approve` does.
-12. A yard whose lists are kept clear is no slower after a year's trucks.
-13. A corrected visit's ticket or settlement always shows the plate that was first typed, and every correction's note.
-14. No weighing is recorded while the scale has lost its zero, whenever the power goes.
-15. A recorder never starts a yard afresh, or writes over one that has taken the place of its own.
-16. A visit in doubt after an upgrade is ticketed only by `approve`.
+2. Only a steady weight is recorded, and none while the scale has lost its zero, whenever the power goes.
+3. Once the scale has been found empty, and until it loses its zero, a weighing for another plate, command or job is recorded as soon as it's steady. The plate that the latest weighing has been corrected to isn't another plate.
+4. Every load is the exact difference between two consecutive weighings of one visit, and no weighing is ever in two tickets or settlements.
+5. A visit that's missing a weighing goes to the attendant, and gets no ticket.
+6. Only `approve` tickets a visit that's in doubt or waiting for approval, however it's corrected. A visit is in doubt if its truck could have left during one outage and come back during the same or a later one, if it was open when the recorder started with its clock a second or more behind the saved yard's, or if an upgrade has put it in doubt.
+7. Every complete visit gets one ticket, which needs no approval unless the visit is in doubt or a correction holds it. No two tickets share a number.
+8. Whenever the power goes, a weighing or a correction that was confirmed is kept, and a correction has happened wholly or not at all.
+9. A correction never invents, alters or loses a weighing. The visit's ticket or settlement always shows the plate that was first typed, and every correction's note.
+10. A recorder never starts a yard afresh, or writes over one that has taken the place of its own.
+11. A yard whose lists are kept clear is no slower after a year's trucks.
 
 ## Other rules
 - A reading under 400 kg isn't a truck. The scale is empty after a second of those, or five seconds after a restart or a silence, since an indicator may send zeros as it starts.
@@ -32,8 +27,8 @@ None.
 - A visit is overdue if the clock is more than `--max-stay` (four hours by default) after its first weighing, or that far before it.
 - A visit that's kept in past `--max-stay`, even by a power cut, splits in two. `approve` refuses both halves, so they have to be corrected or settled.
 - An overdue visit is still open until its truck is weighed again, though it's on the attendant's list. So it stops a correction of later weighings, or of any open visit, to its plate, until it's settled or corrected.
-- A truck that's still in the yard can't be given a plate that has another open visit, whichever began first, since one of them would be lost (rule 5). Two swapped plates are put right by way of a spare one.
-- Nor can it be given a plate that has been weighed on another visit since its own began. That truck has left or arrived again, so this visit would be missing its departure (rule 4).
+- A truck that's still in the yard can't be given a plate that has another open visit, whichever began first, since one of them would be lost (rule 8). Two swapped plates are put right by way of a spare one.
+- Nor can it be given a plate that has been weighed on another visit since its own began. That truck has left or arrived again, so this visit would be missing its departure (rule 5).
 - A new plate changes nothing else about an open visit. Its outages, any doubt and its time in the yard still count, and a visit that its mistyped arrival cut short stays with the attendant.
 - A visit that lies wholly inside an ended one under the same plate can be corrected, since the outer one may have the wrong plate.
 - A joined visit shows its parts' earlier corrections visit by visit, from the lowest number.
