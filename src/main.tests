@@ -24,23 +24,28 @@ fn start_recorder(options: Str = "") -> HostProcess {
   process
 }
 
-// The indicator sends a wobbling weight, twice a second.
-fn hold(recorder: HostProcess, kg: Int, seconds: Int) {
-  for i in 0..seconds * 2 {
-    recorder.type_text("ST,GS,{kg + [0, 20, 0, -20][i % 4]}kg\r\n")
-    if tasks.sleep(500ms) is not :woke { return }
+// The indicator sends one of the lines at each interval, in turn, until the time is up.
+fn feed(recorder: HostProcess, lines: [Text], time: Duration, interval: Duration = 500ms) {
+  for i in 0..time.micros().ceil_div(interval.micros()) {
+    recorder.type_text("{lines[i % lines.size]}\r\n")
+    if tasks.sleep(interval) is not :woke { return }
   }
+}
+
+// The scale holds a weight, which wobbles by 20 kg either way.
+fn hold(recorder: HostProcess, kg: Int, time: Duration) {
+  feed(recorder, [0, 20, 0, -20].map(wobble => "ST,GS,{kg + wobble}kg"), time)
 }
 
 // Runs a command while the scale holds a weight.
 fn stand(recorder: HostProcess, kg: Int, command: Str) -> CommandResult {
-  tasks.cancel_when(() => run_command("-f yard {command}"), () => hold(recorder, kg, 3600))
+  tasks.cancel_when(() => run_command("-f yard {command}"), () => hold(recorder, kg, 1h))
 }
 
 // A truck drives on, is weighed, and drives off.
 fn cross(recorder: HostProcess, kg: Int, command: Str) -> CommandResult {
   answer = stand(recorder, kg, command)
-  hold(recorder, 0, 2)
+  hold(recorder, 0, 2s)
   answer
 }
 
@@ -89,10 +94,10 @@ test "nothing is recorded from a scale that's empty, rocking or silent" {
     expect stand(scale, 80, "arrive A dump") == refusal("there's no truck on the scale")
 
     driver = start_command("-f yard arrive A dump")
-    for second in 0..22 { hold(scale, 30_000 + second % 2 * 100, 1) }
+    for second in 0..22 { hold(scale, 30_000 + second % 2 * 100, 1s) }
     expect driver.stderr() == "yard: the weight didn't settle\n"
 
-    hold(scale, 30_000, 3)
+    hold(scale, 30_000, 3s)
     expect run_command("-f yard arrive A dump") == refusal("the scale isn't sending weights")
     expect stand(scale, 30_000, "arrive B dump").stdout.starts_with("Visit 1: B ")
   })
@@ -109,13 +114,13 @@ test "a truck that stands on the scale through a power cut is recorded once" {
 
     // The indicator starts up with zeros, and the driver has climbed out.
     scale = start_recorder()
-    hold(scale, 0, 3)
+    hold(scale, 0, 3s)
     expect stand(scale, 29_900, "arrive A dump").stdout == "Already recorded. {first.stdout}"
     expect scale.stderr().contains("A is still on the scale")
     expect stand(scale, 29_900, "depart A")
       == refusal("the scale hasn't been empty since A was weighed, so drive off and on again")
 
-    hold(scale, 0, 2)
+    hold(scale, 0, 2s)
     expect cross(scale, 12_000, "depart A").stdout.ends_with("Ticket 1: 18,000 kg of rubble.\n")
   })
 }
@@ -144,10 +149,10 @@ test "the recorder goes by the tolerances and the longest stay that it's given" 
     driver = start_command("-f yard arrive A dump")
     for second in 0..8 {
       expect driver.stdout().is_empty() == (second <= 6)
-      hold(scale, 30_000 + second % 2 * 100, 1)
+      hold(scale, 30_000 + second % 2 * 100, 1s)
     }
 
-    hold(scale, 0, 60)
+    hold(scale, 0, 60s)
     expect cross(scale, 12_000, "depart A").stdout.ends_with("not weighed on arrival.\n")
   })
 }
@@ -163,7 +168,7 @@ test "of several requests at once for one truck's weight, one is recorded" {
       simulate(only: [], () => tasks.map(commands, command => stand(scale, 30_000, command)))
     expect answers.count(answer => answer.stdout.starts_with("Visit")) == 1
 
-    hold(scale, 0, 6)
+    hold(scale, 0, 6s)
     expect stand(scale, 20_000, "arrive C dump").stdout.starts_with("Visit 2: C ")
   })
 }
@@ -172,10 +177,10 @@ test "a request doesn't outlast its caller, or its truck" {
   in_yard(() => {
     scale = start_recorder()
     driver = start_command("-f yard arrive A dump")
-    hold(scale, 30_000, 1)
+    hold(scale, 30_000, 1s)
     if each(true, false) { driver.signal(:kill) } else { scale.type_text("0\r\n") }
 
-    hold(scale, 20_000, 4)
+    hold(scale, 20_000, 4s)
     expect stand(scale, 20_000, "arrive B dump").stdout.starts_with("Visit 1: B ")
   })
 }
@@ -184,10 +189,10 @@ test "whatever fails during a departure, asking again gives one ticket" {
   in_yard(() => {
     first = start_recorder()
     _ = cross(first, 30_000, "arrive A dump")
-    hold(first, 12_000, 3)
+    hold(first, 12_000, 3s)
     answer = simulate(() => {
       driver = start_command("-f yard depart A")
-      hold(first, 12_000, 2)
+      hold(first, 12_000, 2s)
       driver.stdout()
     })
 
@@ -235,7 +240,7 @@ test "a clock that's wrong for a while after a power cut splits no visit" {
     power_loss()
     move_clock(-9000h)
     scale = start_recorder()
-    hold(scale, 0, 10)
+    hold(scale, 0, 10s)
     move_clock(9000h)
     expect is_held(cross(scale, 12_000, "depart A").stdout)
     expect run_command("-f yard approve 1") == printed("Ticket 1: 18,000 kg of rubble.")
@@ -302,19 +307,11 @@ test "the quiet time before a power cut isn't counted as part of it" {
   in_yard(() => {
     scale = start_recorder("--round-trip 3m")
     _ = cross(scale, 30_000, "arrive A dump")
-    hold(scale, 0, 150)
+    hold(scale, 0, 150s)
     power_loss()
     wait(100s)
     expect cross(start_recorder("--round-trip 3m"), 12_000, "depart A").stdout.contains("Ticket 1")
   })
-}
-
-// The indicator sends the same line once a second.
-fn send_until(recorder: HostProcess, line: Str, end: Moment) {
-  while Clock.now() < end {
-    recorder.type_text("{line}\r\n")
-    if tasks.sleep(1s) is not :woke { return }
-  }
 }
 
 type Outage = power_cut | killed | silence | noise | suspend
@@ -329,7 +326,7 @@ fn Shift.new(options: Str = "") -> Shift {
 fn Shift.elapsed(self) -> Duration { Clock.now() - @began }
 
 // The scale is working and empty until then.
-fn Shift.idle_until(self, end: Duration) { send_until(@recorder, "0", @began + end) }
+fn Shift.idle_until(self, end: Duration) { feed(@recorder, ["0"], end - @elapsed(), interval: 1s) }
 
 // Returns what the driver is told.
 fn Shift.cross_at(self, at: Duration, kg: Int, command: Str) -> Text {
@@ -343,7 +340,7 @@ fn Shift.interrupt(edit self, outage: Outage, start: Duration, end: Duration) {
     :power_cut => power_loss()
     :killed => @recorder.signal(:kill)
     :silence => {}
-    :noise => send_until(@recorder, "OL,GS,-------kg", @began + end)
+    :noise => feed(@recorder, ["OL,GS,-------kg"], end - @elapsed(), interval: 1s)
     :suspend => move_clock(end - @elapsed())
   }
 
@@ -480,16 +477,16 @@ test "a stalled save is an outage, even if another truck is weighed as it ends" 
     _ = shift.cross_at(0s, 30_000, "arrive A dump")
 
     // In one of these, the heartbeat is saved at the very reading that weighs B.
-    send_until(shift.recorder, "25000", shift.began + 1s * each(58..68))
+    feed(shift.recorder, ["25000"], 1s * each(58..68) - shift.elapsed(), interval: 1s)
     driver = start_command("-f yard arrive B dump")
     wait(100ms)
     set_disk_fault(:slow(130s))
-    hold(shift.recorder, 25_000, 1)
+    hold(shift.recorder, 25_000, 1s)
     set_disk_fault(:ok)
     wait(130s)
 
     expect driver.wait_for_exit(1s) == 1
-    hold(shift.recorder, 0, 6)
+    hold(shift.recorder, 0, 6s)
     expect is_held(cross(shift.recorder, 12_000, "depart A").stdout)
   })
 }
@@ -499,11 +496,11 @@ test "setting the clock back neither shortens the outages nor lengthens them" {
     var scale = start_recorder("--round-trip 3m")
     _ = cross(scale, 30_000, "arrive A dump")
     if each(false, true) { wait(5s) }  // The first outage may be over before the clock is set.
-    hold(scale, 0, 1)
+    hold(scale, 0, 1s)
 
     // The scale may be working or silent as that happens.
     move_clock(-1h)
-    if each(true, false) { hold(scale, 0, 1) } else { wait(1s) }
+    if each(true, false) { hold(scale, 0, 1s) } else { wait(1s) }
 
     out = each(160s, 185s)
     power_loss()
@@ -520,7 +517,7 @@ test "a clock that has lost time in a power cut doesn't hide the next outage" {
     power_loss()
     move_clock(-1h)
     scale = start_recorder("--round-trip 2m")
-    hold(scale, 0, 10)
+    hold(scale, 0, 10s)
     _ = cross(scale, 25_000, "arrive B dump")
     wait(3m)
     expect is_held(cross(scale, 12_000, "depart A").stdout)
@@ -536,7 +533,7 @@ test "putting the clock right clears no doubt, however long the power cut really
     loss = each(1h, Clock.now() + out - Moment.epoch())
     move_clock(out - loss)
     scale = start_recorder()
-    hold(scale, 0, each(0, 70))
+    hold(scale, 0, each(0s, 70s))
     move_clock(loss)
     expect is_held(cross(scale, 12_000, "depart A").stdout)
   })
@@ -736,11 +733,11 @@ fn Traffic.cross(edit self, truck: Truck, crossing: Crossing) {
     :weighed => _ = @weigh(truck)
     :stands(outage, length) => {
       answer = @weigh(truck)
-      send_until(@shift.recorder, "{kg}", Clock.now() + 1s)
+      feed(@shift.recorder, ["{kg}"], 1s, interval: 1s)
       @go_out(outage, length)
 
       // The indicator starts up with zeros, and the driver has climbed out.
-      hold(@shift.recorder, 0, 4)
+      hold(@shift.recorder, 0, 4s)
       expect stand(@shift.recorder, kg - 100, command).stdout == "Already recorded. {answer}"
       expect stand(@shift.recorder, kg - 100, "arrive C dump").stderr.contains("hasn't been empty")
     }
@@ -753,7 +750,7 @@ fn Traffic.cross(edit self, truck: Truck, crossing: Crossing) {
     }
   }
 
-  hold(@shift.recorder, 0, 2)
+  hold(@shift.recorder, 0, 2s)
   @drivers[Int(truck)].drive_off(crossed)
 }
 
@@ -815,7 +812,7 @@ test "whatever fails as an outage ends, it still counts after the next power cut
     var shift = Shift("--round-trip 2m")
     _ = shift.cross_at(0s, 30_000, "arrive A dump")
     shift.interrupt(:power_cut, 5s, 15s)
-    simulate(() => hold(shift.recorder, 0, 1))
+    simulate(() => hold(shift.recorder, 0, 1s))
 
     shift.interrupt(:power_cut, 20s, 25s)
     shift.interrupt(:power_cut, 125s, 130s)
@@ -823,24 +820,16 @@ test "whatever fails as an outage ends, it still counts after the next power cut
   })
 }
 
-// The indicator sends one weight, ten times a second.
-fn show(recorder: HostProcess, kg: Int, time: Duration) {
-  for _ in 0..time / 100ms {
-    recorder.type_text("{kg}\r\n")
-    _ = tasks.sleep(100ms)
-  }
-}
-
 test "a truck that pauses half on the scale isn't weighed there, even if the recorder stalls" {
   in_yard(() => {
     scale = start_recorder()
     driver = start_command("-f yard arrive A dump")
-    show(scale, 9000, 400ms)
+    feed(scale, ["9000"], 400ms, interval: 100ms)
     scale.signal(:stop)
-    show(scale, 9000, 200ms)
-    show(scale, 30_000, 1.6s)
+    feed(scale, ["9000"], 200ms, interval: 100ms)
+    feed(scale, ["30000"], 1.6s, interval: 100ms)
     scale.signal(:cont)
-    show(scale, 30_000, 3s)
+    feed(scale, ["30000"], 3s, interval: 100ms)
     expect driver.stdout() == "Visit 1: A arrived to dump at 30,000 kg.\n"
   })
 }
@@ -849,12 +838,12 @@ test "a flicker to zero doesn't clear the scale, even if the recorder stalls" {
   in_yard(() => {
     scale = start_recorder()
     first = stand(scale, 30_000, "arrive A dump")
-    show(scale, 0, 100ms)
+    feed(scale, ["0"], 100ms, interval: 100ms)
     scale.signal(:stop)
-    show(scale, 0, 100ms)
-    show(scale, 30_000, 1s)
+    feed(scale, ["0"], 100ms, interval: 100ms)
+    feed(scale, ["30000"], 1s, interval: 100ms)
     scale.signal(:cont)
-    show(scale, 30_000, 100ms)
+    feed(scale, ["30000"], 100ms, interval: 100ms)
     expect stand(scale, 30_000, "arrive A dump").stdout == "Already recorded. {first.stdout}"
   })
 }
@@ -871,20 +860,20 @@ test "whenever the recorder stalls, the weight that it records was really held" 
     driver = start_command("-f yard arrive A dump")
     var kg = 5000, held = 0s, steady_weights = List<Int>()
     for move in moves {
-      show(scale, kg, 100ms * (1 + move.watched))
+      feed(scale, ["{kg}"], 100ms * (1 + move.watched), interval: 100ms)
       scale.signal(:stop)
-      show(scale, kg, 100ms * move.stall_before)
+      feed(scale, ["{kg}"], 100ms * move.stall_before, interval: 100ms)
 
       // From its first reading to its last, less the 0.35 s that the README allows
       held += 100ms * (move.watched + move.stall_before)
       if held >= 1s - 350ms { steady_weights.push(kg) }
 
       (kg, held) = (kg + 5000, 100ms * move.stall_after)
-      show(scale, kg, held)
+      feed(scale, ["{kg}"], held, interval: 100ms)
       scale.signal(:cont)
     }
 
-    show(scale, kg, 1.5s)
+    feed(scale, ["{kg}"], 1.5s, interval: 100ms)
     steady_weights.push(kg)
     expect steady_weights.any(weight => driver.stdout().ends_with(" {weight.with_commas()} kg.\n"))
   })
@@ -893,14 +882,14 @@ test "whenever the recorder stalls, the weight that it records was really held" 
 test "a request that the recorder reads late doesn't get the next truck's weight" {
   in_yard(() => {
     scale = start_recorder()
-    hold(scale, 30_000, 1)
+    hold(scale, 30_000, 1s)
     scale.signal(:stop)
     driver = start_command("-f yard arrive A dump")
-    hold(scale, 30_000, 3)
-    hold(scale, 0, 3)
-    hold(scale, 20_000, 1)
+    hold(scale, 30_000, 3s)
+    hold(scale, 0, 3s)
+    hold(scale, 20_000, 1s)
     scale.signal(:cont)
-    hold(scale, 20_000, 3)
+    hold(scale, 20_000, 3s)
     expect driver.stdout() == ""
     expect driver.stderr() == "yard: the truck may have moved since you asked, so ask again\n"
     expect stand(scale, 20_000, "arrive B dump").stdout.starts_with("Visit 1: B ")
@@ -916,7 +905,7 @@ type Swap { stands: HalfSeconds, is_silent: Bool, stall_start: HalfSeconds, stal
 test "whenever the recorder stalls, a truck gets its own weight or none" (swap: Swap) {
   in_yard(() => {
     scale = start_recorder()
-    hold(scale, 30_000, 1)
+    hold(scale, 30_000, 1s)
     lines = List.filled(1 + swap.stands, "30000\n")
       + (if swap.is_silent { List.filled(10, "") } else { List.filled(1, "0\n") })
       + List.filled(40, "20000\n")
@@ -943,7 +932,7 @@ test "a truck that stands on the scale through a suspend is recorded once" {
     scale = start_recorder()
     first = stand(scale, 30_000, "arrive A dump")
     move_clock(10m)
-    hold(scale, 0, 3)  // The indicator starts up with zeros.
+    hold(scale, 0, 3s)  // The indicator starts up with zeros.
     expect stand(scale, 30_000, "arrive A dump").stdout == "Already recorded. {first.stdout}"
   })
 }
@@ -952,9 +941,9 @@ test "a request from before a suspend doesn't get the weight of a truck from aft
   in_yard(() => {
     scale = start_recorder()
     driver = start_command("-f yard arrive A dump")
-    hold(scale, 30_000, 1)
+    hold(scale, 30_000, 1s)
     move_clock(each(10s, 10m))
-    hold(scale, 20_000, 3)
+    hold(scale, 20_000, 3s)
     expect driver.stdout() == "" and driver.exit_code() == 1
     expect stand(scale, 20_000, "arrive B dump").stdout.starts_with("Visit 1: B ")
   })
@@ -965,7 +954,7 @@ test "a truck that could have left in one short suspend and come back in the nex
     scale = start_recorder("--round-trip 2m")
     _ = cross(scale, 30_000, "arrive A dump")
     move_clock(30s)
-    hold(scale, 0, 100)
+    hold(scale, 0, 100s)
     move_clock(20s)
     expect is_held(cross(scale, 12_000, "depart A").stdout)
   })
@@ -993,9 +982,9 @@ test "doubt from a slow clock outlasts putting it right, a restart and a middle 
     power_loss()
     move_clock(1m - 1h)
     var scale = start_recorder()
-    hold(scale, 0, 60)
+    hold(scale, 0, 60s)
     move_clock(1h)
-    hold(scale, 0, 1)
+    hold(scale, 0, 1s)
     power_loss()
     scale = start_recorder()
     _ = cross(scale, 12_000, "reweigh A")
@@ -1035,7 +1024,7 @@ test "whatever follows, a start a second or more behind holds the open visits an
     var scale = start_recorder()
     _ = cross(scale, 30_000, "arrive A both")
     _ = cross(scale, 25_000, "arrive B dump")
-    send_until(scale, "0", Clock.now() + watched.time)
+    feed(scale, ["0"], watched.time, interval: 1s)
 
     right_time = Clock.now()
     is_in_doubt = cut_power_and_fall_behind(lag.time) >= 1s
@@ -1050,7 +1039,7 @@ test "whatever follows, a start a second or more behind holds the open visits an
       }
 
       match sequel {
-        :idle | :clock_put_right => hold(scale, 0, 10)
+        :idle | :clock_put_right => hold(scale, 0, 10s)
         :restart => {
           power_loss()
           scale = start_recorder()
@@ -1105,7 +1094,7 @@ test "a slow clock can't catch up unnoticed while the yard is being recovered" {
     scale = start_recorder()
     wait(30s)
     set_disk_fault(:ok)
-    hold(scale, 0, 10)
+    hold(scale, 0, 10s)
     expect is_held(cross(scale, 12_000, "depart A").stdout)
   })
 }
@@ -1118,7 +1107,7 @@ test "a standing truck isn't weighed again after the indicator starts with six s
     power_loss()
     wait(5m)
     scale = start_recorder()
-    show(scale, 0, 6s)
+    feed(scale, ["0"], 6s, interval: 100ms)
     expect cross(scale, 12_020, "reweigh A")
       == printed("Already recorded. Visit 1: A weighed again at 12,000 kg.")
     expect cross(scale, 28_000, "depart A").stdout
@@ -1132,7 +1121,7 @@ test "a standing truck doesn't depart twice after the indicator restarts quickly
     _ = cross(scale, 30_000, "arrive A dump")
     _ = stand(scale, 12_000, "depart A")
     wait(1.5s)
-    show(scale, 0, 1.5s)
+    feed(scale, ["0"], 1.5s, interval: 100ms)
     expect stand(scale, 12_000, "depart A") == printed(
       "Already recorded. Visit 1: A departed at 12,000 kg. Ticket 1: 18,000 kg of rubble."
     )
@@ -1162,12 +1151,12 @@ test "a second arrival is a repeat within 400 kg, 30 seconds of zeros and the ro
   in_yard(() => {
     var scale = start_recorder()
     _ = stand(scale, 30_000, "arrive A dump")
-    show(scale, 0, zeros)
+    feed(scale, ["0"], zeros, interval: 100ms)
     if cut is some(length) {
       power_loss()
       move_clock(length)
       scale = start_recorder()
-      if length > 0s { show(scale, 0, 6s) }
+      if length > 0s { feed(scale, ["0"], 6s, interval: 100ms) }
     }
 
     expect stand(scale, kg, "arrive A dump") == printed(answer)
@@ -1214,9 +1203,9 @@ fn Shift.play(edit self, spells: [Spell]) -> Bool {
   var zeros = 0, was_cleared = false
   for spell in spells {
     match spell {
-      :zeros(run) => for _ in 0..run.lines { send_until(@recorder, "0", Clock.now() + 1s) }
-      :flicker => send_until(@recorder, "400", Clock.now() + 1s)
-      :bad_line => send_until(@recorder, "?", Clock.now() + 1s)
+      :zeros(run) => feed(@recorder, ["0"], 1s * run.lines, interval: 1s)
+      :flicker => feed(@recorder, ["400"], 1s, interval: 1s)
+      :bad_line => feed(@recorder, ["?"], 1s, interval: 1s)
       :stall => {
         @recorder.signal(:stop)
         wait(500ms)
@@ -1299,10 +1288,10 @@ test "whatever fails as zeros make the scale seem empty, a repeat isn't recorded
     leg = each(Leg.all)
     var scale = start_recorder()
     first = weigh_up_to(scale, leg)
-    simulate(() => hold(scale, 0, 2))
+    simulate(() => hold(scale, 0, 2s))
     power_loss()
     scale = start_recorder()
-    hold(scale, 0, 6)
+    hold(scale, 0, 6s)
     expect stand(scale, leg.kg, leg.command).stdout == "Already recorded. {first}"
   })
 }
@@ -1361,7 +1350,7 @@ test "a repeat says that its visit is closed exactly when the attendant has clos
       match act {
         :weigh(next, follows_long_outage) => {
           if follows_long_outage { move_clock(31m) }
-          send_until(scale, "0", Clock.now() + 31s)
+          feed(scale, ["0"], 31s, interval: 1s)
           answer = stand(scale, next.kg, next.command).stdout
           (leg, is_closed) = (next, false)
         }
@@ -1370,7 +1359,7 @@ test "a repeat says that its visit is closed exactly when the attendant has clos
           command = if act is :approve(_) { "approve {number}" } else { "settle {number} paid" }
           if run_command("-f yard {command}").exit_code == 0 and is_latest { is_closed = true }
         }
-        :zeros => hold(scale, 0, 2)
+        :zeros => hold(scale, 0, 2s)
         :power_cut => {
           power_loss()
           scale = start_recorder()
@@ -1398,7 +1387,7 @@ test "a yard from the release that forgot a weighing at the first empty scale op
 
     // That release settled A's visit while it stood on the scale.
     scale = start_recorder()
-    hold(scale, 0, each(0, 6))
+    hold(scale, 0, each(0s, 6s))
     expect cross(scale, 30_000, "arrive A dump") == printed(
       "Already recorded. Visit 2: A arrived to dump at 30,000 kg. "
         + "The attendant has closed this visit."
@@ -1452,7 +1441,7 @@ test "a mistyped plate is previewed, corrected and ticketed once" {
     expect correct_with_note("2 1 --truck ab12 --preview") == printed("Preview. {answer}")
     expect read_file("yard/yard.json") == before and read_file("yard/tickets/000001.txt") is none
 
-    hold(scale, 0, 60)
+    hold(scale, 0, 60s)
     expect correct_with_note("2 1 --truck ab12") == printed(answer)
     expect lists() == empty_lists
     expect read_file("yard/tickets/000001.txt") == """
@@ -1498,7 +1487,7 @@ test "a mistyped middle weighing goes in its place, though the clock was set bac
     _ = cross(scale, 30_000, "arrive AB12 both")
     _ = cross(scale, 12_000, "reweigh AB21")
     move_clock(-10m)
-    hold(scale, 0, 1)
+    hold(scale, 0, 1s)
     expect cross(scale, 28_000, "depart AB12").stdout.contains("No ticket, see the attendant")
     expect correct_with_note("1 2 --truck AB12")
       == printed("Visit 1: AB12 corrected. Ticket 1: 18,000 kg of rubble and 16,000 kg of stone.")
@@ -1638,7 +1627,7 @@ test "a corrected departure is already recorded under either plate, even after a
       expect stand(scale, 12_000, "depart AB12") == printed(corrected_repeat)
       power_loss()
       scale = start_recorder()
-      hold(scale, 0, 6)
+      hold(scale, 0, 6s)
     }
 
     expect ticket_names() == ["000001.txt"] and lists() == empty_lists
@@ -1657,7 +1646,7 @@ test "a repeat says only that its visit was corrected, whatever the attendant do
     scale = start_recorder()
     _ = cross(scale, 30_000, "arrive AB12 both")
     _ = stand(scale, 12_000, "depart AB21")
-    hold(scale, 0, each(0, 2))
+    hold(scale, 0, each(0s, 2s))
     expect correct_with_note("1 2 --truck AB12 --job dump").exit_code == 0
     expect run_command("-f yard {command}").exit_code == 0
     expect stand(scale, 12_000, "depart AB21") == printed(corrected_repeat)
@@ -1672,7 +1661,7 @@ test "the corrected plate is recorded as any other once a repeat's bounds have p
     _ = cross(scale, 12_000, "depart AB21")
     expect correct_with_note("1 2 --truck AB12").exit_code == 0
     (zeros, kg, command) =
-      each((31, 12_000, "depart AB12"), (0, 12_401, "depart AB12"), (0, 12_000, "reweigh AB12"))
+      each((31s, 12_000, "depart AB12"), (0s, 12_401, "depart AB12"), (0s, 12_000, "reweigh AB12"))
     hold(scale, 0, zeros)
     expect stand(scale, kg, command).stdout.starts_with("Visit 3: AB12 ")
   })
@@ -1742,7 +1731,7 @@ test "a correction that races the truck's own departure leaves its arrival in on
     scale = start_recorder()
     _ = cross(scale, 30_000, "arrive A dump")
     _ = cross(scale, 12_000, "depart B")
-    hold(scale, 11_000, 3)
+    hold(scale, 11_000, 3s)
     delay = each(0s, 500ms, 1s)
 
     // Longer delays can add up to a stall of two seconds, which rightly refuses the departure.
@@ -1815,7 +1804,7 @@ test "an earlier release's arrival comes before a new departure, whatever the cl
     write_file("yard/yard.json", unnumbered_yard)
     scale = start_recorder()
     move_clock(each(0s, -2h))
-    hold(scale, 0, 1)
+    hold(scale, 0, 1s)
     _ = cross(scale, 11_000, "depart D")
     expect correct_with_note("1 4 --truck A") == needs_approval("A", "19,000")
   })
@@ -1984,7 +1973,7 @@ test "a weighing from before a new plate repeats as corrected, and one from afte
     if each(false, true) {
       power_loss()
       scale = start_recorder()
-      hold(scale, 0, 6)
+      hold(scale, 0, 6s)
     }
 
     for truck in ["AB21", "AB12"] {
@@ -1994,7 +1983,7 @@ test "a weighing from before a new plate repeats as corrected, and one from afte
       )
     }
 
-    hold(scale, 0, 2)
+    hold(scale, 0, 2s)
     answer = "Visit 1: AB12 weighed again at 12,000 kg."
     expect stand(scale, 12_000, "reweigh AB12") == printed(answer)
     expect stand(scale, 12_000, "reweigh AB12") == printed("Already recorded. {answer}")
@@ -2106,13 +2095,13 @@ test "a scale that has lost its zero weighs nothing until it's empty, even after
     _ = cross(start_recorder(), 30_000, "arrive A dump")
     power_loss()
     var scale = start_recorder()
-    show(scale, 0, 6s)
-    show(scale, -9000, 10s)
+    feed(scale, ["0"], 6s, interval: 100ms)
+    feed(scale, ["-9000"], 10s, interval: 100ms)
     expect scale.stderr().count("the scale has lost its zero\n") == 1
 
     before = lists()
     for _ in 0..2 {
-      show(scale, 3000, 3s)
+      feed(scale, ["3000"], 3s, interval: 100ms)
       expect stand(scale, 3000, "depart A") == zero_refusal()
       power_loss()
       scale = start_recorder()
@@ -2121,7 +2110,7 @@ test "a scale that has lost its zero weighs nothing until it's empty, even after
     expect lists() == before and before.starts_with("Trucks still in the yard: 1\n")
     expect read_file("yard/tickets/000001.txt") is none
 
-    show(scale, 0, 6s)
+    feed(scale, ["0"], 6s, interval: 100ms)
     expect scale.stderr().count("the scale has its zero again\n") == 1
     expect stand(scale, 12_000, "depart A")
       == printed("Visit 1: A departed at 12,000 kg. Ticket 1: 18,000 kg of rubble.")
@@ -2132,7 +2121,7 @@ test "the zero is lost by a second at -400 kg or less, and by nothing short of t
   (kg, time, is_lost) = each((-400, 1.5s, true), (-399, 10s, false), (-9000, 500ms, false))
   in_yard(() => {
     scale = start_recorder()
-    show(scale, kg, time)
+    feed(scale, ["{kg}"], time, interval: 100ms)
     expect stand(scale, 30_000, "arrive A dump")
       == if is_lost { zero_refusal() } else { printed("Visit 1: A arrived to dump at 30,000 kg.") }
     expect (lists() == empty_lists) == is_lost
@@ -2145,9 +2134,9 @@ test "a lost zero refuses the requests that are waiting, but doesn't stop the at
     _ = cross(scale, 30_000, "arrive A dump")
     commands: [Str] = ["arrive B dump", "reweigh A", "depart A"]
     drivers = commands.map(command => start_command("-f yard {command}"))
-    for second in 0..3 { hold(scale, 25_000 + second % 2 * 100, 1) }
-    show(scale, -9000, 1.5s)
-    show(scale, 16_000, 3s)
+    for second in 0..3 { hold(scale, 25_000 + second % 2 * 100, 1s) }
+    feed(scale, ["-9000"], 1.5s, interval: 100ms)
+    feed(scale, ["16000"], 3s, interval: 100ms)
     for driver in drivers {
       expect driver.exit_code() == 1 and driver.stderr() == zero_refusal().stderr
     }
@@ -2163,7 +2152,7 @@ test "a lost zero refuses a repeat too, whatever is on the scale" {
   in_yard(() => {
     scale = start_recorder()
     _ = stand(scale, 30_000, "arrive A dump")
-    show(scale, -9000, 1.5s)
+    feed(scale, ["-9000"], 1.5s, interval: 100ms)
     kg = each(30_000, 0, -9000)
     expect stand(scale, kg, "arrive A dump") == zero_refusal()
 
@@ -2193,13 +2182,6 @@ table BelowZero | line: Str {
   moving        | "US,GS,-0009000kg"
 }
 
-fn send_lines(recorder: HostProcess, lines: [Str]) {
-  for line in lines {
-    recorder.type_text("{line}\r\n")
-    _ = tasks.sleep(500ms)
-  }
-}
-
 test "whatever the indicator and the power do, a truck is weighed exactly when the zero isn't lost" (
   drifts: Drifts,
 ) {
@@ -2212,14 +2194,14 @@ test "whatever the indicator and the power do, a truck is weighed exactly when t
           if unbroken.last() is some(last) and Clock.now() - last > 2s { unbroken = [] }
           unbroken.push(Clock.now())
           if Clock.now() - unbroken[0] >= 1s { is_lost = true }
-          send_lines(scale, [reading.line])
+          feed(scale, [reading.line], 500ms)
         }
-        :zeros_and_a_truck => send_lines(scale, ["0", "-399", "400"])
+        :zeros_and_a_truck => feed(scale, ["0", "-399", "400"], 1.5s)
         :emptied => {
-          hold(scale, 0, 6)
+          hold(scale, 0, 6s)
           is_lost = false
         }
-        :bad_line => send_lines(scale, ["OL,GS,-------kg"])
+        :bad_line => feed(scale, ["OL,GS,-------kg"], 500ms)
         :pause => _ = tasks.sleep(1s)
         :stall => {
           scale.signal(:stop)
@@ -2231,14 +2213,14 @@ test "whatever the indicator and the power do, a truck is weighed exactly when t
           scale = start_recorder()
         }
         :request => {
-          hold(scale, 30_000, 3)
+          hold(scale, 30_000, 3s)
           answer = stand(scale, 30_000, "arrive T{visits + 1} dump")
           if is_lost {
             expect answer == zero_refusal()
           } else {
             visits += 1
             expect answer == printed("Visit {visits}: T{visits} arrived to dump at 30,000 kg.")
-            hold(scale, 0, 2)
+            hold(scale, 0, 2s)
           }
 
           expect lists().starts_with("Trucks still in the yard: {visits}\n")
@@ -2253,10 +2235,10 @@ test "whatever the indicator and the power do, a truck is weighed exactly when t
 test "whatever fails as the zero is lost, once anyone is told it outlasts a power cut" {
   in_yard(() => {
     scale = start_recorder()
-    hold(scale, -9000, 1)
+    hold(scale, -9000, 1s)
     is_told = simulate(() => {
       driver = start_command("-f yard arrive A dump")
-      hold(scale, -9000, 2)
+      hold(scale, -9000, 2s)
       driver.stderr().contains("lost its zero") or scale.stderr().contains("lost its zero")
     })
 
@@ -2396,7 +2378,7 @@ test "a recorder whose folder is replaced stops, and the next one's weighings ar
     expect cross(second, 20_000, "arrive B dump").stdout.starts_with("Visit 2: B ")
     expect cross(second, 25_000, "arrive C dump").stdout.starts_with("Visit 3: C ")
     for _ in 0..70 {
-      _ = tasks.all(() => hold(first, 0, 1), () => hold(second, 0, 1))
+      _ = tasks.all(() => hold(first, 0, 1s), () => hold(second, 0, 1s))
       expect lists().starts_with("Trucks still in the yard: 3\n")
     }
 
@@ -2442,7 +2424,7 @@ test "whenever its folder goes, a recorder confirms no more, leaves that path al
     scale = start_recorder()
     _ = cross(scale, 30_000, "arrive A dump")
     write_file("backup/yard.json", read_file("yard/yard.json") else panic("there's no yard"))
-    if errand.kg > 0 { hold(scale, errand.kg, 3) }
+    if errand.kg > 0 { hold(scale, errand.kg, 3s) }
 
     // The folder may go during any sync of the errand's saves, or before or after them.
     set_disk_fault(:slow(200ms), optional: true)
@@ -2459,7 +2441,7 @@ test "whenever its folder goes, a recorder confirms no more, leaves that path al
         expect caller.stdout() == told
         expect scale.exit_code() == 1 and scale.stderr().ends_with(folder_is_gone)
       },
-      () => hold(scale, errand.kg, 3600),
+      () => hold(scale, errand.kg, 1h),
     )
   })
 }
@@ -2555,7 +2537,7 @@ test "whatever follows an upgrade, only approval tickets weighings over a round 
     var shift = Shift("--round-trip 2m"), truck = "A"
     for aftermath in aftermaths {
       match aftermath {
-        :idle => hold(shift.recorder, 0, 6)
+        :idle => hold(shift.recorder, 0, 6s)
         :power_cut => shift.interrupt(:power_cut, 0s, 0s)
         :killed => shift.interrupt(:killed, 0s, 0s)
         :set_back => {
@@ -2583,7 +2565,7 @@ test "whatever follows an upgrade, only approval tickets weighings over a round 
 test "whatever fails as a first release's yard is opened, its doubtful visit is held" {
   on_new_machine(() => {
     write_first_release_yard("both", [130s, 5s])
-    simulate(() => hold(start_recorder("--round-trip 2m"), 0, 1))
+    simulate(() => hold(start_recorder("--round-trip 2m"), 0, 1s))
     power_loss()
     expect is_held(cross(start_recorder("--round-trip 2m"), 28_000, "depart A").stdout)
   })
