@@ -3,7 +3,7 @@ import json
 import sim
 import tasks
 import server/scenarios {
-  CommandResult, HostProcess, main_host, move_clock, power_loss, read_file, run_command,
+  CommandResult, HostProcess, holds, main_host, move_clock, power_loss, read_file, run_command,
   set_disk_fault, start_command, wait, write_file,
 }
 
@@ -13,10 +13,21 @@ fn on_new_machine(scene: fn()) { scenarios.run(main, autostart: false, scene) }
 
 fn in_yard(scene: fn()) {
   on_new_machine(() => {
-    expect run_command("-f yard init").exit_code == 0
+    expect run_yard("init").exit_code == 0
     scene()
   })
 }
+
+fn run_yard(command: Str) -> CommandResult { run_command("-f yard {command}") }
+fn start_yard(command: Str) -> HostProcess { start_command("-f yard {command}") }
+
+fn run_correct(words: Str, note: Str = "checked with the driver") -> CommandResult {
+  run_yard("correct --note \"{note}\" {words}")
+}
+
+fn lists() -> Text { run_yard("list").stdout }
+
+const empty_lists = "Trucks still in the yard: 0\nVisits for the attendant: 0\n"
 
 fn start_recorder(options: Str = "") -> HostProcess {
   process = start_command("-f yard run --scale /dev/tty {options}", has_terminal: true)
@@ -39,7 +50,7 @@ fn hold(recorder: HostProcess, kg: Int, time: Duration) {
 
 // Runs a command while the scale holds a weight.
 fn stand(recorder: HostProcess, kg: Int, command: Str) -> CommandResult {
-  tasks.cancel_when(() => run_command("-f yard {command}"), () => hold(recorder, kg, 1h))
+  tasks.cancel_when(() => run_yard(command), () => hold(recorder, kg, 1h))
 }
 
 // A truck drives on, is weighed, and drives off.
@@ -55,10 +66,21 @@ fn refusal(message: Str) -> CommandResult {
   CommandResult { exit_code: 1, stderr: "yard: {message}\n" }
 }
 
+fn ticket_file(number: Int) -> Text? { read_file("yard/tickets/{number.zero_pad(6)}.txt") }
+fn settlement_file(visit: Int) -> Text? { read_file("yard/settled/visit-{visit.zero_pad(6)}.txt") }
+
+fn ticket_names() -> List<Text> {
+  main_host().run_function(() => io.list_names("yard/tickets") catch e { panic("{e}") })
+}
+
+fn on_disk(work: fn() fails io.Error) {
+  main_host().run_function(() => work() catch e { panic("{e}") })
+}
+
 test "a second recorder can't start until the first has stopped" {
   in_yard(() => {
     first = start_recorder()
-    expect run_command("-f yard run --scale /dev/tty") == refusal("another recorder is using yard")
+    expect run_yard("run --scale /dev/tty") == refusal("another recorder is using yard")
 
     first.signal(:term)
     expect first.wait_for_exit(1s) == 143
@@ -68,7 +90,7 @@ test "a second recorder can't start until the first has stopped" {
 
 test "the recorder waits for a scale that's missing, and says so once" {
   in_yard(() => {
-    process = start_command("-f yard run --scale unplugged")
+    process = start_yard("run --scale unplugged")
     expect process.wait_for_exit(10s) is none
     expect process.stderr().count("waiting for unplugged") == 1
   })
@@ -84,7 +106,7 @@ test "a truck dumps, weighs again and leaves with stone" {
     expect cross(scale, 28_000, "depart AB12") == printed(
       "Visit 1: AB12 departed at 28,000 kg. Ticket 1: 18,000 kg of rubble and 16,000 kg of stone."
     )
-    expect read_file("yard/tickets/000001.txt")?.ends_with("16,000 kg\n") == true
+    expect ticket_file(1)?.ends_with("16,000 kg\n") == true
   })
 }
 
@@ -93,18 +115,14 @@ test "nothing is recorded from a scale that's empty, rocking or silent" {
     scale = start_recorder()
     expect stand(scale, 80, "arrive A dump") == refusal("there's no truck on the scale")
 
-    driver = start_command("-f yard arrive A dump")
+    driver = start_yard("arrive A dump")
     for second in 0..22 { hold(scale, 30_000 + second % 2 * 100, 1s) }
     expect driver.stderr() == "yard: the weight didn't settle\n"
 
     hold(scale, 30_000, 3s)
-    expect run_command("-f yard arrive A dump") == refusal("the scale isn't sending weights")
+    expect run_yard("arrive A dump") == refusal("the scale isn't sending weights")
     expect stand(scale, 30_000, "arrive B dump").stdout.starts_with("Visit 1: B ")
   })
-}
-
-fn ticket_names() -> List<Text> {
-  main_host().run_function(() => io.list_names("yard/tickets") catch e { panic("{e}") })
 }
 
 test "a truck that stands on the scale through a power cut is recorded once" {
@@ -146,7 +164,7 @@ test "a truck that takes another's place on the scale during a power cut is reco
 test "the recorder goes by the tolerances and the longest stay that it's given" {
   in_yard(() => {
     scale = start_recorder("--wobble 200 --steady-for 6s --max-stay 1m")
-    driver = start_command("-f yard arrive A dump")
+    driver = start_yard("arrive A dump")
     for second in 0..8 {
       expect driver.stdout().is_empty() == (second <= 6)
       hold(scale, 30_000 + second % 2 * 100, 1s)
@@ -176,7 +194,7 @@ test "of several requests at once for one truck's weight, one is recorded" {
 test "a request doesn't outlast its caller, or its truck" {
   in_yard(() => {
     scale = start_recorder()
-    driver = start_command("-f yard arrive A dump")
+    driver = start_yard("arrive A dump")
     hold(scale, 30_000, 1s)
     if each(true, false) { driver.signal(:kill) } else { scale.type_text("0\r\n") }
 
@@ -191,7 +209,7 @@ test "whatever fails during a departure, asking again gives one ticket" {
     _ = cross(first, 30_000, "arrive A dump")
     hold(first, 12_000, 3s)
     answer = simulate(() => {
-      driver = start_command("-f yard depart A")
+      driver = start_yard("depart A")
       hold(first, 12_000, 2s)
       driver.stdout()
     })
@@ -203,21 +221,21 @@ test "whatever fails during a departure, asking again gives one ticket" {
 
     power_loss()
     expect ticket_names() == ["000001.txt"]
-    expect read_file("yard/tickets/000001.txt")?.ends_with("18,000 kg\n") == true
+    expect ticket_file(1)?.ends_with("18,000 kg\n") == true
   })
 }
 
 test "the yard list outlasts a power cut, and shows who needs the attendant" {
   on_new_machine(() => {
-    expect run_command("-f yard list") == refusal("there's no yard in yard")
+    expect run_yard("list") == refusal("there's no yard in yard")
 
-    _ = run_command("-f yard init")
+    _ = run_yard("init")
     scale = start_recorder()
     _ = cross(scale, 30_000, "arrive A both")
     expect cross(scale, 28_000, "depart A").stdout.contains("No ticket, see the attendant")
     _ = stand(scale, 9000, "arrive B collect")
     power_loss()
-    expect run_command("-f yard list") == printed("""
+    expect run_yard("list") == printed("""
       Trucks still in the yard: 1
         Visit 2: B
           2027-03-01 09:00 UTC  arrived to collect  9,000 kg
@@ -227,10 +245,10 @@ test "the yard list outlasts a power cut, and shows who needs the attendant" {
           2027-03-01 09:00 UTC  departed                     28,000 kg
       Last seen on the scale: B
       """)
-    expect read_file("yard/tickets/000001.txt") is none
+    expect ticket_file(1) is none
 
     move_clock(5h)
-    expect run_command("-f yard list").stdout.contains("Visit 2: B, not weighed on departure")
+    expect lists().contains("Visit 2: B, not weighed on departure")
   })
 }
 
@@ -243,7 +261,7 @@ test "a clock that's wrong for a while after a power cut splits no visit" {
     hold(scale, 0, 10s)
     move_clock(9000h)
     expect is_held(cross(scale, 12_000, "depart A").stdout)
-    expect run_command("-f yard approve 1") == printed("Ticket 1: 18,000 kg of rubble.")
+    expect run_yard("approve 1") == printed("Ticket 1: 18,000 kg of rubble.")
   })
 }
 
@@ -251,9 +269,9 @@ test "a visit that the attendant has settled can't be paired again" {
   in_yard(() => {
     scale = start_recorder()
     _ = cross(scale, 30_000, "arrive A dump")
-    expect run_command("-f yard settle 1 left-unweighed") == printed("Visit 1 is settled.")
-    expect run_command("-f yard settle 1 again") == refusal("visit 1 isn't on the yard list")
-    expect read_file("yard/settled/visit-000001.txt") == """
+    expect run_yard("settle 1 left-unweighed") == printed("Visit 1 is settled.")
+    expect run_yard("settle 1 again") == refusal("visit 1 isn't on the yard list")
+    expect settlement_file(1) == """
       Settled by the attendant, 2027-03-01 09:00 UTC
       Truck A, visit 1
 
@@ -269,12 +287,12 @@ test "a visit that the attendant has settled can't be paired again" {
 test "whatever fails as a held visit is settled, it's either listed or on file" {
   in_yard(() => {
     _ = cross(start_recorder(), 12_000, "depart A")
-    answer = simulate(() => run_command("-f yard settle 1 paid"))
+    answer = simulate(() => run_yard("settle 1 paid"))
     power_loss()
     _ = start_recorder()
 
-    is_on_file = read_file("yard/settled/visit-000001.txt")?.ends_with("paid\n") == true
-    expect is_on_file != run_command("-f yard list").stdout.contains("Visit 1")
+    is_on_file = settlement_file(1)?.ends_with("paid\n") == true
+    expect is_on_file != lists().contains("Visit 1")
     expect is_on_file or answer.exit_code != 0
   })
 }
@@ -292,13 +310,13 @@ test "after an outage that's long enough for a round trip, the ticket waits for 
     if is_power_cut { scale = start_recorder() }
 
     expect cross(scale, 12_000, "depart A").stdout.ends_with("come back during an outage.\n")
-    expect read_file("yard/tickets/000001.txt") is none
-    expect run_command("-f yard approve 1") == printed("Ticket 1: 18,000 kg of rubble.")
-    expect run_command("-f yard approve 1") == refusal("visit 1 isn't waiting for approval")
+    expect ticket_file(1) is none
+    expect run_yard("approve 1") == printed("Ticket 1: 18,000 kg of rubble.")
+    expect run_yard("approve 1") == refusal("visit 1 isn't waiting for approval")
 
     // Approval doesn't make up for a missing weighing.
     _ = cross(scale, 20_000, "depart B")
-    expect run_command("-f yard approve 2") == refusal("visit 2 isn't waiting for approval")
+    expect run_yard("approve 2") == refusal("visit 2 isn't waiting for approval")
     expect ticket_names() == ["000001.txt"]
   })
 }
@@ -359,8 +377,8 @@ test "a truck that could have left in one short outage and come back in the next
     shift.interrupt(:killed, 5s, 35s)
     shift.interrupt(:killed, 135s, 165s)
     expect is_held(shift.cross_at(165s, 12_000, "depart AB12"))
-    expect read_file("yard/tickets/000001.txt") is none
-    expect run_command("-f yard approve 1") == printed("Ticket 1: 18,000 kg of rubble.")
+    expect ticket_file(1) is none
+    expect run_yard("approve 1") == printed("Ticket 1: 18,000 kg of rubble.")
   })
 }
 
@@ -376,16 +394,16 @@ fn hold_two_visits() {
 test "whatever fails as a visit is approved, it's either listed or has one ticket" {
   in_yard(() => {
     hold_two_visits()
-    answer = simulate(() => run_command("-f yard approve 1"))
+    answer = simulate(() => run_yard("approve 1"))
     power_loss()
     _ = start_recorder()
 
-    has_ticket = read_file("yard/tickets/000001.txt")?.ends_with("18,000 kg\n") == true
-    listed = run_command("-f yard list").stdout
+    has_ticket = ticket_file(1)?.ends_with("18,000 kg\n") == true
+    listed = lists()
     expect has_ticket != listed.contains("Visit 1") and listed.contains("Visit 2")
     expect has_ticket or answer.exit_code != 0
 
-    expect run_command("-f yard approve 1").exit_code == if has_ticket { 1 } else { 0 }
+    expect run_yard("approve 1").exit_code == if has_ticket { 1 } else { 0 }
     expect ticket_names() == ["000001.txt"]
   })
 }
@@ -394,14 +412,13 @@ test "of several attendants who close one visit at once, one does" {
   in_yard(() => {
     hold_two_visits()
     commands: [Str] = ["approve 1", "settle 1 paid", "approve 1"]
-    answers =
-      simulate(only: [], () => tasks.map(commands, command => run_command("-f yard {command}")))
+    answers = simulate(only: [], () => tasks.map(commands, command => run_yard(command)))
     expect answers.map(answer => answer.exit_code).sorted() == [0, 1, 1]
 
     is_settled = answers[1].exit_code == 0
-    expect (read_file("yard/settled/visit-000001.txt") is not none) == is_settled
-    expect (read_file("yard/tickets/000001.txt") is none) == is_settled
-    listed = run_command("-f yard list").stdout
+    expect (settlement_file(1) is not none) == is_settled
+    expect (ticket_file(1) is none) == is_settled
+    listed = lists()
     expect not listed.contains("Visit 1") and listed.contains("Visit 2")
   })
 }
@@ -415,7 +432,7 @@ test "a truck that arrives between two outages isn't held, and doesn't clear one
     _ = shift.cross_at(45m, 25_000, "arrive B dump")
     shift.interrupt(outage, 55m, 60m)
     expect is_held(shift.cross_at(65m, 12_000, "depart A"))
-    expect read_file("yard/tickets/000001.txt") is none
+    expect ticket_file(1) is none
     expect shift.cross_at(66m, 10_000, "depart B").ends_with("Ticket 1: 15,000 kg of rubble.\n")
   })
 }
@@ -431,7 +448,7 @@ test "outages that span 28 minutes hold no visit, until a cut of ten seconds fol
 
     answer = shift.cross_at(90m, 12_000, "depart A")
     if has_third_cut {
-      expect is_held(answer) and read_file("yard/tickets/000001.txt") is none
+      expect is_held(answer) and ticket_file(1) is none
     } else {
       expect answer.ends_with("Ticket 1: 18,000 kg of rubble.\n")
     }
@@ -452,7 +469,7 @@ test "a middle weighing between two outages clears the truck, but one after them
     if is_between_cuts {
       expect answer.ends_with("Ticket 1: 18,000 kg of rubble and 16,000 kg of stone.\n")
     } else {
-      expect is_held(answer) and read_file("yard/tickets/000001.txt") is none
+      expect is_held(answer) and ticket_file(1) is none
     }
   })
 }
@@ -478,7 +495,7 @@ test "a stalled save is an outage, even if another truck is weighed as it ends" 
 
     // In one of these, the heartbeat is saved at the very reading that weighs B.
     feed(shift.recorder, ["25000"], 1s * each(58..68) - shift.elapsed(), interval: 1s)
-    driver = start_command("-f yard arrive B dump")
+    driver = start_yard("arrive B dump")
     wait(100ms)
     set_disk_fault(:slow(130s))
     hold(shift.recorder, 25_000, 1s)
@@ -762,9 +779,9 @@ fn check_traffic(crossings: [(Truck, Crossing)]) {
 
     // Each weighing is on one line of the list or of a ticket.
     power_loss()
-    var papers = run_command("-f yard list").stdout
+    var papers = lists()
     for number in 1..=traffic.tickets + 1 {
-      ticket = read_file("yard/tickets/{number.zero_pad(6)}.txt")
+      ticket = ticket_file(number)
       expect (ticket is not none) == (number <= traffic.tickets)
       papers += ticket else ""
     }
@@ -801,7 +818,7 @@ test "a yard that was saved with no record of its outages opens, and assumes the
     answer = cross(scale, 12_000, "depart A").stdout
     expect answer.starts_with("Visit 2: A departed") and is_held(answer) == (stay > 30m)
 
-    ticket = if is_held(answer) { run_command("-f yard approve 2").stdout } else { answer }
+    ticket = if is_held(answer) { run_yard("approve 2").stdout } else { answer }
     expect ticket.ends_with("Ticket 2: 18,000 kg of rubble.\n")
     expect cross(scale, 25_000, "arrive B dump").stdout.starts_with("Visit 3: B ")
   })
@@ -823,7 +840,7 @@ test "whatever fails as an outage ends, it still counts after the next power cut
 test "a truck that pauses half on the scale isn't weighed there, even if the recorder stalls" {
   in_yard(() => {
     scale = start_recorder()
-    driver = start_command("-f yard arrive A dump")
+    driver = start_yard("arrive A dump")
     feed(scale, ["9000"], 400ms, interval: 100ms)
     scale.signal(:stop)
     feed(scale, ["9000"], 200ms, interval: 100ms)
@@ -857,7 +874,7 @@ type Moves = List<Move> where 1 <= it.size <= 5
 test "whenever the recorder stalls, the weight that it records was really held" (moves: Moves) {
   in_yard(() => {
     scale = start_recorder("--steady-for 1s")
-    driver = start_command("-f yard arrive A dump")
+    driver = start_yard("arrive A dump")
     var kg = 5000, held = 0s, steady_weights = List<Int>()
     for move in moves {
       feed(scale, ["{kg}"], 100ms * (1 + move.watched), interval: 100ms)
@@ -884,7 +901,7 @@ test "a request that the recorder reads late doesn't get the next truck's weight
     scale = start_recorder()
     hold(scale, 30_000, 1s)
     scale.signal(:stop)
-    driver = start_command("-f yard arrive A dump")
+    driver = start_yard("arrive A dump")
     hold(scale, 30_000, 3s)
     hold(scale, 0, 3s)
     hold(scale, 20_000, 1s)
@@ -914,14 +931,14 @@ test "whenever the recorder stalls, a truck gets its own weight or none" (swap: 
     for i, line in lines {
       if i == swap.stall_start { scale.signal(:stop) }
       if i == swap.stall_start + swap.stall { scale.signal(:cont) }
-      if i == 0 { driver = start_command("-f yard arrive A dump") }
+      if i == 0 { driver = start_yard("arrive A dump") }
       scale.type_text(line)
       _ = tasks.sleep(500ms)
     }
 
     is_weighed = driver?.stdout() == "Visit 1: A arrived to dump at 30,000 kg.\n"
     expect is_weighed or driver?.exit_code() == 1
-    expect run_command("-f yard list").stdout.contains("Visit 1") == is_weighed
+    expect lists().contains("Visit 1") == is_weighed
     if swap.stands >= 2 and (swap.stall == 0 or swap.stall_start > 2) { expect is_weighed }
   })
 }
@@ -940,7 +957,7 @@ test "a truck that stands on the scale through a suspend is recorded once" {
 test "a request from before a suspend doesn't get the weight of a truck from after it" {
   in_yard(() => {
     scale = start_recorder()
-    driver = start_command("-f yard arrive A dump")
+    driver = start_yard("arrive A dump")
     hold(scale, 30_000, 1s)
     move_clock(each(10s, 10m))
     hold(scale, 20_000, 3s)
@@ -972,7 +989,7 @@ test "after a power cut that can't be timed, the ticket waits for the attendant"
       "Visit 1: A departed at 12,000 kg. "
         + "No ticket, see the attendant: may have left and come back during an outage."
     )
-    expect run_command("-f yard approve 1") == printed("Ticket 2: 18,000 kg of rubble.")
+    expect run_yard("approve 1") == printed("Ticket 2: 18,000 kg of rubble.")
   })
 }
 
@@ -989,8 +1006,7 @@ test "doubt from a slow clock outlasts putting it right, a restart and a middle 
     scale = start_recorder()
     _ = cross(scale, 12_000, "reweigh A")
     expect is_held(cross(scale, 28_000, "depart A").stdout)
-    expect run_command("-f yard approve 1")
-      == printed("Ticket 1: 18,000 kg of rubble and 16,000 kg of stone.")
+    expect run_yard("approve 1") == printed("Ticket 1: 18,000 kg of rubble and 16,000 kg of stone.")
   })
 }
 
@@ -1056,7 +1072,7 @@ test "whatever follows, a start a second or more behind holds the open visits an
 
     for visit, answer in [cross(scale, 28_000, "depart A"), cross(scale, 9000, "depart B")] {
       expect is_held(answer.stdout) == is_in_doubt
-      ticket = if is_in_doubt { run_command("-f yard approve {visit + 1}") } else { answer }
+      ticket = if is_in_doubt { run_yard("approve {visit + 1}") } else { answer }
       expect ticket.stdout.contains("Ticket ")
     }
   })
@@ -1125,7 +1141,7 @@ test "a standing truck doesn't depart twice after the indicator restarts quickly
     expect stand(scale, 12_000, "depart A") == printed(
       "Already recorded. Visit 1: A departed at 12,000 kg. Ticket 1: 18,000 kg of rubble."
     )
-    expect run_command("-f yard list").stdout.contains("Visits for the attendant: 0")
+    expect lists().contains("Visits for the attendant: 0")
   })
 }
 
@@ -1133,7 +1149,7 @@ test "a truck that follows closely is recorded, even at the same weight" {
   in_yard(() => {
     scale = start_recorder()
     _ = cross(scale, 30_000, "arrive A dump")
-    expect not run_command("-f yard list").stdout.contains("Last seen on the scale")
+    expect not lists().contains("Last seen on the scale")
     expect stand(scale, 30_000, "arrive B dump")
       == printed("Visit 2: B arrived to dump at 30,000 kg.")
   })
@@ -1243,7 +1259,7 @@ fn check_second_request(leg: Leg, spells: [Spell], asked: Asked, offset: Offset)
 
     // The last two find the scale empty, whatever came before.
     was_cleared = shift.play(spells + [Spell.bad_line, :zeros(:half)])
-    listed = run_command("-f yard list").stdout
+    listed = lists()
     expect not listed.contains("Last seen on the scale")
 
     command = match asked {
@@ -1259,8 +1275,8 @@ fn check_second_request(leg: Leg, spells: [Spell], asked: Asked, offset: Offset)
     is_recent = (Clock.now() - weighed_at).abs() <= 3m
     if asked is :again and offset.kg.abs() <= 400 and is_recent and not was_cleared {
       expect answer == CommandResult { stdout: "Already recorded. {first}" }
-      expect run_command("-f yard list").stdout == listed
-      expect read_file("yard/tickets/000002.txt") is none
+      expect lists() == listed
+      expect ticket_file(2) is none
     } else {
       expect answer.stdout.starts_with("Visit ") and answer.stdout.contains("{kg.with_commas()} kg")
     }
@@ -1303,7 +1319,7 @@ test "a repeated departure doesn't say that there's no ticket once it has been a
     move_clock(40m)
     scale = start_recorder()
     expect is_held(stand(scale, 12_000, "depart A").stdout)
-    expect run_command("-f yard approve 1").exit_code == 0
+    expect run_yard("approve 1").exit_code == 0
 
     closed = printed(
       "Already recorded. Visit 1: A departed at 12,000 kg. The attendant has closed this visit."
@@ -1319,12 +1335,12 @@ test "a repeated arrival says that its visit has been settled" {
   in_yard(() => {
     scale = start_recorder()
     _ = stand(scale, 30_000, "arrive A dump")
-    expect run_command(`-f yard settle 1 "turned away"`).exit_code == 0
+    expect run_yard(`settle 1 "turned away"`).exit_code == 0
     expect stand(scale, 30_000, "arrive A dump") == printed(
       "Already recorded. Visit 1: A arrived to dump at 30,000 kg. "
         + "The attendant has closed this visit."
     )
-    expect run_command("-f yard list").stdout.starts_with("Trucks still in the yard: 0\n")
+    expect lists().starts_with("Trucks still in the yard: 0\n")
   })
 }
 
@@ -1357,7 +1373,7 @@ test "a repeat says that its visit is closed exactly when the attendant has clos
         :approve(is_latest) | :settle(is_latest) => {
           number = if is_latest { visit } else { visit - 1 }
           command = if act is :approve(_) { "approve {number}" } else { "settle {number} paid" }
-          if run_command("-f yard {command}").exit_code == 0 and is_latest { is_closed = true }
+          if run_yard(command).exit_code == 0 and is_latest { is_closed = true }
         }
         :zeros => hold(scale, 0, 2s)
         :power_cut => {
@@ -1404,8 +1420,7 @@ test "a power cut past the longest stay splits a visit, and neither half can be 
     move_clock(5h)
     expect cross(start_recorder(), 12_000, "depart A").stdout.starts_with("Visit 2: A departed")
     for visit in 1..=2 {
-      expect run_command("-f yard approve {visit}")
-        == refusal("visit {visit} isn't waiting for approval")
+      expect run_yard("approve {visit}") == refusal("visit {visit} isn't waiting for approval")
     }
   })
 }
@@ -1420,31 +1435,23 @@ test "until the scale is found empty, a repeat is already recorded however long 
   })
 }
 
-fn correct_with_note(words: Str) -> CommandResult {
-  run_command(`-f yard correct --note "checked with the driver" ` + words)
-}
-
-fn lists() -> Text { run_command("-f yard list").stdout }
-
-const empty_lists = "Trucks still in the yard: 0\nVisits for the attendant: 0\n"
-
 test "a mistyped plate is previewed, corrected and ticketed once" {
   in_yard(() => {
     scale = start_recorder()
     _ = cross(scale, 30_000, "arrive AB12 dump")
     _ = cross(scale, 12_000, "depart AB21")
     before = read_file("yard/yard.json")
-    expect correct_with_note(each("2 1", "2 1 --preview"))
+    expect run_correct(each("2 1", "2 1 --preview"))
       == refusal("the plates differ, so give the right one with --truck")
 
     answer = "Visit 1: AB12 corrected. Ticket 1: 18,000 kg of rubble."
-    expect correct_with_note("2 1 --truck ab12 --preview") == printed("Preview. {answer}")
-    expect read_file("yard/yard.json") == before and read_file("yard/tickets/000001.txt") is none
+    expect run_correct("2 1 --truck ab12 --preview") == printed("Preview. {answer}")
+    expect read_file("yard/yard.json") == before and ticket_file(1) is none
 
     hold(scale, 0, 60s)
-    expect correct_with_note("2 1 --truck ab12") == printed(answer)
+    expect run_correct("2 1 --truck ab12") == printed(answer)
     expect lists() == empty_lists
-    expect read_file("yard/tickets/000001.txt") == """
+    expect ticket_file(1) == """
       Ticket 1
       Truck AB12, visit 1
 
@@ -1459,13 +1466,11 @@ test "a mistyped plate is previewed, corrected and ticketed once" {
 
       """
 
-    expect correct_with_note("2 1 --truck ab12") == refusal("visit 2 isn't on the yard list")
+    expect run_correct("2 1 --truck ab12") == refusal("visit 2 isn't on the yard list")
     expect ticket_names() == ["000001.txt"]
     expect cross(scale, 25_000, "arrive C dump").stdout.starts_with("Visit 3: C ")
   })
 }
-
-fn paper_has(file: Str, text: Str) -> Bool { read_file("yard/{file}.txt")?.contains(text) == true }
 
 test "a truck that came to dump and also took stone gets its job corrected" {
   in_yard(() => {
@@ -1473,11 +1478,11 @@ test "a truck that came to dump and also took stone gets its job corrected" {
     _ = cross(scale, 30_000, "arrive A dump")
     _ = cross(scale, 12_000, "reweigh A")
     _ = cross(scale, 28_000, "depart A")
-    expect correct_with_note("1 --job collect")
+    expect run_correct("1 --job collect")
       == refusal("the result couldn't be ticketed: weighed more often than its job needs")
-    expect correct_with_note("1 --job both")
+    expect run_correct("1 --job both")
       == printed("Visit 1: A corrected. Ticket 1: 18,000 kg of rubble and 16,000 kg of stone.")
-    expect paper_has("tickets/000001", "Visit 1 was recorded as A, and arrived to dump.\n")
+    expect holds(ticket_file(1), "Visit 1 was recorded as A, and arrived to dump.\n")
   })
 }
 
@@ -1489,7 +1494,7 @@ test "a mistyped middle weighing goes in its place, though the clock was set bac
     move_clock(-10m)
     hold(scale, 0, 1s)
     expect cross(scale, 28_000, "depart AB12").stdout.contains("No ticket, see the attendant")
-    expect correct_with_note("1 2 --truck AB12")
+    expect run_correct("1 2 --truck AB12")
       == printed("Visit 1: AB12 corrected. Ticket 1: 18,000 kg of rubble and 16,000 kg of stone.")
     expect lists() == empty_lists
   })
@@ -1505,7 +1510,7 @@ test "a visit that a long cut split is joined, but only approval tickets it" {
     power_loss()
     move_clock(5h)
     expect cross(start_recorder(), 12_000, "depart A").stdout.starts_with("Visit 2: A departed")
-    expect correct_with_note("1 2") == needs_approval("A", "18,000")
+    expect run_correct("1 2") == needs_approval("A", "18,000")
 
     power_loss()
     _ = start_recorder()
@@ -1518,19 +1523,15 @@ test "a visit that a long cut split is joined, but only approval tickets it" {
 
       """
 
-    expect correct_with_note("1") == refusal("that would change nothing")
-    expect run_command(`-f yard correct 1 --truck B --note "wrong plate too"`)
-      == needs_approval("B", "18,000")
-    expect run_command("-f yard approve 1") == printed("Ticket 1: 18,000 kg of rubble.")
-    expect paper_has(
-      "tickets/000001",
-      """
-        Visit 1 was recorded as A, and arrived to dump.
-        Visit 2 was recorded as A.
-        Corrected by the attendant, 2027-03-01 14:00 UTC: checked with the driver
-        Corrected by the attendant, 2027-03-01 14:00 UTC: wrong plate too
-        """,
-    )
+    expect run_correct("1") == refusal("that would change nothing")
+    expect run_correct("1 --truck B", note: "wrong plate too") == needs_approval("B", "18,000")
+    expect run_yard("approve 1") == printed("Ticket 1: 18,000 kg of rubble.")
+    expect holds(ticket_file(1), """
+      Visit 1 was recorded as A, and arrived to dump.
+      Visit 2 was recorded as A.
+      Corrected by the attendant, 2027-03-01 14:00 UTC: checked with the driver
+      Corrected by the attendant, 2027-03-01 14:00 UTC: wrong plate too
+      """)
   })
 }
 
@@ -1542,14 +1543,11 @@ test "a correction can't reach across another of the truck's visits, even one th
     expect cross(scale, 12_000, "depart A").stdout.contains("Ticket 1")
     expect cross(scale, 12_500, "depart B").stdout.starts_with("Visit 3: B ")
     power_loss()
-    if each(false, true) {
-      main_host().run_function(() => io.remove_tree("yard/tickets") catch e { panic("{e}") })
-    }
+    if each(false, true) { on_disk(() => io.remove_tree("yard/tickets")) }
 
     _ = start_recorder()
-    expect correct_with_note("1 3 --truck A")
-      == refusal("A was weighed in between, on another visit")
-    expect correct_with_note("1 3 --truck B") == needs_approval("B", "17,500")
+    expect run_correct("1 3 --truck A") == refusal("A was weighed in between, on another visit")
+    expect run_correct("1 3 --truck B") == needs_approval("B", "17,500")
   })
 }
 
@@ -1558,12 +1556,12 @@ test "a job that's changed from both needs approval, and its settlement shows th
     scale = start_recorder()
     _ = cross(scale, 30_000, "arrive A both")
     _ = cross(scale, 12_000, "depart A")
-    expect correct_with_note("1 --job dump")
+    expect run_correct("1 --job dump")
       == needs_approval("A", "18,000", "may have missed its middle weighing")
     expect lists().contains("Visit 1: A, may have missed its middle weighing\n")
-    expect run_command(`-f yard settle 1 "took stone after all"`).exit_code == 0
-    expect read_file("yard/tickets/000001.txt") is none
-    expect read_file("yard/settled/visit-000001.txt") == """
+    expect run_yard(`settle 1 "took stone after all"`).exit_code == 0
+    expect ticket_file(1) is none
+    expect settlement_file(1) == """
       Settled by the attendant, 2027-03-01 09:00 UTC
       Truck A, visit 1
 
@@ -1603,11 +1601,11 @@ test "a correction that's refused says why, and changes nothing" {
     _ = cross(scale, 28_000, "arrive B dump")
     _ = cross(scale, 29_000, "depart C")
     before = lists()
-    for (words, reason) in refusals { expect correct_with_note(words) == refusal(reason) }
-    for words in wrong_lines { expect run_command("-f yard correct {words}").exit_code == 2 }
+    for (words, reason) in refusals { expect run_correct(words) == refusal(reason) }
+    for words in wrong_lines { expect run_yard("correct {words}").exit_code == 2 }
     expect lists() == before
 
-    expect correct_with_note("1 3 --truck A")
+    expect run_correct("1 3 --truck A")
       == printed("Visit 1: A corrected. Ticket 1: 1,000 kg of rubble.")
     expect lists().starts_with("Trucks still in the yard: 1\n  Visit 2: B\n")
   })
@@ -1621,7 +1619,7 @@ test "a corrected departure is already recorded under either plate, even after a
     var scale = start_recorder()
     _ = cross(scale, 30_000, "arrive AB12 dump")
     _ = stand(scale, 12_000, "depart AB21")
-    expect correct_with_note("1 2 --truck AB12").exit_code == 0
+    expect run_correct("1 2 --truck AB12").exit_code == 0
     for _ in 0..2 {
       expect stand(scale, 12_000, "depart AB21") == printed(corrected_repeat)
       expect stand(scale, 12_000, "depart AB12") == printed(corrected_repeat)
@@ -1647,8 +1645,8 @@ test "a repeat says only that its visit was corrected, whatever the attendant do
     _ = cross(scale, 30_000, "arrive AB12 both")
     _ = stand(scale, 12_000, "depart AB21")
     hold(scale, 0, each(0s, 2s))
-    expect correct_with_note("1 2 --truck AB12 --job dump").exit_code == 0
-    expect run_command("-f yard {command}").exit_code == 0
+    expect run_correct("1 2 --truck AB12 --job dump").exit_code == 0
+    expect run_yard(command).exit_code == 0
     expect stand(scale, 12_000, "depart AB21") == printed(corrected_repeat)
     expect stand(scale, 12_000, "depart {truck}") == printed(corrected_repeat)
   })
@@ -1659,7 +1657,7 @@ test "the corrected plate is recorded as any other once a repeat's bounds have p
     scale = start_recorder()
     _ = cross(scale, 30_000, "arrive AB12 dump")
     _ = cross(scale, 12_000, "depart AB21")
-    expect correct_with_note("1 2 --truck AB12").exit_code == 0
+    expect run_correct("1 2 --truck AB12").exit_code == 0
     (zeros, kg, command) =
       each((31s, 12_000, "depart AB12"), (0s, 12_401, "depart AB12"), (0s, 12_000, "reweigh AB12"))
     hold(scale, 0, zeros)
@@ -1673,7 +1671,7 @@ test "a preview, or a correction of other visits, doesn't change a repeat's answ
     _ = cross(scale, 30_000, "arrive A dump")
     _ = cross(scale, 12_000, "depart B")
     first = stand(scale, 12_000, "depart C").stdout
-    expect correct_with_note(each("1 3 --truck A --preview", "1 2 --truck A")).exit_code == 0
+    expect run_correct(each("1 3 --truck A --preview", "1 2 --truck A")).exit_code == 0
     expect stand(scale, 12_000, "depart C").stdout == "Already recorded. {first}"
     expect stand(scale, 12_000, "depart A").stderr.contains("hasn't been empty")
   })
@@ -1691,19 +1689,19 @@ test "whatever fails during a correction, it has happened wholly or not at all" 
     job = each("dump", "both")
     mistype_departure(job)
     before = lists()
-    answer = simulate(() => correct_with_note("1 2 --truck AB12 --job dump"))
+    answer = simulate(() => run_correct("1 2 --truck AB12 --job dump"))
     power_loss()
     scale = start_recorder()
 
     is_corrected = lists() != before
     expect is_corrected or answer.exit_code != 0
-    expect (read_file("yard/tickets/000001.txt") is not none) == (is_corrected and job == "dump")
+    expect (ticket_file(1) is not none) == (is_corrected and job == "dump")
     expect (stand(scale, 12_000, "depart AB21") == printed(corrected_repeat)) == is_corrected
 
-    expect (correct_with_note("1 2 --truck AB12 --job dump").exit_code == 1) == is_corrected
-    expect (run_command("-f yard approve 1").exit_code == 0) == (job == "both")
+    expect (run_correct("1 2 --truck AB12 --job dump").exit_code == 1) == is_corrected
+    expect (run_yard("approve 1").exit_code == 0) == (job == "both")
     expect ticket_names() == ["000001.txt"] and lists().starts_with(empty_lists)
-    expect read_file("yard/tickets/000001.txt")?.count("checked with the driver") == 1
+    expect ticket_file(1)?.count("checked with the driver") == 1
   })
 }
 
@@ -1715,13 +1713,12 @@ test "of several attendants who correct or settle one visit at once, one does" {
       "settle 2 paid",
       "correct 2 1 --truck AB21 --note y",
     ]
-    answers =
-      simulate(only: [], () => tasks.map(commands, command => run_command("-f yard {command}")))
+    answers = simulate(only: [], () => tasks.map(commands, command => run_yard(command)))
     expect answers.map(answer => answer.exit_code).sorted() == [0, 1, 1]
 
     is_settled = answers[1].exit_code == 0
-    expect paper_has("settled/visit-000002", "12,000 kg") == is_settled
-    expect paper_has("tickets/000001", "12,000 kg") != is_settled
+    expect holds(settlement_file(2), "12,000 kg") == is_settled
+    expect holds(ticket_file(1), "12,000 kg") != is_settled
     expect lists().contains("Visit 1") == is_settled
   })
 }
@@ -1742,7 +1739,7 @@ test "a correction that races the truck's own departure leaves its arrival in on
         () => stand(scale, 11_000, "depart A"),
         () => {
           _ = tasks.sleep(delay)
-          correct_with_note("1 2 --truck A")
+          run_correct("1 2 --truck A")
         },
       ),
     )
@@ -1762,7 +1759,7 @@ test "whatever the outage, a correction holds a truck that had time for a round 
     shift.interrupt(outage, 5s, 35s)
     shift.interrupt(outage, second_ends - 10s, second_ends)
     _ = shift.cross_at(second_ends, 12_000, "depart AB21")
-    expect correct_with_note("1 2 --truck AB12")
+    expect run_correct("1 2 --truck AB12")
       == if second_ends > 2m {
         needs_approval("AB12", "18,000")
       } else {
@@ -1788,11 +1785,10 @@ test "an earlier release's visit is corrected and ticketed, but joining two need
   in_yard(() => {
     write_file("yard/yard.json", unnumbered_yard)
     scale = start_recorder()
-    expect correct_with_note("2 --job collect")
+    expect run_correct("2 --job collect")
       == printed("Visit 2: C corrected. Ticket 1: 15,000 kg of stone.")
-    expect correct_with_note("1 3 --truck C")
-      == refusal("C was weighed in between, on another visit")
-    expect correct_with_note("3 1 --truck A") == needs_approval("A", "18,000")
+    expect run_correct("1 3 --truck C") == refusal("C was weighed in between, on another visit")
+    expect run_correct("3 1 --truck A") == needs_approval("A", "18,000")
     expect stand(scale, 12_000, "depart A") == printed(
       "Already recorded. Visit 3: B departed at 12,000 kg. The attendant has corrected this visit."
     )
@@ -1806,7 +1802,7 @@ test "an earlier release's arrival comes before a new departure, whatever the cl
     move_clock(each(0s, -2h))
     hold(scale, 0, 1s)
     _ = cross(scale, 11_000, "depart D")
-    expect correct_with_note("1 4 --truck A") == needs_approval("A", "19,000")
+    expect run_correct("1 4 --truck A") == needs_approval("A", "19,000")
   })
 }
 
@@ -1816,14 +1812,10 @@ test "a correction holds a first release's visit that had time for a round trip"
     saved = unnumbered_yard.replace(`,"first_outage":"not_yet"`, "").replace("08:50", departed)
     write_file("yard/yard.json", saved)
     _ = start_recorder()
-    expect correct_with_note("2 --job collect").stdout.ends_with(
+    expect run_correct("2 --job collect").stdout.ends_with(
       if departed == "08:46" { "may be two trips.\n" } else { "Ticket 1: 15,000 kg of stone.\n" }
     )
   })
-}
-
-fn fix_plate(words: Str) -> CommandResult {
-  run_command(`-f yard correct --note "misread the plate" ` + words)
 }
 
 const plate_fixed = "Visit 1: AB21 corrected to AB12. Still in the yard."
@@ -1833,10 +1825,10 @@ test "a plate is fixed while the truck is in the yard, and its driver gets the t
     scale = start_recorder()
     _ = cross(scale, 30_000, "arrive AB21 dump")
     before = read_file("yard/yard.json")
-    expect fix_plate("1 --truck ab12 --preview") == printed("Preview. {plate_fixed}")
+    expect run_correct("1 --truck ab12 --preview") == printed("Preview. {plate_fixed}")
     expect read_file("yard/yard.json") == before
 
-    expect fix_plate("1 --truck ab12") == printed(plate_fixed)
+    expect run_correct("1 --truck ab12") == printed(plate_fixed)
     expect lists() == """
       Trucks still in the yard: 1
         Visit 1: AB12
@@ -1844,11 +1836,11 @@ test "a plate is fixed while the truck is in the yard, and its driver gets the t
       Visits for the attendant: 0
 
       """
-    expect read_file("yard/tickets/000001.txt") is none
+    expect ticket_file(1) is none
 
     expect cross(scale, 12_000, "depart AB12")
       == printed("Visit 1: AB12 departed at 12,000 kg. Ticket 1: 18,000 kg of rubble.")
-    expect read_file("yard/tickets/000001.txt") == """
+    expect ticket_file(1) == """
       Ticket 1
       Truck AB12, visit 1
 
@@ -1858,7 +1850,7 @@ test "a plate is fixed while the truck is in the yard, and its driver gets the t
       Rubble dumped  18,000 kg
 
       Visit 1 was recorded as AB21, and arrived to dump.
-      Corrected by the attendant, 2027-03-01 09:00 UTC: misread the plate
+      Corrected by the attendant, 2027-03-01 09:00 UTC: checked with the driver
 
       """
   })
@@ -1868,10 +1860,10 @@ test "the old plate is free for another truck, whose ticket shows no correction"
   in_yard(() => {
     scale = start_recorder()
     _ = cross(scale, 30_000, "arrive AB21 dump")
-    expect fix_plate("1 --truck AB12") == printed(plate_fixed)
+    expect run_correct("1 --truck AB12") == printed(plate_fixed)
     expect cross(scale, 9000, "arrive AB21 collect").stdout.starts_with("Visit 2: AB21 ")
     expect cross(scale, 21_000, "depart AB21").stdout.ends_with("Ticket 1: 12,000 kg of stone.\n")
-    expect read_file("yard/tickets/000001.txt")?.ends_with("collected  12,000 kg\n") == true
+    expect ticket_file(1)?.ends_with("collected  12,000 kg\n") == true
     expect cross(scale, 12_000, "depart AB12").stdout.ends_with("Ticket 2: 18,000 kg of rubble.\n")
     expect lists() == empty_lists
   })
@@ -1880,11 +1872,11 @@ test "the old plate is free for another truck, whose ticket shows no correction"
 test "a plate is fixed twice, and the settlement shows the first plate and every note" {
   in_yard(() => {
     _ = cross(start_recorder(), 30_000, "arrive A dump")
-    expect fix_plate("1 --truck B").exit_code == 0
-    expect run_command(`-f yard correct 1 --truck C --note "mud on the plate"`)
+    expect run_correct("1 --truck B").exit_code == 0
+    expect run_correct("1 --truck C", note: "mud on the plate")
       == printed("Visit 1: B corrected to C. Still in the yard.")
-    expect run_command(`-f yard settle 1 "turned away"`).exit_code == 0
-    expect read_file("yard/settled/visit-000001.txt") == """
+    expect run_yard(`settle 1 "turned away"`).exit_code == 0
+    expect settlement_file(1) == """
       Settled by the attendant, 2027-03-01 09:00 UTC
       Truck C, visit 1
 
@@ -1893,7 +1885,7 @@ test "a plate is fixed twice, and the settlement shows the first plate and every
       turned away
 
       Visit 1 was recorded as A, and arrived to dump.
-      Corrected by the attendant, 2027-03-01 09:00 UTC: misread the plate
+      Corrected by the attendant, 2027-03-01 09:00 UTC: checked with the driver
       Corrected by the attendant, 2027-03-01 09:00 UTC: mud on the plate
 
       """
@@ -1904,19 +1896,16 @@ test "a visit whose plate was fixed is joined to its mistyped departure, and sho
   in_yard(() => {
     scale = start_recorder()
     _ = cross(scale, 30_000, "arrive AB21 dump")
-    expect fix_plate("1 --truck AB12") == printed(plate_fixed)
+    expect run_correct("1 --truck AB12") == printed(plate_fixed)
     expect cross(scale, 12_000, "depart AB13").stdout.starts_with("Visit 2: AB13 ")
-    expect run_command(`-f yard correct 1 2 --truck AB12 --note "mistyped again"`)
+    expect run_correct("1 2 --truck AB12", note: "mistyped again")
       == printed("Visit 1: AB12 corrected. Ticket 1: 18,000 kg of rubble.")
-    expect paper_has(
-      "tickets/000001",
-      """
-        Visit 1 was recorded as AB21, and arrived to dump.
-        Visit 2 was recorded as AB13.
-        Corrected by the attendant, 2027-03-01 09:00 UTC: misread the plate
-        Corrected by the attendant, 2027-03-01 09:00 UTC: mistyped again
-        """,
-    )
+    expect holds(ticket_file(1), """
+      Visit 1 was recorded as AB21, and arrived to dump.
+      Visit 2 was recorded as AB13.
+      Corrected by the attendant, 2027-03-01 09:00 UTC: checked with the driver
+      Corrected by the attendant, 2027-03-01 09:00 UTC: mistyped again
+      """)
   })
 }
 
@@ -1943,13 +1932,13 @@ test "only a new plate for one truck in the yard may leave a visit unfinished" {
     _ = cross(scale, 28_000, "depart C")
     before = lists()
     for (words, reason) in refusals {
-      expect fix_plate(words) == refusal(reason)
-      expect fix_plate("{words} --preview") == refusal(reason)
+      expect run_correct(words) == refusal(reason)
+      expect run_correct("{words} --preview") == refusal(reason)
     }
 
     expect lists() == before
-    expect fix_plate("1 --truck D") == printed("Visit 1: A corrected to D. Still in the yard.")
-    expect fix_plate("2 --truck E") == printed("Visit 2: B corrected to E. Still in the yard.")
+    expect run_correct("1 --truck D") == printed("Visit 1: A corrected to D. Still in the yard.")
+    expect run_correct("2 --truck E") == printed("Visit 2: B corrected to E. Still in the yard.")
     expect cross(scale, 20_000, "depart E").stdout.ends_with("not weighed on arrival.\n")
   })
 }
@@ -1960,8 +1949,7 @@ test "a plate can be fixed though other trucks have been weighed since" {
     _ = cross(scale, 30_000, "arrive A dump")
     _ = cross(scale, 28_000, "arrive B dump")
     _ = cross(scale, 29_000, "depart C")
-    expect correct_with_note("1 --truck D")
-      == printed("Visit 1: A corrected to D. Still in the yard.")
+    expect run_correct("1 --truck D") == printed("Visit 1: A corrected to D. Still in the yard.")
   })
 }
 
@@ -1969,7 +1957,7 @@ test "a weighing from before a new plate repeats as corrected, and one from afte
   in_yard(() => {
     var scale = start_recorder()
     _ = stand(scale, 30_000, "arrive AB21 both")
-    expect fix_plate("1 --truck AB12") == printed(plate_fixed)
+    expect run_correct("1 --truck AB12") == printed(plate_fixed)
     if each(false, true) {
       power_loss()
       scale = start_recorder()
@@ -1995,7 +1983,7 @@ test "fixing one truck's plate doesn't change another's repeat" {
     scale = start_recorder()
     _ = cross(scale, 30_000, "arrive AB21 dump")
     first = stand(scale, 25_000, "arrive C dump").stdout
-    expect fix_plate("1 --truck AB12") == printed(plate_fixed)
+    expect run_correct("1 --truck AB12") == printed(plate_fixed)
     expect stand(scale, 25_000, "arrive C dump").stdout == "Already recorded. {first}"
   })
 }
@@ -2005,7 +1993,7 @@ test "a settled visit's repeat says that it's closed, even once another visit ha
   in_yard(() => {
     write_file("yard/yard.json", forgetful_yard.replace("NOW", "{Clock.now()}"))
     scale = start_recorder()
-    expect fix_plate("1 --truck A") == printed("Visit 1: B corrected to A. Still in the yard.")
+    expect run_correct("1 --truck A") == printed("Visit 1: B corrected to A. Still in the yard.")
     expect cross(scale, 30_000, "arrive A dump") == printed(
       "Already recorded. Visit 2: A arrived to dump at 30,000 kg. "
         + "The attendant has closed this visit."
@@ -2020,12 +2008,12 @@ test "a new plate outlasts a kill, and so do both weighings" {
     scale = start_recorder()
     _ = cross(scale, 30_000, "arrive AB21 both")
     _ = cross(scale, 12_000, "reweigh AB21")
-    expect fix_plate("1 --truck AB12") == printed(plate_fixed)
+    expect run_correct("1 --truck AB12") == printed(plate_fixed)
     scale.signal(:kill)
     expect cross(start_recorder(), 28_000, "depart AB12") == printed(
       "Visit 1: AB12 departed at 28,000 kg. Ticket 1: 18,000 kg of rubble and 16,000 kg of stone."
     )
-    expect paper_has("tickets/000001", "Visit 1 was recorded as AB21")
+    expect holds(ticket_file(1), "Visit 1 was recorded as AB21")
   })
 }
 
@@ -2033,20 +2021,20 @@ test "whatever fails as a plate is fixed, it has happened wholly or not at all" 
   in_yard(() => {
     _ = cross(start_recorder(), 30_000, "arrive AB21 dump")
     before = lists()
-    answer = simulate(() => fix_plate("1 --truck AB12"))
+    answer = simulate(() => run_correct("1 --truck AB12"))
     power_loss()
     scale = start_recorder()
 
     if lists() == before {
       expect answer.exit_code != 0
-      expect fix_plate("1 --truck AB12") == printed(plate_fixed)
+      expect run_correct("1 --truck AB12") == printed(plate_fixed)
     }
 
     expect lists() == before.replace("AB21", "AB12")
-    expect fix_plate("1 --truck AB12") == refusal("that would change nothing")
+    expect run_correct("1 --truck AB12") == refusal("that would change nothing")
     expect cross(scale, 12_000, "depart AB12").stdout.ends_with("Ticket 1: 18,000 kg of rubble.\n")
-    expect paper_has("tickets/000001", "Visit 1 was recorded as AB21")
-    expect read_file("yard/tickets/000001.txt")?.count("misread the plate") == 1
+    expect holds(ticket_file(1), "Visit 1 was recorded as AB21")
+    expect ticket_file(1)?.count("checked with the driver") == 1
   })
 }
 
@@ -2056,7 +2044,7 @@ test "of two trucks that are given one plate at once, one gets it and neither is
     _ = cross(scale, 30_000, "arrive A dump")
     _ = cross(scale, 25_000, "arrive B dump")
     before = lists()
-    answers = simulate(only: [], () => tasks.map([1, 2], visit => fix_plate("{visit} --truck C")))
+    answers = simulate(only: [], () => tasks.map([1, 2], visit => run_correct("{visit} --truck C")))
     expect answers.map(answer => answer.exit_code).sorted() == [0, 1]
     expect lists() == before.replace(if answers[0].exit_code == 0 { ": A" } else { ": B" }, ": C")
   })
@@ -2069,20 +2057,20 @@ test "whatever the outages, they count whether a plate is fixed before, between 
     fixed = each("before", "between", "after")
     var shift = Shift("--round-trip 2m")
     _ = shift.cross_at(0s, 30_000, "arrive AB21 dump")
-    if fixed == "before" { _ = fix_plate("1 --truck AB12") }
+    if fixed == "before" { _ = run_correct("1 --truck AB12") }
     shift.interrupt(outage, 5s, 35s)
     shift.idle_until(80s)
-    if fixed == "between" { _ = fix_plate("1 --truck AB12") }
+    if fixed == "between" { _ = run_correct("1 --truck AB12") }
     shift.interrupt(outage, second_ends - 10s, second_ends)
     shift.idle_until(second_ends + 2s)
-    if fixed == "after" { _ = fix_plate("1 --truck AB12") }
+    if fixed == "after" { _ = run_correct("1 --truck AB12") }
 
     answer = cross(shift.recorder, 12_000, "depart AB12").stdout
     expect is_held(answer) == (second_ends > 2m)
-    ticket = if is_held(answer) { run_command("-f yard approve 1").stdout } else { answer }
+    ticket = if is_held(answer) { run_yard("approve 1").stdout } else { answer }
     expect ticket.ends_with("Ticket 1: 18,000 kg of rubble.\n")
-    expect paper_has("tickets/000001", "Visit 1 was recorded as AB21")
-    expect paper_has("tickets/000001", "misread the plate")
+    expect holds(ticket_file(1), "Visit 1 was recorded as AB21")
+    expect holds(ticket_file(1), "checked with the driver")
   })
 }
 
@@ -2108,7 +2096,7 @@ test "a scale that has lost its zero weighs nothing until it's empty, even after
     }
 
     expect lists() == before and before.starts_with("Trucks still in the yard: 1\n")
-    expect read_file("yard/tickets/000001.txt") is none
+    expect ticket_file(1) is none
 
     feed(scale, ["0"], 6s, interval: 100ms)
     expect scale.stderr().count("the scale has its zero again\n") == 1
@@ -2133,7 +2121,7 @@ test "a lost zero refuses the requests that are waiting, but doesn't stop the at
     scale = start_recorder()
     _ = cross(scale, 30_000, "arrive A dump")
     commands: [Str] = ["arrive B dump", "reweigh A", "depart A"]
-    drivers = commands.map(command => start_command("-f yard {command}"))
+    drivers = commands.map(command => start_yard(command))
     for second in 0..3 { hold(scale, 25_000 + second % 2 * 100, 1s) }
     feed(scale, ["-9000"], 1.5s, interval: 100ms)
     feed(scale, ["16000"], 3s, interval: 100ms)
@@ -2141,9 +2129,8 @@ test "a lost zero refuses the requests that are waiting, but doesn't stop the at
       expect driver.exit_code() == 1 and driver.stderr() == zero_refusal().stderr
     }
 
-    expect run_command("-f yard correct 1 --truck C --note n")
-      == printed("Visit 1: A corrected to C. Still in the yard.")
-    expect run_command("-f yard settle 1 paid") == printed("Visit 1 is settled.")
+    expect run_correct("1 --truck C") == printed("Visit 1: A corrected to C. Still in the yard.")
+    expect run_yard("settle 1 paid") == printed("Visit 1 is settled.")
     expect lists() == empty_lists
   })
 }
@@ -2157,7 +2144,7 @@ test "a lost zero refuses a repeat too, whatever is on the scale" {
     expect stand(scale, kg, "arrive A dump") == zero_refusal()
 
     wait(5s)
-    expect run_command("-f yard arrive A dump") == zero_refusal()
+    expect run_yard("arrive A dump") == zero_refusal()
   })
 }
 
@@ -2237,7 +2224,7 @@ test "whatever fails as the zero is lost, once anyone is told it outlasts a powe
     scale = start_recorder()
     hold(scale, -9000, 1s)
     is_told = simulate(() => {
-      driver = start_command("-f yard arrive A dump")
+      driver = start_yard("arrive A dump")
       hold(scale, -9000, 2s)
       driver.stderr().contains("lost its zero") or scale.stderr().contains("lost its zero")
     })
@@ -2247,10 +2234,6 @@ test "whatever fails as the zero is lost, once anyone is told it outlasts a powe
     if is_told { expect answer == zero_refusal() }
     expect (lists() == empty_lists) == (answer == zero_refusal())
   })
-}
-
-fn on_disk(work: fn() fails io.Error) {
-  main_host().run_function(() => work() catch e { panic("{e}") })
 }
 
 // Each name below the folder, with its identity and any contents. It's none if there's no folder.
@@ -2265,14 +2248,14 @@ fn snapshot(folder: Path) -> List<(Text, Int, Text?)>? {
 test "init makes an empty yard once, in a folder that's missing or empty" {
   on_new_machine(() => {
     if each(false, true) { on_disk(() => io.make_folders("yard")) }
-    expect run_command("-f yard init") == printed("Made a new yard in yard.")
+    expect run_yard("init") == printed("Made a new yard in yard.")
     power_loss()
     expect lists() == empty_lists
-    expect run_command("-f yard init") == refusal("there's already a yard in yard")
+    expect run_yard("init") == refusal("there's already a yard in yard")
 
     scale = start_recorder()
     expect cross(scale, 30_000, "arrive A dump").stdout.starts_with("Visit 1: A ")
-    expect run_command("-f yard init") == refusal("there's already a yard in yard")
+    expect run_yard("init") == refusal("there's already a yard in yard")
     expect cross(scale, 12_000, "depart A").stdout.ends_with("Ticket 1: 18,000 kg of rubble.\n")
   })
 }
@@ -2287,7 +2270,7 @@ test "init leaves a folder as it is if it has a yard.json, a ticket or a settlem
   on_new_machine(() => {
     write_file("yard/{file}", "")
     before = snapshot("yard")
-    expect run_command("-f yard init") == refusal(reason)
+    expect run_yard("init") == refusal(reason)
     expect snapshot("yard") == before
   })
 }
@@ -2296,14 +2279,14 @@ test "init makes no yard under a running recorder whose yard.json has been delet
   in_yard(() => {
     _ = start_recorder()
     on_disk(() => io.remove("yard/yard.json"))
-    expect run_command("-f yard init") == refusal("another recorder is using yard")
+    expect run_yard("init") == refusal("another recorder is using yard")
     expect read_file("yard/yard.json") is none
   })
 }
 
 test "of several inits at once, one makes the yard" {
   on_new_machine(() => {
-    answers = simulate(only: [], () => tasks.map([1, 2, 3], _ => run_command("-f yard init")))
+    answers = simulate(only: [], () => tasks.map([1, 2, 3], _ => run_yard("init")))
     expect answers.map(answer => answer.exit_code).sorted() == [0, 1, 1]
     expect lists() == empty_lists
   })
@@ -2311,10 +2294,10 @@ test "of several inits at once, one makes the yard" {
 
 test "whatever fails during init, there's a whole yard or it can be given again" {
   on_new_machine(() => {
-    answer = simulate(() => run_command("-f yard init"))
+    answer = simulate(() => run_yard("init"))
     power_loss()
     if lists() != empty_lists {
-      expect answer.exit_code != 0 and run_command("-f yard init").exit_code == 0
+      expect answer.exit_code != 0 and run_yard("init").exit_code == 0
     }
 
     expect lists() == empty_lists
@@ -2356,7 +2339,7 @@ test "neither init nor run touches a folder that has lost its yard.json" {
     scale.signal(:kill)
     on_disk(() => io.remove("yard/yard.json"))
     before = snapshot("yard")
-    expect run_command("-f yard init").exit_code == 1
+    expect run_yard("init").exit_code == 1
     expect run_recorder_briefly() == refusal("yard.json is missing or older than ticket 1")
     expect snapshot("yard") == before
   })
@@ -2428,7 +2411,7 @@ test "whenever its folder goes, a recorder confirms no more, leaves that path al
 
     // The folder may go during any sync of the errand's saves, or before or after them.
     set_disk_fault(:slow(200ms), optional: true)
-    caller = start_command("-f yard {errand.command}")
+    caller = start_yard(errand.command)
     tasks.cancel_when(
       () => {
         _ = tasks.sleep(25ms + 50ms * instant)
@@ -2479,7 +2462,7 @@ test "a first release's visit that had time for a round trip gets no automatic t
       "Visit 1: A departed at 28,000 kg. "
         + "No ticket, see the attendant: may have left and come back during an outage."
     )
-    expect run_command("-f yard approve 1") == printed(both_loads)
+    expect run_yard("approve 1") == printed(both_loads)
   })
 }
 
@@ -2488,11 +2471,11 @@ test "nor does a correction ticket that visit, though it departs after the upgra
     write_first_release_yard("dump", [130s, 5s])
     expect cross(start_recorder("--round-trip 2m"), 28_000, "depart A").stdout
       .ends_with("weighed more often than its job needs.\n")
-    expect run_command("-f yard correct 1 --job both --note n") == printed(
+    expect run_correct("1 --job both") == printed(
       "Visit 1: A corrected to 18,000 kg of rubble and 16,000 kg of stone. "
         + "Needs approval: may be two trips."
     )
-    expect run_command("-f yard approve 1") == printed(both_loads)
+    expect run_yard("approve 1") == printed(both_loads)
   })
 }
 
@@ -2547,17 +2530,17 @@ test "whatever follows an upgrade, only approval tickets weighings over a round 
         }
         :new_plate => {
           truck += "A"
-          expect fix_plate("1 --truck {truck}").exit_code == 0
+          expect run_correct("1 --truck {truck}").exit_code == 0
         }
       }
     }
 
     var answer = cross(shift.recorder, 28_000, "depart {truck}")
-    if not is_job_right { answer = correct_with_note("1 --job both") }
+    if not is_job_right { answer = run_correct("1 --job both") }
 
     is_in_doubt = apart.time.abs() > 2m
-    expect (read_file("yard/tickets/000001.txt") is none) == is_in_doubt
-    if is_in_doubt { answer = run_command("-f yard approve 1") }
+    expect (ticket_file(1) is none) == is_in_doubt
+    if is_in_doubt { answer = run_yard("approve 1") }
     expect answer.stdout.ends_with("{both_loads}\n")
   })
 }
