@@ -6,6 +6,7 @@ import server/scenarios {
   CommandResult, HostProcess, holds, main_host, move_clock, power_loss, read_file, run_command,
   set_disk_fault, start_command, wait, write_file,
 }
+import ./scenes/old_yards { OldYard }
 
 with scenarios
 
@@ -804,15 +805,8 @@ test "a truck that leaves in one outage and is back in the next isn't ticketed f
 test "a yard that was saved with no record of its outages opens, and assumes the worst of them" {
   in_yard(() => {
     stay = each(25m, 35m)
-    arrival = `{"stage":{"arrival":"dump"},"kg":30000,"at":"` + "{Clock.now() - stay}" + `"}`
-    write_file(
-      "yard/yard.json",
-      `{"max_stay":14400,"inside":{"A":{"number":2,"truck":"A","weighings":[`
-        + arrival
-        + `],"spans_outage":false}},"held":[],"last_watched":"`
-        + "{Clock.now()}"
-        + `","pending_tickets":[],"pending_settlements":[],"next_visit":3,"next_ticket":2}`,
-    )
+    saved = old_yards.first_release("dump", [stay], number: 2)
+    old_yards.write(OldYard { ..saved, last_watched: Clock.now(), next_ticket: 2 })
 
     scale = start_recorder()
     answer = cross(scale, 12_000, "depart A").stdout
@@ -1389,19 +1383,9 @@ test "a repeat says that its visit is closed exactly when the attendant has clos
   })
 }
 
-const forgetful_yard =
-  `{"max_stay":14400,"inside":{"B":{"number":1,"truck":"B","weighings":[{"stage":`
-    + `{"arrival":"collect"},"kg":10000,"at":"NOW"}],"spans_outage":false,"first_outage":`
-    + `"not_yet"}},"held":[],"on_scale":{"receipt":{"visit":2,"truck":"A","weighing":{"stage":`
-    + `{"arrival":"dump"},"kg":30000,"at":"NOW"},"outcome":"in_yard"},"may_have_left":false},`
-    + `"last_watched":"NOW","pending_tickets":[],"pending_settlements":[],"next_visit":3,`
-    + `"next_ticket":1}`
-
 test "a yard from the release that forgot a weighing at the first empty scale opens whole" {
   in_yard(() => {
-    write_file("yard/yard.json", forgetful_yard.replace("NOW", "{Clock.now()}"))
-
-    // That release settled A's visit while it stood on the scale.
+    old_yards.write(old_yards.forgetful_release())
     scale = start_recorder()
     hold(scale, 0, each(0s, 6s))
     expect cross(scale, 30_000, "arrive A dump") == printed(
@@ -1768,22 +1752,9 @@ test "whatever the outage, a correction holds a truck that had time for a round 
   })
 }
 
-// The last release wrote this. A is inside, C came for the wrong job, and B has no arrival.
-const unnumbered_yard = `{"max_stay":14400,"inside":{"A":{"number":1,"truck":"A","weighings":[`
-  + `{"stage":{"arrival":"dump"},"kg":30000,"at":"2027-03-01T08:10:00Z"}],"spans_outage":false,`
-  + `"first_outage":"not_yet"}},"held":[{"visit":{"number":2,"truck":"C","weighings":[{"stage":`
-  + `{"arrival":"dump"},"kg":10000,"at":"2027-03-01T08:15:00Z"},{"stage":"departure","kg":25000,`
-  + `"at":"2027-03-01T08:50:00Z"}],"spans_outage":false,"first_outage":"not_yet"},"problem":`
-  + `{"no_load":"rubble"}},{"visit":{"number":3,"truck":"B","weighings":[{"stage":"departure",`
-  + `"kg":12000,"at":"2027-03-01T08:59:00Z"}],"spans_outage":false,"first_outage":"not_yet"},`
-  + `"problem":"no_arrival"}],"just_left":{"visit":3,"truck":"B","weighing":{"stage":"departure",`
-  + `"kg":12000,"at":"2027-03-01T08:59:00Z"},"outcome":{"held":"no_arrival"}},"last_watched":`
-  + `"2027-03-01T08:59:00Z","pending_tickets":[],"pending_settlements":[],"next_visit":4,`
-  + `"next_ticket":1}`
-
 test "an earlier release's visit is corrected and ticketed, but joining two needs approval" {
   in_yard(() => {
-    write_file("yard/yard.json", unnumbered_yard)
+    old_yards.write(old_yards.before_corrections())
     scale = start_recorder()
     expect run_correct("2 --job collect")
       == printed("Visit 2: C corrected. Ticket 1: 15,000 kg of stone.")
@@ -1797,7 +1768,7 @@ test "an earlier release's visit is corrected and ticketed, but joining two need
 
 test "an earlier release's arrival comes before a new departure, whatever the clock says" {
   in_yard(() => {
-    write_file("yard/yard.json", unnumbered_yard)
+    old_yards.write(old_yards.before_corrections())
     scale = start_recorder()
     move_clock(each(0s, -2h))
     hold(scale, 0, 1s)
@@ -1808,13 +1779,11 @@ test "an earlier release's arrival comes before a new departure, whatever the cl
 
 test "a correction holds a first release's visit that had time for a round trip" {
   in_yard(() => {
-    departed = each("08:45", "08:46")
-    saved = unnumbered_yard.replace(`,"first_outage":"not_yet"`, "").replace("08:50", departed)
-    write_file("yard/yard.json", saved)
+    stay = each(30m, 31m)
+    old_yards.write(old_yards.before_corrections(stay, is_first_release: true))
     _ = start_recorder()
-    expect run_correct("2 --job collect").stdout.ends_with(
-      if departed == "08:46" { "may be two trips.\n" } else { "Ticket 1: 15,000 kg of stone.\n" }
-    )
+    expect run_correct("2 --job collect").stdout
+      .ends_with(if stay > 30m { "may be two trips.\n" } else { "Ticket 1: 15,000 kg of stone.\n" })
   })
 }
 
@@ -1991,7 +1960,7 @@ test "fixing one truck's plate doesn't change another's repeat" {
 // An earlier release settled A's visit and left no trace of it, so its plate isn't refused.
 test "a settled visit's repeat says that it's closed, even once another visit has its plate" {
   in_yard(() => {
-    write_file("yard/yard.json", forgetful_yard.replace("NOW", "{Clock.now()}"))
+    old_yards.write(old_yards.forgetful_release())
     scale = start_recorder()
     expect run_correct("1 --truck A") == printed("Visit 1: B corrected to A. Still in the yard.")
     expect cross(scale, 30_000, "arrive A dump") == printed(
@@ -2429,35 +2398,11 @@ test "whenever its folder goes, a recorder confirms no more, leaves that path al
   })
 }
 
-// As the first release saved it, with A inside. A is weighed at each of those times ago: on arrival
-// at 30,000 kg, and then at 12,000 kg. That release put no visit in doubt for short outages.
-fn write_first_release_yard(job: Str, ages: [Duration]) {
-  var weighings = List<Text>()
-  for i, age in ages {
-    (stage, kg) = if i == 0 {
-      ("\{\"arrival\":\"{job}\"}", 30_000)
-    } else {
-      ("\"between\"", 12_000)
-    }
-
-    weighings.push("\{\"stage\":{stage},\"kg\":{kg},\"at\":\"{Clock.now() - age}\"}")
-  }
-
-  write_file(
-    "yard/yard.json",
-    `{"max_stay":14400,"inside":{"A":{"number":1,"truck":"A","weighings":[`
-      + weighings.join(",")
-      + `],"spans_outage":false}},"held":[],"last_watched":"`
-      + "{Clock.now() - ages[ages.size - 1]}"
-      + `","pending_tickets":[],"pending_settlements":[],"next_visit":2,"next_ticket":1}`,
-  )
-}
-
 const both_loads = "Ticket 1: 18,000 kg of rubble and 16,000 kg of stone."
 
 test "a first release's visit that had time for a round trip gets no automatic ticket" {
   on_new_machine(() => {
-    write_first_release_yard("both", [130s, 5s])
+    old_yards.write(old_yards.first_release("both", [130s, 5s]))
     expect cross(start_recorder("--round-trip 2m"), 28_000, "depart A") == printed(
       "Visit 1: A departed at 28,000 kg. "
         + "No ticket, see the attendant: may have left and come back during an outage."
@@ -2468,7 +2413,7 @@ test "a first release's visit that had time for a round trip gets no automatic t
 
 test "nor does a correction ticket that visit, though it departs after the upgrade" {
   on_new_machine(() => {
-    write_first_release_yard("dump", [130s, 5s])
+    old_yards.write(old_yards.first_release("dump", [130s, 5s]))
     expect cross(start_recorder("--round-trip 2m"), 28_000, "depart A").stdout
       .ends_with("weighed more often than its job needs.\n")
     expect run_correct("1 --job both") == printed(
@@ -2483,9 +2428,9 @@ test "a first release's visit is ticketed if it was quick, or was watched after 
   on_new_machine(() => {
     is_reweighed_before = each(true, false)
     if is_reweighed_before {
-      write_first_release_yard("both", [15s, 5s])
+      old_yards.write(old_yards.first_release("both", [15s, 5s]))
     } else {
-      write_first_release_yard("both", [5s])
+      old_yards.write(old_yards.first_release("both", [5s]))
     }
 
     var shift = Shift("--round-trip 2m")
@@ -2516,7 +2461,10 @@ test "whatever follows an upgrade, only approval tickets weighings over a round 
   aftermaths: Aftermaths,
 ) {
   on_new_machine(() => {
-    write_first_release_yard(if is_job_right { "both" } else { "dump" }, [5s + apart.time, 5s])
+    old_yards.write(old_yards.first_release(if is_job_right { "both" } else { "dump" }, [
+      5s + apart.time,
+      5s,
+    ]))
     var shift = Shift("--round-trip 2m"), truck = "A"
     for aftermath in aftermaths {
       match aftermath {
@@ -2547,7 +2495,7 @@ test "whatever follows an upgrade, only approval tickets weighings over a round 
 
 test "whatever fails as a first release's yard is opened, its doubtful visit is held" {
   on_new_machine(() => {
-    write_first_release_yard("both", [130s, 5s])
+    old_yards.write(old_yards.first_release("both", [130s, 5s]))
     simulate(() => hold(start_recorder("--round-trip 2m"), 0, 1s))
     power_loss()
     expect is_held(cross(start_recorder("--round-trip 2m"), 28_000, "depart A").stdout)
