@@ -3,80 +3,20 @@ import json
 import sim
 import tasks
 import server/scenarios {
-  CommandResult, HostProcess, holds, main_host, move_clock, power_loss, read_file, run_command,
-  set_disk_fault, start_command, wait, write_file,
+  CommandResult, HostProcess, holds, main_host, move_clock, power_loss, read_file, set_disk_fault,
+  wait, write_file,
+}
+import ./scenes/helpers {
+  cross, empty_lists, feed, hold, in_yard, is_held, lists, needs_approval, on_disk, printed,
+  refusal, run_correct, run_yard, settlement_file, stand, start_recorder, start_yard, ticket_file,
+  ticket_names,
 }
 import ./scenes/old_yards { OldYard }
+import ./scenes/shifts { Gap, Length, Outage, Shift }
 
 with scenarios
 
-fn on_new_machine(scene: fn()) { scenarios.run(main, autostart: false, scene) }
-
-fn in_yard(scene: fn()) {
-  on_new_machine(() => {
-    expect run_yard("init").exit_code == 0
-    scene()
-  })
-}
-
-fn run_yard(command: Str) -> CommandResult { run_command("-f yard {command}") }
-fn start_yard(command: Str) -> HostProcess { start_command("-f yard {command}") }
-
-fn run_correct(words: Str, note: Str = "checked with the driver") -> CommandResult {
-  run_yard("correct --note \"{note}\" {words}")
-}
-
-fn lists() -> Text { run_yard("list").stdout }
-
-const empty_lists = "Trucks still in the yard: 0\nVisits for the attendant: 0\n"
-
-fn start_recorder(options: Str = "") -> HostProcess {
-  process = start_command("-f yard run --scale /dev/tty {options}", has_terminal: true)
-  wait(1s)
-  process
-}
-
-// The indicator sends one of the lines at each interval, in turn, until the time is up.
-fn feed(recorder: HostProcess, lines: [Text], time: Duration, interval: Duration = 500ms) {
-  for i in 0..time.micros().ceil_div(interval.micros()) {
-    recorder.type_text("{lines[i % lines.size]}\r\n")
-    if tasks.sleep(interval) is not :woke { return }
-  }
-}
-
-// The scale holds a weight, which wobbles by 20 kg either way.
-fn hold(recorder: HostProcess, kg: Int, time: Duration) {
-  feed(recorder, [0, 20, 0, -20].map(wobble => "ST,GS,{kg + wobble}kg"), time)
-}
-
-// Runs a command while the scale holds a weight.
-fn stand(recorder: HostProcess, kg: Int, command: Str) -> CommandResult {
-  tasks.cancel_when(() => run_yard(command), () => hold(recorder, kg, 1h))
-}
-
-// A truck drives on, is weighed, and drives off.
-fn cross(recorder: HostProcess, kg: Int, command: Str) -> CommandResult {
-  answer = stand(recorder, kg, command)
-  hold(recorder, 0, 2s)
-  answer
-}
-
-fn printed(line: Str) -> CommandResult { CommandResult { stdout: "{line}\n" } }
-
-fn refusal(message: Str) -> CommandResult {
-  CommandResult { exit_code: 1, stderr: "yard: {message}\n" }
-}
-
-fn ticket_file(number: Int) -> Text? { read_file("yard/tickets/{number.zero_pad(6)}.txt") }
-fn settlement_file(visit: Int) -> Text? { read_file("yard/settled/visit-{visit.zero_pad(6)}.txt") }
-
-fn ticket_names() -> List<Text> {
-  main_host().run_function(() => io.list_names("yard/tickets") catch e { panic("{e}") })
-}
-
-fn on_disk(work: fn() fails io.Error) {
-  main_host().run_function(() => work() catch e { panic("{e}") })
-}
+pub fn on_new_machine(scene: fn()) { scenarios.run(main, autostart: false, scene) }
 
 test "a second recorder can't start until the first has stopped" {
   in_yard(() => {
@@ -333,44 +273,6 @@ test "the quiet time before a power cut isn't counted as part of it" {
   })
 }
 
-type Outage = power_cut | killed | silence | noise | suspend
-
-// A yard whose times are given from when its recorder first started.
-type Shift { recorder: HostProcess, options: Text, began: Moment }
-
-fn Shift.new(options: Str = "") -> Shift {
-  Shift { recorder: start_recorder(options), options, began: Clock.now() }
-}
-
-fn Shift.elapsed(self) -> Duration { Clock.now() - @began }
-
-// The scale is working and empty until then.
-fn Shift.idle_until(self, end: Duration) { feed(@recorder, ["0"], end - @elapsed(), interval: 1s) }
-
-// Returns what the driver is told.
-fn Shift.cross_at(self, at: Duration, kg: Int, command: Str) -> Text {
-  @idle_until(at)
-  cross(@recorder, kg, command).stdout
-}
-
-fn Shift.interrupt(edit self, outage: Outage, start: Duration, end: Duration) {
-  @idle_until(start)
-  match outage {
-    :power_cut => power_loss()
-    :killed => @recorder.signal(:kill)
-    :silence => {}
-    :noise => feed(@recorder, ["OL,GS,-------kg"], end - @elapsed(), interval: 1s)
-    :suspend => move_clock(end - @elapsed())
-  }
-
-  _ = tasks.sleep(end - @elapsed())
-  if outage is :power_cut | :killed { @recorder = start_recorder(@options) }
-}
-
-fn is_held(answer: Str) -> Bool {
-  answer.ends_with("No ticket, see the attendant: may have left and come back during an outage.\n")
-}
-
 test "a truck that could have left in one short outage and come back in the next is held" {
   in_yard(() => {
     var shift = Shift("--round-trip 2m")
@@ -569,36 +471,12 @@ test "the time that the clock lost isn't taken off a suspend for a truck that ca
   })
 }
 
-// A few of these add up to a round trip of three minutes.
-table Length | time: Duration {
-  instant    | 0s
-  brief      | 20s
-  minute     | 55s
-  long       | 100s
-  round_trip | 185s
-}
-
 type Truck = a | b
 
 // The scale works for a while, is out for a while, and then may weigh a truck.
 type Step { working: Length, outage: Outage, out: Length, weighed: Truck? }
+
 type Steps = List<Step> where 2 <= it.size <= 8
-
-type Gap { start: Duration, end: Duration }
-
-fn Shift.go_out(edit self, outage: Outage, length: Length) -> Gap {
-  start = @elapsed()
-  shortest = if outage is :silence | :noise | :suspend { 2s } else { 0s }
-  @interrupt(outage, start, start + shortest + length.time)
-  Gap { start, end: @elapsed() }
-}
-
-fn Shift.lose_time(edit self, loss: Duration) {
-  power_loss()
-  move_clock(-loss)
-  @began -= loss
-  @recorder = start_recorder(@options)
-}
 
 // What really happened since a truck arrived. `longest_absence` is the longest that it could have
 // been away, by leaving in one gap and coming back in that or a later one.
@@ -679,6 +557,7 @@ test "outages hold the same later arrivals after a power cut has left the clock 
 // How a truck gets over the scale. It may stand there through an outage once it has been weighed,
 // or pass unweighed during one.
 type Crossing = weighed | stands(Outage, Length) | passes(Outage, Length)
+
 type Crossings = List<(Truck, Crossing)> where 6 <= it.size <= 14
 
 // Truck a dumps, and truck b dumps and collects. Each trip brings 1,000 kg more than the last.
@@ -863,6 +742,7 @@ type Tenths = Int where 0 <= it <= 9
 
 // A truck edges onto the scale, and the recorder stalls from before each move until after it.
 type Move { watched: Tenths, stall_before: Tenths, stall_after: Tenths }
+
 type Moves = List<Move> where 1 <= it.size <= 5
 
 test "whenever the recorder stalls, the weight that it records was really held" (moves: Moves) {
@@ -1023,6 +903,7 @@ table Lag   | time: Duration {
 
 // What may follow a restart. Together they're far short of a round trip.
 type Sequel = idle | restart | clock_put_right | middle_weighing | other_truck
+
 type Sequels = List<Sequel> where it.size <= 6
 
 test "whatever follows, a start a second or more behind holds the open visits and no others" (
@@ -1188,6 +1069,7 @@ fn weigh_up_to(recorder: HostProcess, leg: Leg) -> Text {
 
 // What the recorder gets between one request and the next.
 type Spell = zeros(Zeros) | flicker | bad_line | stall | out(Outage, Length) | set_back(Length)
+
 type Spells = List<Spell> where it.size <= 5
 
 // They come a second apart.
@@ -1482,10 +1364,6 @@ test "a mistyped middle weighing goes in its place, though the clock was set bac
       == printed("Visit 1: AB12 corrected. Ticket 1: 18,000 kg of rubble and 16,000 kg of stone.")
     expect lists() == empty_lists
   })
-}
-
-fn needs_approval(truck: Str, kg: Str, reason: Str = "may be two trips") -> CommandResult {
-  printed("Visit 1: {truck} corrected to {kg} kg of rubble. Needs approval: {reason}.")
 }
 
 test "a visit that a long cut split is joined, but only approval tickets it" {
@@ -2453,6 +2331,7 @@ table Apart       | time: Duration {
 
 // What may come between the upgrade and the departure. Together they're far short of a round trip.
 type Aftermath = idle | power_cut | killed | set_back | new_plate
+
 type Aftermaths = List<Aftermath> where it.size <= 5
 
 test "whatever follows an upgrade, only approval tickets weighings over a round trip apart" (
