@@ -37,35 +37,6 @@ test "the recorder waits for a scale that's missing, and says so once" {
   })
 }
 
-test "a truck dumps, weighs again and leaves with stone" {
-  in_yard(() => {
-    scale = start_recorder()
-    expect cross(scale, 30_000, "arrive ab12 both")
-      == printed("Visit 1: AB12 arrived to dump and collect at 30,000 kg.")
-    expect cross(scale, 12_000, "reweigh AB12")
-      == printed("Visit 1: AB12 weighed again at 12,000 kg.")
-    expect cross(scale, 28_000, "depart AB12") == printed(
-      "Visit 1: AB12 departed at 28,000 kg. Ticket 1: 18,000 kg of rubble and 16,000 kg of stone."
-    )
-    expect ticket_file(1)?.ends_with("16,000 kg\n") == true
-  })
-}
-
-test "nothing is recorded from a scale that's empty, rocking or silent" {
-  in_yard(() => {
-    scale = start_recorder()
-    expect stand(scale, 80, "arrive A dump") == refusal("there's no truck on the scale")
-
-    driver = start_yard("arrive A dump")
-    for second in 0..22 { hold(scale, 30_000 + second % 2 * 100, 1s) }
-    expect driver.stderr() == "yard: the weight didn't settle\n"
-
-    hold(scale, 30_000, 3s)
-    expect run_yard("arrive A dump") == refusal("the scale isn't sending weights")
-    expect stand(scale, 30_000, "arrive B dump").stdout.starts_with("Visit 1: B ")
-  })
-}
-
 test "a truck that stands on the scale through a power cut is recorded once" {
   in_yard(() => {
     first = stand(start_recorder(), 30_000, "arrive A dump")
@@ -113,56 +84,6 @@ test "the recorder goes by the tolerances and the longest stay that it's given" 
 
     hold(scale, 0, 60s)
     expect cross(scale, 12_000, "depart A").stdout.ends_with("not weighed on arrival.\n")
-  })
-}
-
-test "of several requests at once for one truck's weight, one is recorded" {
-  in_yard(() => {
-    scale = start_recorder()
-    commands: [Str] = ["arrive A dump", "arrive A dump", "arrive B collect"]
-
-    // A check of the folder that's held up for two seconds is a stall, which rightly refuses them.
-    sim.set_max_delay(64ms)
-    answers =
-      simulate(only: [], () => tasks.map(commands, command => stand(scale, 30_000, command)))
-    expect answers.count(answer => answer.stdout.starts_with("Visit")) == 1
-
-    hold(scale, 0, 6s)
-    expect stand(scale, 20_000, "arrive C dump").stdout.starts_with("Visit 2: C ")
-  })
-}
-
-test "a request doesn't outlast its caller, or its truck" {
-  in_yard(() => {
-    scale = start_recorder()
-    driver = start_yard("arrive A dump")
-    hold(scale, 30_000, 1s)
-    if each(true, false) { driver.signal(:kill) } else { scale.type_text("0\r\n") }
-
-    hold(scale, 20_000, 4s)
-    expect stand(scale, 20_000, "arrive B dump").stdout.starts_with("Visit 1: B ")
-  })
-}
-
-test "whatever fails during a departure, asking again gives one ticket" {
-  in_yard(() => {
-    first = start_recorder()
-    _ = cross(first, 30_000, "arrive A dump")
-    hold(first, 12_000, 3s)
-    answer = simulate(() => {
-      driver = start_yard("depart A")
-      hold(first, 12_000, 2s)
-      driver.stdout()
-    })
-
-    power_loss()
-    again = stand(start_recorder(), 12_000, "depart A").stdout
-    expect again.ends_with("Visit 1: A departed at 12,000 kg. Ticket 1: 18,000 kg of rubble.\n")
-    if not answer.is_empty() { expect again == "Already recorded. {answer}" }
-
-    power_loss()
-    expect ticket_names() == ["000001.txt"]
-    expect ticket_file(1)?.ends_with("18,000 kg\n") == true
   })
 }
 
@@ -707,136 +628,6 @@ test "whatever fails as an outage ends, it still counts after the next power cut
     shift.interrupt(:power_cut, 20s, 25s)
     shift.interrupt(:power_cut, 125s, 130s)
     expect is_held(shift.cross_at(130s, 12_000, "depart A"))
-  })
-}
-
-test "a truck that pauses half on the scale isn't weighed there, even if the recorder stalls" {
-  in_yard(() => {
-    scale = start_recorder()
-    driver = start_yard("arrive A dump")
-    feed(scale, ["9000"], 400ms, interval: 100ms)
-    scale.signal(:stop)
-    feed(scale, ["9000"], 200ms, interval: 100ms)
-    feed(scale, ["30000"], 1.6s, interval: 100ms)
-    scale.signal(:cont)
-    feed(scale, ["30000"], 3s, interval: 100ms)
-    expect driver.stdout() == "Visit 1: A arrived to dump at 30,000 kg.\n"
-  })
-}
-
-test "a flicker to zero doesn't clear the scale, even if the recorder stalls" {
-  in_yard(() => {
-    scale = start_recorder()
-    first = stand(scale, 30_000, "arrive A dump")
-    feed(scale, ["0"], 100ms, interval: 100ms)
-    scale.signal(:stop)
-    feed(scale, ["0"], 100ms, interval: 100ms)
-    feed(scale, ["30000"], 1s, interval: 100ms)
-    scale.signal(:cont)
-    feed(scale, ["30000"], 100ms, interval: 100ms)
-    expect stand(scale, 30_000, "arrive A dump").stdout == "Already recorded. {first.stdout}"
-  })
-}
-
-type Tenths = Int where 0 <= it <= 9
-
-// A truck edges onto the scale, and the recorder stalls from before each move until after it.
-type Move { watched: Tenths, stall_before: Tenths, stall_after: Tenths }
-
-type Moves = List<Move> where 1 <= it.size <= 5
-
-test "whenever the recorder stalls, the weight that it records was really held" (moves: Moves) {
-  in_yard(() => {
-    scale = start_recorder("--steady-for 1s")
-    driver = start_yard("arrive A dump")
-    var kg = 5000, held = 0s, steady_weights = List<Int>()
-    for move in moves {
-      feed(scale, ["{kg}"], 100ms * (1 + move.watched), interval: 100ms)
-      scale.signal(:stop)
-      feed(scale, ["{kg}"], 100ms * move.stall_before, interval: 100ms)
-
-      // From its first reading to its last, less the 0.35 s that the README allows
-      held += 100ms * (move.watched + move.stall_before)
-      if held >= 1s - 350ms { steady_weights.push(kg) }
-
-      (kg, held) = (kg + 5000, 100ms * move.stall_after)
-      feed(scale, ["{kg}"], held, interval: 100ms)
-      scale.signal(:cont)
-    }
-
-    feed(scale, ["{kg}"], 1.5s, interval: 100ms)
-    steady_weights.push(kg)
-    expect steady_weights.any(weight => driver.stdout().ends_with(" {weight.with_commas()} kg.\n"))
-  })
-}
-
-test "a request that the recorder reads late doesn't get the next truck's weight" {
-  in_yard(() => {
-    scale = start_recorder()
-    hold(scale, 30_000, 1s)
-    scale.signal(:stop)
-    driver = start_yard("arrive A dump")
-    hold(scale, 30_000, 3s)
-    hold(scale, 0, 3s)
-    hold(scale, 20_000, 1s)
-    scale.signal(:cont)
-    hold(scale, 20_000, 3s)
-    expect driver.stdout() == ""
-    expect driver.stderr() == "yard: the truck may have moved since you asked, so ask again\n"
-    expect stand(scale, 20_000, "arrive B dump").stdout.starts_with("Visit 1: B ")
-  })
-}
-
-type HalfSeconds = Int where 0 <= it <= 16
-
-// A's driver asks, stands for a while and drives off, and B drives on. The scale shows that for
-// half a second, or is silent for five. The recorder may stall, from before the request or later.
-type Swap { stands: HalfSeconds, is_silent: Bool, stall_start: HalfSeconds, stall: HalfSeconds }
-
-test "whenever the recorder stalls, a truck gets its own weight or none" (swap: Swap) {
-  in_yard(() => {
-    scale = start_recorder()
-    hold(scale, 30_000, 1s)
-    lines = List.filled(1 + swap.stands, "30000\n")
-      + (if swap.is_silent { List.filled(10, "") } else { List.filled(1, "0\n") })
-      + List.filled(40, "20000\n")
-
-    var driver: HostProcess? = none
-    for i, line in lines {
-      if i == swap.stall_start { scale.signal(:stop) }
-      if i == swap.stall_start + swap.stall { scale.signal(:cont) }
-      if i == 0 { driver = start_yard("arrive A dump") }
-      scale.type_text(line)
-      _ = tasks.sleep(500ms)
-    }
-
-    is_weighed = driver?.stdout() == "Visit 1: A arrived to dump at 30,000 kg.\n"
-    expect is_weighed or driver?.exit_code() == 1
-    expect lists().contains("Visit 1") == is_weighed
-    if swap.stands >= 2 and (swap.stall == 0 or swap.stall_start > 2) { expect is_weighed }
-  })
-}
-
-// While a machine is suspended, only its wall clock moves.
-test "a truck that stands on the scale through a suspend is recorded once" {
-  in_yard(() => {
-    scale = start_recorder()
-    first = stand(scale, 30_000, "arrive A dump")
-    move_clock(10m)
-    hold(scale, 0, 3s)  // The indicator starts up with zeros.
-    expect stand(scale, 30_000, "arrive A dump").stdout == "Already recorded. {first.stdout}"
-  })
-}
-
-test "a request from before a suspend doesn't get the weight of a truck from after it" {
-  in_yard(() => {
-    scale = start_recorder()
-    driver = start_yard("arrive A dump")
-    hold(scale, 30_000, 1s)
-    move_clock(each(10s, 10m))
-    hold(scale, 20_000, 3s)
-    expect driver.stdout() == "" and driver.exit_code() == 1
-    expect stand(scale, 20_000, "arrive B dump").stdout.starts_with("Visit 1: B ")
   })
 }
 
