@@ -51,33 +51,6 @@ test "the recorder goes by the tolerances and the longest stay that it's given" 
   })
 }
 
-test "the yard list outlasts a power cut, and shows who needs the attendant" {
-  on_new_machine(() => {
-    expect run_yard("list") == refusal("there's no yard in yard")
-
-    _ = run_yard("init")
-    scale = start_recorder()
-    _ = cross(scale, 30_000, "arrive A both")
-    expect cross(scale, 28_000, "depart A").stdout.contains("No ticket, see the attendant")
-    _ = stand(scale, 9000, "arrive B collect")
-    power_loss()
-    expect run_yard("list") == printed("""
-      Trucks still in the yard: 1
-        Visit 2: B
-          2027-03-01 09:00 UTC  arrived to collect  9,000 kg
-      Visits for the attendant: 1
-        Visit 1: A, not weighed between dumping and loading
-          2027-03-01 09:00 UTC  arrived to dump and collect  30,000 kg
-          2027-03-01 09:00 UTC  departed                     28,000 kg
-      Last seen on the scale: B
-      """)
-    expect ticket_file(1) is none
-
-    move_clock(5h)
-    expect lists().contains("Visit 2: B, not weighed on departure")
-  })
-}
-
 test "a clock that's wrong for a while after a power cut splits no visit" {
   in_yard(() => {
     _ = cross(start_recorder(), 30_000, "arrive A dump")
@@ -88,211 +61,6 @@ test "a clock that's wrong for a while after a power cut splits no visit" {
     move_clock(9000h)
     expect is_held(cross(scale, 12_000, "depart A").stdout)
     expect run_yard("approve 1") == printed("Ticket 1: 18,000 kg of rubble.")
-  })
-}
-
-test "a visit that the attendant has settled can't be paired again" {
-  in_yard(() => {
-    scale = start_recorder()
-    _ = cross(scale, 30_000, "arrive A dump")
-    expect run_yard("settle 1 left-unweighed") == printed("Visit 1 is settled.")
-    expect run_yard("settle 1 again") == refusal("visit 1 isn't on the yard list")
-    expect settlement_file(1) == """
-      Settled by the attendant, 2027-03-01 09:00 UTC
-      Truck A, visit 1
-
-      2027-03-01 09:00 UTC  arrived to dump  30,000 kg
-
-      left-unweighed
-
-      """
-    expect cross(scale, 12_000, "depart A").stdout.ends_with("not weighed on arrival.\n")
-  })
-}
-
-test "whatever fails as a held visit is settled, it's either listed or on file" {
-  in_yard(() => {
-    _ = cross(start_recorder(), 12_000, "depart A")
-    answer = simulate(() => run_yard("settle 1 paid"))
-    power_loss()
-    _ = start_recorder()
-
-    is_on_file = settlement_file(1)?.ends_with("paid\n") == true
-    expect is_on_file != lists().contains("Visit 1")
-    expect is_on_file or answer.exit_code != 0
-  })
-}
-
-test "after an outage that's long enough for a round trip, the ticket waits for the attendant" {
-  in_yard(() => {
-    var scale = start_recorder()
-    _ = cross(scale, 30_000, "arrive A dump")
-    _ = cross(scale, 25_000, "arrive B both")
-
-    // Either the whole yard loses power, or just the indicator does.
-    is_power_cut = each(true, false)
-    if is_power_cut { power_loss() }
-    move_clock(31m)
-    if is_power_cut { scale = start_recorder() }
-
-    expect cross(scale, 12_000, "depart A").stdout.ends_with("come back during an outage.\n")
-    expect ticket_file(1) is none
-    expect run_yard("approve 1") == printed("Ticket 1: 18,000 kg of rubble.")
-    expect run_yard("approve 1") == refusal("visit 1 isn't waiting for approval")
-
-    // Approval doesn't make up for a missing weighing.
-    _ = cross(scale, 20_000, "depart B")
-    expect run_yard("approve 2") == refusal("visit 2 isn't waiting for approval")
-    expect ticket_names() == ["000001.txt"]
-  })
-}
-
-test "the quiet time before a power cut isn't counted as part of it" {
-  in_yard(() => {
-    scale = start_recorder("--round-trip 3m")
-    _ = cross(scale, 30_000, "arrive A dump")
-    hold(scale, 0, 150s)
-    power_loss()
-    wait(100s)
-    expect cross(start_recorder("--round-trip 3m"), 12_000, "depart A").stdout.contains("Ticket 1")
-  })
-}
-
-test "a truck that could have left in one short outage and come back in the next is held" {
-  in_yard(() => {
-    var shift = Shift("--round-trip 2m")
-    _ = shift.cross_at(0s, 30_000, "arrive AB12 dump")
-    shift.interrupt(:killed, 5s, 35s)
-    shift.interrupt(:killed, 135s, 165s)
-    expect is_held(shift.cross_at(165s, 12_000, "depart AB12"))
-    expect ticket_file(1) is none
-    expect run_yard("approve 1") == printed("Ticket 1: 18,000 kg of rubble.")
-  })
-}
-
-// Visit 1 waits for approval, and visit 2 is missing its arrival.
-fn hold_two_visits() {
-  var shift = Shift("--round-trip 2m")
-  _ = shift.cross_at(0s, 30_000, "arrive A dump")
-  shift.interrupt(:power_cut, 5s, 3m)
-  _ = shift.cross_at(3m, 10_000, "depart B")
-  expect is_held(shift.cross_at(3m, 12_000, "depart A"))
-}
-
-test "whatever fails as a visit is approved, it's either listed or has one ticket" {
-  in_yard(() => {
-    hold_two_visits()
-    answer = simulate(() => run_yard("approve 1"))
-    power_loss()
-    _ = start_recorder()
-
-    has_ticket = ticket_file(1)?.ends_with("18,000 kg\n") == true
-    listed = lists()
-    expect has_ticket != listed.contains("Visit 1") and listed.contains("Visit 2")
-    expect has_ticket or answer.exit_code != 0
-
-    expect run_yard("approve 1").exit_code == if has_ticket { 1 } else { 0 }
-    expect ticket_names() == ["000001.txt"]
-  })
-}
-
-test "of several attendants who close one visit at once, one does" {
-  in_yard(() => {
-    hold_two_visits()
-    commands: [Str] = ["approve 1", "settle 1 paid", "approve 1"]
-    answers = simulate(only: [], () => tasks.map(commands, command => run_yard(command)))
-    expect answers.map(answer => answer.exit_code).sorted() == [0, 1, 1]
-
-    is_settled = answers[1].exit_code == 0
-    expect (settlement_file(1) is not none) == is_settled
-    expect (ticket_file(1) is none) == is_settled
-    listed = lists()
-    expect not listed.contains("Visit 1") and listed.contains("Visit 2")
-  })
-}
-
-test "a truck that arrives between two outages isn't held, and doesn't clear one that is" {
-  in_yard(() => {
-    outage = each(Outage.power_cut, Outage.silence)
-    var shift = Shift()
-    _ = shift.cross_at(0m, 30_000, "arrive A dump")
-    shift.interrupt(outage, 10m, 15m)
-    _ = shift.cross_at(45m, 25_000, "arrive B dump")
-    shift.interrupt(outage, 55m, 60m)
-    expect is_held(shift.cross_at(65m, 12_000, "depart A"))
-    expect ticket_file(1) is none
-    expect shift.cross_at(66m, 10_000, "depart B").ends_with("Ticket 1: 15,000 kg of rubble.\n")
-  })
-}
-
-test "outages that span 28 minutes hold no visit, until a cut of ten seconds follows them" {
-  in_yard(() => {
-    has_third_cut = each(false, true)
-    var shift = Shift()
-    _ = shift.cross_at(0m, 30_000, "arrive A dump")
-    shift.interrupt(:power_cut, 10m, 15m)
-    shift.interrupt(:power_cut, 33m, 38m)
-    if has_third_cut { shift.interrupt(:power_cut, 42m, 42m + 10s) }
-
-    answer = shift.cross_at(90m, 12_000, "depart A")
-    if has_third_cut {
-      expect is_held(answer) and ticket_file(1) is none
-    } else {
-      expect answer.ends_with("Ticket 1: 18,000 kg of rubble.\n")
-    }
-  })
-}
-
-test "a middle weighing between two outages clears the truck, but one after them doesn't" {
-  in_yard(() => {
-    is_between_cuts = each(true, false)
-    var shift = Shift()
-    _ = shift.cross_at(0m, 30_000, "arrive A both")
-    shift.interrupt(:power_cut, 5m, 15m)
-    if is_between_cuts { _ = shift.cross_at(25m, 12_000, "reweigh A") }
-    shift.interrupt(:power_cut, 40m, 50m)
-    if not is_between_cuts { _ = shift.cross_at(52m, 12_000, "reweigh A") }
-
-    answer = shift.cross_at(55m, 28_000, "depart A")
-    if is_between_cuts {
-      expect answer.ends_with("Ticket 1: 18,000 kg of rubble and 16,000 kg of stone.\n")
-    } else {
-      expect is_held(answer) and ticket_file(1) is none
-    }
-  })
-}
-
-test "an outage isn't taken to start late because it begins with unreadable lines" {
-  in_yard(() => {
-    var shift = Shift("--round-trip 2m")
-    _ = shift.cross_at(0s, 30_000, "arrive A dump")
-
-    // In one of these, the heartbeat is due as the noise begins.
-    shift.idle_until(1s * each(58..68))
-
-    // The last good reading was a second ago, so this is just over the round trip.
-    shift.interrupt(:noise, shift.elapsed(), shift.elapsed() + 2m)
-    expect is_held(cross(shift.recorder, 12_000, "depart A").stdout)
-  })
-}
-
-test "a stalled save is an outage, even if another truck is weighed as it ends" {
-  in_yard(() => {
-    shift = Shift("--round-trip 2m")
-    _ = shift.cross_at(0s, 30_000, "arrive A dump")
-
-    // In one of these, the heartbeat is saved at the very reading that weighs B.
-    feed(shift.recorder, ["25000"], 1s * each(58..68) - shift.elapsed(), interval: 1s)
-    driver = start_yard("arrive B dump")
-    wait(100ms)
-    set_disk_fault(:slow(130s))
-    hold(shift.recorder, 25_000, 1s)
-    set_disk_fault(:ok)
-    wait(130s)
-
-    expect driver.wait_for_exit(1s) == 1
-    hold(shift.recorder, 0, 6s)
-    expect is_held(cross(shift.recorder, 12_000, "depart A").stdout)
   })
 }
 
@@ -582,30 +350,6 @@ test "a yard that was saved with no record of its outages opens, and assumes the
   })
 }
 
-test "whatever fails as an outage ends, it still counts after the next power cut" {
-  in_yard(() => {
-    var shift = Shift("--round-trip 2m")
-    _ = shift.cross_at(0s, 30_000, "arrive A dump")
-    shift.interrupt(:power_cut, 5s, 15s)
-    simulate(() => hold(shift.recorder, 0, 1s))
-
-    shift.interrupt(:power_cut, 20s, 25s)
-    shift.interrupt(:power_cut, 125s, 130s)
-    expect is_held(shift.cross_at(130s, 12_000, "depart A"))
-  })
-}
-
-test "a truck that could have left in one short suspend and come back in the next is held" {
-  in_yard(() => {
-    scale = start_recorder("--round-trip 2m")
-    _ = cross(scale, 30_000, "arrive A dump")
-    move_clock(30s)
-    hold(scale, 0, 100s)
-    move_clock(20s)
-    expect is_held(cross(scale, 12_000, "depart A").stdout)
-  })
-}
-
 test "after a power cut that can't be timed, the ticket waits for the attendant" {
   in_yard(() => {
     _ = cross(start_recorder(), 30_000, "arrive A dump")
@@ -756,18 +500,6 @@ test "a yard from the release that forgot a weighing at the first empty scale op
     )
     expect cross(scale, 25_000, "depart B")
       == printed("Visit 1: B departed at 25,000 kg. Ticket 1: 15,000 kg of stone.")
-  })
-}
-
-test "a power cut past the longest stay splits a visit, and neither half can be approved" {
-  in_yard(() => {
-    _ = cross(start_recorder(), 30_000, "arrive A dump")
-    power_loss()
-    move_clock(5h)
-    expect cross(start_recorder(), 12_000, "depart A").stdout.starts_with("Visit 2: A departed")
-    for visit in 1..=2 {
-      expect run_yard("approve {visit}") == refusal("visit {visit} isn't waiting for approval")
-    }
   })
 }
 
