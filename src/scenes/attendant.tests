@@ -1,6 +1,6 @@
 // The attendant's list, and settling or approving the visits on it.
 import tasks
-import server/scenarios { move_clock, power_loss }
+import server/scenarios { move_clock, power_loss, run_command }
 import ../main { on_new_machine }
 import ./helpers {
   cross, in_yard, is_held, lists, printed, refusal, run_yard, settlement_file, stand,
@@ -43,6 +43,26 @@ test "the yard list outlasts a power cut, and shows who needs the attendant" {
 
     move_clock(5h)
     expect lists().contains("Visit 2: B, not weighed on departure")
+  })
+}
+
+test "a visit with no load can't be approved, and is listed in the local time" {
+  in_yard(() => {
+    scale = start_recorder()
+    _ = cross(scale, 12_000, "arrive A collect")
+    expect cross(scale, 12_000, "depart A") == printed(
+      "Visit 1: A departed at 12,000 kg. No ticket, see the attendant: no heavier after loading."
+    )
+    expect run_yard("approve 1") == refusal("visit 1 isn't waiting for approval")
+
+    (zone, time) = each(("UTC", "09:00 UTC"), ("JST-9", "18:00 JST"))
+    expect run_command("TZ={zone} -f yard list") == printed("""
+      Trucks still in the yard: 0
+      Visits for the attendant: 1
+        Visit 1: A, no heavier after loading
+          2027-03-01 {time}  arrived to collect  12,000 kg
+          2027-03-01 {time}  departed            12,000 kg
+      """)
   })
 }
 

@@ -133,6 +133,20 @@ test "a correction can't reach across another of the truck's visits, even one th
   })
 }
 
+test "a visit that's still open from before stops a correction to its plate until it's settled" {
+  in_yard(() => {
+    scale = start_recorder()
+    _ = cross(scale, 30_000, "arrive A dump")
+    _ = cross(scale, 28_000, "arrive B dump")
+    _ = cross(scale, 12_000, "depart C")
+    expect run_correct("2 3 --truck A")
+      == refusal("A's visit 1 is still open from before these weighings")
+    expect run_yard("settle 1 n") == printed("Visit 1 is settled.")
+    expect run_correct("2 3 --truck A")
+      == printed("Visit 2: A corrected. Ticket 1: 16,000 kg of rubble.")
+  })
+}
+
 test "a job that's changed from both needs approval, and its settlement shows the correction" {
   in_yard(() => {
     scale = start_recorder()

@@ -2,7 +2,7 @@
 import io
 import tasks
 import server/scenarios {
-  CommandResult, main_host, power_loss, read_file, set_disk_fault, write_file,
+  CommandResult, main_host, power_loss, read_file, run_command, set_disk_fault, write_file,
 }
 import ../main { on_new_machine }
 import ./helpers {
@@ -41,6 +41,22 @@ test "init makes an empty yard once, in a folder that's missing or empty" {
     expect cross(scale, 30_000, "arrive A dump").stdout.starts_with("Visit 1: A ")
     expect run_yard("init") == refusal("there's already a yard in yard")
     expect cross(scale, 12_000, "depart A").stdout.ends_with("Ticket 1: 18,000 kg of rubble.\n")
+  })
+}
+
+test "init makes the folders above its own" {
+  on_new_machine(() => {
+    expect run_command("-f a/b/y init") == printed("Made a new yard in a/b/y.")
+    expect run_command("-f a/b/y list") == CommandResult { stdout: empty_lists }
+  })
+}
+
+test "init makes a yard beside a file that isn't a ticket, and leaves that as it was" {
+  on_new_machine(() => {
+    write_file("yard/tickets/notes.txt", "buy ink")
+    before = snapshot("yard/tickets")
+    expect run_yard("init") == printed("Made a new yard in yard.")
+    expect lists() == empty_lists and snapshot("yard/tickets") == before
   })
 }
 

@@ -2,8 +2,8 @@
 import tasks
 import server/scenarios { CommandResult, power_loss, wait }
 import ./helpers {
-  cross, empty_lists, feed, hold, in_yard, lists, printed, refusal, run_correct, run_yard, stand,
-  start_recorder, start_yard, ticket_file,
+  cross, empty_lists, feed, hold, in_yard, lists, needs_approval, printed, refusal, run_correct,
+  run_yard, stand, start_recorder, start_yard, ticket_file,
 }
 
 with scenarios
@@ -66,6 +66,19 @@ test "a lost zero refuses the requests that are waiting, but doesn't stop the at
     expect run_correct("1 --truck C") == printed("Visit 1: A corrected to C. Still in the yard.")
     expect run_yard("settle 1 paid") == printed("Visit 1 is settled.")
     expect lists() == empty_lists
+  })
+}
+
+test "a held visit can be approved while the zero is lost" {
+  in_yard(() => {
+    scale = start_recorder()
+    _ = cross(scale, 30_000, "arrive A both")
+    _ = cross(scale, 12_000, "depart A")
+    expect run_correct("1 --job dump")
+      == needs_approval("A", "18,000", "may have missed its middle weighing")
+    hold(scale, -9000, 2s)
+    expect stand(scale, -9000, "approve 1") == printed("Ticket 1: 18,000 kg of rubble.")
+    expect stand(scale, -9000, "arrive B dump") == zero_refusal()
   })
 }
 

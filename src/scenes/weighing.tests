@@ -1,10 +1,11 @@
 // Weighing a truck on request.
+import io
 import sim
 import tasks
-import server/scenarios { power_loss }
+import server/scenarios { holds, power_loss, write_file }
 import ./helpers {
-  cross, hold, in_yard, printed, refusal, run_yard, stand, start_recorder, start_yard, ticket_file,
-  ticket_names,
+  cross, empty_lists, hold, in_yard, lists, on_disk, printed, refusal, run_yard, stand,
+  start_recorder, start_yard, ticket_file, ticket_names,
 }
 
 with scenarios
@@ -85,5 +86,25 @@ test "whatever fails during a departure, asking again gives one ticket" {
     power_loss()
     expect ticket_names() == ["000001.txt"]
     expect ticket_file(1)?.ends_with("18,000 kg\n") == true
+  })
+}
+
+test "a ticket that can't be written stays pending, and the next recorder finishes it" {
+  in_yard(() => {
+    first = start_recorder()
+    _ = cross(first, 30_000, "arrive A dump")
+    write_file("yard/tickets", "")
+    expect stand(first, 12_000, "depart A")
+      == refusal("the recorder didn't answer, and it's safe to ask again")
+    expect first.wait_for_exit(1s) == 1
+    expect lists() == "{empty_lists}Last seen on the scale: A\nTicket 1 is pending\n"
+
+    on_disk(() => io.remove("yard/tickets"))
+    second = start_recorder()
+    expect holds(ticket_file(1), "Rubble dumped  18,000 kg\n")
+    expect lists() == "{empty_lists}Last seen on the scale: A\n"
+    expect stand(second, 12_000, "depart A") == printed(
+      "Already recorded. Visit 1: A departed at 12,000 kg. Ticket 1: 18,000 kg of rubble."
+    )
   })
 }
