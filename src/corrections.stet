@@ -3,12 +3,14 @@
 import ./visits {
   Audit, Correction, Job, Load, Mention, Original, Place, Plate, Problem, Visit, Weighing,
 }
-import ./yard { Held }
 
 pub type VisitNumbers = List<Int> where it.size > 0
 
 // What the attendant asks for.
 pub data Change { visits: VisitNumbers, note: Text, truck: Plate? = none, job: Job? = none }
+
+// A visit that a change names. Only a held one has a problem, or can have been cut short.
+pub data Part { visit: Visit, problem: Problem? = none, cut_short_by: Int? = none }
 
 pub type Refusal =
   | not_listed(visit: Int)
@@ -159,19 +161,19 @@ pub fn join(parts: [Visit], change: Change, now: Moment) -> (Visit, List<Load>) 
 
 // Outages only count against an open visit. So they show that a truck stayed only if the visit that
 // it arrived on was still open at its last weighing.
-fn had_ended_before(part: Held, weighing: Weighing) -> Bool {
+fn had_ended_before(part: Part, weighing: Weighing) -> Bool {
   part.cut_short_by is some(ended) and weighing.number is some(number) and ended <= number
 }
 
 // Whether the part gives no sign of a second trip before that weighing, and awaits no approval.
-pub spec fn is_beyond_doubt(part: Held, last: Weighing) -> Bool {
+pub spec fn is_beyond_doubt(part: Part, last: Weighing) -> Bool {
   not part.visit.spans_outage
-    and not part.problem.awaits_approval()
+    and not (part.problem is some(problem) and problem.awaits_approval())
     and if part.cut_short_by is some(ended) and last.number is some(number) { ended > number }
 }
 
 pub spec fn can_skip_approval(
-  parts: [Held],
+  parts: [Part],
   joined: Visit,
   max_stay: Duration,
   round_trip: Duration,
@@ -188,7 +190,7 @@ pub spec fn can_skip_approval(
 
 // Returns none if the visit that was joined from these parts can be ticketed at once.
 pub fn reason_to_hold(
-  parts: [Held],
+  parts: [Part],
   joined: Visit,
   max_stay: Duration,
   round_trip: Duration,
@@ -201,7 +203,7 @@ pub fn reason_to_hold(
 
   for part in parts {
     if part.visit.spans_outage
-        or part.problem is :long_outage | :may_be_two_trips
+        or part.problem is some(:long_outage | :may_be_two_trips)
         or had_ended_before(part, last)
         or (parts.size > 1 and part.visit.weighings[0].number is none)
         or part.visit.may_hide_round_trip(round_trip) {
@@ -210,7 +212,7 @@ pub fn reason_to_hold(
   }
 
   for part in parts {
-    if part.problem is :may_lack_middle or (part.visit.job() == :both and joined.job() != :both) {
+    if part.problem == :may_lack_middle or (part.visit.job() == :both and joined.job() != :both) {
       return :may_lack_middle
     }
   }

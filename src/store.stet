@@ -116,8 +116,7 @@ fn check_is_latest(folder: Path, state: Yard) {
     }
   }
 
-  listed = state.inside.values() + state.held.map(held => held.visit)
-  unsettled = Set.of(listed.map(visit => visit.number))
+  unsettled = Set.of(state.listed().map(visit => visit.number))
   for number in settled_visits(folder) {
     if number >= state.next_visit or unsettled.has(number) {
       fail error.other("yard.json is missing or older than the settlement of visit {number}")

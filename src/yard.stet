@@ -1,7 +1,7 @@
 // All that the recorder has to remember, and the rules for changing it.
 import json { Json }
 import time
-import ./corrections { Change, Refusal }
+import ./corrections { Change, Part, Refusal }
 import ./history { Trace }
 import ./scale { Sight, Steady, Weight }
 import ./visits { Correction, Load, Mention, Place, Plate, Problem, Stage, Visit, Weighing }
@@ -521,14 +521,9 @@ fn Yard.issue_ticket(edit self, take visit: Visit, take loads: List<Load>) -> Ti
 fn Yard.leave_traces(edit self, closed: Visit) {
   claim identical(self, Yard { ..old self, traces: @traces })
 
-  var listed = List<Place>()
-  for _, open in @inside { listed += open.weighings.map(weighing => weighing.place()) }
-  for held in @held {
-    listed += held.visit.weighings.map(weighing => weighing.place())
-  }
-
+  places = @listed().flat_map(visit => visit.weighings.map(weighing => weighing.place()))
   @traces += history.traces_of(closed)
-  history.prune(edit @traces, listed)
+  history.prune(edit @traces, places)
 }
 
 fn Yard.hold(edit self, take visit: Visit, problem: Problem) -> Outcome {
@@ -585,6 +580,14 @@ pub fn Yard.forget_ticket(edit self, written: Ticket) {
   claim identical(self, Yard { ..old self, pending_tickets: @pending_tickets })
 
   @pending_tickets.retain(ticket => ticket != written)
+}
+
+// Every visit that's held or open.
+pub fn Yard.listed(self) -> List<read Visit> {
+  var all = List<read Visit>()
+  for held in @held { all.push(held.visit) }
+  for _, open in @inside { all.push(open) }
+  all
 }
 
 // The trucks that are believed to be in the yard, in order of arrival.
@@ -675,25 +678,33 @@ pub fn Yard.forget_settlement(edit self, written: Settlement) {
   @pending_settlements.retain(settlement => settlement != written)
 }
 
-// Every visit that's open or held, with an open one as it would be held if it ended now.
-fn Yard.listed(self) -> List<Held> {
-  @held + @inside.values().map(visit => Held { visit, problem: :no_departure })
+// The held and open visits that have one of those numbers.
+spec fn Yard.listed_as(self, numbers: [Int]) -> [Part] {
+  held = @held.map(held => Part {
+    visit: held.visit,
+    problem: held.problem,
+    cut_short_by: held.cut_short_by,
+  })
+
+  (held + @inside.values().map(visit => Part { visit })).filter(
+    part => numbers.has(part.visit.number)
+  )
 }
 
-spec fn Yard.listed_as(self, numbers: [Int]) -> [Held] {
-  @listed().filter(held => numbers.has(held.visit.number))
+fn Held.as_part(self) -> Part {
+  Part { visit: @visit, problem: @problem, cut_short_by: @cut_short_by }
 }
 
 // Returns the visits with those numbers, or fails with a Refusal.
-fn Yard.named(self, numbers: [Int]) -> List<Held> {
+fn Yard.named(self, numbers: [Int]) -> List<Part> {
   claim if succeeds {
     result == @listed_as(numbers) and every number in numbers {
-      any held in result { held.visit.number == number }
+      any part in result { part.visit.number == number }
     }
   }
 
-  listed = @listed()
-  known = Set.of(listed.map(held => held.visit.number))
+  parts = @held.map(held => held.as_part()) + @inside.values().map(visit => Part { visit })
+  known = Set.of(parts.map(part => part.visit.number))
   var wanted = Set<Int>()
   for at, number in numbers {
     invariant every other: Int { wanted.has(other) == numbers[..at].has(other) }
@@ -703,7 +714,7 @@ fn Yard.named(self, numbers: [Int]) -> List<Held> {
     if not wanted.add(number) { fail Refusal.named_twice(number) }
   }
 
-  listed.filter(held => wanted.has(held.visit.number))
+  parts.filter(part => wanted.has(part.visit.number))
 }
 
 // Fails with a Refusal if a visit that isn't named has the truck somewhere else at the time.
@@ -737,8 +748,8 @@ fn Yard.check_plate_is_free(self, open: Visit, truck: Plate, now: Moment) {
 
 // When each truck was weighed on the visits that aren't named, whether they're listed or closed.
 fn Yard.traces_except(self, named: [Int]) -> List<Trace> {
-  others = @listed().filter(held => not named.has(held.visit.number))
-  @traces + others.flat_map(held => history.traces_of(held.visit))
+  others = @listed().filter(visit => not named.has(visit.number))
+  @traces + others.flat_map(visit => history.traces_of(visit))
 }
 
 // Whether any open or held visit that has that weighing is in doubt.
@@ -775,9 +786,9 @@ pub fn Yard.correct(edit self, change: Change, now: Moment, round_trip: Duration
   // It has the weighings of the visits that were named, each of which was open or held.
   claim if succeeds {
     named = (old self).listed_as(change.visits)
-    corrections.has_weighings_of(result.visit(), named.map(held => held.visit))
+    corrections.has_weighings_of(result.visit(), named.map(part => part.visit))
       and every number in change.visits {
-        any held in named { held.visit.number == number }
+        any part in named { part.visit.number == number }
       }
   }
 

@@ -241,7 +241,7 @@ test "a correction takes just its own visits off the lists, and a refusal takes 
 
   expect yard.fix([3, 1], "A") is :ticketed(_)
   expect yard.ticketed() == [(1, "A", [18_000])]
-  expect yard.listed().map(held => held.visit.number) == [4, 2]
+  expect yard.listed().map(visit => visit.number) == [4, 2]
 }
 
 test "a corrected visit stands in another's way under its new plate, listed or closed" {
