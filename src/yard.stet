@@ -144,9 +144,13 @@ fn Receipt.note_correction(edit self, corrected: Visit) {
   }
 }
 
-fn mark_latest(edit on_scale: Standing?, edit just_left: Receipt?, corrected: Visit) {
-  if edit on_scale is some(standing) { standing.receipt.note_correction(corrected) }
-  if edit just_left is some(latest) { latest.note_correction(corrected) }
+fn mark_latest(edit on_scale: Standing?, edit just_left: Receipt?, corrected: Corrected) {
+  visit = match corrected {
+    :ticketed(Ticket { visit, .. }) | :held(Held { visit, .. }, _) | :in_yard(visit, _) => visit
+  }
+
+  if edit on_scale is some(standing) { standing.receipt.note_correction(visit) }
+  if edit just_left is some(latest) { latest.note_correction(visit) }
 }
 
 // Keeps track of the scale's zero, and of whether the last truck that was weighed is still on it.
@@ -678,21 +682,31 @@ pub fn Yard.forget_settlement(edit self, written: Settlement) {
   @pending_settlements.retain(settlement => settlement != written)
 }
 
-// The held and open visits that have one of those numbers.
-spec fn Yard.listed_as(self, numbers: [Int]) -> [Part] {
-  held = @held.map(held => Part {
+// Every visit that a correction could name.
+spec fn Yard.all_parts(self) -> [Part] {
+  held_parts = @held.map(held => Part {
     visit: held.visit,
     problem: held.problem,
     cut_short_by: held.cut_short_by,
   })
 
-  (held + @inside.values().map(visit => Part { visit })).filter(
-    part => numbers.has(part.visit.number)
-  )
+  held_parts + @inside.values().map(visit => Part { visit })
 }
 
-fn Held.as_part(self) -> Part {
-  Part { visit: @visit, problem: @problem, cut_short_by: @cut_short_by }
+spec fn Yard.listed_as(self, numbers: [Int]) -> [Part] {
+  @all_parts().filter(part => numbers.has(part.visit.number))
+}
+
+fn Yard.parts(self) -> List<Part> {
+  claim result == @all_parts()
+
+  held_parts = @held.map(held => Part {
+    visit: held.visit,
+    problem: held.problem,
+    cut_short_by: held.cut_short_by,
+  })
+
+  held_parts + @inside.values().map(visit => Part { visit })
 }
 
 // Returns the visits with those numbers, or fails with a Refusal.
@@ -703,7 +717,7 @@ fn Yard.named(self, numbers: [Int]) -> List<Part> {
     }
   }
 
-  parts = @held.map(held => held.as_part()) + @inside.values().map(visit => Part { visit })
+  parts = @parts()
   known = Set.of(parts.map(part => part.visit.number))
   var wanted = Set<Int>()
   for at, number in numbers {
@@ -715,35 +729,6 @@ fn Yard.named(self, numbers: [Int]) -> List<Part> {
   }
 
   parts.filter(part => wanted.has(part.visit.number))
-}
-
-// Fails with a Refusal if a visit that isn't named has the truck somewhere else at the time.
-fn Yard.check_no_overlap(self, joined: Visit, named: [Int]) {
-  truck = joined.truck
-  first = joined.weighings[0].place()
-  last = joined.last_weighing().place()
-  if @inside.get(truck) is some(open)
-      and not named.has(open.number)
-      and open.weighings[0].place() < first {
-    fail Refusal.still_open(truck, open.number)
-  }
-
-  if history.has_between(@traces_except(named), truck, first, last) {
-    fail Refusal.weighed_between(truck)
-  }
-}
-
-// Fails with a Refusal unless the open visit can go on under that plate.
-fn Yard.check_plate_is_free(self, open: Visit, truck: Plate, now: Moment) {
-  if truck == open.truck { fail Refusal.changes_nothing }
-  if @inside.get(truck) is some(other) { fail Refusal.plate_in_use(truck, other.number) }
-
-  // Its last weighing is yet to come, so any since its first would be in between.
-  first = open.weighings[0].place()
-  next: Place = (@next_weighing, now)
-  if history.has_between(@traces_except([open.number]), truck, first, next) {
-    fail Refusal.weighed_since(truck)
-  }
 }
 
 // When each truck was weighed on the visits that aren't named, whether they're listed or closed.
@@ -811,68 +796,13 @@ pub fn Yard.correct(edit self, change: Change, now: Moment, round_trip: Duration
     }
   }
 
-  // A visit stays open only if it was named alone, with no job, and its truck is still in the yard.
-  // It moves to a plate that had no open visit, and only its record of corrections changes with it.
+  // It does one of its two jobs.
   claim if succeeds and result is :in_yard(visit, old_plate) {
-    (old @inside).get(old_plate) is some(open)
-      and (every number in change.visits { number == open.number })
-      and change.truck == visit.truck
-      and change.job is none
-      and not open.is_overdue(now, @max_stay)
-      and not (old @inside).has(visit.truck)
-      and visit == Visit { ..open, truck: visit.truck, audit: visit.audit }
-      and @inside.get(visit.truck) == visit
-      and not @inside.has(old_plate)
-      and every other: Plate {
-        if other != old_plate and other != visit.truck {
-          @inside.get(other) == (old @inside).get(other)
-        }
-      }
-  }
-
-  // Otherwise the named visits leave the lists, and every other stays where it was.
-  claim if succeeds and result is not :in_yard(_, _) {
-    every truck: Plate {
-      open = (old @inside).get(truck)
-      @inside.get(truck)
-        == if open is some(visit) and change.visits.has(visit.number) { none } else { open }
-    }
-  }
-
-  // The corrected visit gets the next ticket, awaits approval, or stays open.
-  claim if succeeds {
-    others = (old @held).filter(held => not change.visits.has(held.visit.number))
-    match result {
-      :ticketed(ticket) => @held == others
-        and @pending_tickets == old @pending_tickets + [ticket]
-        and ticket.number == old @next_ticket
-        and @next_ticket == ticket.number + 1
-      :held(held, _) => @held == others + [held]
-        and held.problem.awaits_approval()
-        and @pending_tickets == old @pending_tickets
-        and @next_ticket == old @next_ticket
-      :in_yard(_, _) => @held == old @held
-        and @pending_tickets == old @pending_tickets
-        and @next_ticket == old @next_ticket
-    }
+    @follows_plate_fix(old self, change, now, visit, old_plate)
   }
 
   claim if succeeds and result is not :in_yard(_, _) {
-    (result is :ticketed(_)) == corrections.can_skip_approval(
-      (old self).listed_as(change.visits),
-      result.visit(),
-      @max_stay,
-      round_trip,
-    )
-  }
-
-  // Fixing a typo doesn't wave a doubtful visit through.
-  claim if succeeds and result is :ticketed(ticket) {
-    last = ticket.visit.last_weighing()
-    not ticket.visit.is_overdue(last.at, @max_stay)
-      and every part in (old self).listed_as(change.visits) {
-        corrections.is_beyond_doubt(part, last)
-      }
+    @follows_join(old self, change, round_trip, result)
   }
 
   // The latest weighing is remembered as it was first told.
@@ -892,17 +822,128 @@ pub fn Yard.correct(edit self, change: Change, now: Moment, round_trip: Duration
   })
 
   parts = @named(change.visits)
-  if parts is [only]
+  corrected = if parts is [only]
       and change.truck is some(truck)
       and change.job is none
       and @is_still_inside(only.visit, now) {
-    @check_plate_is_free(only.visit, truck, now)
-    visit = corrections.with_plate(only.visit, truck, Correction { at: now, note: change.note })
-    _ = @inside.swap_remove(only.visit.truck)
-    @inside[truck] = visit
-    mark_latest(edit @on_scale, edit @just_left, visit)
-    return :in_yard(visit, only.visit.truck)
+    @fix_plate(only.visit, truck, Correction { at: now, note: change.note })
+  } else {
+    @join(parts, change, now, round_trip)
   }
+
+  mark_latest(edit @on_scale, edit @just_left, corrected)
+  corrected
+}
+
+// Whether this is the yard from before, once the change has fixed that visit's plate.
+spec fn Yard.follows_plate_fix(
+  self,
+  before: Yard,
+  change: Change,
+  now: Moment,
+  visit: Visit,
+  old_plate: Plate,
+) -> Bool {
+  open = before.inside.get(old_plate) else return false
+
+  // A visit stays open only if it was named alone, with no job, and its truck is still in the yard.
+  may_stay_open = (every number in change.visits { number == open.number })
+    and change.job is none
+    and not open.is_overdue(now, @max_stay)
+
+  // It moves to a plate that had no open visit, and only its record of corrections changes with it.
+  has_moved = change.truck == visit.truck
+    and not before.inside.has(visit.truck)
+    and visit == Visit { ..open, truck: visit.truck, audit: visit.audit }
+    and @inside.get(visit.truck) == visit
+    and not @inside.has(old_plate)
+
+  keeps_the_rest = @held == before.held
+    and @pending_tickets == before.pending_tickets
+    and @next_ticket == before.next_ticket
+    and every other: Plate {
+      if other != old_plate and other != visit.truck {
+        @inside.get(other) == before.inside.get(other)
+      }
+    }
+
+  may_stay_open and has_moved and keeps_the_rest
+}
+
+// Moves an open visit to another plate, or fails with a Refusal.
+fn Yard.fix_plate(edit self, open: Visit, truck: Plate, correction: Correction) -> Corrected {
+  @check_plate_is_free(open, truck, correction.at)
+  visit = corrections.with_plate(open, truck, correction)
+  _ = @inside.swap_remove(open.truck)
+  @inside[truck] = visit
+  :in_yard(visit, open.truck)
+}
+
+// Fails with a Refusal unless the open visit can go on under that plate.
+fn Yard.check_plate_is_free(self, open: Visit, truck: Plate, now: Moment) {
+  if truck == open.truck { fail Refusal.changes_nothing }
+  if @inside.get(truck) is some(other) { fail Refusal.plate_in_use(truck, other.number) }
+
+  // Its last weighing is yet to come, so any since its first would be in between.
+  first = open.weighings[0].place()
+  next: Place = (@next_weighing, now)
+  if history.has_between(@traces_except([open.number]), truck, first, next) {
+    fail Refusal.weighed_since(truck)
+  }
+}
+
+// Whether this is the yard from before, once the change has made that finished visit.
+spec fn Yard.follows_join(
+  self,
+  before: Yard,
+  change: Change,
+  round_trip: Duration,
+  corrected: Corrected,
+) -> Bool {
+  // The named visits leave the lists, and every other stays where it was.
+  other_held = before.held.filter(held => not change.visits.has(held.visit.number))
+  has_other_open = every truck: Plate {
+    open = before.inside.get(truck)
+    @inside.get(truck)
+      == if open is some(visit) and change.visits.has(visit.number) { none } else { open }
+  }
+
+  // The finished visit gets the next ticket, or awaits approval.
+  parts = before.listed_as(change.visits)
+  can_skip_approval = corrections.can_skip_approval(parts, corrected.visit(), @max_stay, round_trip)
+  has_right_outcome = match corrected {
+    :ticketed(ticket) => can_skip_approval
+      and @held == other_held
+      and @pending_tickets == before.pending_tickets + [ticket]
+      and ticket.number == before.next_ticket
+      and @next_ticket == ticket.number + 1
+    :held(held, _) => not can_skip_approval
+      and @held == other_held + [held]
+      and held.problem.awaits_approval()
+      and @pending_tickets == before.pending_tickets
+      and @next_ticket == before.next_ticket
+    :in_yard(_, _) => false
+  }
+
+  // Fixing a typo doesn't wave a doubtful visit through.
+  is_safe = if corrected is :ticketed(ticket) {
+    last = ticket.visit.last_weighing()
+    not ticket.visit.is_overdue(last.at, @max_stay)
+      and every part in parts { corrections.is_beyond_doubt(part, last) }
+  }
+
+  has_other_open and has_right_outcome and is_safe
+}
+
+// Replaces the parts with one finished visit, or fails with a Refusal.
+fn Yard.join(
+  edit self,
+  parts: [Part],
+  change: Change,
+  now: Moment,
+  round_trip: Duration,
+) -> Corrected {
+  proved require parts == @listed_as(change.visits)
 
   (visit, loads) = corrections.join(parts.map(part => part.visit), change, now)
   @check_no_overlap(visit, change.visits)
@@ -924,14 +965,30 @@ pub fn Yard.correct(edit self, change: Change, now: Moment, round_trip: Duration
 
   @inside.retain((_, open) => not change.visits.has(open.number))
   @held.retain(held => not change.visits.has(held.visit.number))
-  mark_latest(edit @on_scale, edit @just_left, visit)
 
   if corrections.reason_to_hold(parts, visit, @max_stay, round_trip) is some(problem) {
-    _ = @hold(visit, problem)
-    return :held(Held { visit, problem }, loads)
+    held = Held { visit, problem }
+    @held.push(held)
+    return :held(held, loads)
   }
 
   :ticketed(@issue_ticket(visit, loads))
+}
+
+// Fails with a Refusal if a visit that isn't named has the truck somewhere else at the time.
+fn Yard.check_no_overlap(self, joined: Visit, named: [Int]) {
+  truck = joined.truck
+  first = joined.weighings[0].place()
+  last = joined.last_weighing().place()
+  if @inside.get(truck) is some(open)
+      and not named.has(open.number)
+      and open.weighings[0].place() < first {
+    fail Refusal.still_open(truck, open.number)
+  }
+
+  if history.has_between(@traces_except(named), truck, first, last) {
+    fail Refusal.weighed_between(truck)
+  }
 }
 
 // Whether the attendant has approved or settled the visit of the latest weighing. Until the next
