@@ -118,7 +118,7 @@ pub fn join(parts: [Visit], change: Change, now: Moment) -> (Visit, List<Load>) 
 
   claim if succeeds and change.job is some(job) { result.0.weighings[0].stage == :arrival(job) }
   claim if succeeds {
-    result.0.spans_outage == any part in parts { part.spans_outage }
+    result.0.is_in_doubt == any part in parts { part.is_in_doubt }
   }
 
   claim if succeeds {
@@ -150,7 +150,7 @@ pub fn join(parts: [Visit], change: Change, now: Moment) -> (Visit, List<Load>) 
     number: lowest.number,
     truck,
     weighings,
-    spans_outage: parts.any(part => part.spans_outage),
+    is_in_doubt: parts.any(part => part.is_in_doubt),
     first_outage: :not_yet,
     audit: audit_after(parts, Correction { at: now, note: change.note }),
   }
@@ -167,7 +167,7 @@ fn had_ended_before(part: Part, weighing: Weighing) -> Bool {
 
 // Whether the part gives no sign of a second trip before that weighing, and awaits no approval.
 pub spec fn is_beyond_doubt(part: Part, last: Weighing) -> Bool {
-  not part.visit.spans_outage
+  not part.visit.is_in_doubt
     and not (part.problem is some(problem) and problem.awaits_approval())
     and if part.cut_short_by is some(ended) and last.number is some(number) { ended > number }
 }
@@ -201,11 +201,16 @@ pub fn reason_to_hold(
   last = joined.last_weighing()
   if joined.is_overdue(last.at, max_stay) { return :may_be_two_trips }
 
+  // The releases from before `correct` didn't note which weighing cut a visit short. So there's no
+  // telling whether one of their visits had ended before another's weighing.
+  if parts.size > 1 and parts.any(part => part.visit.weighings[0].predates_corrections()) {
+    return :may_be_two_trips
+  }
+
   for part in parts {
-    if part.visit.spans_outage
-        or part.problem is some(:long_outage | :may_be_two_trips)
+    if part.visit.is_in_doubt
+        or part.problem is some(:in_doubt | :may_be_two_trips)
         or had_ended_before(part, last)
-        or (parts.size > 1 and part.visit.weighings[0].number is none)
         or part.visit.may_hide_round_trip(round_trip) {
       return :may_be_two_trips
     }

@@ -16,7 +16,7 @@ fn visit(number: Int, truck: Plate, steps: [(Int, Stage, Weight)]) -> Visit {
   Visit { number, truck, weighings, first_outage: :not_yet }
 }
 
-fn Visit.from_earlier_release(take self) -> Visit {
+fn Visit.from_before_corrections(take self) -> Visit {
   Visit { ..self, weighings: @weighings.map(weighing => Weighing { ..weighing, number: none }) }
 }
 
@@ -93,13 +93,13 @@ test "the result has to be a whole visit, in order, with loads that go the right
 }
 
 test "an earlier release's weighings are joined by their times, and before any later one" {
-  arrived = visit(1, "A", [(1, :arrival(:dump), 30_000)]).from_earlier_release()
+  arrived = visit(1, "A", [(1, :arrival(:dump), 30_000)]).from_before_corrections()
   departed = visit(2, "A", [(2, :departure, 12_000)])
   expect corrected([departed, arrived]).weighings == arrived.weighings + departed.weighings
-  expect corrected([arrived, departed.from_earlier_release()]) fails :out_of_order
+  expect corrected([arrived, departed.from_before_corrections()]) fails :out_of_order
 
   whole =
-    visit(1, "A", [(1, :arrival(:dump), 30_000), (2, :departure, 12_000)]).from_earlier_release()
+    visit(1, "A", [(1, :arrival(:dump), 30_000), (2, :departure, 12_000)]).from_before_corrections()
   expect corrected([whole], "B").weighings == whole.weighings
 }
 

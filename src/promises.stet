@@ -132,7 +132,7 @@ pub fn depart_after_absence(
   _ = state.note_watched(absence.last_outage_ended, true, round_trip)
   for event in absence.afterward {
     invariant if state.inside.get(plate) is some(visit) {
-      visit.spans_outage or visit.weighings[0].stage is not :arrival(_) or visit.audit is not none
+      visit.is_in_doubt or visit.weighings[0].stage is not :arrival(_) or visit.audit is not none
     }
 
     play(edit state, event, round_trip)
@@ -162,7 +162,7 @@ pub fn depart_after_slow_start(
   state.note_start(started, round_trip)
   for event in afterward {
     invariant if state.inside.get(truck) is some(visit) {
-      visit.spans_outage or visit.weighings[0].stage is not :arrival(_) or visit.audit is not none
+      visit.is_in_doubt or visit.weighings[0].stage is not :arrival(_) or visit.audit is not none
     }
 
     play(edit state, event, round_trip)
@@ -248,7 +248,7 @@ spec fn tickets(weighed: Weighed, visit: Int) -> Bool {
 
 spec fn is_in_doubt_if_open(state: Yard, visit: Int) -> Bool {
   visit < state.next_visit and every _, open in state.inside {
-    if open.number == visit { open.spans_outage }
+    if open.number == visit { open.is_in_doubt }
   }
 }
 

@@ -61,6 +61,25 @@ test "whenever the power fails, the truck is either still inside or has one tick
   }
 }
 
+// This has each name that the code spells another way, and the trace of a settled visit.
+const saved_names = `{"max_stay":14400,"inside":{},"held":[{"visit":{"number":1,"truck":"A",`
+  + `"weighings":[{"stage":{"arrival":"dump"},"kg":30000,"at":"1970-01-01T00:00:00.000Z",`
+  + `"number":1},{"stage":"departure","kg":12000,"at":"1970-01-01T00:00:00.000Z","number":3}],`
+  + `"spans_outage":true,"first_outage":"unknown"},"problem":"long_outage"}],"traces":[{"truck":`
+  + `"B","place":[2,"1970-01-01T00:00:00.000Z"]}],"has_lost_zero":false,"last_watched":`
+  + `"1970-01-01T00:00:00.000Z","pending_tickets":[],"pending_settlements":[],"next_visit":3,`
+  + `"next_ticket":1,"next_weighing":4}`
+
+test "yard.json keeps its names and its form, whatever the code calls them" {
+  Fs.files["yard/yard.json"] = copy saved_names.bytes
+  state = load("yard")
+  expect state.held is [held]
+    and held.problem is :in_doubt
+    and held.visit.is_in_doubt
+    and held.visit.first_outage is :from_first_release
+  expect json.encode(state) == saved_names
+}
+
 test "a damaged yard is left as it is" {
   Fs.files["yard/yard.json"] = copy "\{".bytes
   expect restart() fails e and "{e}".contains("damaged")

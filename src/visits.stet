@@ -1,4 +1,5 @@
 // One truck's time in the yard, and the loads that its weighings show.
+import json { Json }
 import ./scale { Weight }
 
 // A number plate or a tag, in capitals.
@@ -11,18 +12,23 @@ pub type Job = dump | collect | both
 // A truck is weighed :between dumping and loading.
 pub type Stage = arrival(Job) | between | departure
 
-// The yard numbers its weighings from 1, since the clock may go back. Earlier releases didn't.
+// The yard numbers its weighings from 1, since the clock may go back.
 pub data Weighing { stage: Stage, kg: Weight, at: Moment, number: Int? = none }
+
+// The releases from before `correct` didn't number their weighings.
+pub fn Weighing.predates_corrections(self) -> Bool { @number is none }
 
 // Where a weighing comes in the order of recording.
 pub type Place = (Int, Moment)
 
-// An earlier release's weighings come first, and only their times tell their order.
+// The weighings with no number come first, and only their times tell their order.
 pub fn Weighing.place(self) -> Place { (@number else 0, @at) }
 
-// When the first outage after a visit's last weighing began. It's :unknown for a visit that was
-// saved by a release that didn't keep this.
-pub type FirstOutage = not_yet | began(Moment) | unknown
+// When the first outage after a visit's last weighing began. The first release didn't keep this, so
+// its visits are :from_first_release until the next weighing, outage or setback of the clock.
+pub type FirstOutage = not_yet | began(Moment) | from_first_release
+
+pub FirstOutage is Json { from_first_release as "unknown" }
 
 // What a visit was first recorded as. It has no job if it had no arrival.
 pub data Original { number: Int, truck: Plate, job: Job? }
@@ -32,16 +38,21 @@ pub data Correction { at: Moment, note: Text }
 // except that the ones from before visits were joined go visit by visit.
 pub data Audit { originals: List<Original>, corrections: List<Correction> }
 
-// `spans_outage` means that the truck had time to leave during one outage, and come back during the
-// same or a later one.
+// A visit is in doubt if its truck may have left and come back unseen, and then only the
+// attendant's approval tickets it. That's so if:
+// - It had time to leave during one outage, and come back during the same or a later one.
+// - It was open when the recorder started with a slow clock, which can't time the outage.
+// - It was open at an upgrade from the first release, and `may_hide_round_trip`.
 pub data Visit {
   number: Int,
   truck: Plate,
   weighings: List<Weighing>,
-  spans_outage: Bool = false,
-  first_outage: FirstOutage = :unknown,
+  is_in_doubt: Bool = false,
+  first_outage: FirstOutage = :from_first_release,
   audit: Audit? = none,
 } where weighings.size > 0
+
+pub Visit is Json { is_in_doubt as "spans_outage" }
 
 pub type Cargo = rubble | stone
 pub data Load { cargo: Cargo, kg: Int }
@@ -53,13 +64,15 @@ pub type Problem =
   | no_departure
   | extra_weighing
   | no_load(Cargo)
-  | long_outage
+  | in_doubt
   | may_be_two_trips
   | may_lack_middle
 
+pub Problem is Json { in_doubt as "long_outage" }
+
 // Whether the visit is complete, and only needs the attendant to vouch for it.
 pub fn Problem.awaits_approval(self) -> Bool {
-  self is :long_outage | :may_be_two_trips | :may_lack_middle
+  self is :in_doubt | :may_be_two_trips | :may_lack_middle
 }
 
 pub spec fn is_complete(weighings: [Weighing]) -> Bool {
@@ -98,7 +111,7 @@ pub spec fn can_be_ticketed(weighings: [Weighing]) -> Bool {
 }
 
 pub spec fn Visit.has_just_begun(self, weighing: Weighing) -> Bool {
-  @weighings == [weighing] and not @spans_outage and @first_outage is :not_yet and @audit is none
+  @weighings == [weighing] and not @is_in_doubt and @first_outage is :not_yet and @audit is none
 }
 
 // Whether this is the open visit with one more weighing. That keeps any doubt, but parts the
@@ -107,7 +120,7 @@ pub spec fn Visit.continues(self, open: Visit, weighing: Weighing) -> Bool {
   @number == open.number
     and @truck == open.truck
     and @weighings == open.weighings + [weighing]
-    and @spans_outage == open.spans_outage
+    and @is_in_doubt == open.is_in_doubt
     and @first_outage is :not_yet
     and @audit == open.audit
 }
@@ -191,18 +204,18 @@ pub spec fn Visit.could_have_left_by(self, at: Moment) -> Bool {
   match @first_outage {
     :not_yet => false
     :began(start) => start <= at
-    :unknown => @weighings[@weighings.size - 1].at <= at
+    :from_first_release => @weighings[@weighings.size - 1].at <= at
   }
 }
 
 // The first release kept no record of outages, so any time between two weighings may have been one.
 pub fn Visit.may_hide_round_trip(self, round_trip: Duration) -> Bool {
   claim result
-    == (@first_outage is :unknown and any i in 1..@weighings.size {
+    == (@first_outage is :from_first_release and any i in 1..@weighings.size {
       (@weighings[i].at.micros() - @weighings[i - 1].at.micros()).abs() > round_trip.micros()
     })
 
-  @first_outage is :unknown
+  @first_outage is :from_first_release
     and any i in 1..@weighings.size { (@weighings[i].at - @weighings[i - 1].at).abs() > round_trip }
 }
 
@@ -218,22 +231,22 @@ pub fn Visit.after_outage(take self, start: Moment, end: Moment, round_trip: Dur
 
   // However long ago the truck left, it can't come back from a round trip without being doubted.
   claim every left: Moment {
-    if result.could_have_left_by(left) and end - left > round_trip { result.spans_outage }
+    if result.could_have_left_by(left) and end - left > round_trip { result.is_in_doubt }
   }
 
   // Nothing else puts the visit in doubt, and a doubt stays.
   claim result.first_outage is :began(first)
-    and result.spans_outage == (@spans_outage or end - first > round_trip)
+    and result.is_in_doubt == (@is_in_doubt or end - first > round_trip)
 
   // The earlier outage may have the later time, if the clock has been set back.
   first = match @first_outage {
     :not_yet => start
     :began(earlier) => min(earlier, start)
-    :unknown => min(@weighings[@weighings.size - 1].at, start)
+    :from_first_release => min(@weighings[@weighings.size - 1].at, start)
   }
 
-  spans_outage = @spans_outage or end - first > round_trip
-  Visit { ..self, spans_outage, first_outage: :began(first) }
+  is_in_doubt = @is_in_doubt or end - first > round_trip
+  Visit { ..self, is_in_doubt, first_outage: :began(first) }
 }
 
 // Returns the visit as it stands after the clock has been set back.
@@ -251,7 +264,7 @@ pub fn Visit.after_setback(take self, setback: Duration) -> Visit {
   first = match @first_outage {
     :not_yet => return self
     :began(start) => start
-    :unknown => @weighings[@weighings.size - 1].at
+    :from_first_release => @weighings[@weighings.size - 1].at
   }
 
   Visit { ..self, first_outage: :began(first - setback) }

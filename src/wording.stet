@@ -23,7 +23,7 @@ table problem_words(problem: Problem) -> Str {
   :extra_weighing     => "weighed more often than its job needs"
   :no_load(:rubble)   => "no lighter after dumping"
   :no_load(:stone)    => "no heavier after loading"
-  :long_outage        => "may have left and come back during an outage"
+  :in_doubt           => "may have left and come back during an outage"
   :may_be_two_trips   => "may be two trips"
   :may_lack_middle    => "may have missed its middle weighing"
 }

@@ -207,7 +207,7 @@ pub fn Yard.note_watched(edit self, now: Moment, ends_outage: Bool, round_trip: 
   }
 
   claim if now - old @last_watched > max(round_trip, heartbeat + scale.max_silence) {
-    every _, visit in @inside { visit.spans_outage }
+    every _, visit in @inside { visit.is_in_doubt }
   }
 
   // The next outage will be taken to start less than a minute before this reading.
@@ -259,8 +259,8 @@ pub spec fn Yard.carries_on_from(self, saved: Yard, started: Moment, round_trip:
   has_right_visits = every truck: Plate {
     if saved.inside.get(truck) is some(open) {
       moved = if lag > 0s { open.after_setback(lag) } else { open }
-      spans_outage = open.spans_outage or lag >= 1s or open.may_hide_round_trip(round_trip)
-      @inside.get(truck) == Visit { ..moved, spans_outage }
+      is_in_doubt = open.is_in_doubt or lag >= 1s or open.may_hide_round_trip(round_trip)
+      @inside.get(truck) == Visit { ..moved, is_in_doubt }
     } else {
       not @inside.has(truck)
     }
@@ -281,13 +281,13 @@ pub fn Yard.note_start(edit self, now: Moment, round_trip: Duration) {
 
   // This comes first, since a setback or an outage leaves no sign of which release saved a visit.
   for _, edit visit in @inside {
-    if visit.may_hide_round_trip(round_trip) { visit.spans_outage = true }
+    if visit.may_hide_round_trip(round_trip) { visit.is_in_doubt = true }
   }
 
   lag = @last_watched - now
   if lag > 0s { @note_setback(lag) }
   if lag >= doubtful_lag {
-    for _, edit visit in @inside { visit.spans_outage = true }
+    for _, edit visit in @inside { visit.is_in_doubt = true }
   }
 }
 
@@ -384,7 +384,7 @@ pub fn Yard.weigh(
   // A ticket is for the visit that this truck had open, which it ends, and takes the next number.
   claim if result is :recorded(receipt) and receipt.outcome is :ticketed(ticket) {
     (old self).visit_to_continue(truck, stage, now) is some(open)
-      and not open.spans_outage
+      and not open.is_in_doubt
       and ticket.visit.continues(open, receipt.weighing)
       and not @inside.has(truck)
       and ticket.number == old @next_ticket
@@ -399,8 +399,8 @@ pub fn Yard.weigh(
   claim if result is :recorded(receipt)
       and (old self).visit_to_continue(truck, stage, now) is some(open)
       and visits.can_be_ticketed(open.weighings + [receipt.weighing]) {
-    if open.spans_outage {
-      receipt.outcome is :held(:long_outage)
+    if open.is_in_doubt {
+      receipt.outcome is :held(:in_doubt)
     } else {
       receipt.outcome is :ticketed(_)
     }
@@ -505,7 +505,7 @@ fn Yard.take_visit(edit self, truck: Plate, weighing: Weighing) -> Visit {
 
 fn Yard.end(edit self, take visit: Visit) -> Outcome {
   loads = visit.loads() catch problem { return @hold(visit, problem) }
-  if visit.spans_outage { return @hold(visit, :long_outage) }
+  if visit.is_in_doubt { return @hold(visit, :in_doubt) }
 
   :ticketed(@issue_ticket(visit, loads))
 }
@@ -549,7 +549,7 @@ pub fn Yard.approve(edit self, number: Int) -> Ticket? {
     any at, held in old @held {
       held.visit.number == number
         and held.problem.awaits_approval()
-        and ticket.visit == Visit { ..held.visit, spans_outage: false }
+        and ticket.visit == Visit { ..held.visit, is_in_doubt: false }
         and @held == (old @held).without(at)
     }
   }
@@ -571,7 +571,7 @@ pub fn Yard.approve(edit self, number: Int) -> Ticket? {
   }
 
   at = try @held.find_where(held => held.visit.number == number and held.problem.awaits_approval())
-  approved = Visit { ..@held.remove(at).visit, spans_outage: false }
+  approved = Visit { ..@held.remove(at).visit, is_in_doubt: false }
   outcome = @end(approved)
   prove outcome is :ticketed(_)  // The claims above say nothing of a call that panics.
   :ticketed(ticket) = outcome else panic("only a complete visit awaits approval")
@@ -740,10 +740,10 @@ fn Yard.traces_except(self, named: [Int]) -> List<Trace> {
 // Whether any open or held visit that has that weighing is in doubt.
 pub spec fn Yard.doubts(self, weighing: Place) -> Bool {
   (every _, open in @inside {
-    if open.has_weighing(weighing) { open.spans_outage }
+    if open.has_weighing(weighing) { open.is_in_doubt }
   })
     and every held in @held {
-      if held.visit.has_weighing(weighing) { held.visit.spans_outage }
+      if held.visit.has_weighing(weighing) { held.visit.is_in_doubt }
     }
 }
 
@@ -948,7 +948,7 @@ fn Yard.join(
   (visit, loads) = corrections.join(parts.map(part => part.visit), change, now)
   @check_no_overlap(visit, change.visits)
   prove every place: Place {
-    if @doubts(place) and visit.has_weighing(place) { visit.spans_outage }
+    if @doubts(place) and visit.has_weighing(place) { visit.is_in_doubt }
   }
 
   prove every mention: Mention {

@@ -165,7 +165,7 @@ test "outages hold a visit only if they span more than the round trip" {
   span = each(30m, 30m + 1ms)
   _ = yard.note_watched(Moment.epoch() + 29m + 50s, ends_outage: true, round_trip: 30m)
   _ = yard.note_watched(Moment.epoch() + span, ends_outage: true, round_trip: 30m)
-  expect (yard.cross("A", :departure, 12_000, after: 31m) is :held(:long_outage)) == (span > 30m)
+  expect (yard.cross("A", :departure, 12_000, after: 31m) is :held(:in_doubt)) == (span > 30m)
 }
 
 test "a short outage asks for a save only if it changes a visit" {
