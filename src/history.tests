@@ -12,7 +12,7 @@ test "pruning changes no answer about two weighings that are listed or yet to co
 ) {
   var all = List<Trace>(), listed = List<Place>()
   for index, mark in marks {
-    place = (index + 1, Moment.epoch())
+    place = Place { number: index + 1, at: Moment.epoch() }
     match mark {
       :listed => listed.insert(0, place)
       :closed(truck) => all.push(Trace { truck: truck.plate(), place })
@@ -23,7 +23,7 @@ test "pruning changes no answer about two weighings that are listed or yet to co
   prune(edit kept, listed)
   expect kept.size <= listed.size * Truck.all.size
 
-  listed.push((marks.size + 1, Moment.epoch()))
+  listed.push(Place { number: marks.size + 1, at: Moment.epoch() })
   for first in listed {
     for last in listed {
       for truck in Truck.all {

@@ -282,12 +282,12 @@ pub fn correct_after_doubt(
   now: Moment,
   round_trip: Duration,
 ) -> Corrected {
-  proved require weighing.0 < state.next_weighing and state.doubts(weighing)
+  proved require weighing.number < state.next_weighing and state.doubts(weighing)
 
   claim if succeeds and result is :ticketed(ticket) { not ticket.visit.has_weighing(weighing) }
 
   for event in afterward {
-    invariant weighing.0 < state.next_weighing and state.doubts(weighing)
+    invariant weighing.number < state.next_weighing and state.doubts(weighing)
 
     play(edit state, event, round_trip)
   }
@@ -305,7 +305,7 @@ pub fn correct_after_upgrade(
   now: Moment,
   round_trip: Duration,
 ) -> Corrected {
-  proved require weighing.0 < state.next_weighing
+  proved require weighing.number < state.next_weighing
   proved require every held in state.held { not held.visit.has_weighing(weighing) }
   proved require every _, open in state.inside {
     if open.has_weighing(weighing) { open.may_hide_round_trip(round_trip) }
@@ -325,12 +325,12 @@ pub fn close_after_correction(
   afterward: [Event],
   round_trip: Duration,
 ) {
-  proved require mention.weighing.0 < state.next_weighing and state.keeps(mention)
+  proved require mention.weighing.number < state.next_weighing and state.keeps(mention)
 
   claim state.keeps(mention)
 
   for event in afterward {
-    invariant mention.weighing.0 < state.next_weighing and state.keeps(mention)
+    invariant mention.weighing.number < state.next_weighing and state.keeps(mention)
 
     play(edit state, event, round_trip)
   }

@@ -18,11 +18,19 @@ pub data Weighing { stage: Stage, kg: Weight, at: Moment, number: Int? = none }
 // The releases from before `correct` didn't number their weighings.
 pub fn Weighing.predates_corrections(self) -> Bool { @number is none }
 
-// Where a weighing comes in the order of recording.
-pub type Place = (Int, Moment)
+// Where a weighing comes in the order of recording. Those with no number are given 0, so they come
+// first, and only their times tell their order.
+pub data Place { number: Int, at: Moment }
 
-// The weighings with no number come first, and only their times tell their order.
-pub fn Weighing.place(self) -> Place { (@number else 0, @at) }
+Place is Ordered
+
+// yard.json has it as a pair.
+pub Place is StandIn {
+  fn stand_in(self) -> (Int, Moment) { (@number, @at) }
+  fn from_stand_in(take pair: (Int, Moment)) -> Place? { Place { number: pair.0, at: pair.1 } }
+}
+
+pub fn Weighing.place(self) -> Place { Place { number: @number else 0, at: @at } }
 
 // When the first outage after a visit's last weighing began. The first release didn't keep this, so
 // its visits are :from_first_release until the next weighing, outage or setback of the clock.

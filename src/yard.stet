@@ -886,7 +886,7 @@ fn Yard.check_plate_is_free(self, open: Visit, truck: Plate, now: Moment) {
 
   // Its last weighing is yet to come, so any since its first would be in between.
   first = open.weighings[0].place()
-  next: Place = (@next_weighing, now)
+  next = Place { number: @next_weighing, at: now }
   if history.has_between(@traces_except([open.number]), truck, first, next) {
     fail Refusal.weighed_since(truck)
   }
