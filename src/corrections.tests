@@ -241,7 +241,7 @@ type Twins { yard: Yard, model: Model = Model {}, now: Moment = Moment.epoch() }
 fn Twins.weigh(edit self, truck: Plate, stage: Stage, kg: Weight) {
   @now += 1s
   :recorded(receipt) = @yard.weigh(truck, stage, steady(kg), @now, 30m) else panic("not recorded")
-  @yard.watch(:long_empty)
+  _ = @yard.watch(:long_empty)
   @model.weigh(truck, Weighing { stage, kg, at: @now }, receipt.visit)
   if receipt.outcome is :ticketed(_) { @model.close(receipt.visit) }
 }

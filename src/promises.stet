@@ -37,12 +37,12 @@ pub fn stand_through_restart(
   for heard in zeros {
     invariant deck.follows_gap and if deck.light_since is some(since) { started <= since }
 
-    state.watch(deck.observe(Reading { kg: 0 }, heard))
+    _ = state.watch(deck.observe(Reading { kg: 0 }, heard))
   }
 
   for line in lines {
     sight = deck.observe(line.reading, line.heard)
-    state.watch(sight)
+    _ = state.watch(sight)
     if sight is :steady(steady) {
       _ = state.weigh(line.truck, line.stage, steady, line.at, round_trip)
     }
@@ -61,7 +61,7 @@ pub type Event =
 
 fn play(edit state: Yard, event: Event, round_trip: Duration) {
   match event {
-    :sight(sight) => state.watch(sight)
+    :sight(sight) => _ = state.watch(sight)
     :good_reading(at, ends_outage) => _ = state.note_watched(at, ends_outage, round_trip)
     :weighing(truck, stage, steady, at) => _ = state.weigh(truck, stage, steady, at, round_trip)
     :approval(visit) => _ = state.approve(visit)
@@ -85,7 +85,7 @@ pub fn weigh_without_zero(edit state: Yard, afterward: [Event], round_trip: Dura
 
   claim state.has_lost_zero and state.next_weighing == old state.next_weighing
 
-  state.watch(:lost_zero)
+  _ = state.watch(:lost_zero)
   for event in afterward { play(edit state, event, round_trip) }
 }
 

@@ -368,29 +368,9 @@ fn Recorder.note_watched(edit self, now: Moment, ends_outage: Bool) {
 }
 
 fn Recorder.watch(edit self, sight: Sight) {
-  had_lost_zero = @yard.has_lost_zero
-  is_about_zero = had_lost_zero or sight is :lost_zero
-  if @yard.on_scale is none and @yard.just_left is none and not is_about_zero { return }
+  if not @yard.could_learn_from(sight) { return }  // This only saves time in a flood of readings.
 
-  (on_scale, just_left) = (@yard.on_scale, @yard.just_left)
-  @yard.watch(sight)
-  has_zero_changed = @yard.has_lost_zero != had_lost_zero
-  if @yard.on_scale != on_scale or @yard.just_left != just_left or has_zero_changed { @save() }
-
-  if has_zero_changed {
-    Log.line(
-      if had_lost_zero { "the scale has its zero again" } else { "the scale has lost its zero" }
-    )
-  }
-
-  before = on_scale else return
-  truck = system.unquoted_line(before.receipt.truck)
-  standing = @yard.on_scale else return Log.line("{truck} has left the scale")
-  if sight is :steady(steady) and steady.follows_gap {
-    if standing.may_have_left {
-      Log.line("the weight on the scale has changed since {truck} was weighed")
-    } else {
-      Log.line("{truck} is still on the scale")
-    }
-  }
+  watched = @yard.watch(sight)
+  if watched.needs_save { @save() }
+  for news in watched.news { Log.line(system.unquoted_line(wording.news_text(news))) }
 }

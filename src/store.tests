@@ -15,9 +15,9 @@ fn open_new() -> Store {
 fn almost_ticketed(store: Store) -> Yard {
   var state = store.recover(4h, Clock.now(), 30m)
   _ = state.weigh("AB12", :arrival(:both), steady(30_000), Moment.epoch(), 30m)
-  state.watch(:empty)
+  _ = state.watch(:empty)
   _ = state.weigh("AB12", :between, steady(12_000), Moment.epoch() + 10m, 30m)
-  state.watch(:empty)
+  _ = state.watch(:empty)
   store.commit(edit state)
   _ = state.weigh("AB12", :departure, steady(21_500), Moment.epoch() + 25m, 30m)
   state
@@ -165,7 +165,7 @@ test "an old yard is refused exactly when the folder has a paper that it doesn't
   for chore in chores {
     if chore is :arrive | :ticket {
       _ = state.weigh("AB12", :arrival(:dump), steady(30_000), now, 30m)
-      state.watch(:empty)
+      _ = state.watch(:empty)
     }
 
     match chore {
@@ -177,7 +177,7 @@ test "an old yard is refused exactly when the folder has a paper that it doesn't
       :back_up => (backup, known) = (io.read("yard/yard.json"), papers())
     }
 
-    state.watch(:long_empty)
+    _ = state.watch(:long_empty)
     store.commit(edit state)
   }
 

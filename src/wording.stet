@@ -3,7 +3,7 @@ import unicode
 import zone { Zone }
 import ./corrections { Refusal }
 import ./visits { Load, Problem, Stage, Visit }
-import ./yard { Corrected, Receipt, Settlement, Ticket, Yard }
+import ./yard { Corrected, News, Receipt, Settlement, Ticket, Yard }
 
 fn kilograms(kg: Int) -> Text { "{kg.with_commas()} kg" }
 fn local_time(at: Moment, local: Zone) -> Text { local.format("%Y-%m-%d %H:%M %Z", at) }
@@ -86,6 +86,16 @@ pub fn repeat_text(receipt: Receipt, is_closed: Bool) -> Text {
 
   if not is_closed { return "Already recorded. {receipt_text(receipt)}" }
   "Already recorded. {weighing_text(receipt)} The attendant has closed this visit."
+}
+
+pub fn news_text(news: News) -> Text {
+  match news {
+    :zero_lost => "the scale has lost its zero"
+    :zero_back => "the scale has its zero again"
+    :truck_left(truck) => "{truck} has left the scale"
+    :truck_stayed(truck) => "{truck} is still on the scale"
+    :weight_changed(truck) => "the weight on the scale has changed since {truck} was weighed"
+  }
 }
 
 fn weighings_table(visit: Visit, local: Zone) -> Text {

@@ -55,6 +55,16 @@ pub type Weighed =
   | scale_not_cleared(Receipt)
   | lost_zero
 
+// What a sight of the scale has shown about its zero, or the last truck that was weighed.
+pub type News =
+  | zero_lost
+  | zero_back
+  | truck_left(Plate)
+  | truck_stayed(Plate)
+  | weight_changed(Plate)
+
+pub data Watched { needs_save: Bool = false, news: List<News> = [] }
+
 // A corrected visit has its ticket, awaits approval, or is still open under a new plate.
 pub type Corrected = ticketed(Ticket) | held(Held, List<Load>) | in_yard(Visit, old_plate: Plate)
 
@@ -153,8 +163,16 @@ fn mark_latest(edit on_scale: Standing?, edit just_left: Receipt?, corrected: Co
   if edit just_left is some(latest) { latest.note_correction(visit) }
 }
 
+// Whether the sight could be news to the yard. Most aren't, and then `watch` does nothing.
+pub fn Yard.could_learn_from(self, sight: Sight) -> Bool {
+  @on_scale is not none or @just_left is not none or @has_lost_zero or sight is :lost_zero
+}
+
 // Keeps track of the scale's zero, and of whether the last truck that was weighed is still on it.
-pub fn Yard.watch(edit self, sight: Sight) {
+pub fn Yard.watch(edit self, sight: Sight) -> Watched {
+  claim result.needs_save == (self != old self)
+  claim if not (old self).could_learn_from(sight) { result == Watched {} }
+
   claim identical(self, Yard {
     ..old self,
     on_scale: @on_scale,
@@ -181,13 +199,36 @@ pub fn Yard.watch(edit self, sight: Sight) {
       and (steady.kg - standing.receipt.weighing.kg).abs() > 400
   }
 
-  if sight is :lost_zero { @has_lost_zero = true }
-  if sight is :empty | :long_empty { @has_lost_zero = false }
-  if sight is :empty and @on_scale.take() is some(standing) { @just_left = standing.receipt }
-  if sight is :long_empty { (@on_scale, @just_left) = (none, none) }
-  if sight is :steady(steady) and steady.follows_gap and edit @on_scale is some(standing) {
-    standing.may_have_left = not standing.receipt.could_weigh(steady.kg)
+  var needs_save = false, news = List<News>()
+  match sight {
+    :light | :unsettled => {}
+    :lost_zero => if not @has_lost_zero {
+      (@has_lost_zero, needs_save) = (true, true)
+      news.push(:zero_lost)
+    }
+    :empty | :long_empty => {
+      if @has_lost_zero {
+        (@has_lost_zero, needs_save) = (false, true)
+        news.push(:zero_back)
+      }
+
+      if @on_scale.take() is some(standing) {
+        (@just_left, needs_save) = (standing.receipt, true)
+        news.push(:truck_left(standing.receipt.truck))
+      }
+
+      if sight is :long_empty and @just_left is not none { (@just_left, needs_save) = (none, true) }
+    }
+    :steady(steady) => if steady.follows_gap and edit @on_scale is some(standing) {
+      may_have_left = not standing.receipt.could_weigh(steady.kg)
+      needs_save = may_have_left != standing.may_have_left
+      standing.may_have_left = may_have_left
+      truck = standing.receipt.truck
+      news.push(if may_have_left { :weight_changed(truck) } else { :truck_stayed(truck) })
+    }
   }
+
+  Watched { needs_save, news }
 }
 
 // When an outage that began now would be taken to start.

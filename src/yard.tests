@@ -7,13 +7,13 @@ fn Yard.cross(edit self, truck: Plate, stage: Stage, kg: Weight, after: Duration
     panic("the scale was clear")
   }
 
-  @watch(:empty)
+  _ = @watch(:empty)
   receipt.outcome
 }
 
 // A driver asks to be weighed, and stays on the scale.
 fn Yard.stand(edit self, truck: Plate, stage: Stage, weight: Steady) -> Weighed {
-  @watch(:steady(weight))
+  _ = @watch(:steady(weight))
   @weigh(truck, stage, weight, Moment.epoch(), 30m)
 }
 
@@ -61,7 +61,7 @@ test "a truck that stays on the scale is recorded once, with or without a restar
   var yard = Yard(4h)
   expect yard.stand("A", :arrival(:dump), steady(30_000)) is :recorded(_)
   before = yard
-  yard.watch(each(Sight.light, Sight.unsettled))
+  _ = yard.watch(each(Sight.light, Sight.unsettled))
 
   without_driver = steady(29_900, follows_gap: each(false, true))
   expect yard.stand("A", :arrival(:dump), without_driver) is :already_recorded(receipt)

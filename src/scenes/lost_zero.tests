@@ -95,6 +95,19 @@ test "a lost zero refuses a repeat too, whatever is on the scale" {
   })
 }
 
+test "the log tells once of the zero, and then of the truck that was last on the scale" {
+  in_yard(() => {
+    scale = start_recorder()
+    first = stand(scale, 30_000, "arrive A dump")
+    hold(scale, -9000, 3s)
+    hold(scale, 0, 40s)
+    expect scale.stderr().ends_with(
+      "{first.stdout}the scale has lost its zero\n"
+        + "the scale has its zero again\nA has left the scale\n"
+    )
+  })
+}
+
 test "whatever fails as the zero is lost, once anyone is told it outlasts a power cut" {
   in_yard(() => {
     scale = start_recorder()
