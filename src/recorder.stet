@@ -25,8 +25,6 @@ const smallest_jump = 1s
 // stall the readings if that were done at every turn.
 const folder_check_interval = 1s
 
-const lost_zero_refusal = "the scale has lost its zero, so zero it with nothing on it"
-
 pub data Settings { tolerance: Tolerance, max_stay: Duration, round_trip: Duration }
 
 // What both clocks said as a turn began. The whole turn goes by this. If a weighing read the clock
@@ -258,12 +256,10 @@ fn Recorder.settle(edit self, visit: Int, note: Str) -> Answer {
     (result is :done(_)) == (Yard.settle(_, visit, note, _) returned true)
   }
 
-  if not @yard.settle(visit, note, Clock.now()) {
-    return :refused("visit {visit} isn't on the yard list")
-  }
+  if not @yard.settle(visit, note, Clock.now()) { return :refused(wording.not_listed(visit)) }
 
   @save()
-  :done("Visit {visit} is settled.")
+  :done(wording.settled_text(visit))
 }
 
 fn Recorder.approve(edit self, visit: Int) -> Answer {
@@ -271,7 +267,7 @@ fn Recorder.approve(edit self, visit: Int) -> Answer {
     (result is :done(_)) == (Yard.approve(_, visit) returned some(_))
   }
 
-  ticket = @yard.approve(visit) else return :refused("visit {visit} isn't waiting for approval")
+  ticket = @yard.approve(visit) else return :refused(wording.not_awaiting_approval(visit))
   @save()
   :done(wording.ticket_summary(ticket))
 }
@@ -297,7 +293,7 @@ fn Recorder.preview(self, change: Change, now: Moment) -> Answer {
     return :refused(wording.refusal_text(refusal))
   }
 
-  :done("Preview. {wording.corrected_text(corrected)}")
+  :done(wording.preview_text(corrected))
 }
 
 fn Recorder.answer_waiting(edit self, sight: Sight, now: Instant) {
@@ -316,21 +312,22 @@ fn Recorder.answer_waiting(edit self, sight: Sight, now: Instant) {
 
 // Returns none if the request should go on waiting.
 fn Recorder.answer_for(edit self, request: Waiting, sight: Sight, now: Instant) -> Answer? {
-  claim if old @yard.has_lost_zero { succeeds and result == :refused(lost_zero_refusal) }
+  claim if old @yard.has_lost_zero { succeeds and result == :refused(wording.lost_zero) }
 
-  if @yard.has_lost_zero { return :refused(lost_zero_refusal) }
+  // The yard would refuse too, but it's only asked once there's a steady weight. There may never be
+  // one, and the driver needs to hear this at once, ahead of any other reason.
+  if @yard.has_lost_zero { return :refused(wording.lost_zero) }
 
   waited = now.monotonic - request.asked_at
-  if waited > control.patience { return :refused("the weight didn't settle") }
+  if waited > control.patience { return :refused(wording.never_steady) }
   if waited > scale.max_silence and @scale.is_silent(now.monotonic) {
-    return :refused("the scale isn't sending weights")
+    return :refused(wording.silent_scale)
   }
 
   match sight {
     // If these waited, they would give the next truck's weight to this one.
-    :light | :empty | :long_empty => :refused("there's no truck on the scale")
-    _ if request.asked_at < @stale_before =>
-      :refused("the truck may have moved since you asked, so ask again")
+    :light | :empty | :long_empty => :refused(wording.empty_scale)
+    _ if request.asked_at < @stale_before => :refused(wording.stale_request)
     :steady(steady) => @weigh(request.truck, request.stage, steady, now.wall)
     :unsettled | :lost_zero => none
   }
@@ -356,10 +353,9 @@ fn Recorder.weigh(edit self, truck: Plate, stage: Stage, steady: Steady, now: Mo
     }
     :already_recorded(receipt) =>
       :done(wording.repeat_text(receipt, @yard.was_closed_by_hand(receipt)))
-    :scale_not_cleared(last) => :refused(
-      "the scale hasn't been empty since {last.truck} was weighed, so drive off and on again"
-    )
-    :lost_zero => :refused(lost_zero_refusal)
+    :scale_not_cleared(last) => :refused(wording.not_cleared(last))
+    // `answer_for` has refused this already. The yard does too, so that no caller can get round it.
+    :lost_zero => :refused(wording.lost_zero)
   }
 }
 

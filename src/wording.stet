@@ -1,9 +1,25 @@
-// What drivers and the attendant read.
+// What drivers and the attendant read: the recorder's answers, its news of the scale, tickets,
+// settlements and the list. Usage and the messages of failures stay with the code that gives them.
 import unicode
 import zone { Zone }
 import ./corrections { Refusal }
 import ./visits { Load, Problem, Stage, Visit }
 import ./yard { Corrected, News, Receipt, Settlement, Ticket, Yard }
+
+// Why a request for a weighing is refused.
+pub const lost_zero = "the scale has lost its zero, so zero it with nothing on it"
+pub const never_steady = "the weight didn't settle"
+pub const silent_scale = "the scale isn't sending weights"
+pub const empty_scale = "there's no truck on the scale"
+pub const stale_request = "the truck may have moved since you asked, so ask again"
+
+pub fn not_cleared(last: Receipt) -> Text {
+  "the scale hasn't been empty since {last.truck} was weighed, so drive off and on again"
+}
+
+// Why the attendant can't close a visit.
+pub fn not_listed(visit: Int) -> Text { "visit {visit} isn't on the yard list" }
+pub fn not_awaiting_approval(visit: Int) -> Text { "visit {visit} isn't waiting for approval" }
 
 fn kilograms(kg: Int) -> Text { "{kg.with_commas()} kg" }
 fn local_time(at: Moment, local: Zone) -> Text { local.format("%Y-%m-%d %H:%M %Z", at) }
@@ -36,6 +52,8 @@ pub fn ticket_summary(ticket: Ticket) -> Text {
   "Ticket {ticket.number}: {loads_text(ticket.loads)}."
 }
 
+pub fn settled_text(visit: Int) -> Text { "Visit {visit} is settled." }
+
 pub fn corrected_text(corrected: Corrected) -> Text {
   match corrected {
     :ticketed(ticket) =>
@@ -48,9 +66,11 @@ pub fn corrected_text(corrected: Corrected) -> Text {
   }
 }
 
+pub fn preview_text(corrected: Corrected) -> Text { "Preview. {corrected_text(corrected)}" }
+
 pub fn refusal_text(refusal: Refusal) -> Text {
   match refusal {
-    :not_listed(visit) => "visit {visit} isn't on the yard list"
+    :not_listed(visit) => not_listed(visit)
     :named_twice(visit) => "visit {visit} is named twice"
     :plates_differ => "the plates differ, so give the right one with --truck"
     :changes_nothing => "that would change nothing"
