@@ -9,18 +9,56 @@ import zone { Zone }
 import ./wording
 import ./yard { Settlement, Ticket, Yard }
 
-fn yard_file(folder: Path) -> Path { "{folder}/yard.json" }
-fn ticket_file(number: Int) -> Text { "tickets/{number.zero_pad(6)}.txt" }
-
-fn settlement_file(settlement: Settlement) -> Text {
-  "settled/visit-{settlement.visit.number.zero_pad(6)}.txt"
+// The folder's layout. Every name here is relative to the folder.
+table Entry | name: Str {
+  yard      | "yard.json"
+  tickets   | "tickets"
+  settled   | "settled"
 }
+
+// These are written out, since a name that's filled in counts as data, and a path with data in it
+// can't follow every link that stays inside the folder.
+fn Entry.path(self, folder: Path) -> Path {
+  match self {
+    :yard => "{folder}/yard.json"
+    :tickets => "{folder}/tickets"
+    :settled => "{folder}/settled"
+  }
+}
+
+// Each ticket and each settlement is a file, which has the ticket's number or the visit's.
+table Paper  | subfolder: Entry | prefix: Str {
+  ticket     | :tickets         | ""
+  settlement | :settled         | "visit-"
+}
+
+fn Paper.file_name(self, number: Int) -> Text { "{@prefix}{number.zero_pad(6)}.txt" }
+fn Paper.file(self, number: Int) -> Text { "{@subfolder.name}/{@file_name(number)}" }
+
+// Goes through the folder's tickets and then its settlements, and leaves out any other file.
+fn for_each_paper<E>(folder: Path, handle: fn(Paper, Int) fails E) {
+  for paper in Paper.all {
+    names = io.list_names(paper.subfolder.path(folder)) catch io.Error { reason: :missing, .. } {
+      continue
+    }
+
+    for name in names {
+      number = name.trim_prefix(paper.prefix).trim_suffix(".txt").to_int() else continue
+      if name == paper.file_name(number) { handle(paper, number) }
+    }
+  }
+}
+
+fn encode(state: Yard) -> Text { json.encode(state) + "\n" }
 
 pub data NoYard {}
 
 // This is safe beside a running recorder.
 pub fn load(folder: Path) -> Yard {
-  saved = io.read(yard_file(folder)) catch io.Error { reason: :missing, .. } { fail NoYard {} }
+  saved = io.read(Entry.yard.path(folder)) catch io.Error { reason: :missing, .. } {
+    fail NoYard {}
+  }
+
   json.decode_saved<Yard>(saved) catch e { fail error.other("yard.json is damaged: {e}") }
 }
 
@@ -33,17 +71,19 @@ fn lock(folder: io.Folder) -> io.Lock {
 
 // Saves an empty yard, unless the folder has any sign of another.
 pub fn init(folder: Path, max_stay: Duration) {
-  if io.exists(yard_file(folder)) {
+  if io.exists(Entry.yard.path(folder)) {
     fail error.other("there's already a yard in {folder.display()}")
   }
 
-  if not (ticket_numbers(folder) + settled_visits(folder)).is_empty() {
+  var has_papers = false
+  for_each_paper(folder, (_, _) => has_papers = true)
+  if has_papers {
     fail error.other("there are already tickets or settlements in {folder.display()}")
   }
 
   io.make_folders(folder)
   _lock = lock(io.Folder.open_to_edit(folder))
-  io.save_new(yard_file(folder), json.encode(Yard(max_stay)) + "\n")
+  io.save_new(Entry.yard.path(folder), encode(Yard(max_stay)))
 }
 
 // The right to change a folder. Another folder can take its path at any time, so files are only
@@ -58,8 +98,9 @@ pub unique type Store {
 
 // This changes nothing, and fails if there's no yard.
 pub fn Store.open(folder: Path, local: Zone) -> Store {
-  if io.stat(yard_file(folder)) is none {
-    check_is_latest(folder, Yard(0s))  // Its tickets or settlements would show that it had one.
+  if io.stat(Entry.yard.path(folder)) is none {
+    // A ticket or a settlement would show that it had one. Their numbers start from 1.
+    for_each_paper(folder, (paper, number) => if number >= 1 { fail older_than(paper, number) })
     fail NoYard {}
   }
 
@@ -110,30 +151,23 @@ pub fn Store.recover(self, max_stay: Duration, started: Moment, round_trip: Dura
 
 // A yard from before one of the folder's tickets or settlements would write over it.
 fn check_is_latest(folder: Path, state: Yard) {
-  for number in ticket_numbers(folder) {
-    if number >= state.next_ticket {
-      fail error.other("yard.json is missing or older than ticket {number}")
-    }
-  }
-
   unsettled = Set.of(state.listed().map(visit => visit.number))
-  for number in settled_visits(folder) {
-    if number >= state.next_visit or unsettled.has(number) {
-      fail error.other("yard.json is missing or older than the settlement of visit {number}")
+  for_each_paper(folder, (paper, number) => {
+    is_known = match paper {
+      :ticket => number < state.next_ticket
+      :settlement => number < state.next_visit and not unsettled.has(number)
     }
-  }
+
+    if not is_known { fail older_than(paper, number) }
+  })
 }
 
-fn ticket_numbers(folder: Path) -> List<Int> { file_numbers("{folder}/tickets", "") }
-fn settled_visits(folder: Path) -> List<Int> { file_numbers("{folder}/settled", "visit-") }
-
-// Returns the number of each file that's named as `ticket_file` or `settlement_file` would name it.
-fn file_numbers(folder: Path, prefix: Str) -> List<Int> {
-  names = io.list_names(folder) catch io.Error { reason: :missing, .. } { return [] }
-  names.filter_map(name => {
-    number = try name.trim_prefix(prefix).trim_suffix(".txt").to_int()
-    if name == "{prefix}{number.zero_pad(6)}.txt" { number } else { none }
-  })
+fn older_than(paper: Paper, number: Int) -> error.Error {
+  match paper {
+    :ticket => error.other("yard.json is missing or older than ticket {number}")
+    :settlement =>
+      error.other("yard.json is missing or older than the settlement of visit {number}")
+  }
 }
 
 // Whether the latest save succeeded, and was of this yard.
@@ -217,15 +251,15 @@ fn Store.save(self, state: Yard) {
     Store.write(_, "yard.json", json.encode(state) + "\n") returned _
   }
 
-  @write("yard.json", json.encode(state) + "\n")
+  @write(Entry.yard.name, encode(state))
 }
 
 fn Store.write_ticket(self, ticket: Ticket) {
   claim if succeeds {
-    Store.write(_, ticket_file(ticket.number), wording.ticket_text(ticket, @local)) returned _
+    Store.write(_, Paper.ticket.file(ticket.number), wording.ticket_text(ticket, @local)) returned _
   }
 
-  @write(ticket_file(ticket.number), wording.ticket_text(ticket, @local))
+  @write(Paper.ticket.file(ticket.number), wording.ticket_text(ticket, @local))
   Log.line("wrote ticket {ticket.number}")
 }
 
@@ -233,11 +267,14 @@ fn Store.write_settlement(self, settlement: Settlement) {
   claim if succeeds {
     Store.write(
       _,
-      settlement_file(settlement),
+      Paper.settlement.file(settlement.visit.number),
       wording.settlement_text(settlement, @local),
     ) returned _
   }
 
-  @write(settlement_file(settlement), wording.settlement_text(settlement, @local))
+  @write(
+    Paper.settlement.file(settlement.visit.number),
+    wording.settlement_text(settlement, @local),
+  )
   Log.line("visit {settlement.visit.number} is settled")
 }

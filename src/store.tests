@@ -23,6 +23,11 @@ fn almost_ticketed(store: Store) -> Yard {
   state
 }
 
+test "an entry's path is its name inside the folder" {
+  entry = each(Entry.all)
+  expect entry.path("yard").display() == "yard/{entry.name}"
+}
+
 test "a ticket shows its weighings and loads, and the yard reads back" {
   store = open_new()
   var state = almost_ticketed(store)
@@ -113,6 +118,12 @@ test "a lost yard is noticed even if its first tickets have been filed elsewhere
 test "a lost yard is noticed even if it only has settlements" {
   Fs.files["yard/settled/visit-000003.txt"] = []
   expect restart() fails e and "{e}".contains("older than the settlement of visit 3")
+}
+
+test "a file that's numbered 0 stops init, though no yard can have written it" {
+  Fs.files["yard/{each("tickets/000000.txt", "settled/visit-000000.txt")}"] = []
+  expect restart() fails NoYard {}
+  expect init("yard", 4h) fails e and "{e}".contains("already tickets or settlements")
 }
 
 test "other files among the tickets don't stop the recorder" {
