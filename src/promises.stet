@@ -6,7 +6,41 @@ import ./scale { Scale, Sight, Steady, Tolerance }
 import ./visits { Mention, Place, Plate, Stage }
 import ./yard { Corrected, Receipt, Weighed, Yard }
 
-// A line from the indicator, and a request that's waiting as it arrives.
+// A driver's request to be weighed, with the steady weight and the time at which it's answered.
+pub data Attempt { truck: Plate, stage: Stage, steady: Steady, at: Moment }
+
+fn weigh(edit state: Yard, attempt: Attempt, round_trip: Duration) -> Weighed {
+  state.weigh(attempt.truck, attempt.stage, attempt.steady, attempt.at, round_trip)
+}
+
+// Anything that can happen to a yard.
+pub type Event =
+  | sight(Sight)
+  | good_reading(at: Moment, ends_outage: Bool)
+  | weighing(Attempt)
+  | approval(visit: Int)
+  | settlement(visit: Int, note: Text, at: Moment)
+  | correction(Change, at: Moment)
+  | start(at: Moment)
+  | setback(Duration)
+
+fn play(edit state: Yard, event: Event, round_trip: Duration) {
+  match event {
+    :sight(sight) => _ = state.watch(sight)
+    :good_reading(at, ends_outage) => _ = state.note_watched(at, ends_outage, round_trip)
+    :weighing(attempt) => _ = weigh(edit state, attempt, round_trip)
+    :approval(visit) => _ = state.approve(visit)
+    :settlement(visit, note, at) => _ = state.settle(visit, note, at)
+    :correction(change, at) => _ = state.correct(change, at, round_trip) catch _ { return }
+    :start(at) => state.note_start(at, round_trip)
+    :setback(setback) => state.note_setback(setback)
+  }
+}
+
+// The stories of the scale.
+
+// A line from the indicator, and a request that's waiting as it arrives. That only becomes an
+// Attempt if the line gives a steady weight.
 pub data Line { reading: Reading?, heard: MonotonicTime, truck: Plate, stage: Stage, at: Moment }
 
 // The recorder restarts with a truck on the scale. The indicator sends zeros for under five
@@ -44,39 +78,53 @@ pub fn stand_through_restart(
     sight = deck.observe(line.reading, line.heard)
     _ = state.watch(sight)
     if sight is :steady(steady) {
-      _ = state.weigh(line.truck, line.stage, steady, line.at, round_trip)
+      attempt = Attempt { truck: line.truck, stage: line.stage, steady, at: line.at }
+      _ = weigh(edit state, attempt, round_trip)
     }
   }
 }
 
-pub type Event =
-  | sight(Sight)
-  | good_reading(at: Moment, ends_outage: Bool)
-  | weighing(Plate, Stage, Steady, at: Moment)
-  | approval(visit: Int)
-  | settlement(visit: Int, note: Text, at: Moment)
-  | correction(Change, at: Moment)
-  | start(at: Moment)
-  | setback(Duration)
-
-fn play(edit state: Yard, event: Event, round_trip: Duration) {
-  match event {
-    :sight(sight) => _ = state.watch(sight)
-    :good_reading(at, ends_outage) => _ = state.note_watched(at, ends_outage, round_trip)
-    :weighing(truck, stage, steady, at) => _ = state.weigh(truck, stage, steady, at, round_trip)
-    :approval(visit) => _ = state.approve(visit)
-    :settlement(visit, note, at) => _ = state.settle(visit, note, at)
-    :correction(change, at) => _ = state.correct(change, at, round_trip) catch _ { return }
-    :start(at) => state.note_start(at, round_trip)
-    :setback(setback) => state.note_setback(setback)
-  }
+spec fn Attempt.repeats(self, first: Attempt, round_trip: Duration) -> Bool {
+  @truck == first.truck
+    and @stage == first.stage
+    and (@steady.kg - first.steady.kg).abs() <= 400
+    and @at - first.at <= round_trip
+    and first.at - @at <= round_trip
 }
 
-// A correction can give a plate to another truck's visit. So the stories that follow a plate let
-// off a corrected visit, and those that follow a visit don't.
-spec fn is_held_unless_corrected(receipt: Receipt) -> Bool {
-  receipt.outcome is :held(_)
-    or (receipt.outcome is :ticketed(ticket) and ticket.visit.audit is not none)
+// A truck is weighed. Whatever follows, short of another weighing or 30 seconds of zeros, a repeat
+// is told of that weighing, or that the zero is lost. Returns none if the first request isn't
+// recorded.
+pub fn repeat_after_zeros(
+  edit state: Yard,
+  first: Attempt,
+  meanwhile: [Event],
+  again: Attempt,
+  round_trip: Duration,
+) -> (Receipt, Weighed)? {
+  proved require again.repeats(first, round_trip)
+  proved require every event in meanwhile {
+    event is not :sight(:long_empty)
+      and if event is :weighing(other) { other.repeats(first, round_trip) }
+  }
+
+  claim if result is some((receipt, answer)) {
+    if state.has_lost_zero {
+      answer is :lost_zero
+    } else {
+      answer is :already_recorded(told) and told.as_first_told() == receipt
+    }
+  }
+
+  weighed = weigh(edit state, first, round_trip)
+  :recorded(receipt) = weighed else return none
+  for event in meanwhile {
+    invariant (state.on_scale?.receipt else state.just_left)?.as_first_told() == receipt
+
+    play(edit state, event, round_trip)
+  }
+
+  (receipt, weigh(edit state, again, round_trip))
 }
 
 // The scale loses its zero. Whatever follows, nothing is weighed until it's found empty.
@@ -89,6 +137,41 @@ pub fn weigh_without_zero(edit state: Yard, afterward: [Event], round_trip: Dura
   for event in afterward { play(edit state, event, round_trip) }
 }
 
+// The stories that follow one visit by its number, whichever plates it's given.
+
+spec fn tickets(weighed: Weighed, visit: Int) -> Bool {
+  weighed is :recorded(receipt)
+    and receipt.outcome is :ticketed(ticket)
+    and ticket.visit.number == visit
+}
+
+spec fn is_in_doubt_if_open(state: Yard, visit: Int) -> Bool {
+  visit < state.next_visit and every _, open in state.inside {
+    if open.number == visit { open.is_in_doubt }
+  }
+}
+
+// Whatever follows, a visit in doubt gets no automatic ticket. The next three stories end here.
+fn end_visit_in_doubt(
+  edit state: Yard,
+  visit: Int,
+  events: [Event],
+  attempt: Attempt,
+  round_trip: Duration,
+) -> Weighed {
+  proved require is_in_doubt_if_open(state, visit)
+
+  claim not tickets(result, visit)
+
+  for event in events {
+    invariant is_in_doubt_if_open(state, visit)
+
+    play(edit state, event, round_trip)
+  }
+
+  weigh(edit state, attempt, round_trip)
+}
+
 // A truck leaves unweighed in one outage, and comes back unweighed in the same or a later one.
 pub data Absence {
   left: Moment,
@@ -98,85 +181,12 @@ pub data Absence {
   afterward: List<Event>,
 }
 
-// Whatever else happens in the yard, that truck's departure gets no automatic ticket.
-pub fn depart_after_absence(
-  edit state: Yard,
-  plate: Plate,
-  absence: Absence,
-  round_trip: Duration,
-  steady: Steady,
-  now: Moment,
-) -> Weighed {
-  proved require state.outage_start() <= absence.left
-  proved require absence.last_outage_ended - absence.left > round_trip
-  proved require every event in absence.meanwhile {
-    if event is :weighing(truck, _, _, _) { truck != plate }
-  }
-
-  proved require every event in absence.meanwhile { event is not :start(_) | :setback(_) }
-  proved require every event in absence.afterward {
-    if event is :weighing(truck, :arrival(_), _, _) { truck != plate }
-  }
-
-  claim if result is :recorded(receipt) { is_held_unless_corrected(receipt) }
-
-  _ = state.note_watched(absence.first_outage_ended, true, round_trip)
-  for event in absence.meanwhile {
-    invariant if state.inside.get(plate) is some(visit) {
-      visit.could_have_left_by(absence.left) or visit.audit is not none
-    }
-
-    play(edit state, event, round_trip)
-  }
-
-  _ = state.note_watched(absence.last_outage_ended, true, round_trip)
-  for event in absence.afterward {
-    invariant if state.inside.get(plate) is some(visit) {
-      visit.is_in_doubt or visit.weighings[0].stage is not :arrival(_) or visit.audit is not none
-    }
-
-    play(edit state, event, round_trip)
-  }
-
-  state.weigh(plate, :departure, steady, now, round_trip)
-}
-
-// The recorder starts with its clock a second or more behind. Whatever then happens to the clock or
-// in the yard, a truck gets no automatic ticket unless it has arrived since.
-pub fn depart_after_slow_start(
-  edit state: Yard,
-  started: Moment,
-  afterward: [Event],
-  truck: Plate,
-  round_trip: Duration,
-  steady: Steady,
-  now: Moment,
-) -> Weighed {
-  proved require state.outage_start() - started >= 1s
-  proved require every event in afterward {
-    if event is :weighing(arriving, :arrival(_), _, _) { arriving != truck }
-  }
-
-  claim if result is :recorded(receipt) { is_held_unless_corrected(receipt) }
-
-  state.note_start(started, round_trip)
-  for event in afterward {
-    invariant if state.inside.get(truck) is some(visit) {
-      visit.is_in_doubt or visit.weighings[0].stage is not :arrival(_) or visit.audit is not none
-    }
-
-    play(edit state, event, round_trip)
-  }
-
-  state.weigh(truck, :departure, steady, now, round_trip)
-}
-
-// That visit gets no automatic ticket after its truck's absence, whichever plates it's given.
+// A visit gets no automatic ticket after its truck's absence.
 pub fn end_visit_after_absence(
   edit state: Yard,
   visit: Int,
   absence: Absence,
-  request: Request,
+  attempt: Attempt,
   round_trip: Duration,
 ) -> Weighed {
   proved require visit < state.next_visit
@@ -194,12 +204,12 @@ pub fn end_visit_after_absence(
     }
 
     // Any truck may be weighed but this one, which is away.
-    if event is :weighing(truck, _, _, _) and state.inside.get(truck)?.number == visit { continue }
+    if event is :weighing(other) and state.inside.get(other.truck)?.number == visit { continue }
     play(edit state, event, round_trip)
   }
 
   _ = state.note_watched(absence.last_outage_ended, true, round_trip)
-  end_visit_in_doubt(edit state, visit, absence.afterward, request, round_trip)
+  end_visit_in_doubt(edit state, visit, absence.afterward, attempt, round_trip)
 }
 
 // Nor does any visit from before a start with a slow clock.
@@ -208,7 +218,7 @@ pub fn end_visit_after_slow_start(
   visit: Int,
   started: Moment,
   afterward: [Event],
-  request: Request,
+  attempt: Attempt,
   round_trip: Duration,
 ) -> Weighed {
   proved require visit < state.next_visit
@@ -217,7 +227,7 @@ pub fn end_visit_after_slow_start(
   claim not tickets(result, visit)
 
   state.note_start(started, round_trip)
-  end_visit_in_doubt(edit state, visit, afterward, request, round_trip)
+  end_visit_in_doubt(edit state, visit, afterward, attempt, round_trip)
 }
 
 // Nor does a first release's open visit that had time for a round trip, once its yard is opened.
@@ -226,7 +236,7 @@ pub fn end_visit_after_upgrade(
   visit: Int,
   started: Moment,
   afterward: [Event],
-  request: Request,
+  attempt: Attempt,
   round_trip: Duration,
 ) -> Weighed {
   proved require visit < state.next_visit
@@ -237,40 +247,92 @@ pub fn end_visit_after_upgrade(
   claim not tickets(result, visit)
 
   state.note_start(started, round_trip)
-  end_visit_in_doubt(edit state, visit, afterward, request, round_trip)
+  end_visit_in_doubt(edit state, visit, afterward, attempt, round_trip)
 }
 
-spec fn tickets(weighed: Weighed, visit: Int) -> Bool {
-  weighed is :recorded(receipt)
-    and receipt.outcome is :ticketed(ticket)
-    and ticket.visit.number == visit
+// The stories that follow one plate. They say what those above don't: that the departure goes to
+// the attendant, and that this holds for any visit that the plate has by then, even one that has
+// begun since with no arrival. But a correction can give the plate to another truck's visit, so
+// they let off a corrected one.
+
+spec fn is_held_unless_corrected(receipt: Receipt) -> Bool {
+  receipt.outcome is :held(_)
+    or (receipt.outcome is :ticketed(ticket) and ticket.visit.audit is not none)
 }
 
-spec fn is_in_doubt_if_open(state: Yard, visit: Int) -> Bool {
-  visit < state.next_visit and every _, open in state.inside {
-    if open.number == visit { open.is_in_doubt }
-  }
-}
-
-fn end_visit_in_doubt(
+// Whatever else happens in the yard, a departure after an absence goes to the attendant, unless
+// the truck has arrived since.
+pub fn depart_after_absence(
   edit state: Yard,
-  visit: Int,
-  events: [Event],
-  request: Request,
+  absence: Absence,
+  departure: Attempt,
   round_trip: Duration,
 ) -> Weighed {
-  proved require is_in_doubt_if_open(state, visit)
+  proved require departure.stage is :departure
+  proved require state.outage_start() <= absence.left
+  proved require absence.last_outage_ended - absence.left > round_trip
+  proved require every event in absence.meanwhile {
+    if event is :weighing(other) { other.truck != departure.truck }
+  }
 
-  claim not tickets(result, visit)
+  proved require every event in absence.meanwhile { event is not :start(_) | :setback(_) }
+  proved require every event in absence.afterward {
+    if event is :weighing(other) and other.stage is :arrival(_) { other.truck != departure.truck }
+  }
 
-  for event in events {
-    invariant is_in_doubt_if_open(state, visit)
+  claim if result is :recorded(receipt) { is_held_unless_corrected(receipt) }
+
+  _ = state.note_watched(absence.first_outage_ended, true, round_trip)
+  for event in absence.meanwhile {
+    invariant if state.inside.get(departure.truck) is some(visit) {
+      visit.could_have_left_by(absence.left) or visit.audit is not none
+    }
 
     play(edit state, event, round_trip)
   }
 
-  state.weigh(request.truck, request.stage, request.steady, request.at, round_trip)
+  _ = state.note_watched(absence.last_outage_ended, true, round_trip)
+  for event in absence.afterward {
+    invariant if state.inside.get(departure.truck) is some(visit) {
+      visit.is_in_doubt or visit.weighings[0].stage is not :arrival(_) or visit.audit is not none
+    }
+
+    play(edit state, event, round_trip)
+  }
+
+  weigh(edit state, departure, round_trip)
 }
+
+// The recorder starts with its clock a second or more behind. Whatever then happens to the clock or
+// in the yard, a departure goes to the attendant, unless the truck has arrived since.
+pub fn depart_after_slow_start(
+  edit state: Yard,
+  started: Moment,
+  afterward: [Event],
+  departure: Attempt,
+  round_trip: Duration,
+) -> Weighed {
+  proved require departure.stage is :departure
+  proved require state.outage_start() - started >= 1s
+  proved require every event in afterward {
+    if event is :weighing(other) and other.stage is :arrival(_) { other.truck != departure.truck }
+  }
+
+  claim if result is :recorded(receipt) { is_held_unless_corrected(receipt) }
+
+  state.note_start(started, round_trip)
+  for event in afterward {
+    invariant if state.inside.get(departure.truck) is some(visit) {
+      visit.is_in_doubt or visit.weighings[0].stage is not :arrival(_) or visit.audit is not none
+    }
+
+    play(edit state, event, round_trip)
+  }
+
+  weigh(edit state, departure, round_trip)
+}
+
+// The stories that follow one weighing through corrections.
 
 // A weighing's visit is in doubt. However it's then continued, ended, joined or corrected, no
 // correction puts that weighing on a ticket.
@@ -334,52 +396,4 @@ pub fn close_after_correction(
 
     play(edit state, event, round_trip)
   }
-}
-
-// A request, with the steady weight and the time at which it's answered.
-pub data Request { truck: Plate, stage: Stage, steady: Steady, at: Moment }
-
-spec fn Request.repeats(self, first: Request, round_trip: Duration) -> Bool {
-  @truck == first.truck
-    and @stage == first.stage
-    and (@steady.kg - first.steady.kg).abs() <= 400
-    and @at - first.at <= round_trip
-    and first.at - @at <= round_trip
-}
-
-// A truck is weighed. Whatever follows, short of another weighing or 30 seconds of zeros, a repeat
-// is told of that weighing, or that the zero is lost. Returns none if the first request isn't
-// recorded.
-pub fn repeat_after_zeros(
-  edit state: Yard,
-  first: Request,
-  meanwhile: [Event],
-  again: Request,
-  round_trip: Duration,
-) -> (Receipt, Weighed)? {
-  proved require again.repeats(first, round_trip)
-  proved require every event in meanwhile {
-    event is not :sight(:long_empty)
-      and if event is :weighing(truck, stage, steady, at) {
-        Request { truck, stage, steady, at }.repeats(first, round_trip)
-      }
-  }
-
-  claim if result is some((receipt, answer)) {
-    if state.has_lost_zero {
-      answer is :lost_zero
-    } else {
-      answer is :already_recorded(told) and told.as_first_told() == receipt
-    }
-  }
-
-  weighed = state.weigh(first.truck, first.stage, first.steady, first.at, round_trip)
-  :recorded(receipt) = weighed else return none
-  for event in meanwhile {
-    invariant (state.on_scale?.receipt else state.just_left)?.as_first_told() == receipt
-
-    play(edit state, event, round_trip)
-  }
-
-  (receipt, state.weigh(again.truck, again.stage, again.steady, again.at, round_trip))
 }
